@@ -1,0 +1,38 @@
+// The one way in which a text changes. The editor makes changes, and the journal records them.
+
+// Replaces `removed` bytes, starting at byte `at`, with `inserted`.
+pub data Change { at: Size, removed: Size, inserted: Text }
+
+// Returns `text` after a replacement, or none if that doesn't lie inside it.
+pub spec fn spliced(text: [u8], at: Int, removed: Int, inserted: [u8]) -> [u8]? {
+  if at < 0 or removed < 0 or at + removed > text.size { return none }
+  text[..at] + inserted + text[at + removed..]
+}
+
+// Returns `text` after each of the changes in turn, or none if one of them doesn't fit.
+pub spec fn after_all(text: [u8], changes: [Change]) -> [u8]? {
+  last = changes.last() else return text
+  before = try after_all(text, changes[..changes.size - 1])
+  spliced(before, last.at, last.removed, last.inserted.bytes)
+}
+
+// Makes the change, and returns the one that undoes it.
+pub fn Change.apply_to(self, edit text: Text) -> Change {
+  require @at + @removed <= text.size
+  require text.is_boundary(@at), text.is_boundary(@at + @removed)
+
+  claim spliced((old text).bytes, @at, @removed, @inserted.bytes) == text.bytes
+  claim spliced(text.bytes, result.at, result.removed, result.inserted.bytes) == (old text).bytes
+
+  inverse = Change { at: @at, removed: @inserted.size, inserted: text[@at..@at + @removed] }
+  text.replace_range(@at, @at + @removed, @inserted)
+  inverse
+}
+
+test "a change replaces part of a text, and its inverse puts that back" {
+  var text: Text = "a red hat"
+  inverse = Change { at: 2, removed: 3, inserted: "blue" }.apply_to(edit text)
+  expect text == "a blue hat"
+  _ = inverse.apply_to(edit text)
+  expect text == "a red hat"
+}
