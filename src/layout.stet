@@ -1,5 +1,6 @@
 // Wraps a text into the rows of a screen. Only the paragraphs that are asked about are wrapped, so
 // the cost doesn't depend on the length of the book.
+import unicode
 import extra/tui
 
 // The bytes of the text that one row shows, without any line break.
@@ -52,3 +53,22 @@ pub fn Layout.rows_to(self, at: Size, count: Size) -> List<Row> {
 }
 
 pub fn Layout.text_of(self, row: Row) -> Str { @text[row.start..row.end] }
+
+// Returns the column of a position in the row.
+pub fn Layout.column_of(self, row: Row, at: Size) -> Size {
+  tui.display_width(@text[row.start..at])
+}
+
+// Returns the last position in the row that isn't to the right of `column`.
+pub fn Layout.position_in(self, row: Row, column: Size) -> Size {
+  // The end of a row that wraps is the start of the next one, so the cursor can't rest there.
+  wraps = row.end < @text.size and @text[row.end] != '\n'
+  var at = row.start
+  for grapheme in unicode.graphemes(@text_of(row)) {
+    next = at + grapheme.size
+    if @column_of(row, next) > column or (wraps and next == row.end) { break }
+    at = next
+  }
+
+  at
+}

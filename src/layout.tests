@@ -10,6 +10,13 @@ test "paragraphs wrap between words" {
   expect shown(layout, layout.rows_to(7, 3)) == ["one two "]
 }
 
+test "a wide character takes two columns" {
+  layout = Layout { text: "日本語", width: 8 }
+  row = Row { start: 0, end: 9 }
+  expect layout.column_of(row, 6) == 4
+  expect layout.position_in(row, 3) == 3 and layout.position_in(row, 99) == 9
+}
+
 type SmallWidth = Int where 1 <= it <= 12
 
 test "the rows show all of the text, whichever end they're counted from" (

@@ -37,7 +37,7 @@ fn run_on_screen(edit app: App) {
 fn run(path: Path) {
   file = manuscript.read(path) catch e { fail Failure { message: "can't read {e}" } }
   text = file.text() else fail Failure { message: "{path.display()} isn't UTF-8 text" }
-  var app = App { name: path.display(), text }
+  var app = App.new(path.display(), text)
   run_on_screen(edit app)
 }
 

@@ -23,10 +23,11 @@ fn open_editor(expected: Str) -> HostProcess {
   editor
 }
 
-test "it shows the file, and quits" with scenarios {
+test "it shows the file, takes keys and quits" with scenarios {
   scenarios.run(main, autostart: false, () => {
     write_file("novel.txt", "It was a dark night.\n")
     editor = open_editor("It was a dark night.")
+    press(editor, "Chapter 1\r", "7 words")
     editor.type_text(quit)
     expect editor.wait_for_exit(1s) == 0
   })

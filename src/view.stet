@@ -1,25 +1,19 @@
-// What the screen shows, and what each key does.
+// The whole screen, and the keys that aren't for typing.
 import extra/term_ui as ui
 import extra/tui
 import ./app { App }
-import ./layout { Layout, Width }
-
-// Longer lines than this are tiring to read, so a wide screen gets margins.
-const max_text_width = 72
 
 pub fn show(edit app: App) {
-  ui.label(" {app.name}", style: tui.Style { reverse: true })
-  ui.canvas((edit frame) => draw_page(app, edit frame))
+  show_title(app)
+  ui.canvas((edit frame) => app.page.draw(app.draft, edit frame))
   if ui.is_pressed(:char('q'), mods: :ctrl, help: "quit") { ui.quit() }
+  ui.on_event(event => app.page.handle(edit app.draft, event))
   ui.key_help()
 }
 
-fn text_width(columns: Size) -> Width { (columns - 2).clamp(1, max_text_width) }
-
-fn draw_page(app: App, edit frame: tui.Frame) {
-  layout = Layout { text: app.text, width: text_width(frame.columns) }
-  margin = (frame.columns - layout.width) / 2
-  for y, row in layout.rows_from(0, frame.rows) {
-    frame.put(margin, y, layout.text_of(row), tui.Style {})
-  }
+fn show_title(app: App) {
+  ui.row(gap: 2, padding: (1, 0), style: tui.Style { reverse: true }, () => {
+    ui.label(app.name, width: :fill)
+    ui.label(app.draft.word_count.with_noun("word", "words"))
+  })
 }
