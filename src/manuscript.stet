@@ -1,8 +1,12 @@
 // The writer's own file. The editor works on plain text with LF line breaks, so a byte-order mark
 // and CR LF line breaks are taken off here, and put back when the file is saved.
 import file_changes
+import sha256
 
 const byte_order_mark = "\u{feff}"
+
+// Tells one version of the file from another, by its contents alone.
+pub type Fingerprint = [u8; 32]
 
 // What the file held when it was read.
 pub type Manuscript { snapshot: file_changes.Snapshot }
@@ -13,6 +17,10 @@ pub fn Manuscript.new(take bytes: List<u8>?) -> Manuscript {
 }
 
 pub fn read(path: Path) -> Manuscript { Manuscript { snapshot: file_changes.snapshot(path) } }
+
+pub fn Manuscript.fingerprint(self) -> Fingerprint {
+  if @snapshot.bytes is some(bytes) { sha256.sha256(bytes) } else { [0; 32] }
+}
 
 // Returns none if the file isn't UTF-8. A missing file is an empty text.
 pub fn Manuscript.text(self) -> Text? {
@@ -31,3 +39,4 @@ expect Manuscript.new(none).text() == ""
 expect Manuscript.new(copy "\u{feff}a\r\nb\r\n".bytes).text() == "a\nb\n"
 expect Manuscript.new(copy "a\r\nb\n".bytes).text() == "a\r\nb\n"
 expect Manuscript.new([0xff]).text() is none
+expect Manuscript.new(none).fingerprint() != Manuscript.new(some([])).fingerprint()
