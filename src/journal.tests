@@ -17,7 +17,7 @@ fn history_of(snapshot: Str, rewrites: [Rewrite]) -> History {
     removed = text[at..].first_chars(rewrite.removed).size
     change = Change { at, removed, inserted: rewrite.inserted }
     _ = change.apply_to(edit text)
-    journal.append(writer.add([change]))
+    journal.append(writer.add(change))
     states.push((text, writer.size))
   }
 
