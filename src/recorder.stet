@@ -1,0 +1,146 @@
+// Keeps the journal on disk, in a folder beside the writer's file.
+import file_changes
+import io
+import ./change { Change, after_all, spliced }
+import ./journal { Recovered, Writer }
+import ./manuscript { Fingerprint }
+
+// The journal is folded once its changes take this much room, which is about 1,100 keys, or at the
+// first change after its snapshot has reached this age.
+const fold_size = 32 << 10
+const fold_age = 5m
+
+fn folder_for(file: Path) -> Path { "{file}.recovery" }
+pub fn journal_for(file: Path) -> Path { "{folder_for(file)}/journal" }
+
+// Keeps other editors away from this file's journal. Fails with :busy if one has it.
+pub fn lock(file: Path) -> io.Lock {
+  io.sync_parent(file)  // This fails for a mistyped folder, which the next line would create.
+  io.make_private_folders(folder_for(file))
+  io.lock("{folder_for(file)}/", wait: 0s)
+}
+
+// Removes the folder, unless it holds a journal.
+pub fn tidy(file: Path) {
+  _ = file_changes.remove_temps(folder_for(file))
+  _ = io.remove_folder_if_empty(folder_for(file))
+}
+
+pub type Leftover = nothing | damaged | recovered(Recovered)
+
+// Returns what an earlier run has left for this file.
+pub fn read(file: Path) -> Leftover {
+  claim never uses files except [files.read]
+
+  bytes = io.read(journal_for(file)) catch io.Error { reason: :missing, .. } { return :nothing }
+
+  // `append` creates an empty journal if somebody has deleted the real one.
+  if bytes.is_empty() { return :nothing }
+  if journal.recover(bytes) is some(found) { :recovered(found) } else { :damaged }
+}
+
+// A journal that can be appended to. `unwritten` is the end of what `writer` has produced, which
+// isn't on disk yet. `fold_at_size` and `fold_at_time` say when the next fold is due.
+type OpenJournal {
+  writer: Writer,
+  unwritten: List<u8> = [],
+  fold_at_size: Int,
+  fold_at_time: MonotonicTime,
+}
+
+fn OpenJournal.schedule_fold(edit self) {
+  @fold_at_size = @writer.size + fold_size
+  @fold_at_time = Clock.monotonic() + fold_age
+}
+
+// `text` is the draft as of the last change that was recorded, and `base` is the version of the
+// file that it began from. While `open` is none, the next write starts a new journal.
+pub type Recorder {
+  pub readonly file: Path,
+  pub readonly text: Text,
+  pub readonly base: Fingerprint,
+  pub readonly is_behind: Bool = false,
+  pub readonly changes_since_snapshot: Size = 0,
+  open: OpenJournal? = none,
+}
+  // The journal's records always lead to the draft.
+  claim if @open is some(open) {
+    after_all([], open.writer.history) == @text.bytes and open.writer.base == @base
+  }
+
+// Nothing is written until there's a change.
+pub fn Recorder.new(file: Path, base: Fingerprint, text: Str) -> Recorder {
+  Recorder { file, text, base }
+}
+
+pub fn Recorder.record(edit self, change: Change) {
+  claim spliced((old @text).bytes, change.at, change.removed, change.inserted.bytes) == @text.bytes
+  claim @is_behind
+
+  _ = change.apply_to(edit @text)
+  if edit @open is some(open) { open.unwritten.append(open.writer.add(change)) }
+  @changes_since_snapshot += 1
+  @is_behind = true
+}
+
+// Has the next flush start a new journal, for this version of the file.
+pub fn Recorder.restart(edit self, base: Fingerprint) {
+  (@open, @base, @is_behind) = (none, base, true)
+}
+
+// Makes everything that has been recorded durable.
+pub fn Recorder.flush(edit self) {
+  claim @text == old @text
+  claim if old @is_behind and not @is_behind { io.Appender.sync returned _ or io.save returned _ }
+  claim if succeeds { not @is_behind }
+
+  if not @is_behind { return }
+
+  // After a failed write or sync, the end of the journal can't be trusted, so it's never added to.
+  has_appended = @append() catch _ { false }
+  if not has_appended {
+    @open = none
+    @fold()
+  }
+
+  @is_behind = false
+}
+
+// Returns false if there's no journal to append to, or it isn't the one that this wrote.
+fn Recorder.append(edit self) -> Bool {
+  edit open = @open else return false
+  var appender = io.open_appender(journal_for(@file), wait: 0s)
+  if appender.size != open.writer.size - open.unwritten.size { return false }
+  appender.add(open.unwritten)
+  appender.sync()
+  open.unwritten.clear()
+  true
+}
+
+// Replaces the journal with a snapshot. A crash leaves the old journal or the new one.
+fn Recorder.fold(edit self) {
+  (bytes, writer) = journal.start(@base, @text)
+  io.make_private_folders(folder_for(@file))
+  io.save(journal_for(@file), bytes)
+  var open = OpenJournal { writer, fold_at_size: 0, fold_at_time: Clock.monotonic() }
+  open.schedule_fold()
+  @open = open
+  @changes_since_snapshot = 0
+}
+
+pub fn Recorder.fold_if_due(edit self) {
+  edit open = @open else return
+  is_due = open.writer.size >= open.fold_at_size or Clock.monotonic() >= open.fold_at_time
+  if not is_due or @changes_since_snapshot == 0 { return }
+
+  // A disk with no room for a snapshot may still have room for changes, so the old journal goes on.
+  // If it was replaced after all, `append` notices, since a snapshot is smaller than what it folds.
+  open.schedule_fold()
+  @fold() catch _ {}
+}
+
+// Removes the journal, when the draft has been saved as `base` or is no longer wanted.
+pub fn Recorder.clear(edit self, base: Fingerprint) {
+  (@open, @base, @is_behind, @changes_since_snapshot) = (none, base, false, 0)
+  io.remove(journal_for(@file))
+}
