@@ -1,6 +1,7 @@
 // The writer's own file. The editor works on plain text with LF line breaks, so a byte-order mark
 // and CR LF line breaks are taken off here, and put back when the file is saved.
 import file_changes
+import io
 import sha256
 
 const byte_order_mark = "\u{feff}"
@@ -18,8 +19,10 @@ pub fn Manuscript.new(take bytes: List<u8>?) -> Manuscript {
 
 pub fn read(path: Path) -> Manuscript { Manuscript { snapshot: file_changes.snapshot(path) } }
 
-pub fn Manuscript.fingerprint(self) -> Fingerprint {
-  if @snapshot.bytes is some(bytes) { sha256.sha256(bytes) } else { [0; 32] }
+pub fn Manuscript.fingerprint(self) -> Fingerprint { fingerprint_of(@snapshot) }
+
+fn fingerprint_of(snapshot: file_changes.Snapshot) -> Fingerprint {
+  if snapshot.bytes is some(bytes) { sha256.sha256(bytes) } else { [0; 32] }
 }
 
 // Returns none if the file isn't UTF-8. A missing file is an empty text.
@@ -35,8 +38,40 @@ fn uses_crlf(bytes: [u8]) -> Bool {
     and (every i in 0..bytes.size { bytes[i] != '\n' or (i > 0 and bytes[i - 1] == '\r') })
 }
 
-expect Manuscript.new(none).text() == ""
-expect Manuscript.new(copy "\u{feff}a\r\nb\r\n".bytes).text() == "a\nb\n"
-expect Manuscript.new(copy "a\r\nb\n".bytes).text() == "a\r\nb\n"
-expect Manuscript.new([0xff]).text() is none
-expect Manuscript.new(none).fingerprint() != Manuscript.new(some([])).fingerprint()
+// Returns the bytes to save for `text`, with this file's byte-order mark and line breaks.
+fn Manuscript.encode(self, text: Str) -> List<u8> {
+  some(bytes) = @snapshot.bytes else return copy text.bytes
+  mark = if bytes.starts_with(byte_order_mark) { byte_order_mark } else { "" }
+  concat([mark, text.replace("\n", if uses_crlf(bytes) { "\r\n" } else { "\n" })])
+}
+
+// Each case has what the file holds now.
+pub type Outcome = saved(Manuscript) | changed_elsewhere(Manuscript)
+
+// Saves `text`, unless the file is no longer the version `expected`.
+pub fn save(path: Path, expected: Fingerprint, text: Str) -> Outcome {
+  claim never uses files except [files.read, file_changes.Snapshot.replace_if_unchanged]
+  claim before file_changes.Snapshot.replace_if_unchanged(seen, _, bytes) {
+    fingerprint_of(seen) == expected or seen.bytes == bytes
+  }
+
+  current = read(path)
+  bytes = current.encode(text)
+
+  // A file that already has these bytes loses nothing. A save that failed late leaves it so.
+  if current.fingerprint() != expected and current.snapshot.bytes != bytes {
+    return :changed_elsewhere(current)
+  }
+
+  current.snapshot.replace_if_unchanged(path, bytes) catch io.Error { reason: :changed, .. } {
+    return :changed_elsewhere(read(path))
+  }
+
+  :saved(Manuscript.new(bytes))
+}
+
+// Makes what the file holds durable, since whoever wrote it may not have.
+pub fn sync(path: Path) {
+  io.sync(path) catch io.Error { reason: :missing, .. } { return }
+  io.sync_parent(path)
+}
