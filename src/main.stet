@@ -4,10 +4,13 @@
 import cli
 import io
 import screen_io { ScreenIo }
+import tasks
 import terminal
 import extra/term_ui as ui
 import ./app { App }
+import ./keeper { Keeper, Mail }
 import ./manuscript
+import ./recorder { Recorder }
 import ./view
 
 // Edits FILE, and keeps a journal from which unsaved work is recovered after a crash.
@@ -20,11 +23,19 @@ const time_to_stop = 5s
 
 type Failure { message: LogLine }
 
+// Runs one pass of the view, and carries the mail between the editor and the keeper.
+fn update(edit app: App) {
+  for report in Mail.collect_reports() { app.receive(report) }
+  view.show(edit app)
+  Mail.send(app.collect_requests())
+}
+
 fn run_on_screen(edit app: App) {
+  // The mouse is left to the terminal, so that text can be selected and copied as usual.
+  options = ui.Options { uses_mouse: false, redraw_on: keeper.has_reported }
   (_, received) = terminal.full_screen(time_to_stop, screen => with ScreenIo = screen.io() {
-    // The mouse is left to the terminal, so that text can be selected and copied as usual.
-    ui.run_without_undo(ui.Options { uses_mouse: false }, (edit provider) => {
-      with ui.View = edit provider { view.show(edit app) }
+    ui.run_without_undo(options, (edit provider) => with ui.View = edit provider {
+      update(edit app)
     })
   }) catch e {
     fail Failure { message: "can't use the terminal: {e}" }
@@ -34,11 +45,59 @@ fn run_on_screen(edit app: App) {
   if received is some(signal) { Signals.exit_with_signal(signal) }
 }
 
-fn run(path: Path) {
+// The keeper is never canceled, so it writes the last changes even after a signal or a failure of
+// the terminal.
+fn run_with_keeper(edit app: App, recorder: Recorder) {
+  (screen_failure, progress) = tasks.all(
+    () => {
+      failure: Failure? = {
+        run_on_screen(edit app)
+        none
+      } catch e {
+        e
+      }
+
+      Mail.stop()
+      failure
+    },
+    () => {
+      var keeper = Keeper.new(recorder)
+      keeper.run()
+      keeper.progress
+    },
+  )
+
+  if screen_failure is some(failure) { fail failure }
+  lost = app.draft.change_count - progress.safe_count
+  if lost > 0 {
+    fail Failure {
+      message: "the journal lacks the last {lost} of this run's changes, because it couldn't be written",
+    }
+  }
+}
+
+fn edit_file(path: Path) {
   file = manuscript.read(path) catch e { fail Failure { message: "can't read {e}" } }
   text = file.text() else fail Failure { message: "{path.display()} isn't UTF-8 text" }
   var app = App.new(path.display(), text)
-  run_on_screen(edit app)
+  run_with_keeper(edit app, Recorder.new(path, file.fingerprint(), text))
+}
+
+fn run(path: Path) {
+  _lock = recorder.lock(path) catch e {
+    if e.reason is :busy {
+      fail Failure { message: "{path.display()} is open in another window" }
+    }
+
+    fail Failure { message: "can't keep a journal: {e}" }
+  }
+
+  edit_file(path) catch failure {
+    recorder.tidy(path)
+    fail failure
+  }
+
+  recorder.tidy(path)
 }
 
 fn main() -> u8 {

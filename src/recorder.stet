@@ -20,10 +20,12 @@ pub fn lock(file: Path) -> io.Lock {
   io.lock("{folder_for(file)}/", wait: 0s)
 }
 
-// Removes the folder, unless it holds a journal.
+// Removes the folder, unless it holds a journal. One that can't be removed does no harm.
 pub fn tidy(file: Path) {
-  _ = file_changes.remove_temps(folder_for(file))
-  _ = io.remove_folder_if_empty(folder_for(file))
+  {
+    _ = file_changes.remove_temps(folder_for(file))
+    _ = io.remove_folder_if_empty(folder_for(file))
+  } catch _ {}
 }
 
 pub type Leftover = nothing | damaged | recovered(Recovered)

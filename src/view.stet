@@ -3,17 +3,102 @@ import extra/term_ui as ui
 import extra/tui
 import ./app { App }
 
+const bar_style = tui.Style { reverse: true }
+const safe_style = tui.Style { color: :green }
+const waiting_style = tui.Style { color: :yellow }
+const alarm_style = tui.Style { color: :red, bold: true }
+const quiet_style = tui.Style { dim: true }
+
 pub fn show(edit app: App) {
-  show_title(app)
-  ui.canvas((edit frame) => app.page.draw(app.draft, edit frame))
-  if ui.is_pressed(:char('q'), mods: :ctrl, help: "quit") { ui.quit() }
-  ui.on_event(event => app.page.handle(edit app.draft, event))
-  ui.key_help()
+  show_editor(edit app)
+  if app.mode is :asking_to_quit { ask_to_quit(edit app) }
+  if app.mode is :asking_to_replace(_) { ask_to_replace(edit app) }
+  if app.mode is :finished { ui.quit() }
 }
 
-fn show_title(app: App) {
-  ui.row(gap: 2, padding: (1, 0), style: tui.Style { reverse: true }, () => {
-    ui.label(app.name, width: :fill)
-    ui.label(app.draft.word_count.with_noun("word", "words"))
+fn is_ctrl(letter: Char) -> Bool { ui.is_pressed(:char(letter), mods: :ctrl) }
+
+fn show_bar(left: Str, right: Str) {
+  ui.row(gap: 2, padding: (1, 0), style: bar_style, () => {
+    ui.label(left, width: :fill)
+    ui.label(right)
   })
+}
+
+fn show_line(text: Str, style: tui.Style) { ui.row(padding: (1, 0), () => ui.text(text, style)) }
+
+fn show_editor(edit app: App) {
+  state = if app.is_saved() { "no unsaved changes" } else { "not saved" }
+  show_bar(app.name, "{app.draft.word_count.with_noun("word", "words")}, {state}")
+  ui.canvas((edit frame) => {
+    app.page.draw(app.draft, edit frame)
+    if app.mode is not :writing { frame.cursor = none }
+  })
+
+  if app.save_problem is some(problem) {
+    show_line("The file wasn't saved: {problem}.", alarm_style)
+  }
+
+  show_safety(app)
+  show_line("Ctrl-S save   Ctrl-Z undo   Ctrl-Y redo   Ctrl-Q quit", quiet_style)
+
+  if is_ctrl('s') { app.save() }
+  if is_ctrl('q') or is_ctrl('c') { app.quit() }
+  ui.on_event(event => app.page.handle(edit app.draft, event))
+}
+
+fn show_safety(app: App) {
+  progress = app.progress
+  changes = app.draft.change_count.with_noun("change", "changes")
+  count = "{progress.safe_count.with_commas()} of {changes} safely written"
+  if progress.problem is some(problem) {
+    show_line("{count}. Can't write the journal: {problem}. Still trying.", alarm_style)
+    return
+  }
+
+  ui.row(gap: 2, padding: (1, 0), () => {
+    ui.label(count, if app.is_safe() { safe_style } else { waiting_style }, width: :fill)
+    if not app.is_saved() {
+      ui.label("journal: snapshot + {progress.changes_since_snapshot.with_commas()}", quiet_style)
+    }
+  })
+}
+
+// A question may appear while she's still typing, so no answer is a plain letter or Enter.
+fn ask(title: Str, question: Str, answers: fn()) {
+  ui.dialog(title, title, width: :fixed(64), () => ui.column(padding: (2, 1), () => {
+    ui.text(question)
+    ui.label("")
+    answers()
+  }))
+}
+
+fn answer(letter: Char, meaning: Str) -> Bool {
+  ui.text("Ctrl-{letter.upper_ascii()}  {meaning}")
+  is_ctrl(letter)
+}
+
+fn goes_back() -> Bool {
+  ui.text("Esc     Go back")
+  ui.is_pressed(:escape) or is_ctrl('c')
+}
+
+fn ask_to_quit(edit app: App) {
+  ask("Quit", "Your draft isn't saved in {app.name}.", () => {
+    if answer('s', "Save it") { app.save_and_quit() }
+    if app.is_safe() and answer('k', "Keep it in the journal for next time") { app.keep_and_quit() }
+    if answer('d', "Discard it") { app.discard_and_quit() }
+    if goes_back() { app.go_back() }
+  })
+}
+
+fn ask_to_replace(edit app: App) {
+  ask(
+    "Changed elsewhere",
+    "{app.name} was changed by something other than this editor. Nothing has been replaced.",
+    () => {
+      if answer('r', "Replace the file with my draft") { app.replace_file() }
+      if goes_back() { app.go_back() }
+    },
+  )
 }
