@@ -1,0 +1,122 @@
+// Lines up the paragraphs of two texts. It only proposes where to cut them, so a mistake here can
+// make a review harder to read, but can't hide or lose any text.
+import diff
+
+// A place at which both texts are cut, as the number of lines of each that come before it.
+pub data Cut { left: Size, right: Size }
+
+// Returns the cuts in order. The last is at the end of both texts. Between two cuts, each text has
+// at most one paragraph, with any blank lines that came or went along with it.
+pub fn cuts(left: [Str], right: [Str]) -> List<Cut> {
+  var cutter = Cutter { left, right }
+  for pair in pair_paragraphs(left, right) {
+    cutter.pass_shared_blanks()
+    match pair {
+      :same(i, j) => {
+        cutter.pass_other_blanks(i, j)
+        cutter.cut(i + 1, j + 1, is_change: false)
+      }
+      :edited(i, j) => cutter.cut(i + 1, j + 1, is_change: true)
+      :only_left(i) => {
+        end = end_with_spacing(left, cutter.at.left, i, blanks_at(right, cutter.at.right))
+        cutter.cut(end, cutter.at.right, is_change: true)
+      }
+      :only_right(j) => {
+        end = end_with_spacing(right, cutter.at.right, j, blanks_at(left, cutter.at.left))
+        cutter.cut(cutter.at.left, end, is_change: true)
+      }
+    }
+  }
+
+  cutter.pass_shared_blanks()
+  cutter.pass_other_blanks(left.size, right.size)
+  cutter.cuts
+}
+
+// Each case has line numbers.
+type Pair = same(Size, Size) | edited(Size, Size) | only_left(Size) | only_right(Size)
+
+// Blank lines are left out, since they all look alike and would line up unrelated paragraphs.
+fn pair_paragraphs(left: [Str], right: [Str]) -> List<Pair> {
+  (left_numbers, right_numbers) = (paragraph_numbers(left), paragraph_numbers(right))
+  var pairs = List<Pair>(), removed = List<Size>(), added = List<Size>()
+  for change in diff.items(left_numbers.map(i => left[i]), right_numbers.map(j => right[j])) {
+    match change {
+      :removed(i) => removed.push(left_numbers[i])
+      :added(j) => added.push(right_numbers[j])
+      :same(i, j) => {
+        pairs.append(pair_changed(left, replace(edit removed, []), right, replace(edit added, [])))
+        pairs.push(:same(left_numbers[i], right_numbers[j]))
+      }
+    }
+  }
+
+  pairs + pair_changed(left, removed, right, added)
+}
+
+fn paragraph_numbers(lines: [Str]) -> List<Size> {
+  var numbers = List<Size>()
+  for number, line in lines {
+    if not line.is_blank() { numbers.push(number) }
+  }
+
+  numbers
+}
+
+// Pairs the paragraphs of one changed stretch by how alike they are.
+fn pair_changed(left: [Str], removed: [Size], right: [Str], added: [Size]) -> List<Pair> {
+  var pairs = List<Pair>(), next_i = 0, next_j = 0
+  for (i, j) in diff.pair_lines(
+    removed.map(i => left[i]),
+    added.map(j => right[j]),
+    line => line.bytes,
+  ) {
+    for number in removed[next_i..i] { pairs.push(:only_left(number)) }
+    for number in added[next_j..j] { pairs.push(:only_right(number)) }
+    pairs.push(:edited(removed[i], added[j]))
+    (next_i, next_j) = (i + 1, j + 1)
+  }
+
+  for number in removed[next_i..] { pairs.push(:only_left(number)) }
+  for number in added[next_j..] { pairs.push(:only_right(number)) }
+  pairs
+}
+
+fn blanks_at(lines: [Str], start: Size) -> Size {
+  lines[start..].find_where(line => not line.is_blank()) else (lines.size - start)
+}
+
+// A paragraph that only one text has takes its spacing with it. That's the blank lines from `start`
+// up to it, or else those after it that the other text has no match for.
+fn end_with_spacing(lines: [Str], start: Size, paragraph: Size, other_blanks: Size) -> Size {
+  after = paragraph + 1
+  if start < paragraph { after } else { after + max(blanks_at(lines, after) - other_blanks, 0) }
+}
+
+// `at` is the last cut, and `follows_change` says whether the texts differ just before it.
+type Cutter {
+  left: [Str],
+  right: [Str],
+  cuts: List<Cut> = [],
+  at: Cut = Cut { left: 0, right: 0 },
+  follows_change: Bool = false,
+}
+
+fn Cutter.cut(edit self, left: Size, right: Size, is_change: Bool) {
+  @at = Cut { left, right }
+  @cuts.push(@at)
+  @follows_change = is_change
+}
+
+fn Cutter.pass_shared_blanks(edit self) {
+  while @left.get(@at.left) is some(line) and line.is_blank() and @right.get(@at.right) == line {
+    @cut(@at.left + 1, @at.right + 1, is_change: false)
+  }
+}
+
+// Blank lines that only one text has join the change before them, if there is one.
+fn Cutter.pass_other_blanks(edit self, left: Size, right: Size) {
+  if @at == (Cut { left, right }) { return }
+  if @follows_change { _ = @cuts.pop() }
+  @cut(left, right, is_change: true)
+}
