@@ -8,7 +8,7 @@ pub data Section { in_file: List<Text>, in_draft: List<Text>, choice: Choice = :
 
 pub fn Section.differs(self) -> Bool { @in_file != @in_draft }
 
-fn Section.chosen(self) -> List<Text> {
+pub fn Section.chosen(self) -> List<Text> {
   claim result == chosen_lines(self)
 
   if not @differs() { return @in_draft }

@@ -1,0 +1,174 @@
+// The two columns in which the writer compares the file with her draft: what they show, and what
+// each key does.
+import diff
+import extra/tui
+import ./comparison { Choice, Comparison, Section }
+
+// `differences` has the indexes of the sections that differ, and `selected` is an index into it.
+// `scroll` is how many rows of the selected one have been scrolled past, for a long paragraph.
+pub type Review {
+  pub readonly comparison: Comparison,
+  pub readonly differences: List<Size>,
+  pub readonly selected: Size = 0,
+  scroll: Size = 0,
+  height: Size = 0,
+} where selected < differences.size
+
+// Returns none if there's nothing to choose. Each paragraph starts with the draft's version kept.
+pub fn Review.of(file: Str, draft: Str) -> Review? {
+  comparison = Comparison.new(file, draft)
+  var differences = List<Size>()
+  for index, section in comparison.sections {
+    if section.differs() { differences.push(index) }
+  }
+
+  if differences.is_empty() { none } else { Review { comparison, differences } }
+}
+
+// Returns false if the event means nothing here.
+pub fn Review.handle(edit self, event: tui.Event) -> Bool {
+  :key(key, :plain) = event else return false
+  current = @differences[@selected]
+  match key {
+    :up => @select(max(@selected - 1, 0))
+    :down | :tab => @select(min(@selected + 1, @differences.size - 1))
+    :home => @select(0)
+    :end => @select(@differences.size - 1)
+    :page_up => @scroll = max(@scroll - @height.ceil_div(2), 0)
+    :page_down => @scroll += @height.ceil_div(2)
+    :left => @comparison.choose(current, :file)
+    :right => @comparison.choose(current, :draft)
+    :char('=') => @comparison.choose(current, :both)
+    :char('<') => @choose_all(:file)
+    :char('>') => @choose_all(:draft)
+    else => return false
+  }
+
+  true
+}
+
+fn Review.select(edit self, difference: Size) { (@selected, @scroll) = (difference, 0) }
+
+fn Review.choose_all(edit self, choice: Choice) {
+  for index in @differences { @comparison.choose(index, choice) }
+}
+
+// Returns how many of the file's paragraphs her choices leave out.
+pub fn Review.replaced_count(self) -> Size {
+  @comparison.sections.count(section => {
+    section.differs()
+      and section.choice is :draft
+      and section.in_file.any(line => not line.is_blank())
+  })
+}
+
+// Returns where the selected paragraph ends in the merged text.
+pub fn Review.selected_end(self) -> Size {
+  sections = @comparison.sections[..@differences[@selected] + 1]
+  sections.flat_map(section => section.chosen()).join("\n").trim_end_chars("\n").size
+}
+
+data Cell { runs: List<tui.Run> = [] }
+data Row { file: Cell, draft: Cell, is_selected: Bool }
+
+// Draws the selected paragraph a little below the top, and as many others as fit around it.
+pub fn Review.draw(edit self, draft_title: Str, edit frame: tui.Frame) {
+  width = max((frame.columns - 6) / 2, 1)
+  @height = max(frame.rows - 1, 0)
+  current = @differences[@selected]
+
+  var rows = @rows_of(current, width), first = current
+  @scroll = min(@scroll, max(rows.size - @height / 2, 0))
+  var top = @scroll - @height / 4
+  while top < 0 and first > 0 {
+    first -= 1
+    earlier = @rows_of(first, width)
+    top += earlier.size
+    rows = earlier + rows
+  }
+
+  top = max(top, 0)
+  for index in current + 1..@comparison.sections.size {
+    if rows.size >= top + @height { break }
+    rows.append(@rows_of(index, width))
+  }
+
+  title_style = tui.Style { bold: true, underline: true }
+  frame.put(2, 0, "On disk", title_style)
+  frame.put(width + 5, 0, draft_title, title_style)
+  for y, row in rows[top..].first_items(@height) {
+    if row.is_selected { frame.put(0, y + 1, "▌", tui.Style { color: :cyan }) }
+    frame.put_frame(2, y + 1, row.file.drawn(width))
+    frame.put(width + 3, y + 1, "│", tui.Style { dim: true })
+    frame.put_frame(width + 5, y + 1, row.draft.drawn(width))
+  }
+}
+
+fn Cell.drawn(self, width: Size) -> tui.Frame {
+  var frame = tui.Frame.new((width, 1))
+  for run in @runs { frame.append(tui.without_line_break(run.text), run.style) }
+  frame
+}
+
+fn Review.rows_of(self, index: Size, width: Size) -> List<Row> {
+  section = @comparison.sections[index]
+  (file, draft) = if section.differs() {
+    highlighted(section, width)
+  } else {
+    unchanged(section, width)
+  }
+
+  is_selected = index == @differences[@selected]
+  List.filled_by(max(file.size, draft.size), y => Row {
+    file: file.get(y) else Cell {},
+    draft: draft.get(y) else Cell {},
+    is_selected,
+  })
+}
+
+fn wrapped(runs: [tui.Run], width: Size) -> List<Cell> {
+  tui.wrap(runs, width).map(row => Cell { runs: row })
+}
+
+fn joined(lines: [Text]) -> Text { lines.map(line => "{line}\n").join("") }
+
+fn unchanged(section: Section, width: Size) -> (List<Cell>, List<Cell>) {
+  cells =
+    wrapped([tui.Run { text: joined(section.in_file), style: tui.Style { dim: true } }], width)
+  (cells, cells)
+}
+
+fn highlighted(section: Section, width: Size) -> (List<Cell>, List<Cell>) {
+  (file, draft) = (joined(section.in_file), joined(section.in_draft))
+  words = diff.words(file, draft)
+  (
+    version(words.filter(word => word.kind is not :added), section.choice is not :draft, width),
+    version(words.filter(word => word.kind is not :removed), section.choice is not :file, width),
+  )
+}
+
+// One version of a paragraph, under a mark that says whether it's kept. The mark and the
+// underlining still show without color.
+fn version(words: [diff.Segment], is_kept: Bool, width: Size) -> List<Cell> {
+  style = tui.Style { color: if is_kept { :green } else { :red } }
+  changed_style = tui.Style { ..style, bold: true, underline: true }
+  mark = if is_kept { "[x] keep" } else { "[ ]" }
+  note = if words.is_empty() {
+    " (nothing here)"
+  } else if words.all(word => word.text.is_blank()) {
+    " (blank space)"
+  } else {
+    ""
+  }
+
+  heading = Cell {
+    runs: [tui.Run { text: "{mark}{note}", style: tui.Style { ..style, reverse: is_kept } }],
+  }
+
+  runs = words.map(word => tui.Run {
+    text: word.text,
+    style: if word.kind is :same { style } else { changed_style },
+  })
+
+  [heading] + wrapped(runs, width)
+}
