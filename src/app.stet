@@ -1,9 +1,20 @@
 // The state of the editor, and what the writer can do to it. Nothing here touches the terminal or
 // the disk: it makes requests for the keeper, and is given the keeper's reports.
 import ./draft { Draft }
+import ./journal { Recovered }
 import ./keeper { Progress, Report, Request }
-import ./manuscript { Manuscript }
+import ./manuscript { Fingerprint, Manuscript }
 import ./page { Page }
+import ./review { Review }
+
+// A review of the draft against one version of the file. `ignored_size` is how many bytes at the
+// end of the journal weren't a whole record.
+pub data Comparing {
+  review: Review,
+  file: Manuscript,
+  is_changed_elsewhere: Bool,
+  ignored_size: Size,
+}
 
 pub type Mode =
   | writing
@@ -11,6 +22,9 @@ pub type Mode =
   | asking_to_quit
   // She wants to save, and the file has become this version.
   | asking_to_replace(Manuscript)
+  | comparing(Comparing)
+  // She has made her choices, and they would replace a file that was changed elsewhere.
+  | asking_to_accept(Comparing)
   | finished
 
 // `file_text` is the text of the version of the file that the draft may replace. `save_problem` is
@@ -19,7 +33,7 @@ pub type App {
   pub readonly name: Text,
   pub draft: Draft,
   pub page: Page = Page.new(),
-  pub readonly mode: Mode = :writing,
+  pub mode: Mode = :writing,
   pub readonly progress: Progress = Progress {},
   pub readonly save_problem: Text? = none,
   file_text: Text,
@@ -30,6 +44,19 @@ pub type App {
 
 pub fn App.new(name: Str, text: Str) -> App {
   App { name, draft: Draft.new(text), file_text: text }
+}
+
+// Starts with a review of what was recovered. Returns none if the file already has all of that.
+pub fn App.recovering(name: Str, file: Manuscript, found: Recovered) -> App? {
+  file_text = file.text()
+  comparing = Comparing {
+    review: try Review.of(file_text, found.text),
+    file,
+    is_changed_elsewhere: file.fingerprint() != found.base,
+    ignored_size: found.ignored_size,
+  }
+
+  App { name, draft: Draft.new(found.text), file_text, mode: :comparing(comparing) }
 }
 
 pub fn App.is_saved(self) -> Bool { @draft.text == @file_text }
@@ -65,7 +92,9 @@ pub fn App.receive(edit self, report: Report) {
     :save_failed(problem) => _ = @end_save(problem)
     :changed_elsewhere(file) => {
       _ = @end_save("it was changed elsewhere")
-      @mode = :asking_to_replace(file)
+
+      // If another save is on its way, that one's answer is the one to ask about.
+      if @pending_saves == 0 { @mode = :asking_to_replace(file) }
     }
   }
 }
@@ -86,11 +115,43 @@ pub fn App.save(edit self) {
 // Her answer to `:asking_to_replace`.
 pub fn App.replace_file(edit self) {
   :asking_to_replace(file) = @mode else return
-  @request(:allow_replacing(file.fingerprint()))
+  @allow_replacing(file)
   @save()
 }
 
-pub fn App.go_back(edit self) { @mode = :writing }
+fn App.allow_replacing(edit self, file: Manuscript) {
+  @request(:allow_replacing(file.fingerprint()))
+  @file_text = file.text()
+}
+
+pub fn App.finish_review(edit self) {
+  :comparing(comparing) = @mode else return
+  if comparing.is_changed_elsewhere {
+    @mode = :asking_to_accept(comparing)
+  } else {
+    @carry_on(comparing.review)
+  }
+}
+
+// Her answer to `:asking_to_accept`.
+pub fn App.accept_review(edit self) {
+  :asking_to_accept(comparing) = copy @mode else return
+  @carry_on(comparing.review)
+  @allow_replacing(comparing.file)
+}
+
+// All of her choices are one change, so a crash leaves all or none of them, and one undo takes them
+// back.
+fn App.carry_on(edit self, review: Review) {
+  merged = review.comparison.merged()
+  if merged != @draft.text { @draft.replace_range(0, @draft.text.size, merged) }
+  @draft.move_to(review.selected_end())
+  @mode = :writing
+}
+
+pub fn App.go_back(edit self) {
+  @mode = if @mode is :asking_to_accept(comparing) { :comparing(comparing) } else { :writing }
+}
 
 // Quits if that loses nothing, and otherwise asks.
 pub fn App.quit(edit self) {

@@ -74,6 +74,16 @@ pub type Keeper {
 
 pub fn Keeper.new(take recorder: Recorder) -> Keeper { Keeper { recorder } }
 
+// For a draft that was recovered. Its journal is written afresh before anything is shown, since the
+// run that crashed may not have synced the last records, and a power cut could still take them.
+pub fn Keeper.resume(take recorder: Recorder) -> Keeper {
+  var keeper = Keeper { recorder }
+  keeper.recorder.restart(keeper.recorder.base)
+  keeper.flush()
+  Mail.report(:progress(keeper.progress))
+  keeper
+}
+
 // Handles requests until `Mail.stop` is called. Those that arrive during a sync share the next one.
 pub fn Keeper.run(edit self) {
   loop {
@@ -100,7 +110,7 @@ fn Keeper.handle(edit self, request: Request) {
   }
 }
 
-pub fn Keeper.flush(edit self) {
+fn Keeper.flush(edit self) {
   @recorder.flush() catch e {
     @progress.problem = "{e.reason}"
     return

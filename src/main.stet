@@ -47,7 +47,7 @@ fn run_on_screen(edit app: App) {
 
 // The keeper is never canceled, so it writes the last changes even after a signal or a failure of
 // the terminal.
-fn run_with_keeper(edit app: App, recorder: Recorder) {
+fn run_with_keeper(take app: App, initial: Keeper) {
   (screen_failure, progress) = tasks.all(
     () => {
       failure: Failure? = {
@@ -61,7 +61,7 @@ fn run_with_keeper(edit app: App, recorder: Recorder) {
       failure
     },
     () => {
-      var keeper = Keeper.new(recorder)
+      var keeper = copy initial
       keeper.run()
       keeper.progress
     },
@@ -76,11 +76,32 @@ fn run_with_keeper(edit app: App, recorder: Recorder) {
   }
 }
 
-fn edit_file(path: Path) {
+// Returns the editor and its keeper, as they are at the start.
+fn open(path: Path) -> (App, Keeper) {
   file = manuscript.read(path) catch e { fail Failure { message: "can't read {e}" } }
-  text = file.text() else fail Failure { message: "{path.display()} isn't UTF-8 text" }
-  var app = App.new(path.display(), text)
-  run_with_keeper(edit app, Recorder.new(path, file.fingerprint(), text))
+  leftover = recorder.read(path) catch e { fail Failure { message: "can't read {e}" } }
+  if leftover is :damaged {
+    journal = recorder.journal_for(path).display()
+    fail Failure {
+      message: "{journal} is damaged, and may still hold your text. Move it somewhere else, and start again",
+    }
+  }
+
+  if leftover is :recovered(found) and App.recovering(path.display(), file, found) is some(app) {
+    return (app, Keeper.resume(Recorder.new(path, found.base, found.text)))
+  }
+
+  if not file.is_utf8() {
+    fail Failure { message: "{path.display()} isn't UTF-8 text" }
+  }
+
+  text = file.text()
+  (App.new(path.display(), text), Keeper.new(Recorder.new(path, file.fingerprint(), text)))
+}
+
+fn edit_file(path: Path) {
+  (app, keeper) = open(path)
+  run_with_keeper(app, keeper)
 }
 
 fn run(path: Path) {

@@ -12,6 +12,12 @@ const keep = "\x0b"
 const discard = "\x04"
 const replace_it = "\x12"
 const escape = "\x1b"
+const down = "\x1b[B"
+const left = "\x1b[D"
+const to_end = "\x1b[1;5F"
+const undo = "\x1a"
+
+const journal_name = "novel.txt.recovery/journal"
 
 fn screen(editor: HostProcess) -> Text {
   var pane = tui.Pane.new(80, 24, 0)
@@ -38,7 +44,7 @@ fn finish(editor: HostProcess, keys: Str) {
 }
 
 fn journaled() -> Text? {
-  bytes = try scenarios.read_file_bytes("novel.txt.recovery/journal")
+  bytes = try scenarios.read_file_bytes(journal_name)
   journal.recover(bytes)?.text
 }
 
@@ -120,6 +126,102 @@ test "a second editor is kept out" with scenarios {
     expect second.wait_for_exit(3s) == 1
     press(editor, "", "9 of 9 changes")
     expect journaled() == "Dark red night"
+  })
+}
+
+// Runs `scene` after a power cut that came when "One." had become "No. One.", and "Two." "Two.
+// Three."
+fn after_crash(scene: fn()) {
+  scenarios.run(main, autostart: false, () => {
+    write_file("novel.txt", "One.\n\nTwo.")
+    editor = open_editor("One.")
+    press(editor, "No. ", "4 of 4 changes")
+    press(editor, "{to_end} Three.", "11 of 11 changes")
+    scenarios.power_loss()
+    scene()
+  })
+}
+
+test "after a power cut, she keeps either version of each paragraph and carries on" with scenarios {
+  after_crash(() => {
+    editor = open_editor("difference 1 of 2")
+    expect screen(editor).contains("Two. Three.") and not screen(editor).contains("elsewhere")
+    press(editor, "{left}{down}\r", "3 words, not saved")
+    expect read_file("novel.txt") == "One.\n\nTwo."
+    finish(editor, " Four.{save}{quit}")
+    expect read_file("novel.txt") == "One.\n\nTwo. Three. Four." and journaled() is none
+  })
+}
+
+test "undo takes back the choices of a review" with scenarios {
+  after_crash(() => {
+    editor = open_editor("Recovered")
+    press(editor, "<\r", "no unsaved changes")
+    press(editor, undo, "2 of 2 changes")
+    expect journaled() == "No. One.\n\nTwo. Three."
+  })
+}
+
+test "a half-written last record is ignored" with scenarios {
+  after_crash(() => {
+    bytes = scenarios.read_file_bytes(journal_name) else panic("there's a journal")
+    write_file(journal_name, bytes[..bytes.size - 1])
+    finish(open_editor("ignored (28 bytes)"), "\r{save}{quit}")
+    expect read_file("novel.txt") == "No. One.\n\nTwo. Three"
+  })
+}
+
+test "a review that's left or cut short starts again" with scenarios {
+  after_crash(() => {
+    finish(open_editor("difference 1 of 2"), "<{quit}")
+    press(open_editor("difference 1 of 2"), "{left}{down}", "difference 2 of 2")
+    scenarios.power_loss()
+    _ = open_editor("difference 1 of 2")
+    expect journaled() == "No. One.\n\nTwo. Three." and read_file("novel.txt") == "One.\n\nTwo."
+  })
+}
+
+test "it asks before replacing a file that was changed since the journal began" with scenarios {
+  after_crash(() => {
+    write_file("novel.txt", "One!\n\nTwo.")
+    editor = open_editor("changed elsewhere since the journal began")
+    press(editor, "\r", "leave out 2 paragraphs")
+    press(editor, "{save}\ry{escape}", "[x] keep")
+    scenarios.wait(1s)
+    press(editor, "{left}\r", "leave out 1 paragraph ")
+    press(editor, replace_it, "not saved")
+    expect read_file("novel.txt") == "One!\n\nTwo."
+    finish(editor, "{save}{quit}")
+    expect read_file("novel.txt") == "One!\n\nTwo. Three."
+  })
+}
+
+test "a draft is recovered even if its file is gone or garbled" with scenarios {
+  after_crash(() => {
+    if each(true, false) {
+      scenarios.remove_file("novel.txt")
+    } else {
+      write_file("novel.txt", [0xff, 0])
+    }
+
+    finish(open_editor("changed elsewhere"), "\r{replace_it}{save}{quit}")
+    expect read_file("novel.txt") == "No. One.\n\nTwo. Three."
+  })
+}
+
+test "there's no review if the file has all that the journal has" with scenarios {
+  after_crash(() => {
+    write_file("novel.txt", "No. One.\n\nTwo. Three.")
+    finish(open_editor("no unsaved changes"), quit)
+    expect journaled() is none
+  })
+}
+
+test "a journal that can't be read is left alone" with scenarios {
+  after_crash(() => {
+    write_file(journal_name, "drafts journal 2, from a later version")
+    expect run_command("novel.txt", has_terminal: true).exit_code == 1
+    expect read_file(journal_name) == "drafts journal 2, from a later version"
   })
 }
 

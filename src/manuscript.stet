@@ -25,10 +25,16 @@ fn fingerprint_of(snapshot: file_changes.Snapshot) -> Fingerprint {
   if snapshot.bytes is some(bytes) { sha256.sha256(bytes) } else { [0; 32] }
 }
 
-// Returns none if the file isn't UTF-8. A missing file is an empty text.
-pub fn Manuscript.text(self) -> Text? {
+pub fn Manuscript.is_utf8(self) -> Bool {
+  if @snapshot.bytes is some(bytes) { bytes.utf8() is not none } else { true }
+}
+
+// A missing file is an empty text. Bytes that aren't UTF-8 become replacement characters, so that a
+// file that was damaged can still be compared with its journal.
+pub fn Manuscript.text(self) -> Text {
   some(bytes) = @snapshot.bytes else return ""
-  text = (try bytes.utf8()).trim_prefix(byte_order_mark)
+  decoded = bytes.utf8_lossy()
+  text = decoded.trim_prefix(byte_order_mark)
   if uses_crlf(bytes) { text.replace("\r\n", "\n") } else { text }
 }
 

@@ -7,7 +7,7 @@ fn holding(text: Str) -> Manuscript { Manuscript.new(copy text.bytes) }
 expect Manuscript.new(none).text() == ""
 expect holding("\u{feff}a\r\nb\r\n").text() == "a\nb\n"
 expect holding("a\r\nb\n").text() == "a\r\nb\n"
-expect Manuscript.new([0xff]).text() is none
+expect not Manuscript.new([0xff]).is_utf8() and Manuscript.new([0xff]).text() == "\u{fffd}"
 expect Manuscript.new(none).fingerprint() != holding("").fingerprint()
 
 type Piece = letter | line_feed | carriage_return | mark
@@ -22,7 +22,7 @@ test "a file that's opened and saved keeps its bytes" (pieces: List<Piece>) {
     })
     .join("")
   file = holding(contents)
-  expect file.text() is some(text) and file.encode(text) == contents.bytes
+  expect file.encode(file.text()) == contents.bytes
 }
 
 test "new lines get the file's kind of line break" {

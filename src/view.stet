@@ -1,7 +1,7 @@
 // The whole screen, and the keys that aren't for typing.
 import extra/term_ui as ui
 import extra/tui
-import ./app { App }
+import ./app { App, Comparing }
 
 const bar_style = tui.Style { reverse: true }
 const safe_style = tui.Style { color: :green }
@@ -10,9 +10,20 @@ const alarm_style = tui.Style { color: :red, bold: true }
 const quiet_style = tui.Style { dim: true }
 
 pub fn show(edit app: App) {
-  show_editor(edit app)
+  if edit app.mode is :comparing(comparing) | :asking_to_accept(comparing) {
+    show_review(app.name, edit comparing)
+    if ui.is_pressed(:enter) { app.finish_review() }
+    if is_ctrl('q') or is_ctrl('c') { app.keep_and_quit() }
+  } else {
+    show_editor(edit app)
+  }
+
   if app.mode is :asking_to_quit { ask_to_quit(edit app) }
   if app.mode is :asking_to_replace(_) { ask_to_replace(edit app) }
+  if app.mode is :asking_to_accept(comparing) {
+    ask_to_accept(edit app, comparing.review.replaced_count())
+  }
+
   if app.mode is :finished { ui.quit() }
 }
 
@@ -64,6 +75,32 @@ fn show_safety(app: App) {
   })
 }
 
+fn show_review(name: Str, edit comparing: Comparing) {
+  edit review = comparing.review
+  show_bar(name, "difference {review.selected + 1} of {review.differences.size}")
+  show_line(
+    "Unsaved work was recovered. Choose which version of each paragraph to keep.",
+    tui.Style {},
+  )
+  if comparing.ignored_size > 0 {
+    show_line(
+      "An incomplete end of the journal was ignored ({comparing.ignored_size.with_noun("byte", "bytes")}).",
+      waiting_style,
+    )
+  }
+
+  if comparing.is_changed_elsewhere {
+    show_line("The file was changed elsewhere since the journal began.", alarm_style)
+  }
+
+  ui.separator()
+  ui.canvas((edit frame) => review.draw("Recovered", edit frame))
+  ui.separator()
+  show_line("Up/Down next difference   Left/Right keep that side   = both   < > all", quiet_style)
+  show_line("Enter carry on writing   PgUp/PgDn scroll   Ctrl-Q decide later", quiet_style)
+  ui.on_event(event => review.handle(event))
+}
+
 // A question may appear while she's still typing, so no answer is a plain letter or Enter.
 fn ask(title: Str, question: Str, answers: fn()) {
   ui.dialog(title, title, width: :fixed(64), () => ui.column(padding: (2, 1), () => {
@@ -101,4 +138,13 @@ fn ask_to_replace(edit app: App) {
       if goes_back() { app.go_back() }
     },
   )
+}
+
+fn ask_to_accept(edit app: App, replaced_count: Size) {
+  paragraphs = replaced_count.with_noun("paragraph", "paragraphs")
+  question = "{app.name} was changed by something other than this editor. Your choices leave out {paragraphs} that it has now."
+  ask("Changed elsewhere", question, () => {
+    if answer('r', "Carry on, and replace the file when I save") { app.accept_review() }
+    if goes_back() { app.go_back() }
+  })
 }
