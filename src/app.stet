@@ -3,17 +3,20 @@
 import ./draft { Draft }
 import ./journal { Recovered }
 import ./keeper { Progress, Report, Request }
-import ./manuscript { Fingerprint, Manuscript }
+import ./manuscript { Manuscript }
 import ./page { Page }
 import ./review { Review }
 
-// A review of the draft against one version of the file. `ignored_size` is how many bytes at the
-// end of the journal weren't a whole record.
+// Why a review began. `ignored_size` is how many bytes at the end of the journal weren't a whole
+// record.
+pub type Occasion = recovery(ignored_size: Size) | refused_save
+
+// A review of the draft against one version of the file.
 pub data Comparing {
   review: Review,
   file: Manuscript,
   is_changed_elsewhere: Bool,
-  ignored_size: Size,
+  occasion: Occasion,
 }
 
 pub type Mode =
@@ -53,7 +56,7 @@ pub fn App.recovering(name: Str, file: Manuscript, found: Recovered) -> App? {
     review: try Review.of(file_text, found.text),
     file,
     is_changed_elsewhere: file.fingerprint() != found.base,
-    ignored_size: found.ignored_size,
+    occasion: :recovery(found.ignored_size),
   }
 
   App { name, draft: Draft.new(found.text), file_text, mode: :comparing(comparing) }
@@ -119,9 +122,21 @@ pub fn App.replace_file(edit self) {
   @save()
 }
 
+// Her other answer to `:asking_to_replace`.
+pub fn App.compare_with_file(edit self) {
+  :asking_to_replace(file) = copy @mode else return
+  if Review.of(file.text(), @draft.text) is some(review) {
+    @mode =
+      :comparing(Comparing { review, file, is_changed_elsewhere: true, occasion: :refused_save })
+  } else {
+    @replace_file()  // The texts are the same, so nothing is lost.
+  }
+}
+
 fn App.allow_replacing(edit self, file: Manuscript) {
   @request(:allow_replacing(file.fingerprint()))
   @file_text = file.text()
+  @save_problem = none
 }
 
 pub fn App.finish_review(edit self) {

@@ -11,6 +11,7 @@ const save = "\x13"
 const keep = "\x0b"
 const discard = "\x04"
 const replace_it = "\x12"
+const compare = "\x10"
 const escape = "\x1b"
 const down = "\x1b[B"
 const left = "\x1b[D"
@@ -89,6 +90,28 @@ test "a save asks before it replaces a file that was changed elsewhere" with sce
     press(editor, save, "Nothing has been replaced")
     press(editor, replace_it, "no unsaved changes")
     expect read_file("novel.txt") == "Dark night"
+  })
+}
+
+test "a file that was changed elsewhere can be merged with the draft" with scenarios {
+  while_writing(editor => {
+    write_file("novel.txt", "Chapter 1\nnight")
+    press(editor, save, "Nothing has been replaced")
+    press(editor, compare, "difference 1 of 2")
+    press(editor, "{left}\r", "leave out 1 paragraph ")
+    finish(editor, "{replace_it}{save}{quit}")
+    expect read_file("novel.txt") == "Chapter 1\nDark night"
+  })
+}
+
+test "leaving that comparison changes nothing, and the next save asks again" with scenarios {
+  while_writing(editor => {
+    write_file("novel.txt", "day")
+    press(editor, save, "Nothing has been replaced")
+    press(editor, "{compare}{left}", "Your draft")
+    press(editor, escape, "5 of 5 changes")
+    press(editor, save, "Nothing has been replaced")
+    expect read_file("novel.txt") == "day" and journaled() == "Dark night"
   })
 }
 

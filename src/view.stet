@@ -1,8 +1,9 @@
 // The whole screen, and the keys that aren't for typing.
 import extra/term_ui as ui
 import extra/tui
-import ./app { App, Comparing }
+import ./app { App, Comparing, Occasion }
 
+const plain_style = tui.Style {}
 const bar_style = tui.Style { reverse: true }
 const safe_style = tui.Style { color: :green }
 const waiting_style = tui.Style { color: :yellow }
@@ -12,8 +13,8 @@ const quiet_style = tui.Style { dim: true }
 pub fn show(edit app: App) {
   if edit app.mode is :comparing(comparing) | :asking_to_accept(comparing) {
     show_review(app.name, edit comparing)
-    if ui.is_pressed(:enter) { app.finish_review() }
-    if is_ctrl('q') or is_ctrl('c') { app.keep_and_quit() }
+    occasion = copy comparing.occasion
+    handle_review_keys(edit app, occasion)
   } else {
     show_editor(edit app)
   }
@@ -28,6 +29,8 @@ pub fn show(edit app: App) {
 }
 
 fn is_ctrl(letter: Char) -> Bool { ui.is_pressed(:char(letter), mods: :ctrl) }
+
+fn wants_to_quit() -> Bool { is_ctrl('q') or is_ctrl('c') }
 
 fn show_bar(left: Str, right: Str) {
   ui.row(gap: 2, padding: (1, 0), style: bar_style, () => {
@@ -54,7 +57,7 @@ fn show_editor(edit app: App) {
   show_line("Ctrl-S save   Ctrl-Z undo   Ctrl-Y redo   Ctrl-Q quit", quiet_style)
 
   if is_ctrl('s') { app.save() }
-  if is_ctrl('q') or is_ctrl('c') { app.quit() }
+  if wants_to_quit() { app.quit() }
   ui.on_event(event => app.page.handle(edit app.draft, event))
 }
 
@@ -77,16 +80,16 @@ fn show_safety(app: App) {
 
 fn show_review(name: Str, edit comparing: Comparing) {
   edit review = comparing.review
+  (reason, draft_title, way_out) = match comparing.occasion {
+    :recovery(_) => ("Unsaved work was recovered.", "Recovered", "Ctrl-Q decide later")
+    :refused_save => ("Your draft isn't saved.", "Your draft", "Esc go back")
+  }
+
   show_bar(name, "difference {review.selected + 1} of {review.differences.size}")
-  show_line(
-    "Unsaved work was recovered. Choose which version of each paragraph to keep.",
-    tui.Style {},
-  )
-  if comparing.ignored_size > 0 {
-    show_line(
-      "An incomplete end of the journal was ignored ({comparing.ignored_size.with_noun("byte", "bytes")}).",
-      waiting_style,
-    )
+  show_line("{reason} Choose which version of each paragraph to keep.", plain_style)
+  if comparing.occasion is :recovery(ignored_size) and ignored_size > 0 {
+    size = ignored_size.with_noun("byte", "bytes")
+    show_line("An incomplete end of the journal was ignored ({size}).", waiting_style)
   }
 
   if comparing.is_changed_elsewhere {
@@ -94,11 +97,22 @@ fn show_review(name: Str, edit comparing: Comparing) {
   }
 
   ui.separator()
-  ui.canvas((edit frame) => review.draw("Recovered", edit frame))
+  ui.canvas((edit frame) => review.draw(draft_title, edit frame))
   ui.separator()
   show_line("Up/Down next difference   Left/Right keep that side   = both   < > all", quiet_style)
-  show_line("Enter carry on writing   PgUp/PgDn scroll   Ctrl-Q decide later", quiet_style)
+  show_line("Enter carry on writing   PgUp/PgDn scroll   {way_out}", quiet_style)
   ui.on_event(event => review.handle(event))
+}
+
+fn handle_review_keys(edit app: App, occasion: Occasion) {
+  if ui.is_pressed(:enter) { app.finish_review() }
+  match occasion {
+    :recovery(_) => if wants_to_quit() { app.keep_and_quit() }
+    :refused_save => {
+      if ui.is_pressed(:escape) { app.go_back() }
+      if wants_to_quit() { app.quit() }
+    }
+  }
 }
 
 // A question may appear while she's still typing, so no answer is a plain letter or Enter.
@@ -130,14 +144,13 @@ fn ask_to_quit(edit app: App) {
 }
 
 fn ask_to_replace(edit app: App) {
-  ask(
-    "Changed elsewhere",
-    "{app.name} was changed by something other than this editor. Nothing has been replaced.",
-    () => {
-      if answer('r', "Replace the file with my draft") { app.replace_file() }
-      if goes_back() { app.go_back() }
-    },
-  )
+  question =
+    "{app.name} was changed by something other than this editor. Nothing has been replaced."
+  ask("Changed elsewhere", question, () => {
+    if answer('p', "Compare them, paragraph by paragraph") { app.compare_with_file() }
+    if answer('r', "Replace the file with my draft") { app.replace_file() }
+    if goes_back() { app.go_back() }
+  })
 }
 
 fn ask_to_accept(edit app: App, replaced_count: Size) {
