@@ -104,8 +104,9 @@ fn edit_file(path: Path) {
   run_with_keeper(app, keeper)
 }
 
-fn run(path: Path) {
-  _lock = recorder.lock(path) catch e {
+fn run(file: cli.File) {
+  path = file.path()
+  _lock = recorder.lock(path, "{file.setting().parent_folder()}") catch e {
     if e.reason is :busy {
       fail Failure { message: "{path.display()} is open in another window" }
     }
@@ -123,6 +124,6 @@ fn run(path: Path) {
 
 fn main() -> u8 {
   options = cli.read<Options>("drafts") catch e { return cli.report(e) }
-  run(options.file.path()) catch failure { return io.report(1, "drafts: {failure.message}") }
+  run(options.file) catch failure { return io.report(1, "drafts: {failure.message}") }
   0
 }

@@ -13,9 +13,11 @@ const fold_age = 5m
 fn folder_for(file: Path) -> Path { "{file}.recovery" }
 pub fn journal_for(file: Path) -> Path { "{folder_for(file)}/journal" }
 
-// Keeps other editors away from this file's journal. Fails with :busy if one has it.
-pub fn lock(file: Path) -> io.Lock {
-  io.sync_parent(file)  // This fails for a mistyped folder, which the next line would create.
+// Keeps other editors away from this file's journal. Fails with :busy if one has it. `parent` is
+// the folder that the file is in.
+pub fn lock(file: Path, parent: Path) -> io.Lock {
+  // The next line would create a folder whose name was mistyped.
+  if not io.exists(parent) { fail io.error(parent, :missing) }
   io.make_private_folders(folder_for(file))
   io.lock("{folder_for(file)}/", wait: 0s)
 }
