@@ -99,3 +99,14 @@ test "changes that were sent just before the end are written" {
   with_keeper(() => Mail.send([insert("b")]))
   expect journaled() == "ba"
 }
+
+test "the journal isn't removed until the file that has its text is durable" {
+  with_keeper(() => {
+    _ = ask([insert("b")])
+    io.save(novel, "ba", durable: false)
+    _ = ask([:discard])
+  })
+
+  Disk.restart(each(0..10))
+  expect io.read_text(novel) == "ba"
+}

@@ -269,3 +269,94 @@ test "it says so if there's no terminal" with scenarios {
     expect result.exit_code == 1 and result.stderr.contains("can't use the terminal")
   })
 }
+
+// The rest of these tests are run again with a kill, a power cut or a disk error at each file
+// operation.
+
+// Types the keys and gives them time, unless the editor has died.
+fn try_keys(editor: HostProcess, keys: Str) {
+  if editor.exit_code() is none { editor.type_text(keys) }
+  scenarios.wait(200ms)
+}
+
+// Returns the number of changes that the screen calls safe.
+fn safe_count(editor: HostProcess) -> Int {
+  some(status) =
+    screen(editor).lines().first_where(line => line.contains("safely written")) else return 0
+  (status.words().first() else "").to_int() else panic("the line starts with a number")
+}
+
+// Cuts the power, starts the editor, keeps all that it recovers, and returns what's then saved.
+fn draft_after_restart() -> Text {
+  scenarios.power_loss()
+  editor = open_editor("novel.txt")
+  if screen(editor).contains("difference") { editor.type_text("\r{replace_it}") }
+  finish(editor, "{save}{quit}")
+  read_file("novel.txt") else panic("it was just saved")
+}
+
+test "whatever fails while she writes, she gets back a draft with all that was called safe"
+    with scenarios {
+  scenarios.run(main, autostart: false, () => {
+    write_file("novel.txt", "!")
+
+    // The paste is long enough to have the journal folded.
+    long = "z".repeat(33_000)
+    keys = ["a", "b", save, "c", "\x1b[200~{long}\x1b[201~", "\x7f"]
+    drafts = ["!", "a!", "ab!", "abc!", "abc{long}!", "abc{long[1..]}!"]
+
+    editor = open_editor("!")
+    var safe = 0
+    simulate(
+      () => for key in keys {
+        try_keys(editor, key)
+        safe = max(safe, safe_count(editor))
+      }
+    )
+
+    expect read_file("novel.txt") is "!" | "ab!"
+    expect drafts[safe..].has(draft_after_restart())
+  })
+}
+
+test "whatever fails during a recovery, nothing more is lost" with scenarios {
+  after_crash(() => {
+    var is_choice_safe = false
+    simulate(() => {
+      editor = start_command("novel.txt", has_terminal: true)
+      for key in ["", left, "\r", save, quit] {
+        try_keys(editor, key)
+        if safe_count(editor) == 1 { is_choice_safe = true }
+      }
+    })
+
+    draft = draft_after_restart()
+    expect draft == "One.\n\nTwo. Three."
+      or (draft == "No. One.\n\nTwo. Three." and not is_choice_safe)
+  })
+}
+
+test "whatever fails, a file that was changed elsewhere isn't replaced without her answer"
+    with scenarios {
+  while_writing(editor => {
+    write_file("novel.txt", "day")
+    simulate(() => for key in ["a", save, escape, "b", save] { try_keys(editor, key) })
+    scenarios.power_loss()
+    _ = open_editor("changed elsewhere since the journal began")
+    expect read_file("novel.txt") == "day"
+  })
+}
+
+test "a draft that a review has shown survives a power cut, even if it was never synced"
+    with scenarios {
+  while_writing(editor => {
+    set_disk_fault(:slow(10s))
+    press(editor, "red ", "5 of 9 changes")
+    scenarios.wait(15s * each(0..3))
+    editor.signal(:kill)
+    set_disk_fault(:ok)
+    _ = open_editor("Recovered")
+    shown = journaled()
+    expect draft_after_restart() == shown
+  })
+}
