@@ -122,15 +122,18 @@ pub fn App.replace_file(edit self) {
   @save()
 }
 
+// The file can differ from the draft and still have its text, as when it's missing and that's
+// empty.
+pub fn App.can_compare(self) -> Bool {
+  @mode is :asking_to_replace(file) and file.text() != @draft.text
+}
+
 // Her other answer to `:asking_to_replace`.
 pub fn App.compare_with_file(edit self) {
   :asking_to_replace(file) = copy @mode else return
-  if Review.of(file.text(), @draft.text) is some(review) {
-    @mode =
-      :comparing(Comparing { review, file, is_changed_elsewhere: true, occasion: :refused_save })
-  } else {
-    @replace_file()  // The texts are the same, so nothing is lost.
-  }
+  review = Review.of(file.text(), @draft.text) else return
+  @mode =
+    :comparing(Comparing { review, file, is_changed_elsewhere: true, occasion: :refused_save })
 }
 
 fn App.allow_replacing(edit self, file: Manuscript) {

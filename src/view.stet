@@ -147,7 +147,10 @@ fn ask_to_replace(edit app: App) {
   question =
     "{app.name} was changed by something other than this editor. Nothing has been replaced."
   ask("Changed elsewhere", question, () => {
-    if answer('p', "Compare them, paragraph by paragraph") { app.compare_with_file() }
+    if app.can_compare() and answer('p', "Compare them, paragraph by paragraph") {
+      app.compare_with_file()
+    }
+
     if answer('r', "Replace the file with my draft") { app.replace_file() }
     if goes_back() { app.go_back() }
   })

@@ -1,0 +1,88 @@
+// These tests drive the view with no terminal, and play the keeper themselves.
+import ./journal
+import ./keeper { Progress, Request }
+import ./manuscript { Manuscript }
+
+type Editor { app: App, session: ui.Session = ui.Session.new((80, 24)) }
+
+fn Editor.press(edit self, keys: Str) -> Text {
+  @session.send_keys(keys)
+  @session.render((edit provider) => with ui.View = edit provider { show(edit @app) }).text()
+}
+
+fn holding(text: Str) -> Manuscript { Manuscript.new(copy text.bytes) }
+
+test "the draft can only be kept in the journal once it's all there" {
+  var editor = Editor { app: App.new("novel.txt", "") }
+  expect not editor.press("a\x11\x0b").contains("Keep it") and not editor.session.has_quit()
+  editor.app.receive(:progress(Progress { safe_count: 1 }))
+  expect editor.press("").contains("Keep it")
+}
+
+test "quitting waits for a save, and is called off if that fails" {
+  var editor = Editor { app: App.new("novel.txt", "") }
+  _ = editor.press("a\x13\x11")
+  editor.app.receive(:save_failed("no room"))
+  expect editor.press("\x13").contains("The file wasn't saved: no room.")
+  editor.app.receive(:saved("a"))
+  expect editor.press("").contains("no unsaved changes") and not editor.session.has_quit()
+}
+
+test "what's typed during a save isn't taken for saved" {
+  var editor = Editor { app: App.new("novel.txt", "") }
+  _ = editor.press("a\x13\x11b")
+  editor.app.receive(:saved("a"))
+  expect editor.press("").contains("Your draft isn't saved")
+}
+
+test "a refused save offers no comparison if the texts are the same" {
+  var editor = Editor { app: App.new("novel.txt", "") }
+  _ = editor.press("\x13")
+  editor.app.receive(:changed_elsewhere(Manuscript.new(none)))
+  screen = editor.press("\x10")
+  expect screen.contains("Replace the file") and not screen.contains("Compare")
+}
+
+// `answer_save` isn't a key, but the keeper's refusal of the oldest save.
+table Step    | keys: Str {
+  letter      | "y"
+  enter       | "\r"
+  backspace   | "\x7f"
+  left        | "\x1b[D"
+  down        | "\x1b[B"
+  keep_both   | "="
+  escape      | "\x1b"
+  undo        | "\x1a"
+  save        | "\x13"
+  compare     | "\x10"
+  replace     | "\x12"
+  answer_save | ""
+}
+
+test "whatever she presses, the keeper is sent her draft, and only Ctrl-R lets it replace the file" (
+  steps: List<Step>,
+) {
+  file = holding("one\n\ntwo")
+  found = journal.Recovered { base: [0; 32], text: "One\n\nTwo", change_count: 0, ignored_size: 0 }
+  var editor = Editor { app: App.recovering("novel.txt", file, found) else panic("they differ") }
+  var recorded = copy found.text, saves = 0
+  for step in steps {
+    if step is :answer_save and saves > 0 {
+      saves -= 1
+      editor.app.receive(:changed_elsewhere(file))
+    }
+
+    was_asked = editor.press("").contains("Changed elsewhere")
+    _ = editor.press(step.keys)
+    for request in editor.app.collect_requests() {
+      match request {
+        :record(change) => _ = change.apply_to(edit recorded)
+        :save => saves += 1
+        :allow_replacing(_) => expect was_asked and step is :replace
+        :discard => panic("she didn't quit")
+      }
+    }
+
+    expect recorded == editor.app.draft.text
+  }
+}
