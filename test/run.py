@@ -1,0 +1,123 @@
+#!/usr/bin/env python3
+"""Types into the built editor on a real terminal, kills it, and checks what it recovers.
+
+The manuscript is longer than War and Peace, so this also checks that keys stay quick.
+"""
+import fcntl, os, pty, random, re, select, struct, subprocess, termios, time
+
+SAVE, QUIT, REDRAW, TO_END = "\x13", "\x11", "\x0c", "\x1b[1;5F"
+PATIENCE = 30  # seconds
+
+
+class Editor:
+    def __init__(self):
+        self.terminal, other_end = pty.openpty()
+        fcntl.ioctl(other_end, termios.TIOCSWINSZ, struct.pack("HHHH", 24, 80, 0, 0))
+        self.process = subprocess.Popen(
+            [os.environ["PROGRAM"], "novel.txt"],
+            stdin=other_end, stdout=other_end, stderr=other_end,
+            env={**os.environ, "TERM": "xterm"}, start_new_session=True,
+        )
+        os.close(other_end)
+
+    def __enter__(self):
+        return self
+
+    def __exit__(self, *_):
+        self.process.kill()
+        self.process.wait()
+        os.close(self.terminal)
+
+    def type(self, keys):
+        os.write(self.terminal, keys.encode())
+
+    def read(self, timeout):
+        if not select.select([self.terminal], [], [], timeout)[0]:
+            return b""
+        return os.read(self.terminal, 1 << 16)
+
+    def wait_for(self, pattern):
+        """Only the cells that change are sent, so it asks for the whole screen when all is quiet."""
+        output, deadline = b"", time.monotonic() + PATIENCE
+        while not (found := re.search(pattern.encode(), output)):
+            assert time.monotonic() < deadline, f"it didn't show {pattern}: {output[-2000:]}"
+            piece = self.read(0.05)
+            if not piece and output:
+                self.type(REDRAW)
+            output += piece or b" "
+        return found
+
+    def finish(self, keys):
+        self.type(keys)
+        deadline = time.monotonic() + PATIENCE
+        try:
+            while time.monotonic() < deadline:
+                self.read(0.05)
+        except OSError:  # The editor has closed its end.
+            pass
+        assert self.process.wait(1) == 0
+
+
+def write(text):
+    with open("novel.txt", "w", encoding="utf-8") as file:
+        file.write(text)
+
+
+def saved():
+    with open("novel.txt", encoding="utf-8") as file:
+        return file.read()
+
+
+def prose(rng, word_count):
+    words = "the sea was grey and she walked on toward a café where nobody waited".split()
+    return " ".join(rng.choices(words, k=word_count)) + "."
+
+
+def timed(what, action):
+    start = time.monotonic()
+    action()
+    print(f"{what}: {time.monotonic() - start:.2f} s")
+
+
+def kill_while_typing(novel, delay):
+    """What comes back is a start of what was typed, and has all that the screen called safe."""
+    write(novel)
+    safe, more = " And then" * 10, " the lights went out" * 20
+    with Editor() as editor:
+        timed("open", lambda: editor.wait_for("no unsaved changes"))
+        editor.type(TO_END + safe)
+        timed("90 keys", lambda: editor.wait_for("90 of 90 changes"))
+        editor.type(more)
+        time.sleep(delay)
+    assert saved() == novel
+
+    with Editor() as editor:
+        timed("recover", lambda: editor.wait_for("difference 1 of 1"))
+        editor.finish("\r" + SAVE + QUIT)
+    assert saved().startswith(novel + safe) and (novel + safe + more).startswith(saved())
+    assert os.listdir() == ["novel.txt"]
+
+
+def recover_after_rewrite(novel, rewritten):
+    write(novel)
+    with Editor() as editor:
+        editor.wait_for("no unsaved changes")
+        editor.type("!")
+        editor.wait_for("1 of 1 change")
+
+    write(rewritten)
+    with Editor() as editor:
+        timed("compare every paragraph", lambda: editor.wait_for("changed elsewhere"))
+        timed("choose and save", lambda: editor.finish("<\x1b[C\r\x12" + SAVE + QUIT))
+    assert saved() == "!" + novel.split("\n")[0] + "\n" + rewritten.split("\n", 1)[1]
+
+
+rng = random.Random(1)
+paragraphs = [prose(rng, 70) for _ in range(10_000)]
+novel = "\n\n".join(paragraphs)
+for delay in [0, 0.01, 0.05]:
+    kill_while_typing(novel, delay)
+recover_after_rewrite(novel, "\n\n".join(prose(rng, 70) for _ in paragraphs))
+
+print("the same novel as one paragraph")
+kill_while_typing(" ".join(paragraphs), 0.01)
