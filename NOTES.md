@@ -11,3 +11,18 @@
 4. A crash while I'm recovering loses nothing more.
 5. A review shows me every paragraph that differs, and I get exactly the versions that I chose.
 6. My file only changes when I save, and a crash leaves the old file or the new one, never a part.
+
+## Other rules
+- A review starts with the recovered version of every paragraph kept. Finishing it is one change, which Ctrl-Z takes back.
+- There's no review if the file already has the recovered text.
+- Blank lines go with the paragraph that they came or went with. Otherwise they're a difference of their own.
+- "Changed elsewhere" goes by the file's contents, and includes a file that was deleted or created. A change in the instant between a save's last check and its rename can't be seen.
+- Every answer to a question is Esc or a Ctrl key, so that typing on can't answer one. Other keys are ignored while it's open.
+- If the journal can't be written, typing goes on, the screen says so, and it's tried again every second. If it's still behind at the end, the exit code is 1.
+- A signal or a closed terminal leaves unsaved work in the journal.
+- Damage in the middle of a journal ends the replay there, and the review says how many bytes were ignored. Those bytes aren't kept.
+- If a journal's snapshot can't be read, the editor leaves it alone and doesn't start.
+- A second editor on the same file is refused. Two names for one file, as with a link, have a journal each.
+- A file that isn't UTF-8 is refused, unless there's a draft to recover for it.
+- A byte-order mark is kept, and so are CR LF line breaks. In a file that mixes them with LF, each CR shows as `?`.
+- A paragraph of over 16 KB has a short row on the screen about every 16 KB.
