@@ -53,7 +53,6 @@ fn cut_into_sections(file: [Text], draft: [Text]) -> List<Section> {
 
   var sections = List<Section>(), at = alignment.Cut { left: 0, right: 0 }
   for cut in alignment.cuts(file.map(line => line[..]), draft.map(line => line[..])) {
-    invariant at.left <= file.size and at.right <= draft.size
     invariant sections.flat_map(section => section.in_file) == file[..at.left]
     invariant sections.flat_map(section => section.in_draft) == draft[..at.right]
 

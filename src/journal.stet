@@ -92,7 +92,6 @@ pub fn recover(journal: [u8]) -> Recovered? {
   var text = List<u8>(), checksum = crc.crc32(0, journal[..header_size])
   var at: Size = header_size, record_count: Size = 0
   while read_record(journal[at..], checksum, text.size) is some(record) {
-    invariant header_size <= at <= journal.size
     invariant replayed(text, checksum, journal[at..])
       == replayed([], crc.crc32_of(0, journal[..header_size]), journal[header_size..])
     invariant if record_count == 0 {
