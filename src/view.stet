@@ -41,6 +41,9 @@ fn show_bar(left: Str, right: Str) {
 
 fn show_line(text: Str, style: tui.Style) { ui.row(padding: (1, 0), () => ui.text(text, style)) }
 
+// Help doesn't wrap, so that it leaves room for the text on a small screen.
+fn show_help(text: Str) { ui.row(padding: (1, 0), () => ui.label(text, quiet_style)) }
+
 fn show_editor(edit app: App) {
   state = if app.is_saved() { "no unsaved changes" } else { "not saved" }
   show_bar(app.name, "{app.draft.word_count.with_noun("word", "words")}, {state}")
@@ -54,7 +57,7 @@ fn show_editor(edit app: App) {
   }
 
   show_safety(app)
-  show_line("Ctrl-S save   Ctrl-Z undo   Ctrl-Y redo   Ctrl-Q quit", quiet_style)
+  show_help("Ctrl-S save   Ctrl-Z undo   Ctrl-Y redo   Ctrl-Q quit")
 
   if is_ctrl('s') { app.save() }
   if wants_to_quit() { app.quit() }
@@ -71,9 +74,10 @@ fn show_safety(app: App) {
   }
 
   ui.row(gap: 2, padding: (1, 0), () => {
-    ui.label(count, if app.is_safe() { safe_style } else { waiting_style }, width: :fill)
+    ui.label(count, if app.is_safe() { safe_style } else { waiting_style })
     if not app.is_saved() {
-      ui.label("journal: snapshot + {progress.changes_since_snapshot.with_commas()}", quiet_style)
+      journal = "journal: snapshot + {progress.changes_since_snapshot.with_commas()}"
+      ui.label(journal, quiet_style, align: :right, width: :fill)
     }
   })
 }
@@ -99,8 +103,8 @@ fn show_review(name: Str, edit comparing: Comparing) {
   ui.separator()
   ui.canvas((edit frame) => review.draw(draft_title, edit frame))
   ui.separator()
-  show_line("Up/Down next difference   Left/Right keep that side   = both   < > all", quiet_style)
-  show_line("Enter carry on writing   PgUp/PgDn scroll   {way_out}", quiet_style)
+  show_help("Up/Down next difference   Left/Right keep that side   = both   < > all")
+  show_help("Enter carry on writing   PgUp/PgDn scroll   {way_out}")
   ui.on_event(event => review.handle(event))
 }
 

@@ -19,6 +19,17 @@ test "the draft can only be kept in the journal once it's all there" {
   expect editor.press("").contains("Keep it")
 }
 
+test "a small screen still shows the text and how much is safe" {
+  var editor = Editor { app: App.new("novel.txt", ""), session: ui.Session.new((34, 4)) }
+  screen = editor.press("Hello")
+  expect screen.contains("Hello") and screen.contains("0 of 5 changes safely written")
+}
+
+test "a stray CR is shown, and doesn't move the text" {
+  var editor = Editor { app: App.new("novel.txt", "one\r\ntwo\n") }
+  expect editor.press("").contains("    one?\n    two\n")
+}
+
 test "quitting waits for a save, and is called off if that fails" {
   var editor = Editor { app: App.new("novel.txt", "") }
   _ = editor.press("a\x13\x11")
