@@ -3,6 +3,7 @@
 ## Open questions
 - **What is a paragraph?** The spec doesn't say. Here it's the text between two presses of Enter, which the editor wraps to the screen. In a file that was wrapped by hand, each line is compared by itself.
 - **Do choices made in a review have to survive a crash?** Here they don't until the review is finished. Both versions of the text do, and the review starts again.
+- **What if the draft itself has a CR before a line break, or starts with a byte-order mark?** That comes from a file with mixed line breaks, or a paste. To read back exactly, it would sometimes have to be doubled in the file. Here it's saved once, so the next start may take it for part of the line break or for the file's mark, and not show it. A review can then list a paragraph that differs only in that.
 
 ## Rules that must always hold
 1. What I get back after a crash is exactly a draft that I once had. A half-written record is never part of it.
@@ -10,7 +11,7 @@
 3. If my file was changed elsewhere, nothing in it is replaced until I've said so.
 4. A crash while I'm recovering loses nothing more.
 5. A review shows me every paragraph that differs, and I get exactly the versions that I chose.
-6. My file only changes when I save, and a crash leaves the old file or the new one, never a part.
+6. My file only changes when I save, and a crash leaves the old file or the new one, never a part. What's saved reads back as my draft, and saving it again writes the same bytes.
 
 ## Other rules
 - A review starts with the recovered version of every paragraph kept. Finishing it is one change, which Ctrl-Z takes back.
@@ -24,5 +25,5 @@
 - If a journal's snapshot can't be read, the editor leaves it alone and doesn't start.
 - A second editor on the same file is refused. Two names for one file, as with a link, have a journal each.
 - A file that isn't UTF-8 is refused, unless there's a draft to recover for it.
-- A byte-order mark is kept, and so are CR LF line breaks. In a file that mixes them with LF, each CR shows as `?`.
+- A byte-order mark is kept, and so are CR LF line breaks. In a file that mixes them with LF, each CR shows as `?`, and so do two or more before one LF. Once a save leaves only CR LF in the file, new line breaks are CR LF too.
 - A paragraph of over 16 KB has a short row on the screen about every 16 KB.

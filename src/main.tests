@@ -68,6 +68,18 @@ test "saving and quitting leaves only the file" with scenarios {
   })
 }
 
+test "a file that loses its last plain LF is the same after each save" with scenarios {
+  scenarios.run(main, autostart: false, () => {
+    write_file("novel.txt", "a\r\nb\nc")
+    editor = open_editor("no unsaved changes")
+    press(editor, "{to_end}\x7f\x7f", "2 of 2 changes")
+    press(editor, save, "no unsaved changes")
+    expect read_file("novel.txt") == "a\r\nb"
+    finish(editor, "{save}{quit}")
+    expect read_file("novel.txt") == "a\r\nb" and journaled() is none
+  })
+}
+
 test "quitting with unsaved work asks what to do with it" with scenarios {
   (key, in_file, in_journal) = each<(Str, Str, Str?)>(
     (save, "Dark night", none),

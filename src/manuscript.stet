@@ -1,5 +1,8 @@
 // The writer's own file. The editor works on plain text with LF line breaks, so a byte-order mark
 // and CR LF line breaks are taken off here, and put back when the file is saved.
+//
+// A draft can have marks and CRs of its own, so a save only adds one where there's none. It follows
+// that a doubled one can't be taken off, since a save wouldn't put it back.
 import file_changes
 import io
 import sha256
@@ -33,10 +36,19 @@ pub fn Manuscript.is_utf8(self) -> Bool {
 // file that was damaged can still be compared with its journal.
 pub fn Manuscript.text(self) -> Text {
   some(bytes) = @snapshot.bytes else return ""
-  decoded = bytes.utf8_lossy()
-  text = decoded.trim_prefix(byte_order_mark)
-  if uses_crlf(bytes) { text.replace("\r\n", "\n") } else { text }
+  is_single_mark = has_mark(bytes) and not has_mark(bytes[byte_order_mark.size..])
+  body = if is_single_mark { bytes[byte_order_mark.size..] } else { bytes[..] }
+  if uses_crlf(bytes) { remove_crs(body).utf8_lossy() } else { body.utf8_lossy() }
 }
+
+// Returns the bytes to save for `text`, with this file's byte-order mark and line breaks.
+fn Manuscript.encode(self, text: Str) -> List<u8> {
+  some(bytes) = @snapshot.bytes else return copy text.bytes
+  body = if uses_crlf(bytes) { add_crs(text.bytes) } else { copy text.bytes }
+  if has_mark(bytes) and not has_mark(body) { concat([byte_order_mark, body]) } else { body }
+}
+
+fn has_mark(bytes: [u8]) -> Bool { bytes.starts_with(byte_order_mark) }
 
 // A file that mixes the two kinds of line break doesn't count, so that each stays as it is.
 fn uses_crlf(bytes: [u8]) -> Bool {
@@ -44,11 +56,28 @@ fn uses_crlf(bytes: [u8]) -> Bool {
     and (every i in 0..bytes.size { bytes[i] != '\n' or (i > 0 and bytes[i - 1] == '\r') })
 }
 
-// Returns the bytes to save for `text`, with this file's byte-order mark and line breaks.
-fn Manuscript.encode(self, text: Str) -> List<u8> {
-  some(bytes) = @snapshot.bytes else return copy text.bytes
-  mark = if bytes.starts_with(byte_order_mark) { byte_order_mark } else { "" }
-  concat([mark, text.replace("\n", if uses_crlf(bytes) { "\r\n" } else { "\n" })])
+// Puts a CR before each LF that has none.
+fn add_crs(text: [u8]) -> List<u8> {
+  var out = List<u8>()
+  out.reserve(text.size)
+  for at, byte in text {
+    if byte == '\n' and text.get(at - 1) != '\r' { out.push('\r') }
+    out.push(byte)
+  }
+
+  out
+}
+
+// Takes the CR from each LF that has exactly one.
+fn remove_crs(bytes: [u8]) -> List<u8> {
+  var out = List<u8>()
+  out.reserve(bytes.size)
+  for at, byte in bytes {
+    if byte == '\n' and bytes.get(at - 1) == '\r' and bytes.get(at - 2) != '\r' { _ = out.pop() }
+    out.push(byte)
+  }
+
+  out
 }
 
 // Each case has what the file holds now.

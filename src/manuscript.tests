@@ -10,19 +10,39 @@ expect holding("a\r\nb\n").text() == "a\r\nb\n"
 expect not Manuscript.new([0xff]).is_utf8() and Manuscript.new([0xff]).text() == "\u{fffd}"
 expect Manuscript.new(none).fingerprint() != holding("").fingerprint()
 
-type Piece = letter | line_feed | carriage_return | mark
+table Piece       | text: Str {
+  letter          | "a"
+  line_feed       | "\n"
+  carriage_return | "\r"
+  mark            | "\u{feff}"
+}
+
+fn spelled(pieces: [Piece]) -> Text { pieces.map(piece => piece.text).join("") }
 
 test "a file that's opened and saved keeps its bytes" (pieces: List<Piece>) {
-  contents = pieces
-    .map(piece => match piece {
-      :letter => "a"
-      :line_feed => "\n"
-      :carriage_return => "\r"
-      :mark => byte_order_mark
-    })
-    .join("")
-  file = holding(contents)
-  expect file.encode(file.text()) == contents.bytes
+  file = holding(spelled(pieces))
+  expect file.encode(file.text()) == spelled(pieces).bytes
+}
+
+// Saves each draft in turn over a file that holds `contents`, and returns what it then holds.
+fn after_saves(contents: Str, drafts: [Str]) -> Text {
+  io.save("novel.txt", contents)
+  for draft in drafts {
+    expect save("novel.txt", read("novel.txt").fingerprint(), draft) is :saved(_)
+  }
+
+  io.read("novel.txt").utf8_lossy()
+}
+
+test "a CR or a mark that's in the draft isn't doubled" {
+  expect after_saves("a\r\nb\nc", ["a\r\nb", "a\r\nb"]) == "a\r\nb"
+  expect after_saves("a\r\nb\nc", ["a\r\nb", "a\r\nb\nd"]) == "a\r\nb\r\nd"
+  expect after_saves("a", ["\u{feff}a", "\u{feff}a"]) == "\u{feff}a"
+}
+
+test "saving twice writes the same bytes" (in_file: List<Piece>, in_draft: List<Piece>) {
+  (contents, draft) = (spelled(in_file), spelled(in_draft))
+  expect after_saves(contents, [draft, draft]) == after_saves(contents, [draft])
 }
 
 test "new lines get the file's kind of line break" {
