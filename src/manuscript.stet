@@ -3,6 +3,8 @@
 //
 // A draft can have marks and CRs of its own, so a save only adds one where there's none. It follows
 // that a doubled one can't be taken off, since a save wouldn't put it back.
+part manuscript_proofs
+
 import file_changes
 import io
 import sha256
@@ -22,6 +24,8 @@ pub fn Manuscript.new(take bytes: List<u8>?) -> Manuscript {
 
 pub fn read(path: Path) -> Manuscript { Manuscript { snapshot: file_changes.snapshot(path) } }
 
+pub spec fn Manuscript.contents(self) -> [u8] { @snapshot.bytes else [] }
+
 pub fn Manuscript.fingerprint(self) -> Fingerprint { fingerprint_of(@snapshot) }
 
 fn fingerprint_of(snapshot: file_changes.Snapshot) -> Fingerprint {
@@ -35,6 +39,8 @@ pub fn Manuscript.is_utf8(self) -> Bool {
 // A missing file is an empty text. Bytes that aren't UTF-8 become replacement characters, so that a
 // file that was damaged can still be compared with its journal.
 pub fn Manuscript.text(self) -> Text {
+  claim result == decoded(@contents()).utf8_lossy()
+
   some(bytes) = @snapshot.bytes else return ""
   is_single_mark = has_mark(bytes) and not has_mark(bytes[byte_order_mark.size..])
   body = if is_single_mark { bytes[byte_order_mark.size..] } else { bytes[..] }
@@ -43,24 +49,36 @@ pub fn Manuscript.text(self) -> Text {
 
 // Returns the bytes to save for `text`, with this file's byte-order mark and line breaks.
 fn Manuscript.encode(self, text: Str) -> List<u8> {
+  claim result == encoded(@contents(), text.bytes)
+
   some(bytes) = @snapshot.bytes else return copy text.bytes
   body = if uses_crlf(bytes) { add_crs(text.bytes) } else { copy text.bytes }
   if has_mark(bytes) and not has_mark(body) { concat([byte_order_mark, body]) } else { body }
 }
 
-fn has_mark(bytes: [u8]) -> Bool { bytes.starts_with(byte_order_mark) }
+fn has_mark(bytes: [u8]) -> Bool {
+  claim result == is_marked(bytes)
+
+  bytes.starts_with(byte_order_mark)
+}
 
 // A file that mixes the two kinds of line break doesn't count, so that each stays as it is.
 fn uses_crlf(bytes: [u8]) -> Bool {
+  claim result == is_crlf(bytes)
+
   bytes.has('\n')
     and (every i in 0..bytes.size { bytes[i] != '\n' or (i > 0 and bytes[i - 1] == '\r') })
 }
 
 // Puts a CR before each LF that has none.
 fn add_crs(text: [u8]) -> List<u8> {
+  claim result == with_crs(text)
+
   var out = List<u8>()
   out.reserve(text.size)
   for at, byte in text {
+    invariant out == with_crs(text[..at])
+
     if byte == '\n' and text.get(at - 1) != '\r' { out.push('\r') }
     out.push(byte)
   }
@@ -70,9 +88,13 @@ fn add_crs(text: [u8]) -> List<u8> {
 
 // Takes the CR from each LF that has exactly one.
 fn remove_crs(bytes: [u8]) -> List<u8> {
+  claim result == without_crs(bytes)
+
   var out = List<u8>()
   out.reserve(bytes.size)
   for at, byte in bytes {
+    invariant out == without_crs(bytes[..at])
+
     if byte == '\n' and bytes.get(at - 1) == '\r' and bytes.get(at - 2) != '\r' { _ = out.pop() }
     out.push(byte)
   }
@@ -88,6 +110,17 @@ pub fn save(path: Path, expected: Fingerprint, text: Str) -> Outcome {
   claim never uses files except [files.read, file_changes.Snapshot.replace_if_unchanged]
   claim before file_changes.Snapshot.replace_if_unchanged(seen, _, bytes) {
     fingerprint_of(seen) == expected or seen.bytes == bytes
+  }
+
+  // It writes nothing but the text, and only says that it's saved once that has succeeded.
+  claim before file_changes.Snapshot.replace_if_unchanged(seen, to, bytes) {
+    to == path and bytes == encoded(seen.bytes else [], text.bytes)
+  }
+
+  claim if succeeds and result is :saved(file) {
+    any file_changes.Snapshot.replace_if_unchanged(_, _, bytes) returned _ {
+      bytes == file.contents()
+    }
   }
 
   current = read(path)

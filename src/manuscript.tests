@@ -45,6 +45,19 @@ test "saving twice writes the same bytes" (in_file: List<Piece>, in_draft: List<
   expect after_saves(contents, [draft, draft]) == after_saves(contents, [draft])
 }
 
+fn without_marks_and_crs(text: Str) -> Text { text.replace(byte_order_mark, "").replace("\r", "") }
+
+test "what's saved reads back as the draft" (in_file: List<Piece>, in_draft: List<Piece>) {
+  draft = spelled(in_draft)
+  read_back = holding(after_saves(spelled(in_file), [draft])).text()
+  if draft.contains("\r\n") or draft.starts_with(byte_order_mark) {
+    expect without_marks_and_crs(read_back) == without_marks_and_crs(draft)
+    expect read_back.size <= draft.size
+  } else {
+    expect read_back == draft
+  }
+}
+
 test "new lines get the file's kind of line break" {
   io.save("novel.txt", "a\r\n")
   expect save("novel.txt", holding("a\r\n").fingerprint(), "a\nb\n") is :saved(_)
