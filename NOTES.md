@@ -21,7 +21,8 @@
 - Every answer to a question is Esc or a Ctrl key, so that typing on can't answer one. Other keys are ignored while it's open.
 - If the journal can't be written, typing goes on, the screen says so, and it's tried again every second. If it's still behind at the end, the exit code is 1.
 - A signal or a closed terminal leaves unsaved work in the journal.
-- Damage in the middle of a journal ends the replay there, and the review says how many bytes were ignored. Those bytes aren't kept.
+- Damage in the middle of a journal ends the replay there, and the review says how many bytes were ignored. Those bytes aren't kept, so a review that starts again doesn't mention them.
+- If bytes were ignored and there's no review, the editor says so until the next save. That journal stays as it is, even through a quit, until the first change or save.
 - If a journal's snapshot can't be read, the editor leaves it alone and doesn't start.
 - A second editor on the same file is refused. Two names for one file, as with a link, have a journal each.
 - A file that isn't UTF-8 is refused, unless there's a draft to recover for it.

@@ -31,7 +31,8 @@ pub type Mode =
   | finished
 
 // `file_text` is the text of the version of the file that the draft may replace. `save_problem` is
-// why the last save failed, if it did.
+// why the last save failed, if it did. `ignored_size` is how many bytes of an earlier run's journal
+// were ignored with no review to say so. That's shown until she saves.
 pub type App {
   pub readonly name: Text,
   pub draft: Draft,
@@ -39,14 +40,15 @@ pub type App {
   pub mode: Mode = :writing,
   pub readonly progress: Progress = Progress {},
   pub readonly save_problem: Text? = none,
+  pub readonly ignored_size: Size = 0,
   file_text: Text,
   requests: List<Request> = [],
   pending_saves: Size = 0,
   quits_after_save: Bool = false,
 }
 
-pub fn App.new(name: Str, text: Str) -> App {
-  App { name, draft: Draft.new(text), file_text: text }
+pub fn App.new(name: Str, text: Str, ignored_size: Size = 0) -> App {
+  App { name, draft: Draft.new(text), ignored_size, file_text: text }
 }
 
 // Starts with a review of what was recovered. Returns none if the file already has all of that.
@@ -89,7 +91,7 @@ pub fn App.receive(edit self, report: Report) {
   match report {
     :progress(progress) => @progress = progress
     :saved(text) => {
-      @file_text = text
+      (@file_text, @ignored_size) = (text, 0)
       if @end_save(none) { @quit() }
     }
     :save_failed(problem) => _ = @end_save(problem)
@@ -175,6 +177,9 @@ pub fn App.go_back(edit self) {
 pub fn App.quit(edit self) {
   if @pending_saves > 0 {
     @quits_after_save = true
+  } else if @ignored_size > 0 and @draft.change_count == 0 {
+    // The earlier journal is untouched, and what was ignored in it may be work that the file lacks.
+    @keep_and_quit()
   } else if @is_saved() {
     @discard_and_quit()
   } else {

@@ -96,7 +96,9 @@ fn open(path: Path) -> (App, Keeper) {
   }
 
   text = file.text()
-  (App.new(path.display(), text), Keeper.new(Recorder.new(path, file.fingerprint(), text)))
+  ignored_size = if leftover is :recovered(found) { found.ignored_size } else { 0 }
+  app = App.new(path.display(), text, ignored_size)
+  (app, Keeper.new(Recorder.new(path, file.fingerprint(), text)))
 }
 
 fn edit_file(path: Path) {

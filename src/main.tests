@@ -252,6 +252,42 @@ test "there's no review if the file has all that the journal has" with scenarios
   })
 }
 
+// Runs `scene` on a journal whose records lead back to the file's "night", and then have a damaged
+// one, with four more after it.
+fn after_damage(scene: fn(HostProcess, [u8])) {
+  scenarios.run(main, autostart: false, () => {
+    write_file("novel.txt", "night")
+    editor = open_editor("night")
+    press(editor, "x", "1 of 1 change")
+    press(editor, "\x7fDark ", "7 of 7 changes")
+    scenarios.power_loss()
+
+    var damaged = scenarios.read_file_bytes(journal_name) else panic("there's a journal")
+    damaged[damaged.size - 145] ^= 1
+    write_file(journal_name, damaged)
+    expect journaled() == "night"
+    scene(open_editor("ignored (145 bytes)"), damaged)
+  })
+}
+
+test "ignored bytes are reported even with no review, and quitting leaves them" with scenarios {
+  after_damage((editor, damaged) => {
+    expect screen(editor).contains("no unsaved changes")
+    finish(editor, quit)
+    expect scenarios.read_file_bytes(journal_name) == damaged
+    _ = open_editor("ignored (145 bytes)")
+  })
+}
+
+test "that report stays while she types, and goes with the journal when she saves" with scenarios {
+  after_damage((editor, _) => {
+    press(editor, "A ", "2 of 2 changes")
+    expect screen(editor).contains("ignored (145 bytes)") and journaled() == "A night"
+    press(editor, save, "no unsaved changes")
+    expect not screen(editor).contains("ignored") and journaled() is none
+  })
+}
+
 test "a journal that can't be read is left alone" with scenarios {
   after_crash(() => {
     write_file(journal_name, "drafts journal 2, from a later version")

@@ -44,6 +44,12 @@ fn show_line(text: Str, style: tui.Style) { ui.row(padding: (1, 0), () => ui.tex
 // Help doesn't wrap, so that it leaves room for the text on a small screen.
 fn show_help(text: Str) { ui.row(padding: (1, 0), () => ui.label(text, quiet_style)) }
 
+fn show_ignored(ignored_size: Size) {
+  if ignored_size == 0 { return }
+  size = ignored_size.with_noun("byte", "bytes")
+  show_line("An incomplete end of the journal was ignored ({size}).", waiting_style)
+}
+
 fn show_editor(edit app: App) {
   state = if app.is_saved() { "no unsaved changes" } else { "not saved" }
   show_bar(app.name, "{app.draft.word_count.with_noun("word", "words")}, {state}")
@@ -56,6 +62,7 @@ fn show_editor(edit app: App) {
     show_line("The file wasn't saved: {problem}.", alarm_style)
   }
 
+  show_ignored(app.ignored_size)
   show_safety(app)
   show_help("Ctrl-S save   Ctrl-Z undo   Ctrl-Y redo   Ctrl-Q quit")
 
@@ -91,11 +98,7 @@ fn show_review(name: Str, edit comparing: Comparing) {
 
   show_bar(name, "difference {review.selected + 1} of {review.differences.size}")
   show_line("{reason} Choose which version of each paragraph to keep.", plain_style)
-  if comparing.occasion is :recovery(ignored_size) and ignored_size > 0 {
-    size = ignored_size.with_noun("byte", "bytes")
-    show_line("An incomplete end of the journal was ignored ({size}).", waiting_style)
-  }
-
+  if comparing.occasion is :recovery(ignored_size) { show_ignored(ignored_size) }
   if comparing.is_changed_elsewhere {
     show_line("The file was changed elsewhere since the journal began.", alarm_style)
   }
