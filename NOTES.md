@@ -7,7 +7,7 @@
 
 ## Rules that must always hold
 1. What I get back after a crash is exactly a draft that I once had. A half-written record is never part of it.
-2. Once the screen says that a change is safe, no crash or power cut loses it.
+2. Once the screen says that a change is safe, no crash or power cut loses it. The journal is only removed when the file has my draft, or I've said to discard that.
 3. If my file was changed elsewhere, nothing in it is replaced until I've said so.
 4. A crash while I'm recovering loses nothing more.
 5. A review shows me every paragraph that differs, and I get exactly the versions that I chose.
@@ -20,6 +20,7 @@
 - "Changed elsewhere" goes by the file's contents, and includes a file that was deleted or created. A change in the instant between a save's last check and its rename can't be seen.
 - Every answer to a question is Esc or a Ctrl key, so that typing on can't answer one. Other keys are ignored while it's open.
 - If the journal can't be written, typing goes on, the screen says so, and it's tried again every second. If it's still behind at the end, the exit code is 1.
+- Quitting with no unsaved changes leaves any journal if the file no longer has the draft, as after a change elsewhere or a save that failed late. The next start then has a review.
 - A signal or a closed terminal leaves unsaved work in the journal.
 - Damage in the middle of a journal ends the replay there, and the review says how many bytes were ignored. Those bytes aren't kept, so a review that starts again doesn't mention them.
 - If bytes were ignored and there's no review, the editor says so until the next save. That journal stays as it is, even through a quit, until the first change or save.

@@ -53,6 +53,7 @@ pub fn App.new(name: Str, text: Str, ignored_size: Size = 0) -> App {
 
 // Starts with a review of what was recovered. Returns none if the file already has all of that.
 pub fn App.recovering(name: Str, file: Manuscript, found: Recovered) -> App? {
+  if file.has_text(found.text) { return none }
   file_text = file.text()
   comparing = Comparing {
     review: try Review.of(file_text, found.text),
@@ -181,7 +182,8 @@ pub fn App.quit(edit self) {
     // The earlier journal is untouched, and what was ignored in it may be work that the file lacks.
     @keep_and_quit()
   } else if @is_saved() {
-    @discard_and_quit()
+    @request(:close)
+    @mode = :finished
   } else {
     @mode = :asking_to_quit
   }

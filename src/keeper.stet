@@ -1,5 +1,6 @@
 // Does the editor's writing to disk, in the order that it was asked for. It runs in a task of its
 // own, so that typing never waits for a slow disk.
+import io
 import tasks
 import ./change { Change }
 import ./manuscript { Fingerprint, Manuscript }
@@ -13,7 +14,9 @@ pub type Request =
   | save
   // The writer has agreed that the draft may replace this version of the file.
   | allow_replacing(Fingerprint)
-  // Removes the journal, since the file has all that the writer wants to keep.
+  // Removes the journal, if the file turns out to have the draft.
+  | close
+  // Removes the journal, since the writer has said that she doesn't want the draft.
   | discard
 
 // `safe_count` is how many of this run's changes would survive a power cut. `problem` is why the
@@ -99,6 +102,15 @@ pub fn Keeper.run(edit self) {
 }
 
 fn Keeper.handle(edit self, request: Request) {
+  // The journal is only removed at her word, or once its file is known to have the same draft.
+  claim before Recorder.clear(cleared, _) {
+    request is :discard
+      or last manuscript.save(path: cleared.file, text: cleared.text) returned :saved(_)
+      or last manuscript.confirm(cleared.file, cleared.text) returned true
+  }
+
+  claim before manuscript.save(_, _, _) { request is :save }
+
   match request {
     :record(change) => {
       @recorder.record(change)
@@ -106,7 +118,8 @@ fn Keeper.handle(edit self, request: Request) {
     }
     :save => Mail.report(@save())
     :allow_replacing(fingerprint) => @recorder.restart(fingerprint)
-    :discard => @discard()
+    :close => @close() catch e { log_kept_journal(e) }
+    :discard => @discard() catch e { log_kept_journal(e) }
   }
 }
 
@@ -149,11 +162,17 @@ fn Keeper.save(edit self) -> Report {
   }
 }
 
+// The editor only knows what the file held at the start or at the last good save. Since then, a
+// save may have failed after its rename, or something else may have changed it.
+fn Keeper.close(edit self) {
+  if manuscript.confirm(@recorder.file, @recorder.text) { @recorder.clear(@recorder.base) }
+}
+
 fn Keeper.discard(edit self) {
-  {
-    manuscript.sync(@recorder.file)
-    @recorder.clear(@recorder.base)
-  } catch e {
-    Log.line("drafts: the journal was kept, because of {e}")
-  }
+  manuscript.sync(@recorder.file)
+  @recorder.clear(@recorder.base)
+}
+
+fn log_kept_journal(cause: io.Error) {
+  Log.line("drafts: the journal was kept, because of {cause}")
 }

@@ -95,6 +95,16 @@ test "a discarded draft leaves no journal" {
   })
 }
 
+test "closing removes the journal only if the file has the draft" {
+  in_file = each<Str?>(some("ba"), some("a"), some("other"), none)
+  with_keeper(() => {
+    _ = ask([insert("b")])
+    if in_file is some(text) { io.save(novel, text) } else { io.remove(novel) }
+    _ = ask([:close])
+    expect journaled() == if in_file == "ba" { none } else { some("ba") }
+  })
+}
+
 test "changes that were sent just before the end are written" {
   with_keeper(() => Mail.send([insert("b")]))
   expect journaled() == "ba"
@@ -104,7 +114,8 @@ test "the journal isn't removed until the file that has its text is durable" {
   with_keeper(() => {
     _ = ask([insert("b")])
     io.save(novel, "ba", durable: false)
-    _ = ask([:discard])
+    _ = ask([:close])
+    expect journaled() is none
   })
 
   Disk.restart(each(0..10))

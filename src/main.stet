@@ -13,6 +13,21 @@ import ./manuscript
 import ./recorder { Recorder }
 import ./view
 
+// These are the only ways to change a file, and the keeper's claims say when it may save or clear.
+claim never uses files except [
+  files.read,
+  manuscript.save,
+  manuscript.sync,
+  recorder.lock,
+  recorder.tidy,
+  Recorder.append,
+  Recorder.fold,
+  Recorder.clear,
+]
+
+claim never uses manuscript.save except [Keeper.handle]
+claim never uses Recorder.clear except [Keeper.handle]
+
 // Edits FILE, and keeps a journal from which unsaved work is recovered after a crash.
 data Options { file: cli.File }
 

@@ -80,6 +80,15 @@ test "a file that loses its last plain LF is the same after each save" with scen
   })
 }
 
+test "a new file that's left empty leaves nothing behind" with scenarios {
+  scenarios.run(main, autostart: false, () => {
+    editor = open_editor("0 words")
+    press(editor, "a\x7f", "2 of 2 changes")
+    finish(editor, quit)
+    expect read_file("novel.txt") is none and journaled() is none
+  })
+}
+
 test "quitting with unsaved work asks what to do with it" with scenarios {
   (key, in_file, in_journal) = each<(Str, Str, Str?)>(
     (save, "Dark night", none),
@@ -252,6 +261,17 @@ test "there's no review if the file has all that the journal has" with scenarios
   })
 }
 
+test "nor if the draft's own CR has become part of the file's line break" with scenarios {
+  scenarios.run(main, autostart: false, () => {
+    write_file("novel.txt", "a\r\nb\nc")
+    press(open_editor("no unsaved changes"), "{to_end}\x7f\x7f", "2 of 2 changes")
+    scenarios.power_loss()
+    write_file("novel.txt", "a\r\nb")
+    finish(open_editor("no unsaved changes"), quit)
+    expect journaled() is none
+  })
+}
+
 // Runs `scene` on a journal whose records lead back to the file's "night", and then have a damaged
 // one, with four more after it.
 fn after_damage(scene: fn(HostProcess, [u8])) {
@@ -364,6 +384,19 @@ test "whatever fails while she writes, she gets back a draft with all that was c
 
     expect read_file("novel.txt") is "!" | "ab!"
     expect drafts[safe..].has(draft_after_restart())
+  })
+}
+
+test "however a save fails, undoing and quitting doesn't lose the draft" with scenarios {
+  while_writing(editor => {
+    // A save that fails after its rename has changed the file, and the editor can't know.
+    simulate(only: [:error], () => try_keys(editor, save))
+    press(editor, undo, "6 of 6 changes")
+    finish(
+      editor,
+      if screen(editor).contains("no unsaved changes") { quit } else { "{quit}{keep}" },
+    )
+    expect draft_after_restart() == "night"
   })
 }
 

@@ -56,6 +56,13 @@ fn Manuscript.encode(self, text: Str) -> List<u8> {
   if has_mark(bytes) and not has_mark(body) { concat([byte_order_mark, body]) } else { body }
 }
 
+// Whether a save of `text` would have nothing to add.
+pub fn Manuscript.has_text(self, text: Str) -> Bool {
+  claim result == spells(@contents(), text.bytes)
+
+  @text() == text or @snapshot.bytes == @encode(text)
+}
+
 fn has_mark(bytes: [u8]) -> Bool {
   claim result == is_marked(bytes)
 
@@ -138,8 +145,23 @@ pub fn save(path: Path, expected: Fingerprint, text: Str) -> Outcome {
   :saved(Manuscript.new(bytes))
 }
 
+// Returns whether the file has `text`, and if so makes that durable.
+pub fn confirm(path: Path, text: Str) -> Bool {
+  claim if succeeds and result {
+    sync(path) returned _ and any file_changes.snapshot(from) returned seen {
+      from == path and spells(seen.bytes else [], text.bytes)
+    }
+  }
+
+  if not read(path).has_text(text) { return false }
+  sync(path)
+  true
+}
+
 // Makes what the file holds durable, since whoever wrote it may not have.
 pub fn sync(path: Path) {
+  claim never uses files except [io.sync, io.sync_parent]
+
   io.sync(path) catch io.Error { reason: :missing, .. } { return }
   io.sync_parent(path)
 }

@@ -12,6 +12,11 @@ pub spec fn decoded(file: [u8]) -> [u8] {
   if is_crlf(file) { without_crs(without_mark(file)) } else { without_mark(file) }
 }
 
+// Whether the file reads as `text`, or is just what a save of that would write.
+pub spec fn spells(file: [u8], text: [u8]) -> Bool {
+  decoded(file).utf8_lossy().bytes == text or encoded(file, text) == file
+}
+
 pub spec fn is_marked(bytes: [u8]) -> Bool {
   bytes.size >= 3 and bytes[0] == 0xef and bytes[1] == 0xbb and bytes[2] == 0xbf
 }

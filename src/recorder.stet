@@ -24,6 +24,8 @@ pub fn lock(file: Path, parent: Path) -> io.Lock {
 
 // Removes the folder, unless it holds a journal. One that can't be removed does no harm.
 pub fn tidy(file: Path) {
+  claim never uses files except [file_changes.remove_temps, io.remove_folder_if_empty]
+
   {
     _ = file_changes.remove_temps(folder_for(file))
     _ = io.remove_folder_if_empty(folder_for(file))

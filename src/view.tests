@@ -90,7 +90,7 @@ test "whatever she presses, the keeper is sent her draft, and only Ctrl-R lets i
         :record(change) => _ = change.apply_to(edit recorded)
         :save => saves += 1
         :allow_replacing(_) => expect was_asked and step is :replace
-        :discard => panic("she didn't quit")
+        :close | :discard => panic("she didn't quit")
       }
     }
 
