@@ -1,6 +1,6 @@
 // These tests drive the view with no terminal, and play the keeper themselves.
 import ./journal
-import ./keeper { Progress, Request }
+import ./keeper { Progress, Report, Request }
 import ./manuscript { Manuscript }
 
 type Editor { app: App, session: ui.Session = ui.Session.new((80, 24)) }
@@ -95,5 +95,80 @@ test "whatever she presses, the keeper is sent her draft, and only Ctrl-R lets i
     }
 
     expect recorded == editor.app.draft.text
+  }
+}
+
+// The last four aren't keys, but the keeper's reports, which can come at any time.
+table QuitStep    | keys: Str {
+  letter          | "y"
+  backspace       | "\x7f"
+  save            | "\x13"
+  quit            | "\x11"
+  ctrl_c          | "\x03"
+  keep            | "\x0b"
+  discard         | "\x04"
+  replace         | "\x12"
+  catch_up        | ""
+  save_succeeds   | ""
+  save_fails      | ""
+  save_is_refused | ""
+}
+
+// A keeper with no disk. `saves` has the text of each save that it hasn't answered yet.
+type PlainKeeper {
+  draft: Text = "",
+  change_count: Size = 0,
+  safe_count: Size = 0,
+  file: Text = "",
+  saves: List<Text> = [],
+}
+
+fn PlainKeeper.report(edit self, step: QuitStep) -> Report? {
+  if step is :catch_up {
+    @safe_count = @change_count
+    return :progress(Progress { safe_count: @safe_count })
+  }
+
+  if not step.keys.is_empty() or @saves.is_empty() { return none }
+  text = @saves.remove(0)
+  if step is :save_fails { return :save_failed("no room") }
+  if step is :save_is_refused { return :changed_elsewhere(holding("theirs")) }
+  @file = text
+  :saved(text)
+}
+
+test "however keys and reports overlap, it only quits with the draft saved, safe or discarded" (
+  steps: List<QuitStep>,
+) {
+  var editor = Editor { app: App.new("novel.txt", "") }, plain = PlainKeeper {}
+  for step in [QuitStep.letter]
+      + steps
+      + [:quit, each(QuitStep.keep, :discard, :save), :save_succeeds] {
+    if plain.report(step) is some(report) { editor.app.receive(report) }
+    was_asked = editor.press("").contains("Your draft isn't saved")
+    if not editor.session.has_quit() { _ = editor.press(step.keys) }
+
+    requests = editor.app.collect_requests()
+    for request in requests {
+      match request {
+        :record(change) => {
+          _ = change.apply_to(edit plain.draft)
+          plain.change_count += 1
+        }
+        :save => {
+          expect step is :save | :replace
+          plain.saves.push(plain.draft)
+        }
+        :allow_replacing(_) => plain.file = "theirs"
+        :close => expect plain.file == plain.draft and plain.saves.is_empty()
+        :discard => expect was_asked and step is :discard
+      }
+    }
+
+    is_closed = requests.any(request => request is :close | :discard)
+    is_kept = was_asked and step is :keep and plain.safe_count == plain.change_count
+    expect plain.draft == editor.app.draft.text
+    expect editor.session.has_quit() == (is_closed or is_kept)
+    if editor.session.has_quit() { return }
   }
 }
