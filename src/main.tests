@@ -466,29 +466,66 @@ fn draft_after_restart() -> Text {
   read_file("novel.txt") else panic("it was just saved")
 }
 
-test "whatever fails while she writes, she gets back a draft with all that was called safe"
-    with scenarios {
-  scenarios.run(main, autostart: false, () => {
-    write_file("novel.txt", "!")
+// Why the journal is folded after a paste: that's long, or it comes after a long pause.
+table Fold | paste_size: Size | pause: Duration {
+  by_size  | 33_000           | 0s
+  by_age   | 3                | 5m
+}
 
-    // The paste is long enough to have the journal folded.
-    long = "z".repeat(33_000)
-    keys = ["a", "b", save, "c", "\x1b[200~{long}\x1b[201~", "\x7f"]
-    drafts = ["!", "a!", "ab!", "abc!", "abc{long}!", "abc{long[1..]}!"]
-
-    editor = open_editor("!")
-    var safe = 0
-    simulate(
-      () => for key in keys {
-        try_keys(editor, key)
-        safe = max(safe, safe_count(editor))
-      }
-    )
-
-    expect read_file("novel.txt") is "!" | "ab!"
-    expect drafts[safe..].has(draft_after_restart())
+test "both kinds of paste do have the journal folded" with scenarios {
+  fold = each(Fold.all)
+  while_writing(editor => {
+    press(editor, "a", "6 of 6 changes")
+    expect not screen(editor).contains("snapshot + 0")
+    scenarios.wait(fold.pause)
+    press(editor, "\x1b[200~{"z".repeat(fold.paste_size)}\x1b[201~", "snapshot + 0")
   })
 }
+
+// Presses six keys, of which those in `first..end` meet the faults. She then has to get back a
+// draft with all that was called safe.
+fn check_writing(fold: Fold, first: Size, end: Size) {
+  scenarios.run(main, autostart: false, () => {
+    write_file("novel.txt", "!")
+    pasted = "z".repeat(fold.paste_size)
+    keys = ["a", "b", save, "c", "\x1b[200~{pasted}\x1b[201~", "\x7f"]
+    drafts = ["!", "a!", "ab!", "abc!", "abc{pasted}!", "abc{pasted[1..]}!"]
+
+    var typist = Typist { editor: open_editor("!"), pause: fold.pause }
+    typist.press_each(keys[..first])
+    simulate(() => typist.press_each(keys[first..end]))
+
+    // The power is cut either now, or once she has written on top of what the fault left.
+    if end < keys.size and each(true, false) { typist.press_each(keys[end..]) }
+
+    expect read_file("novel.txt") is "!" | "ab!"
+    expect drafts[typist.safe..].has(draft_after_restart())
+  })
+}
+
+// She waits for `pause` before a paste. `safe` is the most changes that she has seen called safe.
+type Typist { editor: HostProcess, pause: Duration, safe: Int = 0 }
+
+fn Typist.press_each(edit self, keys: [Str]) {
+  for key in keys {
+    if key.starts_with("\x1b[200~") { scenarios.wait(@pause) }
+    try_keys(@editor, key)
+    @safe = max(@safe, safe_count(@editor))
+  }
+}
+
+test "whatever fails while she writes, she gets back a draft with all that was called safe"
+    with scenarios {
+  check_writing(:by_age, 0, 6)
+}
+
+// A long paste makes each run too costly for one test to have every fault, so three share the keys.
+test "the same with a long paste, as a journal is started and added to" with scenarios {
+  check_writing(:by_size, 0, 2)
+}
+
+test "the same with a long paste, around a save" with scenarios { check_writing(:by_size, 2, 4) }
+test "the same with a long paste, around its fold" with scenarios { check_writing(:by_size, 4, 6) }
 
 test "however a save fails, undoing and quitting doesn't lose the draft" with scenarios {
   while_writing(editor => {
