@@ -557,6 +557,84 @@ test "whatever fails during a recovery, nothing more is lost" with scenarios {
   })
 }
 
+const theirs = "One!\n\nTwo."
+const recovered = "No. One.\n\nTwo. Three."
+const merged = "One!\n\nTwo. Three."
+
+// Runs `scene` at the question that ends a review of a file that was changed elsewhere.
+fn at_the_question(choices: Str, scene: fn(HostProcess)) {
+  after_crash(() => {
+    write_file("novel.txt", theirs)
+    editor = open_editor("changed elsewhere since the journal began")
+    press(editor, "{choices}\r", "Carry on, and replace the file")
+    scene(editor)
+  })
+}
+
+test "whatever fails before she answers, both versions are left and she's asked again"
+    with scenarios {
+  after_crash(() => {
+    write_file("novel.txt", theirs)
+    simulate(() => {
+      editor = start_command("novel.txt", has_terminal: true)
+      for key in ["", left, "\r", save] { try_keys(editor, key) }
+    })
+
+    scenarios.power_loss()
+    press(open_editor("changed elsewhere since the journal began"), "\r", "leave out 2 paragraphs")
+    expect read_file("novel.txt") == theirs and journaled() == recovered
+  })
+}
+
+test "whatever fails as she answers, her answer never survives without her choices" with scenarios {
+  at_the_question(left, editor => {
+    simulate(() => try_keys(editor, replace_it))
+    is_choice_safe = safe_count(editor) == 1
+
+    scenarios.power_loss()
+    is_asked_again = screen(open_editor("Recovered")).contains("changed elsewhere")
+    expect read_file("novel.txt") == theirs
+    expect journaled() == if is_asked_again { recovered } else { merged }
+    expect not (is_choice_safe and is_asked_again)
+  })
+}
+
+test "whatever fails, an answer that changes no text loses none" with scenarios {
+  at_the_question("", editor => {
+    simulate(() => try_keys(editor, replace_it))
+    expect read_file("novel.txt") == theirs and draft_after_restart() == recovered
+  })
+}
+
+test "whatever fails as she answers, saves and quits at once, all that she chose is left"
+    with scenarios {
+  at_the_question(left, editor => {
+    simulate(() => try_keys(editor, "{replace_it}{save}{quit}"))
+    has_quit = editor.exit_code() == 0
+    is_choice_safe = safe_count(editor) == 1
+
+    scenarios.power_loss()
+    expect read_file("novel.txt") == merged or (read_file("novel.txt") == theirs and not has_quit)
+    if journaled() == recovered {
+      expect not is_choice_safe
+      _ = open_editor("changed elsewhere since the journal began")
+    } else {
+      expect draft_after_restart() == merged
+    }
+  })
+}
+
+test "her answer doesn't cover a version that came while the question was open" with scenarios {
+  at_the_question(left, editor => {
+    write_file("novel.txt", "Later.")
+    press(editor, replace_it, "1 of 1 change")
+    press(editor, save, "Nothing has been replaced")
+    scenarios.power_loss()
+    _ = open_editor("changed elsewhere since the journal began")
+    expect read_file("novel.txt") == "Later." and journaled() == merged
+  })
+}
+
 test "whatever fails, a file that was changed elsewhere isn't replaced without her answer"
     with scenarios {
   while_writing(editor => {
