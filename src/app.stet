@@ -164,6 +164,8 @@ pub fn App.accept_review(edit self) {
 // All of her choices are one change, so a crash leaves all or none of them, and one undo takes them
 // back.
 fn App.carry_on(edit self, review: Review) {
+  claim @draft.text == review.comparison.merged()
+
   merged = review.comparison.merged()
   if merged != @draft.text { @draft.replace_range(0, @draft.text.size, merged) }
   @draft.move_to(review.selected_end())

@@ -20,11 +20,13 @@ const undo = "\x1a"
 
 const journal_name = "novel.txt.recovery/journal"
 
-fn screen(editor: HostProcess) -> Text {
+fn frame_of(editor: HostProcess) -> tui.Frame {
   var pane = tui.Pane.new(80, 24, 0)
   _ = pane.push(editor.terminal_output().bytes)
-  pane.frame(0).text()
+  pane.frame(0)
 }
+
+fn screen(editor: HostProcess) -> Text { frame_of(editor).text() }
 
 // Types the keys, and waits for the screen to show the text.
 fn press(editor: HostProcess, keys: Str, expected: Str) {
@@ -194,6 +196,14 @@ test "after a power cut, she keeps either version of each paragraph and carries 
     expect read_file("novel.txt") == "One.\n\nTwo."
     finish(editor, " Four.{save}{quit}")
     expect read_file("novel.txt") == "One.\n\nTwo. Three. Four." and journaled() is none
+  })
+}
+
+test "the terminal shows the recovered words underlined" with scenarios {
+  after_crash(() => {
+    runs = frame_of(open_editor("Three.")).runs().flat_map(row => row)
+    underlined = runs.filter(run => run.style.underline and not run.text.is_blank())
+    expect underlined.map(run => run.text.trim()).join(" ") == "On disk Recovered No. Three."
   })
 }
 

@@ -13,20 +13,66 @@ pub type Review {
   scroll: Size = 0,
   height: Size = 0,
 } where selected < differences.size
+  // Every section that differs is listed, once and in order, and no other is.
+  claim lists_differences(@differences, @comparison.sections)
+
+spec fn lists_differences(listed: [Size], sections: [Section]) -> Bool {
+  (every i, section in sections { listed.has(i) == (section.in_file != section.in_draft) })
+    and (every i in listed { i < sections.size })
+    and (every k in 1..listed.size { listed[k - 1] < listed[k] })
+}
 
 // Returns none if there's nothing to choose. Each paragraph starts with the draft's version kept.
 pub fn Review.of(file: Str, draft: Str) -> Review? {
+  claim if result is some(review) {
+    review.comparison.sections.flat_map(section => section.in_file).join("\n") == file
+      and review.comparison.sections.flat_map(section => section.in_draft).join("\n") == draft
+  } else {
+    file == draft
+  }
+
   comparison = Comparison.new(file, draft)
   var differences = List<Size>()
   for index, section in comparison.sections {
+    invariant lists_differences(differences, comparison.sections[..index])
+
     if section.differs() { differences.push(index) }
   }
 
   if differences.is_empty() { none } else { Review { comparison, differences } }
 }
 
+// The choice that an event makes for a section that differs, if it makes one.
+spec fn choice_by(event: tui.Event, is_selected: Bool) -> Choice? {
+  match event {
+    :key(:left, :plain) if is_selected => Choice.file
+    :key(:right, :plain) if is_selected => Choice.draft
+    :key(:char('='), :plain) if is_selected => Choice.both
+    :key(:char('<'), :plain) => Choice.file
+    :key(:char('>'), :plain) => Choice.draft
+    else => none
+  }
+}
+
 // Returns false if the event means nothing here.
 pub fn Review.handle(edit self, event: tui.Event) -> Bool {
+  // A key makes just the choices that it stands for, and changes no text.
+  claim @comparison.sections.size == (old @comparison.sections).size
+  claim every i, was in old @comparison.sections {
+    made = if was.differs() {
+      choice_by(event, i == (old @differences)[old @selected])
+    } else {
+      none
+    }
+
+    @comparison.sections[i] == Section { ..was, choice: made else was.choice }
+  }
+
+  // Down passes over no difference.
+  claim if event is :key(:down, :plain) {
+    @selected == min(old @selected + 1, @differences.size - 1)
+  }
+
   :key(key, :plain) = event else return false
   current = @differences[@selected]
   match key {
@@ -50,7 +96,20 @@ pub fn Review.handle(edit self, event: tui.Event) -> Bool {
 fn Review.select(edit self, difference: Size) { (@selected, @scroll) = (difference, 0) }
 
 fn Review.choose_all(edit self, choice: Choice) {
-  for index in @differences { @comparison.choose(index, choice) }
+  claim @comparison.sections.size == (old @comparison.sections).size
+  claim every i, was in old @comparison.sections {
+    @comparison.sections[i] == if was.differs() { Section { ..was, choice } } else { was }
+  }
+
+  for at, index in @differences {
+    invariant @comparison.sections.size == (old @comparison.sections).size
+    invariant every i, was in old @comparison.sections {
+      @comparison.sections[i]
+        == if @differences[..at].has(i) { Section { ..was, choice } } else { was }
+    }
+
+    @comparison.choose(index, choice)
+  }
 }
 
 // Returns how many of the file's paragraphs her choices leave out.
@@ -73,6 +132,8 @@ data Row { file: Cell, draft: Cell, is_selected: Bool }
 
 // Draws the selected paragraph a little below the top, and as many others as fit around it.
 pub fn Review.draw(edit self, draft_title: Str, edit frame: tui.Frame) {
+  claim @comparison == old @comparison and @selected == old @selected
+
   width = max((frame.columns - 6) / 2, 1)
   @height = max(frame.rows - 1, 0)
   current = @differences[@selected]

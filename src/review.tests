@@ -50,6 +50,84 @@ test "a paragraph that's taller than the screen can be read to its end" {
   expect after_keys("{long}old", "{long}new", page_down.repeat(20)).1.text().contains("new")
 }
 
+// Returns the runs of the file's column and of the draft's that have such a style.
+fn styled(frame: tui.Frame, is_wanted: fn(tui.Style) -> Bool) -> (List<Text>, List<Text>) {
+  var in_file = List<Text>(), in_draft = List<Text>()
+  for row in frame.runs()[1..] {
+    divider = row.find_where(run => run.text.contains("│")) else continue
+    for at, run in row {
+      if not is_wanted(run.style) { continue }
+      if at < divider { in_file.push(run.text.trim()) } else { in_draft.push(run.text.trim()) }
+    }
+  }
+
+  (in_file, in_draft)
+}
+
+test "just the changed words are underlined, each on its own side" {
+  (_, frame) = after_keys("One.\nShe ran home.\nGone", "One.\nShe walked home.", each("", "<", "="))
+  expect styled(frame, style => style.underline) == (["ran", "Gone"], ["walked"])
+}
+
+test "a kept version is green, a dropped one is red, and an unchanged paragraph is neither" {
+  (file, draft) = ("Same.\nOld one.", "Same.\nNew one.")
+  (_, frame) = after_keys(file, draft, "")
+  expect styled(frame, style => style.color is :green) == ([], ["[x] keep", "New", "one."])
+  expect styled(frame, style => style.color is :red) == (["[ ]", "Old", "one."], [])
+
+  (_, swapped) = after_keys(file, draft, left)
+  expect styled(swapped, style => style.color is :green) == (["[x] keep", "Old", "one."], [])
+  expect styled(swapped, style => style.color is :red) == ([], ["[ ]", "New", "one."])
+
+  (_, both) = after_keys(file, draft, "=")
+  expect styled(both, style => style.reverse) == (["[x] keep"], ["[x] keep"])
+  expect styled(both, style => style.color is :red) == ([], [])
+}
+
+test "a difference that's only white space is still marked" {
+  (_, frame) = after_keys("a\nb", each("a \nb", "a\r\nb", "a\n\nb", "a\nb\n"), "")
+  expect frame.text().lines().any(row => row.starts_with("▌ [ ]") and row.contains("│ [x] keep"))
+}
+
+// Whether a paragraph differs, and if so what she presses there.
+table Fate   | keys: Str {
+  same       | ""
+  left_alone | ""
+  file_kept  | "\x1b[D"
+  draft_kept | "\x1b[D\x1b[C"
+  both_kept  | "="
+}
+
+type Fates = List<Fate> where it.size <= 12
+
+test "Down shows each paragraph that differs, highlighted, and she gets what she chose there" (
+  fates: Fates,
+) {
+  old_lines = List.filled_by(fates.size, n => "Part{n} of{n} is old")
+  new_lines = List.filled_by(
+    fates.size,
+    n => "Part{n} of{n} is {if fates[n] is :same { "old" } else { "new" }}",
+  )
+  (file, draft) = (old_lines.join("\n"), new_lines.join("\n"))
+  expect (Review.of(file, draft) is none) == (file == draft)
+  if file == draft { return }
+
+  var keys: Text = "", wanted = List<Text>()
+  for n, fate in fates {
+    if fate is :file_kept | :both_kept { wanted.push(old_lines[n]) }
+    if fate is not :file_kept { wanted.push(new_lines[n]) }
+    if fate is :same { continue }
+
+    (_, frame) = after_keys(file, draft, keys)
+    selected = frame.text().lines().find("▌ {old_lines[n].pad_end(25)} │ {new_lines[n]}")
+    expect selected is some(y)
+      and frame.runs()[y].filter(run => run.style.underline).map(run => run.text) == ["old", "new"]
+    keys += "{fate.keys}{down}"
+  }
+
+  expect after_keys(file, draft, keys).0.comparison.merged() == wanted.join("\n")
+}
+
 type Extent = Int where 0 <= it <= 12
 
 test "any keys work at any size" (
