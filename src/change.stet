@@ -16,6 +16,24 @@ pub spec fn after_all(text: [u8], changes: [Change]) -> [u8]? {
   spliced(before, last.at, last.removed, last.inserted.bytes)
 }
 
+// The text that a run of the editor began with, and each change since. The editor and the keeper
+// both have one, for proofs, and a count of changes means the same to both.
+pub spec data History { start: List<u8>, changes: List<Change> }
+
+pub spec fn History.followed_by(self, changes: [Change]) -> History {
+  History { start: @start, changes: @changes + changes }
+}
+
+// The draft as it was after `count` changes.
+pub spec fn History.draft_at(self, count: Int) -> [u8]? {
+  if 0 <= count <= @changes.size { after_all(@start, @changes[..count]) } else { none }
+}
+
+// Whether `text` is a draft that once existed, with at least the first `count` changes.
+pub spec fn History.had_since(self, count: Int, text: [u8]?) -> Bool {
+  text is not none and any n in count..=@changes.size { text == @draft_at(n) }
+}
+
 // Makes the change, and returns the one that undoes it.
 pub fn Change.apply_to(self, edit text: Text) -> Change {
   require @at + @removed <= text.size

@@ -68,12 +68,7 @@ fn Mailbox.report(edit self, take report: Report) {
 
 fn Mailbox.collect_reports(edit self) -> List<Report> { replace(edit @reports, []) }
 
-// `change_count` is how many changes it has been asked to record.
-pub type Keeper {
-  recorder: Recorder,
-  change_count: Size = 0,
-  pub readonly progress: Progress = Progress {},
-}
+pub type Keeper { recorder: Recorder, pub readonly progress: Progress = Progress {} }
 
 pub fn Keeper.new(take recorder: Recorder) -> Keeper { Keeper { recorder } }
 
@@ -112,10 +107,7 @@ fn Keeper.handle(edit self, request: Request) {
   claim before manuscript.save(_, _, _) { request is :save }
 
   match request {
-    :record(change) => {
-      @recorder.record(change)
-      @change_count += 1
-    }
+    :record(change) => @recorder.record(change)
     :save => Mail.report(@save())
     :allow_replacing(fingerprint) => @recorder.restart(fingerprint)
     :close => @close() catch e { log_kept_journal(e) }
@@ -130,7 +122,7 @@ fn Keeper.flush(edit self) {
   }
 
   @progress = Progress {
-    safe_count: @change_count,
+    safe_count: @recorder.safe_count,
     changes_since_snapshot: @recorder.changes_since_snapshot,
   }
 }

@@ -1,8 +1,10 @@
 // Keeps the journal on disk, in a folder beside the writer's file.
+part recorder_proofs
+
 import file_changes
 import io
-import ./change { Change, after_all, spliced }
-import ./journal { Recovered, Writer }
+import ./change { Change, History, after_all, spliced }
+import ./journal { Recovered, Writer, journal_of, text_in }
 import ./manuscript { Fingerprint }
 
 // The journal is folded once its changes take this much room, which is about 1,100 keys, or at the
@@ -37,6 +39,11 @@ pub type Leftover = nothing | damaged | recovered(Recovered)
 // Returns what an earlier run has left for this file.
 pub fn read(file: Path) -> Leftover {
   claim never uses files except [files.read]
+  claim if succeeds and result is :recovered(found) {
+    any io.read(path, _) returned bytes {
+      path == journal_for(file) and text_in(bytes) == found.text.bytes
+    }
+  }
 
   bytes = io.read(journal_for(file)) catch io.Error { reason: :missing, .. } { return :nothing }
 
@@ -60,31 +67,83 @@ fn OpenJournal.schedule_fold(edit self) {
 }
 
 // `text` is the draft as of the last change that was recorded, and `base` is the version of the
-// file that it began from. While `open` is none, the next write starts a new journal.
+// file that it began from. `safe_count` is how many of the changes would survive a power cut.
+// `durable` is the whole journal as of the last write that succeeded, or none if there has been
+// none since the start or a `clear`. While `open` is none, the next write starts a new journal.
 pub type Recorder {
   pub readonly file: Path,
   pub readonly text: Text,
   pub readonly base: Fingerprint,
   pub readonly is_behind: Bool = false,
+  pub readonly change_count: Size = 0,
+  pub readonly safe_count: Size = 0,
   pub readonly changes_since_snapshot: Size = 0,
+  pub readonly history: ProofOnly<History>,
+  pub readonly durable: ProofOnly<List<u8>?> = proof_only(none),
   open: OpenJournal? = none,
 }
+  claim @change_count == @history.changes.size and @history.draft_at(@change_count) == @text.bytes
+  claim @safe_count <= @change_count and (@is_behind or @safe_count == @change_count)
+
+  // What's on disk gives the draft with exactly the changes that are called safe.
+  claim if @durable is some(bytes) { text_in(bytes) == @history.draft_at(@safe_count) }
+
   // The journal's records always lead to the draft.
   claim if @open is some(open) {
     after_all([], open.writer.history) == @text.bytes and open.writer.base == @base
   }
 
+  claim if @open is some(open) {
+    open.writer.history.size >= 1
+      and @durable is some(bytes)
+      and bytes + open.unwritten == journal_of(@base, open.writer.history)
+  }
+
+  // Wherever a crash cuts the next write, she gets a draft that she had, with every safe change.
+  claim if @open is some(open) and @durable is some(bytes) {
+    survives_any_cut(@history, @safe_count, bytes, open.unwritten)
+  }
+
+  // Nothing more is called safe until the disk has taken it.
+  claim every method except [clear] {
+    if @safe_count != old @safe_count or @durable != old @durable {
+      @durable is some(bytes) and was_written(@file, old @durable, bytes)
+    }
+  }
+
+  claim every method except [record] { @history == old @history }
+
 // Nothing is written until there's a change.
 pub fn Recorder.new(file: Path, base: Fingerprint, text: Str) -> Recorder {
-  Recorder { file, text, base }
+  claim result.history == History { start: text.bytes, changes: [] }
+
+  Recorder { file, text, base, history: proof_only(History { start: text.bytes, changes: [] }) }
 }
 
 pub fn Recorder.record(edit self, change: Change) {
   claim spliced((old @text).bytes, change.at, change.removed, change.inserted.bytes) == @text.bytes
+  claim @history == (old @history).followed_by([change])
   claim @is_behind
 
   _ = change.apply_to(edit @text)
-  if edit @open is some(open) { open.unwritten.append(open.writer.add(change)) }
+  if edit @open is some(open) {
+    spec records = open.writer.history
+    added = open.writer.add(change)
+    proof one_more_record(
+      @history,
+      @safe_count,
+      @durable else [],
+      open.unwritten,
+      @base,
+      records,
+      change,
+      added,
+    )
+    open.unwritten.append(added)
+  }
+
+  @history = proof_only(@history.followed_by([change]))
+  @change_count += 1
   @changes_since_snapshot += 1
   @is_behind = true
 }
@@ -114,24 +173,37 @@ pub fn Recorder.flush(edit self) {
 
 // Returns false if there's no journal to append to, or it isn't the one that this wrote.
 fn Recorder.append(edit self) -> Bool {
+  claim before io.open_appender(path, _, _, _) { path == journal_for(old @file) }
+
   edit open = @open else return false
   var appender = io.open_appender(journal_for(@file), wait: 0s)
   if appender.size != open.writer.size - open.unwritten.size { return false }
   appender.add(open.unwritten)
   appender.sync()
+  proof a_whole_journal_is_replayed(@base, open.writer.history)
+  proof nothing_to_cut(@history, journal_of(@base, open.writer.history))
+  @durable = proof_only(journal_of(@base, open.writer.history))
   open.unwritten.clear()
+  @safe_count = @change_count
   true
 }
 
 // Replaces the journal with a snapshot. A crash leaves the old journal or the new one.
 fn Recorder.fold(edit self) {
+  claim before io.save(path, bytes, _) {
+    path == journal_for(old @file) and text_in(bytes) == (old @text).bytes
+  }
+
   (bytes, writer) = journal.start(@base, @text)
+  proof a_whole_journal_is_replayed(@base, writer.history)
+  proof nothing_to_cut(@history, bytes)
   io.make_private_folders(folder_for(@file))
   io.save(journal_for(@file), bytes)
   var open = OpenJournal { writer, fold_at_size: 0, fold_at_time: Clock.monotonic() }
   open.schedule_fold()
   @open = open
-  @changes_since_snapshot = 0
+  @durable = proof_only(bytes)
+  (@safe_count, @changes_since_snapshot) = (@change_count, 0)
 }
 
 pub fn Recorder.fold_if_due(edit self) {
@@ -147,6 +219,9 @@ pub fn Recorder.fold_if_due(edit self) {
 
 // Removes the journal, when the draft has been saved as `base` or is no longer wanted.
 pub fn Recorder.clear(edit self, base: Fingerprint) {
+  claim before io.remove(path, _) { path == journal_for(old @file) }
+
   (@open, @base, @is_behind, @changes_since_snapshot) = (none, base, false, 0)
+  (@durable, @safe_count) = (proof_only(none), @change_count)
   io.remove(journal_for(@file))
 }
