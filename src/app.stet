@@ -1,8 +1,10 @@
 // The state of the editor, and what the writer can do to it. Nothing here touches the terminal or
 // the disk: it makes requests for the keeper, and is given the keeper's reports.
+import extra/tui
+import ./change { Change }
 import ./draft { Draft }
 import ./journal { Recovered }
-import ./keeper { Progress, Report, Request }
+import ./keeper { Progress, Report, Request, changes_in }
 import ./manuscript { Manuscript }
 import ./page { Page }
 import ./review { Review }
@@ -32,20 +34,29 @@ pub type Mode =
 
 // `file_text` is the text of the version of the file that the draft may replace. `save_problem` is
 // why the last save failed, if it did. `ignored_size` is how many bytes of an earlier run's journal
-// were ignored with no review to say so. That's shown until she saves.
+// were ignored with no review to say so. That's shown until she saves. `sent` is the changes that
+// `collect_requests` has returned.
 pub type App {
   pub readonly name: Text,
-  pub draft: Draft,
+  pub readonly draft: Draft,
   pub page: Page = Page.new(),
   pub mode: Mode = :writing,
   pub readonly progress: Progress = Progress {},
   pub readonly save_problem: Text? = none,
   pub readonly ignored_size: Size = 0,
+  pub readonly sent: ProofOnly<List<Change>> = proof_only([]),
   file_text: Text,
   requests: List<Request> = [],
   pending_saves: Size = 0,
   quits_after_save: Bool = false,
 }
+  // No change is dropped, repeated or reordered on its way to the keeper.
+  claim @sent + changes_in(@requests) == @draft.collected
+  claim every method except [collect_requests] { @sent == old @sent }
+  claim every method { @draft.history.start == old @draft.history.start }
+
+  // Only the keeper says what's safe.
+  claim every method except [receive] { @progress == old @progress }
 
 pub fn App.new(name: Str, text: Str, ignored_size: Size = 0) -> App {
   App { name, draft: Draft.new(text), ignored_size, file_text: text }
@@ -72,23 +83,41 @@ pub fn App.is_safe(self) -> Bool {
   @progress.safe_count == @draft.change_count and @progress.problem is none
 }
 
+// Returns false if the event means nothing while she's writing.
+pub fn App.edit_draft(edit self, event: tui.Event) -> Bool { @page.handle(edit @draft, event) }
+
 // Returns what the keeper has to do, in order.
 pub fn App.collect_requests(edit self) -> List<Request> {
+  claim old @sent + changes_in(result) == @draft.history.changes and @sent == @draft.history.changes
+
   @record_changes()
+  @sent = proof_only(@draft.collected)
   replace(edit @requests, [])
 }
 
 fn App.record_changes(edit self) {
-  for change in @draft.collect_changes() { @requests.push(:record(change)) }
+  claim @draft.history == old @draft.history and @draft.collected == @draft.history.changes
+
+  changes = @draft.collect_changes()
+  for at, change in changes {
+    invariant changes_in(@requests) == changes_in(old @requests) + changes[..at]
+
+    @requests.push(:record(change))
+  }
 }
 
 // A request is about the draft as it is now, so it goes after the changes that led to that.
 fn App.request(edit self, take request: Request) {
+  proved require request is not :record(_)
+  claim @requests.last() == request and @sent + changes_in(@requests) == @draft.history.changes
+
   @record_changes()
   @requests.push(request)
 }
 
 pub fn App.receive(edit self, report: Report) {
+  claim @progress == if report is :progress(reported) { reported } else { old @progress }
+
   match report {
     :progress(progress) => @progress = progress
     :saved(text) => {

@@ -1,37 +1,48 @@
 // The text that's being written, with its cursor and its history.
 import unicode
-import ./change { Change, after_all }
+import ./change { Change, History }
 
-// `collected` is the text as of the last `collect_changes`, and `uncollected` is what has been done
-// to it since. `undos` and `redos` are stacks.
+// `collected` is the changes that `collect_changes` has returned, and `uncollected` is the rest of
+// the history. `undos` and `redos` are stacks.
 pub type Draft {
   pub readonly text: Text,
   pub readonly cursor: Size = 0,
   pub readonly word_count: Size,
   pub readonly change_count: Size = 0,
-  pub readonly collected: ProofOnly<List<u8>>,
+  pub readonly history: ProofOnly<History>,
+  pub readonly collected: ProofOnly<List<Change>> = proof_only([]),
   uncollected: List<Change> = [],
   undos: List<Change> = [],
   redos: List<Change> = [],
   is_in_word: Bool = false,
 }
-  // The text never changes without a record of it for the journal.
-  claim after_all(@collected, @uncollected) == @text.bytes
+  // The text never changes without a record of it for the journal, and each record is counted.
+  claim @change_count == @history.changes.size and @history.draft_at(@change_count) == @text.bytes
+  claim @collected + @uncollected == @history.changes
+
+  claim every method {
+    @history.start == old @history.start and (old @history.changes).is_prefix_of(@history.changes)
+  }
+
+  claim every method except [collect_changes] { @collected == old @collected }
 
 pub fn Draft.new(text: Str) -> Draft {
-  claim result.text == text and result.collected == text.bytes
+  claim result.text == text and result.history == History { start: text.bytes, changes: [] }
 
-  Draft { text, word_count: count_words(text.bytes), collected: proof_only(text.bytes) }
+  Draft {
+    text,
+    word_count: count_words(text.bytes),
+    history: proof_only(History { start: text.bytes, changes: [] }),
+  }
 }
 
 // Returns the changes that have been made since the last call.
 pub fn Draft.collect_changes(edit self) -> List<Change> {
-  claim after_all(old @collected, result) == @text.bytes
-  claim @text == old @text and @collected == @text.bytes
+  claim old @collected + result == @history.changes and @collected == @history.changes
+  claim @text == old @text and @history == old @history
 
-  changes = replace(edit @uncollected, [])
-  @collected = proof_only(@text.bytes)
-  changes
+  @collected = proof_only(@history.changes)
+  replace(edit @uncollected, [])
 }
 
 fn count_words(text: [u8]) -> Size { text.words().count() }
@@ -48,6 +59,7 @@ fn Draft.apply(edit self, take change: Change) -> Change {
   @cursor = change.at + change.inserted.size
   @word_count += words_around(@text, change.at, @cursor) - words_before
   @change_count += 1
+  @history = proof_only(@history.followed_by([change]))
   @uncollected.push(change)
   @is_in_word = false
   inverse

@@ -19,6 +19,10 @@ pub type Request =
   // Removes the journal, since the writer has said that she doesn't want the draft.
   | discard
 
+pub spec fn changes_in(requests: [Request]) -> [Change] {
+  requests.flat_map(request => if request is :record(change) { [change] } else { [] })
+}
+
 // `safe_count` is how many of this run's changes would survive a power cut. `problem` is why the
 // rest can't be written, if they can't.
 pub data Progress { safe_count: Size = 0, changes_since_snapshot: Size = 0, problem: Text? = none }

@@ -42,6 +42,8 @@ pub fn Page.draw(edit self, draft: Draft, edit frame: tui.Frame) {
 
 // Returns false if the event means nothing here.
 pub fn Page.handle(edit self, edit draft: Draft, event: tui.Event) -> Bool {
+  claim draft.collected == old draft.collected and draft.history.start == old draft.history.start
+
   goal_column = @goal_column.take()
   match event {
     :paste(text) => draft.insert(text.replace("\r\n", "\n").replace("\r", "\n"))

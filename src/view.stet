@@ -68,7 +68,7 @@ fn show_editor(edit app: App) {
 
   if is_ctrl('s') { app.save() }
   if wants_to_quit() { app.quit() }
-  ui.on_event(event => app.page.handle(edit app.draft, event))
+  ui.on_event(event => app.edit_draft(event))
 }
 
 fn show_safety(app: App) {
