@@ -42,11 +42,15 @@ pub type Mailbox {
   reports: List<Report> = [],
   is_stopping: Bool = false,
 }
+  claim every method except [send, collect_work] { @requests == old @requests }
+  claim every method except [report, collect_reports] { @reports == old @reports }
 
 const was_asked: tasks.Notify = tasks.Notify.new()
 pub const has_reported: tasks.Notify = tasks.Notify.new()
 
 fn Mailbox.send(edit self, take requests: List<Request>) {
+  claim @requests == old @requests + requests
+
   if requests.is_empty() { return }
   @requests.append(requests)
   was_asked.wake_all()
@@ -62,27 +66,38 @@ fn Mailbox.has_work(self) -> Bool { @is_stopping or not @requests.is_empty() }
 
 // Returns the requests that are waiting, and whether they're the last.
 fn Mailbox.collect_work(edit self) -> (List<Request>, Bool) {
+  claim result.0 == old @requests and @requests == []
+
   (replace(edit @requests, []), @is_stopping)
 }
 
 fn Mailbox.report(edit self, take report: Report) {
+  claim @reports == old @reports + [report]
+
   @reports.push(report)
   has_reported.wake_all()
 }
 
-fn Mailbox.collect_reports(edit self) -> List<Report> { replace(edit @reports, []) }
+fn Mailbox.collect_reports(edit self) -> List<Report> {
+  claim result == old @reports and @reports == []
 
-pub type Keeper { recorder: Recorder, pub readonly progress: Progress = Progress {} }
+  replace(edit @reports, [])
+}
+
+pub type Keeper { pub readonly recorder: Recorder, pub readonly progress: Progress = Progress {} }
+  claim @progress.safe_count <= @recorder.safe_count
 
 pub fn Keeper.new(take recorder: Recorder) -> Keeper { Keeper { recorder } }
 
 // For a draft that was recovered. Its journal is written afresh before anything is shown, since the
 // run that crashed may not have synced the last records, and a power cut could still take them.
 pub fn Keeper.resume(take recorder: Recorder) -> Keeper {
+  claim result.recorder.history == recorder.history and result.recorder.base == recorder.base
+
   var keeper = Keeper { recorder }
   keeper.recorder.restart(keeper.recorder.base)
   keeper.flush()
-  Mail.report(:progress(keeper.progress))
+  keeper.report(:progress(keeper.progress))
   keeper
 }
 
@@ -91,13 +106,36 @@ pub fn Keeper.run(edit self) {
   loop {
     patience = if @recorder.is_behind { retry_interval } else { forever }
     _ = was_asked.wait_until(patience, () => Mail.has_work())
-    (requests, is_last) = Mail.collect_work()
-    for request in requests { @handle(request) }
+    is_last = @handle_mail()
     @flush()
-    Mail.report(:progress(@progress))
+    @report(:progress(@progress))
     if is_last or tasks.is_canceled() { return }
     @fold_if_due()
   }
+}
+
+fn Keeper.report(self, take report: Report) {
+  // The editor is never told that more is safe than is.
+  proved require if report is :progress(progress) { progress.safe_count <= @recorder.safe_count }
+
+  Mail.report(report)
+}
+
+// Handles the requests that are waiting, and returns whether they were the last.
+fn Keeper.handle_mail(edit self) -> Bool {
+  // Every change that it's sent is recorded, once and in order.
+  claim Mail.collect_work.calls.size == 1
+  claim last Mail.collect_work returned work
+    and @recorder.history == (old @recorder.history).followed_by(changes_in(work.0))
+
+  (requests, is_last) = Mail.collect_work()
+  for at, request in requests {
+    invariant @recorder.history == (old @recorder.history).followed_by(changes_in(requests[..at]))
+
+    @handle(request)
+  }
+
+  is_last
 }
 
 fn Keeper.handle(edit self, request: Request) {
@@ -108,11 +146,26 @@ fn Keeper.handle(edit self, request: Request) {
       or last manuscript.confirm(cleared.file, cleared.text) returned true
   }
 
-  claim before manuscript.save(_, _, _) { request is :save }
+  claim before manuscript.save(path, expected, text) {
+    request is :save
+      and path == old @recorder.file
+      and expected == old @recorder.base
+      and text == old @recorder.text
+  }
+
+  // The version that a save may replace is one that she has allowed, or that a save has written.
+  claim @recorder.base == old @recorder.base
+    or (request is :allow_replacing(allowed) and @recorder.base == allowed)
+    or (last manuscript.save returned :saved(file) and @recorder.base == file.fingerprint())
+
+  claim @recorder.history == (old @recorder.history).followed_by(changes_in([request]))
 
   match request {
     :record(change) => @recorder.record(change)
-    :save => Mail.report(@save())
+    :save => {
+      outcome = @save()
+      @report(outcome)
+    }
     :allow_replacing(fingerprint) => @recorder.restart(fingerprint)
     :close => @close() catch e { log_kept_journal(e) }
     :discard => @discard() catch e { log_kept_journal(e) }
@@ -135,7 +188,7 @@ fn Keeper.fold_if_due(edit self) {
   if @recorder.is_behind { return }
   @recorder.fold_if_due()
   @progress.changes_since_snapshot = @recorder.changes_since_snapshot
-  Mail.report(:progress(@progress))
+  @report(:progress(@progress))
 }
 
 fn Keeper.save(edit self) -> Report {

@@ -28,6 +28,14 @@ claim never uses files except [
 claim never uses manuscript.save except [Keeper.handle]
 claim never uses Recorder.clear except [Keeper.handle]
 
+// Nothing goes around the functions that are proved to carry the changes and their count.
+claim never uses Mail.send except [update]
+claim never uses App.collect_requests except [update]
+claim never uses App.receive except [update]
+claim never uses Mail.collect_work except [Keeper.handle_mail]
+claim never uses Recorder.record except [Keeper.handle_mail]
+claim never uses Mail.report except [Keeper.report]
+
 // Edits FILE, and keeps a journal from which unsaved work is recovered after a crash.
 data Options { file: cli.File }
 
@@ -40,6 +48,16 @@ type Failure { message: LogLine }
 
 // Runs one pass of the view, and carries the mail between the editor and the keeper.
 fn update(edit app: App) {
+  // After each pass, the keeper has been sent exactly the changes that she has made.
+  claim Mail.send.calls.size == 1 and app.sent == app.draft.history.changes
+  claim last Mail.send(requests) returned _
+    and old app.sent + keeper.changes_in(requests) == app.sent
+  claim app.draft.history.start == old app.draft.history.start
+
+  claim before App.receive(_, report) {
+    last Mail.collect_reports returned reports and reports.has(report)
+  }
+
   for report in Mail.collect_reports() { app.receive(report) }
   view.show(edit app)
   Mail.send(app.collect_requests())
@@ -93,6 +111,21 @@ fn run_with_keeper(take app: App, initial: Keeper) {
 
 // Returns the editor and its keeper, as they are at the start.
 fn open(path: Path) -> (App, Keeper) {
+  // Both begin from the same draft, with no changes.
+  claim if succeeds {
+    result.0.draft.history == result.1.recorder.history
+      and result.0.draft.change_count == 0
+      and result.0.progress.safe_count == 0
+  }
+
+  // A recovery writes nothing but the draft that it found, against the same version of the file.
+  claim never uses Keeper.handle
+  claim before Recorder.fold(folded) {
+    any recorder.read(_) returned :recovered(found) {
+      folded.text == found.text and folded.base == found.base
+    }
+  }
+
   file = manuscript.read(path) catch e { fail Failure { message: "can't read {e}" } }
   leftover = recorder.read(path) catch e { fail Failure { message: "can't read {e}" } }
   if leftover is :damaged {

@@ -112,6 +112,7 @@ pub type Recorder {
   }
 
   claim every method except [record] { @history == old @history }
+  claim every method except [restart, clear] { @base == old @base }
 
 // Nothing is written until there's a change.
 pub fn Recorder.new(file: Path, base: Fingerprint, text: Str) -> Recorder {
