@@ -149,6 +149,10 @@ pub fn App.save(edit self) {
 
 // Her answer to `:asking_to_replace`.
 pub fn App.replace_file(edit self) {
+  claim before App.allow_replacing(_, allowed) {
+    (old @mode) is :asking_to_replace(asked) and allowed == asked
+  }
+
   :asking_to_replace(file) = @mode else return
   @allow_replacing(file)
   @save()
@@ -169,6 +173,8 @@ pub fn App.compare_with_file(edit self) {
 }
 
 fn App.allow_replacing(edit self, file: Manuscript) {
+  claim @requests.last() == :allow_replacing(file.fingerprint())
+
   @request(:allow_replacing(file.fingerprint()))
   @file_text = file.text()
   @save_problem = none
@@ -185,6 +191,10 @@ pub fn App.finish_review(edit self) {
 
 // Her answer to `:asking_to_accept`.
 pub fn App.accept_review(edit self) {
+  claim before App.allow_replacing(_, allowed) {
+    (old @mode) is :asking_to_accept(asked) and allowed == asked.file
+  }
+
   :asking_to_accept(comparing) = copy @mode else return
   @carry_on(comparing.review)
   @allow_replacing(comparing.file)

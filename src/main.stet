@@ -27,6 +27,7 @@ claim never uses files except [
 
 claim never uses manuscript.save except [Keeper.handle]
 claim never uses Recorder.clear except [Keeper.handle]
+claim never uses App.allow_replacing except [App.replace_file, App.accept_review]
 
 // Nothing goes around the functions that are proved to carry the changes and their count.
 claim never uses Mail.send except [update]
@@ -56,6 +57,16 @@ fn update(edit app: App) {
 
   claim before App.receive(_, report) {
     last Mail.collect_reports returned reports and reports.has(report)
+  }
+
+  // Only her own key saves, gives up a draft or lets it replace another version of the file.
+  claim before App.request(_, request) {
+    match request {
+      :save => view.is_ctrl('s') returned true or view.answer('r') returned true
+      :discard => view.answer('d') returned true
+      :allow_replacing(_) => view.answer('r') returned true
+      :record(_) | :close => true
+    }
   }
 
   for report in Mail.collect_reports() { app.receive(report) }

@@ -104,6 +104,31 @@ test "quitting with unsaved work asks what to do with it" with scenarios {
   })
 }
 
+test "she can go back from that question, and can reach it from a comparison" with scenarios {
+  while_writing(editor => {
+    write_file("novel.txt", "day")
+    press(editor, save, "Nothing has been replaced")
+    press(editor, "{compare}{left}{quit}", "Discard it")
+    press(editor, "\x03!", "6 of 6 changes")
+    expect read_file("novel.txt") == "day" and journaled() == "Dark !night"
+  })
+}
+
+test "a change that's made elsewhere during a slow save is noticed" with scenarios {
+  while_writing(editor => {
+    copies = scenarios.count_files_containing("Dark night")
+    set_disk_fault(:slow(1s))
+    editor.type_text(save)
+
+    // By now the save has read the file, and written the copy that's to take its place.
+    scenarios.wait_for(1m, () => scenarios.count_files_containing("Dark night") > copies)
+    write_file("novel.txt", "day")
+    set_disk_fault(:ok)
+    press(editor, "", "Nothing has been replaced")
+    expect read_file("novel.txt") == "day" and journaled() == "Dark night"
+  })
+}
+
 test "a save asks before it replaces a file that was changed elsewhere" with scenarios {
   while_writing(editor => {
     write_file("novel.txt", "day")

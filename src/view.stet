@@ -142,6 +142,8 @@ fn goes_back() -> Bool {
 }
 
 fn ask_to_quit(edit app: App) {
+  claim before App.keep_and_quit(kept) { kept.progress.safe_count == kept.draft.change_count }
+
   ask("Quit", "Your draft isn't saved in {app.name}.", () => {
     if answer('s', "Save it") { app.save_and_quit() }
     if app.is_safe() and answer('k', "Keep it in the journal for next time") { app.keep_and_quit() }
