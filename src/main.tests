@@ -419,7 +419,7 @@ fn Model.act(edit self, action: Action) {
     (:asked_to_quit, :quit_and_keep) => @stage = :ended
     (:asked_to_quit, :quit_and_discard) => (@stage, @has_journal) = (:ended, false)
     (:asked_to_replace(version), :replace) => {
-      @agreed = version
+      (@agreed, @has_journal) = (version, true)
       @save(:writing)
     }
     (_, :go_back) => @stage = :writing
@@ -452,8 +452,7 @@ fn Model.reopen(edit self) -> HostProcess {
   editor
 }
 
-test "whatever she does, the file and the journal hold what a plain model says" (actions: Actions)
-    with scenarios {
+fn check_against_model(actions: [Action]) {
   scenarios.run(main, autostart: false, () => {
     var model = Model {}
     write_file("novel.txt", model.file)
@@ -474,6 +473,15 @@ test "whatever she does, the file and the journal hold what a plain model says" 
       if model.stage is :ended { editor = model.reopen() }
     }
   })
+}
+
+test "whatever she does, the file and the journal hold what a plain model says" (actions: Actions)
+    with scenarios {
+  check_against_model(actions)
+}
+
+test "her answer starts a journal, even if the save is then refused again" with scenarios {
+  check_against_model([:save, :change_elsewhere, :save, :change_elsewhere, :replace, :cut_power])
 }
 
 // The rest of these tests are run again with a kill, a power cut or a disk error at each file
@@ -566,12 +574,25 @@ test "however a save fails, undoing and quitting doesn't lose the draft" with sc
   while_writing(editor => {
     // A save that fails after its rename has changed the file, and the editor can't know.
     simulate(only: [:error], () => try_keys(editor, save))
+    scenarios.wait(1m)  // The simulation may have paused the whole editor for some seconds.
     press(editor, undo, "6 of 6 changes")
     finish(
       editor,
       if screen(editor).contains("no unsaved changes") { quit } else { "{quit}{keep}" },
     )
     expect draft_after_restart() == "night"
+  })
+}
+
+test "whatever fails as she quits, only Ctrl-D can lose the draft" with scenarios {
+  key = each(save, keep, discard)
+  while_writing(editor => {
+    press(editor, quit, "Your draft isn't saved")
+    simulate(() => try_keys(editor, key))
+    expect read_file("novel.txt") == "night"
+      or (read_file("novel.txt") == "Dark night" and key == save)
+    draft = draft_after_restart()
+    expect draft == "Dark night" or (draft == "night" and key == discard)
   })
 }
 
