@@ -181,6 +181,14 @@ fn App.allow_replacing(edit self, file: Manuscript) {
 }
 
 pub fn App.finish_review(edit self) {
+  claim if (old @mode) is :comparing(was) {
+    if was.is_changed_elsewhere {
+      @mode == :asking_to_accept(was) and @draft.text == old @draft.text
+    } else {
+      @draft.text == was.review.comparison.merged()
+    }
+  }
+
   :comparing(comparing) = @mode else return
   if comparing.is_changed_elsewhere {
     @mode = :asking_to_accept(comparing)
@@ -191,6 +199,7 @@ pub fn App.finish_review(edit self) {
 
 // Her answer to `:asking_to_accept`.
 pub fn App.accept_review(edit self) {
+  claim if (old @mode) is :asking_to_accept(was) { @draft.text == was.review.comparison.merged() }
   claim before App.allow_replacing(_, allowed) {
     (old @mode) is :asking_to_accept(asked) and allowed == asked.file
   }
