@@ -84,8 +84,6 @@ fn add_crs(text: [u8]) -> List<u8> {
   var out = List<u8>()
   out.reserve(text.size)
   for at, byte in text {
-    invariant out == with_crs(text[..at])
-
     if byte == '\n' and text.get(at - 1) != '\r' { out.push('\r') }
     out.push(byte)
   }
@@ -100,8 +98,6 @@ fn remove_crs(bytes: [u8]) -> List<u8> {
   var out = List<u8>()
   out.reserve(bytes.size)
   for at, byte in bytes {
-    invariant out == without_crs(bytes[..at])
-
     if byte == '\n' and bytes.get(at - 1) == '\r' and bytes.get(at - 2) != '\r' { _ = out.pop() }
     out.push(byte)
   }

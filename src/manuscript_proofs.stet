@@ -59,9 +59,6 @@ spec fn without_crs(bytes: [u8]) -> [u8] {
 
 pub proof fn saving_twice_writes_the_same(file: [u8], text: [u8]) {
   claim encoded(encoded(file, text), text) == encoded(file, text)
-
-  mark_leaves_line_breaks(text)
-  mark_leaves_line_breaks(with_crs(text))
 }
 
 // A draft's own CR before an LF, or its own mark, may be taken for the file's (see NOTES.md).
@@ -78,19 +75,11 @@ pub proof fn what_is_saved_reads_back(file: [u8], text: [u8]) {
 pub proof fn an_unedited_file_keeps_its_bytes(file: [u8]) {
   claim encoded(file, decoded(file)) == file
 
-  if is_marked(file) {
-    prove file == byte_order_mark.bytes + file[3..]
-    mark_leaves_line_breaks(file[3..])
-  }
-
   if is_crlf(file) { removed_crs_go_back(without_mark(file)) }
 }
 
 proof fn mark_leaves_line_breaks(body: [u8]) {
   claim is_crlf(byte_order_mark.bytes + body) == is_crlf(body)
-
-  marked = byte_order_mark.bytes + body
-  prove every i in 0..body.size { body[i] == marked[i + 3] }
 }
 
 proof fn added_crs_come_off(text: [u8]) {

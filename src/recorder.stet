@@ -197,7 +197,6 @@ fn Recorder.fold(edit self) {
 
   (bytes, writer) = journal.start(@base, @text)
   proof a_whole_journal_is_replayed(@base, writer.history)
-  proof nothing_to_cut(@history, bytes)
   io.make_private_folders(folder_for(@file))
   io.save(journal_for(@file), bytes)
   var open = OpenJournal { writer, fold_at_size: 0, fold_at_time: Clock.monotonic() }

@@ -65,20 +65,16 @@ proof fn one_more_record(
 
   (later, count) = (history.followed_by([change]), history.changes.size)
   prove every n in 0..=count { later.draft_at(n) == history.draft_at(n) }
-  prove later.draft_at(count) == after_all([], records)
   prove later.draft_at(count + 1) == after_all([], records + [change])
   prove every cut in 0..=unwritten.size + added.size {
     later.had_since(safe_count, text_in(durable + (unwritten + added)[..cut]))
   } by {
     on_disk = durable + (unwritten + added)[..cut]
     if cut <= unwritten.size {
-      prove on_disk == durable + unwritten[..cut]
       prove history.had_since(safe_count, text_in(on_disk))
     } else if cut < unwritten.size + added.size {
-      prove on_disk == journal_of(base, records + [change])[..durable.size + cut]
       journal.half_a_record_is_ignored(base, records, change, durable.size + cut)
     } else {
-      prove on_disk == journal_of(base, records + [change])
       a_whole_journal_is_replayed(base, records + [change])
     }
   }

@@ -101,15 +101,7 @@ fn Review.choose_all(edit self, choice: Choice) {
     @comparison.sections[i] == if was.differs() { Section { ..was, choice } } else { was }
   }
 
-  for at, index in @differences {
-    invariant @comparison.sections.size == (old @comparison.sections).size
-    invariant every i, was in old @comparison.sections {
-      @comparison.sections[i]
-        == if @differences[..at].has(i) { Section { ..was, choice } } else { was }
-    }
-
-    @comparison.choose(index, choice)
-  }
+  for index in @differences { @comparison.choose(index, choice) }
 }
 
 // Returns how many of the file's paragraphs her choices leave out.
