@@ -11,7 +11,7 @@
 3. If my file was changed elsewhere, nothing in it is replaced until I've said so.
 4. A crash while I'm recovering loses nothing more.
 5. A review shows me every paragraph that differs, and I get exactly the versions that I chose.
-6. My file only changes when I save, and a crash leaves the old file or the new one, never a part. What's saved reads back as my draft, and saving it again writes the same bytes.
+6. My file only changes when I save, and a crash leaves the old file or the new one, never a part. What's saved reads back as my draft (but see the last question above), and saving it again writes the same bytes.
 
 ## Other rules
 - A review starts with the recovered version of every paragraph kept. Finishing it is one change, which Ctrl-Z takes back.
