@@ -26,9 +26,15 @@ pub fn read(path: Path) -> Manuscript { Manuscript { snapshot: file_changes.snap
 
 pub spec fn Manuscript.contents(self) -> [u8] { @snapshot.bytes else [] }
 
-pub fn Manuscript.fingerprint(self) -> Fingerprint { fingerprint_of(@snapshot) }
+pub fn Manuscript.fingerprint(self) -> Fingerprint {
+  claim result == fingerprint_of(@snapshot)
+
+  fingerprint_of(@snapshot)
+}
 
 fn fingerprint_of(snapshot: file_changes.Snapshot) -> Fingerprint {
+  claim if snapshot.bytes is some(bytes) { result == sha256.sha256(bytes) }
+
   if snapshot.bytes is some(bytes) { sha256.sha256(bytes) } else { [0; 32] }
 }
 
@@ -157,7 +163,8 @@ pub fn confirm(path: Path, text: Str) -> Bool {
 // Makes what the file holds durable, since whoever wrote it may not have.
 pub fn sync(path: Path) {
   claim never uses files except [io.sync, io.sync_parent]
+  claim if succeeds { io.sync(path) returned _ and io.sync_parent(path) returned _ }
 
-  io.sync(path) catch io.Error { reason: :missing, .. } { return }
+  io.sync(path)  // This does nothing if the file is missing.
   io.sync_parent(path)
 }

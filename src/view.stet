@@ -28,7 +28,11 @@ pub fn show(edit app: App) {
   if app.mode is :finished { ui.quit() }
 }
 
-fn is_ctrl(letter: Char) -> Bool { ui.is_pressed(:char(letter), mods: :ctrl) }
+fn is_ctrl(letter: Char) -> Bool {
+  claim if result { ui.is_pressed(:char(letter), mods: :ctrl) returned true }
+
+  ui.is_pressed(:char(letter), mods: :ctrl)
+}
 
 fn wants_to_quit() -> Bool { is_ctrl('q') or is_ctrl('c') }
 
@@ -132,6 +136,8 @@ fn ask(title: Str, question: Str, answers: fn()) {
 }
 
 fn answer(letter: Char, meaning: Str) -> Bool {
+  claim if result { is_ctrl(letter) returned true }
+
   ui.text("Ctrl-{letter.upper_ascii()}  {meaning}")
   is_ctrl(letter)
 }
