@@ -343,6 +343,17 @@ test "that report stays while she types, and goes with the journal when she save
   })
 }
 
+test "leaving a review for later keeps what follows damage in the journal" with scenarios {
+  after_crash(() => {
+    var damaged = scenarios.read_file_bytes(journal_name) else panic("there's a journal")
+    damaged[damaged.size - 145] ^= 1
+    write_file(journal_name, damaged)
+    finish(open_editor("ignored (145 bytes)"), quit)
+    expect scenarios.read_file_bytes(journal_name) == damaged
+    _ = open_editor("ignored (145 bytes)")
+  })
+}
+
 test "a journal that can't be read is left alone" with scenarios {
   after_crash(() => {
     write_file(journal_name, "drafts journal 2, from a later version")
