@@ -354,6 +354,41 @@ test "leaving a review for later keeps what follows damage in the journal" with 
   })
 }
 
+// How far from its end the journal of `after_crash` can be damaged and still have its snapshot.
+type Distance = Int where 1 <= it <= 290
+type Damage = cut_off | wrong_byte | junk_after
+type Exit = quit | hang_up | kill | cut_power
+
+test "however a journal is damaged and its review is left, the next start finds just the same" (
+  damage: Damage,
+  distance: Distance,
+  exit: Exit,
+) with scenarios {
+  after_crash(() => {
+    var damaged = scenarios.read_file_bytes(journal_name) else panic("there's a journal")
+    match damage {
+      :cut_off => damaged.truncate(damaged.size - distance)
+      :wrong_byte => damaged[damaged.size - distance] ^= 1
+      :junk_after => damaged.grow_by(distance, 0)
+    }
+
+    write_file(journal_name, damaged)
+    editor = open_editor("Recovered")
+    first_screen = screen(editor)
+    press(editor, left, "▌ [x] keep")
+    match exit {
+      :quit => editor.type_text(quit)
+      :hang_up => editor.signal(:hup)
+      :kill => editor.signal(:kill)
+      :cut_power => scenarios.power_loss()
+    }
+
+    expect editor.wait_for_exit(3s) is not none
+    expect scenarios.read_file_bytes(journal_name) == damaged
+    expect screen(open_editor("Recovered")) == first_screen
+  })
+}
+
 test "a journal that can't be read is left alone" with scenarios {
   after_crash(() => {
     write_file(journal_name, "drafts journal 2, from a later version")
