@@ -22,8 +22,7 @@
 - If the journal can't be written, typing goes on, the screen says so, and it's tried again every second. If it's still behind at the end, the exit code is 1.
 - Quitting with no unsaved changes leaves any journal if the file no longer has the draft, as after a change elsewhere or a save that failed late. The next start then has a review.
 - A signal or a closed terminal leaves unsaved work in the journal.
-- Damage in the middle of a journal ends the replay there, and the review says how many bytes were ignored. Those bytes aren't kept, so a review that starts again doesn't mention them.
-- If bytes were ignored and there's no review, the editor says so until the next save. That journal stays as it is, even through a quit, until the first change or save.
+- Damage in the middle of a journal ends the replay there, and the review says how many bytes were ignored. If there's no review, the editor says so until the next save. That journal stays as it is, even through a quit or a crash, until the first change, save or Ctrl-R, or a Ctrl-D.
 - If a journal's snapshot can't be read, the editor leaves it alone and doesn't start.
 - A second editor on the same file is refused. Two names for one file, as with a link, have a journal each.
 - A file that isn't UTF-8 is refused, unless there's a draft to recover for it.

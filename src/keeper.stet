@@ -89,13 +89,11 @@ pub type Keeper { pub readonly recorder: Recorder, pub readonly progress: Progre
 
 pub fn Keeper.new(take recorder: Recorder) -> Keeper { Keeper { recorder } }
 
-// For a draft that was recovered. Its journal is written afresh before anything is shown, since the
-// run that crashed may not have synced the last records, and a power cut could still take them.
+// For a draft that was recovered. Its journal is made durable before anything is shown.
 pub fn Keeper.resume(take recorder: Recorder) -> Keeper {
   claim result.recorder.history == recorder.history and result.recorder.base == recorder.base
 
   var keeper = Keeper { recorder }
-  keeper.recorder.restart(keeper.recorder.base)
   keeper.flush()
   keeper.report(:progress(keeper.progress))
   keeper

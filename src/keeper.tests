@@ -36,7 +36,7 @@ fn ask(batch: [Request]) -> (Progress, List<Report>) {
 }
 
 fn journaled() -> Text? {
-  :recovered(found) = recorder.read(novel) else return none
+  :recovered(found, _) = recorder.read(novel) else return none
   found.text
 }
 

@@ -22,6 +22,7 @@ claim never uses files except [
   recorder.tidy,
   Recorder.append,
   Recorder.fold,
+  Recorder.put_back,
   Recorder.clear,
 ]
 
@@ -129,11 +130,12 @@ fn open(path: Path) -> (App, Keeper) {
       and result.0.progress.safe_count == 0
   }
 
-  // A recovery writes nothing but the draft that it found, against the same version of the file.
+  // A recovery writes nothing but the very journal that it found.
   claim never uses Keeper.handle
-  claim before Recorder.fold(folded) {
-    any recorder.read(_) returned :recovered(found) {
-      folded.text == found.text and folded.base == found.base
+  claim Recorder.append never called and Recorder.fold never called
+  claim before Recorder.put_back(resumed) {
+    any recorder.read(_) returned :recovered(found, bytes) {
+      resumed.inherited == bytes and resumed.text == found.text and resumed.base == found.base
     }
   }
 
@@ -146,8 +148,9 @@ fn open(path: Path) -> (App, Keeper) {
     }
   }
 
-  if leftover is :recovered(found) and App.recovering(path.display(), file, found) is some(app) {
-    return (app, Keeper.resume(Recorder.new(path, found.base, found.text)))
+  if leftover is :recovered(found, bytes)
+      and App.recovering(path.display(), file, found) is some(app) {
+    return (app, Keeper.resume(Recorder.resume(path, found, bytes)))
   }
 
   if not file.is_utf8() {
@@ -155,7 +158,7 @@ fn open(path: Path) -> (App, Keeper) {
   }
 
   text = file.text()
-  ignored_size = if leftover is :recovered(found) { found.ignored_size } else { 0 }
+  ignored_size = if leftover is :recovered(found, _) { found.ignored_size } else { 0 }
   app = App.new(path.display(), text, ignored_size)
   (app, Keeper.new(Recorder.new(path, file.fingerprint(), text)))
 }

@@ -34,22 +34,22 @@ pub fn tidy(file: Path) {
   } catch _ {}
 }
 
-pub type Leftover = nothing | damaged | recovered(Recovered)
+// A journal that can be recovered comes with its bytes.
+pub type Leftover = nothing | damaged | recovered(Recovered, List<u8>)
 
 // Returns what an earlier run has left for this file.
 pub fn read(file: Path) -> Leftover {
   claim never uses files except [files.read]
-  claim if succeeds and result is :recovered(found) {
-    any io.read(path, _) returned bytes {
-      path == journal_for(file) and text_in(bytes) == found.text.bytes
-    }
+  claim if succeeds and result is :recovered(found, bytes) {
+    text_in(bytes) == found.text.bytes
+      and any io.read(path, _) returned on_disk { path == journal_for(file) and on_disk == bytes }
   }
 
   bytes = io.read(journal_for(file)) catch io.Error { reason: :missing, .. } { return :nothing }
 
   // `append` creates an empty journal if somebody has deleted the real one.
   if bytes.is_empty() { return :nothing }
-  if journal.recover(bytes) is some(found) { :recovered(found) } else { :damaged }
+  if journal.recover(bytes) is some(found) { :recovered(found, bytes) } else { :damaged }
 }
 
 // A journal that can be appended to. `unwritten` is the end of what `writer` has produced, which
@@ -70,6 +70,7 @@ fn OpenJournal.schedule_fold(edit self) {
 // file that it began from. `safe_count` is how many of the changes would survive a power cut.
 // `durable` is the whole journal as of the last write that succeeded, or none if there has been
 // none since the start or a `clear`. While `open` is none, the next write starts a new journal.
+// `inherited` is an earlier run's journal, with any damage, until the draft or its base changes.
 pub type Recorder {
   pub readonly file: Path,
   pub readonly text: Text,
@@ -80,6 +81,7 @@ pub type Recorder {
   pub readonly changes_since_snapshot: Size = 0,
   pub readonly history: ProofOnly<History>,
   pub readonly durable: ProofOnly<List<u8>?> = proof_only(none),
+  pub readonly inherited: List<u8>? = none,
   open: OpenJournal? = none,
 }
   claim @change_count == @history.changes.size and @history.draft_at(@change_count) == @text.bytes
@@ -87,6 +89,9 @@ pub type Recorder {
 
   // What's on disk gives the draft with exactly the changes that are called safe.
   claim if @durable is some(bytes) { text_in(bytes) == @history.draft_at(@safe_count) }
+  claim if @inherited is some(bytes) {
+    text_in(bytes) == @text.bytes and @change_count == 0 and @open is none
+  }
 
   // The journal's records always lead to the draft.
   claim if @open is some(open) {
@@ -121,6 +126,16 @@ pub fn Recorder.new(file: Path, base: Fingerprint, text: Str) -> Recorder {
   Recorder { file, text, base, history: proof_only(History { start: text.bytes, changes: [] }) }
 }
 
+// For a draft that was recovered from `bytes`. The first flush writes those again, since the run
+// that crashed may not have synced the last records, and a power cut could still take them.
+pub fn Recorder.resume(file: Path, found: Recovered, bytes: [u8]) -> Recorder {
+  proved require text_in(bytes) == found.text.bytes
+  claim result.history == History { start: found.text.bytes, changes: [] }
+  claim result.base == found.base and result.inherited == bytes
+
+  Recorder { ..Recorder.new(file, found.base, found.text), is_behind: true, inherited: copy bytes }
+}
+
 pub fn Recorder.record(edit self, change: Change) {
   claim spliced((old @text).bytes, change.at, change.removed, change.inserted.bytes) == @text.bytes
   claim @history == (old @history).followed_by([change])
@@ -146,12 +161,12 @@ pub fn Recorder.record(edit self, change: Change) {
   @history = proof_only(@history.followed_by([change]))
   @change_count += 1
   @changes_since_snapshot += 1
-  @is_behind = true
+  (@inherited, @is_behind) = (none, true)
 }
 
 // Has the next flush start a new journal, for this version of the file.
 pub fn Recorder.restart(edit self, base: Fingerprint) {
-  (@open, @base, @is_behind) = (none, base, true)
+  (@open, @inherited, @base, @is_behind) = (none, none, base, true)
 }
 
 // Makes everything that has been recorded durable.
@@ -162,14 +177,27 @@ pub fn Recorder.flush(edit self) {
 
   if not @is_behind { return }
 
-  // After a failed write or sync, the end of the journal can't be trusted, so it's never added to.
-  has_appended = @append() catch _ { false }
-  if not has_appended {
+  if @inherited is not none {
+    @put_back()
+  } else if not (@append() catch _ { false }) {
+    // After a failed write or sync, the journal's end can't be trusted, so it's never added to.
     @open = none
     @fold()
   }
 
   @is_behind = false
+}
+
+// Writes the inherited journal as it was found. A snapshot would drop whatever follows damage.
+fn Recorder.put_back(edit self) {
+  claim before io.save(path, bytes, _) {
+    path == journal_for(old @file) and old @inherited == bytes
+  }
+
+  bytes = @inherited else panic("there's a journal to put back")
+  io.make_private_folders(folder_for(@file))
+  io.save(journal_for(@file), bytes)
+  @durable = proof_only(bytes)
 }
 
 // Returns false if there's no journal to append to, or it isn't the one that this wrote.
@@ -191,6 +219,7 @@ fn Recorder.append(edit self) -> Bool {
 
 // Replaces the journal with a snapshot. A crash leaves the old journal or the new one.
 fn Recorder.fold(edit self) {
+  proved require @inherited is none
   claim before io.save(path, bytes, _) {
     path == journal_for(old @file) and text_in(bytes) == (old @text).bytes
   }
@@ -222,6 +251,6 @@ pub fn Recorder.clear(edit self, base: Fingerprint) {
   claim before io.remove(path, _) { path == journal_for(old @file) }
 
   (@open, @base, @is_behind, @changes_since_snapshot) = (none, base, false, 0)
-  (@durable, @safe_count) = (proof_only(none), @change_count)
+  (@inherited, @durable, @safe_count) = (none, proof_only(none), @change_count)
   io.remove(journal_for(@file))
 }

@@ -15,7 +15,7 @@ fn Recorder.write(edit self, inserted: Str) {
 
 // Returns the text that would be recovered, and how many changes follow the snapshot.
 fn on_disk() -> (Text, Size)? {
-  :recovered(found) = read(novel) else return none
+  :recovered(found, _) = read(novel) else return none
   (found.text, found.change_count)
 }
 
