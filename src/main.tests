@@ -190,6 +190,14 @@ test "a signal leaves the draft in the journal" with scenarios {
   })
 }
 
+test "Ctrl-K keeps the draft even if the journal was deleted since her last key" with scenarios {
+  while_writing(editor => {
+    scenarios.remove_file(journal_name)
+    finish(editor, "{quit}{keep}")
+    expect journaled() == "Dark night"
+  })
+}
+
 test "a second editor is kept out" with scenarios {
   while_writing(editor => {
     second = start_command("novel.txt", has_terminal: true)
