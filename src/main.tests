@@ -1,4 +1,5 @@
 // These tests run the real main on a simulated machine, with a terminal of 80 by 24.
+import io
 import extra/tui
 import server/scenarios {
   HostProcess, becomes_true, main_host, read_file, run_command, set_disk_fault, start_command,
@@ -394,6 +395,42 @@ test "however a journal is damaged and its review is left, the next start finds 
     expect editor.wait_for_exit(3s) is not none
     expect scenarios.read_file_bytes(journal_name) == damaged
     expect screen(open_editor("Recovered")) == first_screen
+  })
+}
+
+// What something else may do to the journal while the editor is open.
+type Mishap = deleted | folder_deleted | cut_short
+
+fn Mishap.happen(self) {
+  match self {
+    :deleted => scenarios.remove_file(journal_name)
+    :folder_deleted => main_host().run_function(() => {
+      io.remove_tree("novel.txt.recovery") catch e { panic("{e}") }
+    })
+    :cut_short => write_file(journal_name, "drafts")
+  }
+}
+
+test "whatever becomes of the journal, she leaves with the draft in it or is told" with scenarios {
+  (mishap, is_in_review, is_full) = (each(Mishap.all), each(true, false), each(true, false))
+  after_crash(() => {
+    editor = open_editor("Recovered")
+    if not is_in_review { press(editor, "{left}\r", "1 of 1 change") }
+    draft = journaled()
+
+    mishap.happen()
+    if is_full { set_disk_fault(:full) }
+    editor.type_text(if is_in_review { quit } else { "{quit}{keep}" })
+    expect editor.wait_for_exit(3s) == if is_full { 1 } else { 0 }
+    if is_full { set_disk_fault(:ok) } else { expect journaled() == draft }
+  })
+}
+
+test "a signal also leaves the draft in the journal, whatever had become of that" with scenarios {
+  while_writing(editor => {
+    each(Mishap.all).happen()
+    editor.signal(each(:term, :hup))
+    expect editor.wait_for_exit(3s) is not none and journaled() == "Dark night"
   })
 }
 
