@@ -20,6 +20,7 @@
 - "Changed elsewhere" goes by the file's contents, and includes a file that was deleted or created. A change in the instant between a save's last check and its rename can't be seen.
 - Every answer to a question is Esc or a Ctrl key, so that typing on can't answer one. Other keys are ignored while it's open.
 - If the journal can't be written, typing goes on, the screen says so, and it's tried again every second. If it's still behind at the end, the exit code is 1.
+- A journal that's deleted or cut short while the editor is open is written again at the next change, save or exit. A crash before then loses it.
 - Quitting with no unsaved changes leaves any journal if the file no longer has the draft, as after a change elsewhere or a save that failed late. The next start then has a review.
 - A signal or a closed terminal leaves unsaved work in the journal.
 - Damage in the middle of a journal ends the replay there, and the review says how many bytes were ignored. If there's no review, the editor says so until the next save. That journal stays as it is, even through a quit or a crash, until the first change, save or Ctrl-R, or a Ctrl-D.

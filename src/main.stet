@@ -119,6 +119,10 @@ fn run_with_keeper(take app: App, initial: Keeper) {
       message: "the journal lacks the last {lost} of this run's changes, because it couldn't be written",
     }
   }
+
+  if progress.problem is some(problem) {
+    fail Failure { message: "the journal couldn't be written: {problem}" }
+  }
 }
 
 // Returns the editor and its keeper, as they are at the start.

@@ -169,14 +169,15 @@ pub fn Recorder.restart(edit self, base: Fingerprint) {
   (@open, @inherited, @base, @is_behind) = (none, none, base, true)
 }
 
-// Makes everything that has been recorded durable.
+// Makes everything that has been recorded durable, and writes the journal again if it has gone.
 pub fn Recorder.flush(edit self) {
   claim @text == old @text
   claim if old @is_behind and not @is_behind { io.Appender.sync returned _ or io.save returned _ }
   claim if succeeds { not @is_behind }
 
-  if not @is_behind { return }
+  if not @is_behind and @is_in_place() { return }
 
+  @is_behind = true
   if @inherited is not none {
     @put_back()
   } else if not (@append() catch _ { false }) {
@@ -186,6 +187,12 @@ pub fn Recorder.flush(edit self) {
   }
 
   @is_behind = false
+}
+
+// Whether the journal is still as long as it was written, if there should be one.
+fn Recorder.is_in_place(self) -> Bool {
+  size = @inherited?.size else @open?.writer.size else return true
+  (io.stat(journal_for(@file)) catch _ { none })?.size == size
 }
 
 // Writes the inherited journal as it was found. A snapshot would drop whatever follows damage.
