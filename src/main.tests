@@ -434,6 +434,14 @@ test "a signal also leaves the draft in the journal, whatever had become of that
   })
 }
 
+test "a second editor is still kept out once a deleted folder has been made again" with scenarios {
+  while_writing(editor => {
+    Mishap.folder_deleted.happen()
+    press(editor, "red ", "9 of 9 changes")
+    expect start_command("novel.txt", has_terminal: true).wait_for_exit(3s) == 1
+  })
+}
+
 test "a journal that can't be read is left alone" with scenarios {
   after_crash(() => {
     write_file(journal_name, "drafts journal 2, from a later version")
