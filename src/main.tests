@@ -442,6 +442,54 @@ test "a second editor is still kept out once a deleted folder has been made agai
   })
 }
 
+// Runs `scene` with the first editor and a second, which got in while the folder was gone.
+fn with_two_editors(scene: fn(HostProcess, HostProcess)) {
+  while_writing(first => {
+    Mishap.folder_deleted.happen()
+    scene(first, open_editor("no unsaved changes"))
+  })
+}
+
+test "whatever one editor does, it leaves alone a journal that another wrote" with scenarios {
+  keys = each<Text>("red ", save, "{save}red ", "{quit}{keep}", "{quit}{discard}", "{undo}{quit}")
+  with_two_editors((first, second) => {
+    press(second, "Last ", "5 of 5 changes")
+    match each<Exit?>(none, :quit, :kill) {
+      some(:quit) => finish(second, "{quit}{keep}")
+      some(_) => second.signal(:kill)
+      none => {}
+    }
+
+    scenarios.wait(200ms)
+    first.type_text(keys)
+    scenarios.wait(3s)
+    expect journaled() == "Last night"
+    if keys.ends_with("red ") { expect screen(first).contains("Can't write the journal") }
+    if keys.ends_with(keep) { expect first.exit_code() == 1 }
+  })
+}
+
+test "when two editors type at once, only one is told that it's safe" with scenarios {
+  with_two_editors((first, second) => {
+    first.type_text("red ")
+    press(second, "Last ", "5 of 5 changes")
+    press(first, "", "5 of 9 changes safely written. Can't write the journal")
+    expect journaled() == "Last night"
+
+    finish(second, "{quit}{discard}")
+    press(first, "", "9 of 9 changes")
+    expect journaled() == "Dark red night"
+  })
+}
+
+test "an editor that quits leaves another's lock alone" with scenarios {
+  with_two_editors((first, _) => {
+    first.type_text("{quit}{discard}")
+    expect first.wait_for_exit(3s) is not none
+    expect start_command("novel.txt", has_terminal: true).wait_for_exit(3s) == 1
+  })
+}
+
 test "a journal that can't be read is left alone" with scenarios {
   after_crash(() => {
     write_file(journal_name, "drafts journal 2, from a later version")
