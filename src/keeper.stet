@@ -172,7 +172,7 @@ fn Keeper.handle(edit self, request: Request) {
 
 fn Keeper.flush(edit self) {
   @recorder.flush() catch e {
-    @progress.problem = "{e.reason}"
+    @progress.problem = if e.reason is :busy { "another window has taken it" } else { "{e.reason}" }
     return
   }
 

@@ -92,8 +92,9 @@ fn run_on_screen(edit app: App) {
 
 // The keeper is never canceled, so it writes the last changes even after a signal or a failure of
 // the terminal.
-fn run_with_keeper(take app: App, initial: Keeper) {
-  (screen_failure, progress) = tasks.all(
+fn run_with_keeper(take app: App, take keeper: Keeper) {
+  screen_failure = tasks.cancel_when_with(
+    edit keeper,
     () => {
       failure: Failure? = {
         run_on_screen(edit app)
@@ -102,31 +103,29 @@ fn run_with_keeper(take app: App, initial: Keeper) {
         e
       }
 
+      // Returning would cancel the keeper, so this waits until the keeper's end cancels it instead.
       Mail.stop()
+      while not tasks.is_canceled() { _ = tasks.sleep(forever) }
       failure
     },
-    () => {
-      var keeper = copy initial
-      keeper.run()
-      keeper.progress
-    },
+    (edit running) => running.run(),
   )
 
   if screen_failure is some(failure) { fail failure }
-  lost = app.draft.change_count - progress.safe_count
+  lost = app.draft.change_count - keeper.progress.safe_count
   if lost > 0 {
     fail Failure {
       message: "the journal lacks the last {lost} of this run's changes, because it couldn't be written",
     }
   }
 
-  if progress.problem is some(problem) {
+  if keeper.progress.problem is some(problem) {
     fail Failure { message: "the journal couldn't be written: {problem}" }
   }
 }
 
 // Returns the editor and its keeper, as they are at the start.
-fn open(path: Path) -> (App, Keeper) {
+fn open(path: Path, take lock: io.Lock) -> (App, Keeper) {
   // Both begin from the same draft, with no changes.
   claim if succeeds {
     result.0.draft.history == result.1.recorder.history
@@ -154,7 +153,7 @@ fn open(path: Path) -> (App, Keeper) {
 
   if leftover is :recovered(found, bytes)
       and App.recovering(path.display(), file, found) is some(app) {
-    return (app, Keeper.resume(Recorder.resume(path, found, bytes)))
+    return (app, Keeper.resume(Recorder.resume(path, lock, found, bytes)))
   }
 
   if not file.is_utf8() {
@@ -164,17 +163,17 @@ fn open(path: Path) -> (App, Keeper) {
   text = file.text()
   ignored_size = if leftover is :recovered(found, _) { found.ignored_size } else { 0 }
   app = App.new(path.display(), text, ignored_size)
-  (app, Keeper.new(Recorder.new(path, file.fingerprint(), text)))
+  (app, Keeper.new(Recorder.new(path, lock, file.fingerprint(), text)))
 }
 
-fn edit_file(path: Path) {
-  (app, keeper) = open(path)
+fn edit_file(path: Path, take lock: io.Lock) {
+  (app, keeper) = open(path, lock)
   run_with_keeper(app, keeper)
 }
 
 fn run(file: cli.File) {
   path = file.path()
-  _lock = recorder.lock(path, "{file.setting().parent_folder()}") catch e {
+  lock = recorder.lock(path, "{file.setting().parent_folder()}") catch e {
     if e.reason is :busy {
       fail Failure { message: "{path.display()} is open in another window" }
     }
@@ -182,7 +181,7 @@ fn run(file: cli.File) {
     fail Failure { message: "can't keep a journal: {e}" }
   }
 
-  edit_file(path) catch failure {
+  edit_file(path, lock) catch failure {
     recorder.tidy(path)
     fail failure
   }

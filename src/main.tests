@@ -191,6 +191,16 @@ test "a signal leaves the draft in the journal" with scenarios {
   })
 }
 
+test "after a signal, it waits for a slow disk to take the last changes" with scenarios {
+  while_writing(editor => {
+    set_disk_fault(:slow(10s))
+    press(editor, "red ", "5 of 9 changes")
+    editor.signal(each(:term, :hup))
+    expect editor.wait_for_exit(10m) is not none and journaled() == "Dark red night"
+    set_disk_fault(:ok)
+  })
+}
+
 test "Ctrl-K keeps the draft even if the journal was deleted since her last key" with scenarios {
   while_writing(editor => {
     scenarios.remove_file(journal_name)

@@ -2,6 +2,7 @@
 part recorder_proofs
 
 import file_changes
+import file_details
 import io
 import ./change { Change, History, after_all, spliced }
 import ./journal { Recovered, Writer, journal_of, text_in }
@@ -20,15 +21,21 @@ pub fn journal_for(file: Path) -> Path { "{folder_for(file)}/journal" }
 pub fn lock(file: Path, parent: Path) -> io.Lock {
   // The next line would create a folder whose name was mistyped.
   if not io.exists(parent) { fail io.error(parent, :missing) }
+  lock_folder(file)
+}
+
+fn lock_folder(file: Path) -> io.Lock {
   io.make_private_folders(folder_for(file))
   io.lock("{folder_for(file)}/", wait: 0s)
 }
 
-// Removes the folder, unless it holds a journal. One that can't be removed does no harm.
+// Removes the folder, unless it holds a journal or another editor has it. One that can't be removed
+// does no harm.
 pub fn tidy(file: Path) {
-  claim never uses files except [file_changes.remove_temps, io.remove_folder_if_empty]
+  claim never uses files except [io.lock, file_changes.remove_temps, io.remove_folder_if_empty]
 
   {
+    _lock = io.lock("{folder_for(file)}/", wait: 0s)
     _ = file_changes.remove_temps(folder_for(file))
     _ = io.remove_folder_if_empty(folder_for(file))
   } catch _ {}
@@ -83,6 +90,7 @@ pub type Recorder {
   pub readonly durable: ProofOnly<List<u8>?> = proof_only(none),
   pub readonly inherited: List<u8>? = none,
   open: OpenJournal? = none,
+  lock: io.Lock,
 }
   claim @change_count == @history.changes.size and @history.draft_at(@change_count) == @text.bytes
   claim @safe_count <= @change_count and (@is_behind or @safe_count == @change_count)
@@ -120,20 +128,30 @@ pub type Recorder {
   claim every method except [restart, clear] { @base == old @base }
 
 // Nothing is written until there's a change.
-pub fn Recorder.new(file: Path, base: Fingerprint, text: Str) -> Recorder {
+pub fn Recorder.new(file: Path, take lock: io.Lock, base: Fingerprint, text: Str) -> Recorder {
   claim result.history == History { start: text.bytes, changes: [] }
 
-  Recorder { file, text, base, history: proof_only(History { start: text.bytes, changes: [] }) }
+  Recorder {
+    file,
+    lock,
+    text,
+    base,
+    history: proof_only(History { start: text.bytes, changes: [] }),
+  }
 }
 
 // For a draft that was recovered from `bytes`. The first flush writes those again, since the run
 // that crashed may not have synced the last records, and a power cut could still take them.
-pub fn Recorder.resume(file: Path, found: Recovered, bytes: [u8]) -> Recorder {
+pub fn Recorder.resume(file: Path, take lock: io.Lock, found: Recovered, bytes: [u8]) -> Recorder {
   proved require text_in(bytes) == found.text.bytes
   claim result.history == History { start: found.text.bytes, changes: [] }
   claim result.base == found.base and result.inherited == bytes
 
-  Recorder { ..Recorder.new(file, found.base, found.text), is_behind: true, inherited: copy bytes }
+  Recorder {
+    ..Recorder.new(file, lock, found.base, found.text),
+    is_behind: true,
+    inherited: copy bytes,
+  }
 }
 
 pub fn Recorder.record(edit self, change: Change) {
@@ -192,7 +210,23 @@ pub fn Recorder.flush(edit self) {
 // Whether the journal is still as long as it was written, if there should be one.
 fn Recorder.is_in_place(self) -> Bool {
   size = @inherited?.size else @open?.writer.size else return true
-  (io.stat(journal_for(@file)) catch _ { none })?.size == size
+  (@has_lock() and io.stat(journal_for(@file))?.size == size) catch _ { false }
+}
+
+// The lock is on the folder, so it's lost if that's deleted, and another editor can then start.
+fn Recorder.has_lock(self) -> Bool {
+  folder = file_details.metadata(folder_for(@file), follow: true) else return false
+  locked = file_details.metadata_of(@lock.file)
+  (folder.device, folder.inode) == (locked.device, locked.inode)
+}
+
+// Takes the lock again if it was lost. Fails with :busy if another editor has it, or has left a
+// journal there meanwhile.
+fn Recorder.keep_lock(edit self) {
+  if @has_lock() { return }
+  new_lock = lock_folder(@file)
+  if io.exists(journal_for(@file)) { fail io.error(journal_for(@file), :busy) }
+  @lock = new_lock
 }
 
 // Writes the inherited journal as it was found. A snapshot would drop whatever follows damage.
@@ -202,7 +236,7 @@ fn Recorder.put_back(edit self) {
   }
 
   bytes = @inherited else panic("there's a journal to put back")
-  io.make_private_folders(folder_for(@file))
+  @keep_lock()
   io.save(journal_for(@file), bytes)
   @durable = proof_only(bytes)
 }
@@ -211,6 +245,7 @@ fn Recorder.put_back(edit self) {
 fn Recorder.append(edit self) -> Bool {
   claim before io.open_appender(path, _, _, _) { path == journal_for(old @file) }
 
+  if not @has_lock() { return false }
   edit open = @open else return false
   var appender = io.open_appender(journal_for(@file), wait: 0s)
   if appender.size != open.writer.size - open.unwritten.size { return false }
@@ -233,7 +268,7 @@ fn Recorder.fold(edit self) {
 
   (bytes, writer) = journal.start(@base, @text)
   proof a_whole_journal_is_replayed(@base, writer.history)
-  io.make_private_folders(folder_for(@file))
+  @keep_lock()
   io.save(journal_for(@file), bytes)
   var open = OpenJournal { writer, fold_at_size: 0, fold_at_time: Clock.monotonic() }
   open.schedule_fold()
@@ -259,5 +294,5 @@ pub fn Recorder.clear(edit self, base: Fingerprint) {
 
   (@open, @base, @is_behind, @changes_since_snapshot) = (none, base, false, 0)
   (@inherited, @durable, @safe_count) = (none, proof_only(none), @change_count)
-  io.remove(journal_for(@file))
+  if @has_lock() { io.remove(journal_for(@file)) }
 }
