@@ -518,7 +518,7 @@ test "a file that isn't text is refused" with scenarios {
 
 test "a mistyped folder isn't created" with scenarios {
   scenarios.run(main, autostart: false, () => {
-    expect run_command("boks/novel.txt", has_terminal: true).exit_code == 1
+    expect run_command(each("boks/novel.txt", "boks/"), has_terminal: true).exit_code == 1
     expect not main_host().edit_disk(disk => disk.is_folder("boks"))
   })
 }
