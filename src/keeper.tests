@@ -15,7 +15,7 @@ fn with_keeper(scene: fn()) {
       Mail.stop()
     },
     () => {
-      var keeper = Keeper.new(Recorder.new(novel, recorder.lock(novel, "."), base, "a"))
+      var keeper = Keeper.new(Recorder.new(novel, recorder.lock(novel), base, "a"))
       keeper.run()
     },
   )

@@ -173,7 +173,7 @@ fn edit_file(path: Path, take lock: io.Lock) {
 
 fn run(file: cli.File) {
   path = file.path()
-  lock = recorder.lock(path, "{file.setting().parent_folder()}") catch e {
+  lock = recorder.lock(path) catch e {
     if e.reason is :busy {
       fail Failure { message: "{path.display()} is open in another window" }
     }

@@ -16,11 +16,10 @@ const fold_age = 5m
 fn folder_for(file: Path) -> Path { "{file}.recovery" }
 pub fn journal_for(file: Path) -> Path { "{folder_for(file)}/journal" }
 
-// Keeps other editors away from this file's journal. Fails with :busy if one has it. `parent` is
-// the folder that the file is in.
-pub fn lock(file: Path, parent: Path) -> io.Lock {
-  // The next line would create a folder whose name was mistyped.
-  if not io.exists(parent) { fail io.error(parent, :missing) }
+// Keeps other editors away from this file's journal. Fails with :busy if one has it.
+pub fn lock(file: Path) -> io.Lock {
+  // This fails if a folder above was mistyped, which `lock_folder` would create.
+  file_details.make_folder(folder_for(file), 0o700) catch io.Error { reason: :exists, .. } {}
   lock_folder(file)
 }
 

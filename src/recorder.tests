@@ -21,7 +21,7 @@ fn on_disk() -> (Text, Size)? {
 
 // Returns a recorder whose journal is a snapshot of "ab" and a change that makes it "abc".
 fn started() -> Recorder {
-  var recorder = Recorder.new(novel, lock(novel, "."), base, "a")
+  var recorder = Recorder.new(novel, lock(novel), base, "a")
   recorder.write("b")
   recorder.write("c")
   recorder
@@ -48,7 +48,7 @@ test "the journal is folded when its snapshot is old" {
 }
 
 test "with no room for a snapshot, changes are still appended" {
-  var recorder = Recorder.new(novel, lock(novel, "."), base, "a".repeat(50_000))
+  var recorder = Recorder.new(novel, lock(novel), base, "a".repeat(50_000))
   recorder.write("b")
   Fs.free_bytes = 10_000
   _ = tasks.sleep(fold_age)
