@@ -1,4 +1,5 @@
 // These tests run the real main on a simulated machine, with a terminal of 80 by 24.
+import file_details
 import io
 import extra/tui
 import server/scenarios {
@@ -497,6 +498,32 @@ test "an editor that quits leaves another's lock alone" with scenarios {
     first.type_text("{quit}{discard}")
     expect first.wait_for_exit(3s) is not none
     expect start_command("novel.txt", has_terminal: true).wait_for_exit(3s) == 1
+  })
+}
+
+// Makes latest.txt a link to novel.txt, and desk.txt a link to that.
+fn make_links() {
+  main_host()
+    .run_function(
+      () => {
+        file_details.make_symlink("novel.txt", "latest.txt")
+        file_details.make_symlink("latest.txt", "desk.txt")
+      } catch e {
+        panic("{e}")
+      }
+    )
+}
+
+fn open_by_name(name: Str, expected: Str) -> HostProcess {
+  editor = start_command(name, has_terminal: true)
+  press(editor, "", expected)
+  editor
+}
+
+test "a draft is recovered when its file is opened through a link" with scenarios {
+  after_crash(() => {
+    make_links()
+    _ = open_by_name("latest.txt", "Two. Three.")
   })
 }
 
