@@ -527,6 +527,24 @@ test "a draft is recovered when its file is opened through a link" with scenario
   })
 }
 
+const names: List<Text> = ["novel.txt", "./novel.txt", "latest.txt", "desk.txt"]
+
+test "all of a file's names share one lock and one journal, even before it exists" with scenarios {
+  (name, other_name, old_text) = (each(names), each(names), each("night", ""))
+  scenarios.run(main, autostart: false, () => {
+    if old_text != "" { write_file("novel.txt", old_text) }
+    make_links()
+    press(open_by_name(name, "no unsaved changes"), "Dark ", "5 of 5 changes")
+    expect start_command(other_name, has_terminal: true).wait_for_exit(3s) == 1
+
+    scenarios.power_loss()
+    editor = open_by_name(other_name, "Recovered")
+    expect screen(editor).contains(other_name)
+    finish(editor, "\r{save}{quit}")
+    expect read_file("novel.txt") == "Dark {old_text}" and journaled() is none
+  })
+}
+
 test "a journal that can't be read is left alone" with scenarios {
   after_crash(() => {
     write_file(journal_name, "drafts journal 2, from a later version")
