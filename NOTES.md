@@ -26,7 +26,7 @@
 - Damage in the middle of a journal ends the replay there, and the review says how many bytes were ignored. If there's no review, the editor says so until the next save. That journal stays as it is, even through a quit or a crash, until the first change, save or Ctrl-R, or a Ctrl-D.
 - If a journal's snapshot can't be read, the editor leaves it alone and doesn't start.
 - A second editor on the same file is refused. It can only get in while the journal's folder is deleted. The first then leaves the second's journal alone, and says that it can't write its own. It can still save.
-- Two names for one file, as with a link, have a journal each.
+- A symbolic link is followed once, at the start, and the journal is beside the file that it leads to. If there's already a journal beside the link, that run uses it instead.
 - A file that isn't UTF-8 is refused, unless there's a draft to recover for it.
 - A byte-order mark is kept, and so are CR LF line breaks. In a file that mixes them with LF, each CR shows as `?`, and so do two or more before one LF. Once a save leaves only CR LF in the file, new line breaks are CR LF too.
 - A paragraph of over 16 KB has a short row on the screen about every 16 KB.

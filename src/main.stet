@@ -125,7 +125,7 @@ fn run_with_keeper(take app: App, take keeper: Keeper) {
 }
 
 // Returns the editor and its keeper, as they are at the start.
-fn open(path: Path, take lock: io.Lock) -> (App, Keeper) {
+fn open(name: Str, path: Path, take lock: io.Lock) -> (App, Keeper) {
   // Both begin from the same draft, with no changes.
   claim if succeeds {
     result.0.draft.history == result.1.recorder.history
@@ -151,8 +151,7 @@ fn open(path: Path, take lock: io.Lock) -> (App, Keeper) {
     }
   }
 
-  if leftover is :recovered(found, bytes)
-      and App.recovering(path.display(), file, found) is some(app) {
+  if leftover is :recovered(found, bytes) and App.recovering(name, file, found) is some(app) {
     return (app, Keeper.resume(Recorder.resume(path, lock, found, bytes)))
   }
 
@@ -162,17 +161,18 @@ fn open(path: Path, take lock: io.Lock) -> (App, Keeper) {
 
   text = file.text()
   ignored_size = if leftover is :recovered(found, _) { found.ignored_size } else { 0 }
-  app = App.new(path.display(), text, ignored_size)
+  app = App.new(name, text, ignored_size)
   (app, Keeper.new(Recorder.new(path, lock, file.fingerprint(), text)))
 }
 
-fn edit_file(path: Path, take lock: io.Lock) {
-  (app, keeper) = open(path, lock)
+fn edit_file(name: Str, path: Path, take lock: io.Lock) {
+  (app, keeper) = open(name, path, lock)
   run_with_keeper(app, keeper)
 }
 
 fn run(file: cli.File) {
-  path = file.path()
+  name = file.path().display()
+  path = recorder.file_named(file.path()) catch e { fail Failure { message: "can't read {e}" } }
   lock = recorder.lock(path) catch e {
     if e.reason is :busy {
       fail Failure { message: "{path.display()} is open in another window" }
@@ -181,7 +181,7 @@ fn run(file: cli.File) {
     fail Failure { message: "can't keep a journal: {e}" }
   }
 
-  edit_file(path, lock) catch failure {
+  edit_file(name, path, lock) catch failure {
     recorder.tidy(path)
     fail failure
   }

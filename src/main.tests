@@ -545,6 +545,18 @@ test "all of a file's names share one lock and one journal, even before it exist
   })
 }
 
+test "a journal that's beside a link is still recovered" with scenarios {
+  after_crash(() => {
+    make_links()
+    main_host().run_function(() => {
+      io.rename("novel.txt.recovery", "latest.txt.recovery") catch e { panic("{e}") }
+    })
+
+    finish(open_by_name("latest.txt", "Recovered"), "\r{save}{quit}")
+    expect read_file("novel.txt") == recovered
+  })
+}
+
 test "a journal that can't be read is left alone" with scenarios {
   after_crash(() => {
     write_file(journal_name, "drafts journal 2, from a later version")

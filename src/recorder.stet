@@ -16,6 +16,12 @@ const fold_age = 5m
 fn folder_for(file: Path) -> Path { "{file}.recovery" }
 pub fn journal_for(file: Path) -> Path { "{folder_for(file)}/journal" }
 
+// Returns the file that a link leads to, so that all of a file's names have one journal. A journal
+// that's already beside the link comes first, or it would never be found.
+pub fn file_named(path: Path) -> Path {
+  if io.exists(journal_for(path)) { path } else { file_details.resolve_link(path) }
+}
+
 // Keeps other editors away from this file's journal. Fails with :busy if one has it.
 pub fn lock(file: Path) -> io.Lock {
   // This fails if a folder above was mistyped, which `lock_folder` would create.
