@@ -89,6 +89,11 @@ test "a difference that's only white space is still marked" {
   expect frame.text().lines().any(row => row.starts_with("▌ [ ]") and row.contains("│ [x] keep"))
 }
 
+test "a CR that only one version has is shown, as it is in the editor" {
+  (_, frame) = after_keys("one\r\ntwo", "one\ntwo", "")
+  expect styled(frame, style => style.underline) == (["?"], [])
+}
+
 // Whether a paragraph differs, and if so what she presses there.
 table Fate   | keys: Str {
   same       | ""
