@@ -94,6 +94,25 @@ test "a CR that only one version has is shown, as it is in the editor" {
   expect styled(frame, style => style.underline) == (["?"], [])
 }
 
+fn check_underlined(extra: Char) {
+  if extra == '\n' { return }
+  changed = each("{extra}one, two", "one,{extra} two", "one, two{extra}")
+  (_, frame) = after_keys(changed, "one, two", "")
+  expect styled(frame, style => style.underline).0 != []
+  (_, swapped) = after_keys("one, two", changed, "")
+  expect styled(swapped, style => style.underline).1 != []
+}
+
+test "whatever character one version adds, something is underlined there" (extra: Char) {
+  check_underlined(extra)
+}
+
+test "so it is for each kind of line break, and for characters that take no room" {
+  check_underlined(
+    each("\r\x0b\x0c\u{85}\u{2028}\u{2029}\u{feff}\u{200b}\u{200e}\u{ad} \t".char_list())
+  )
+}
+
 // Whether a paragraph differs, and if so what she presses there.
 table Fate   | keys: Str {
   same       | ""
