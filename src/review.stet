@@ -1,6 +1,7 @@
 // The two columns in which the writer compares the file with her draft: what they show, and what
 // each key does.
 import diff
+import unicode
 import extra/tui
 import ./comparison { Choice, Comparison, Section }
 
@@ -159,7 +160,7 @@ pub fn Review.draw(edit self, draft_title: Str, edit frame: tui.Frame) {
 
 fn Cell.drawn(self, width: Size) -> tui.Frame {
   var frame = tui.Frame.new((width, 1))
-  for run in @runs { frame.append(tui.without_line_break(run.text), run.style) }
+  for run in @runs { frame.append(run.text.trim_suffix("\n"), run.style) }
   frame
 }
 
@@ -219,9 +220,16 @@ fn version(words: [diff.Segment], is_kept: Bool, width: Size) -> List<Cell> {
   }
 
   runs = words.map(word => tui.Run {
-    text: word.text,
+    text: if word.kind is :same { word.text } else { made_visible(word.text) },
     style: if word.kind is :same { style } else { changed_style },
   })
 
   [heading] + wrapped(runs, width)
+}
+
+// Puts a ? for each character that takes no room, so that there's something to underline.
+fn made_visible(text: Str) -> Text {
+  unicode.graphemes(text)
+    .map(each => if tui.display_width(each) == 0 { "?" } else { each })
+    .join("")
 }
