@@ -308,6 +308,15 @@ test "a draft is recovered even if its file is gone or garbled" with scenarios {
   })
 }
 
+test "she's warned before she takes paragraphs from a file that isn't UTF-8" with scenarios {
+  while_writing(editor => {
+    write_file("novel.txt", concat(["caf", [0xe9]]))
+    press(editor, save, "Nothing has been replaced")
+    press(editor, "{compare}<\r", "Carry on, and replace the file")
+    expect screen(editor).contains("isn't UTF-8")
+  })
+}
+
 test "there's no review if the file has all that the journal has" with scenarios {
   after_crash(() => {
     write_file("novel.txt", "No. One.\n\nTwo. Three.")
