@@ -54,6 +54,26 @@ test "a refused save offers no comparison if the texts are the same" {
   expect screen.contains("Replace the file") and not screen.contains("Compare")
 }
 
+test "a review and its question warn just when the file's bytes can't all be kept" (
+  bytes: List<u8>,
+) {
+  file = Manuscript.new(concat(["Theirs", bytes]))
+  var editor = Editor { app: App.new("novel.txt", "Mine") }
+  if each(true, false) {
+    found = journal.Recovered { base: [0; 32], text: "Mine", change_count: 0, ignored_size: 0 }
+    editor.app = App.recovering("novel.txt", file, found) else panic("they differ")
+  } else {
+    _ = editor.press("\x13")
+    editor.app.receive(:changed_elsewhere(file))
+    _ = editor.press("\x10")
+  }
+
+  is_lossy = bytes.utf8() is none
+  expect editor.press("<").contains("isn't UTF-8") == is_lossy
+  question = editor.press("\r").cut_text("╭").1 else panic("the question is open")
+  expect question.contains("isn't UTF-8") == is_lossy
+}
+
 // `answer_save` isn't a key, but the keeper's refusal of the oldest save.
 table Step    | keys: Str {
   letter      | "y"
