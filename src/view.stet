@@ -10,6 +10,8 @@ const waiting_style = tui.Style { color: :yellow }
 const alarm_style = tui.Style { color: :red, bold: true }
 const quiet_style = tui.Style { dim: true }
 
+const not_utf8_warning = "The file isn't UTF-8. A save loses what each \u{fffd} stands for."
+
 pub fn show(edit app: App) {
   if edit app.mode is :comparing(comparing) | :asking_to_accept(comparing) {
     show_review(app.name, edit comparing)
@@ -22,7 +24,7 @@ pub fn show(edit app: App) {
   if app.mode is :asking_to_quit { ask_to_quit(edit app) }
   if app.mode is :asking_to_replace(_) { ask_to_replace(edit app) }
   if app.mode is :asking_to_accept(comparing) {
-    ask_to_accept(edit app, comparing.review.replaced_count())
+    ask_to_accept(edit app, comparing.review.replaced_count(), comparing.file.is_utf8())
   }
 
   if app.mode is :finished { ui.quit() }
@@ -107,6 +109,8 @@ fn show_review(name: Str, edit comparing: Comparing) {
     show_line("The file was changed elsewhere since the journal began.", alarm_style)
   }
 
+  if not comparing.file.is_utf8() { show_line(not_utf8_warning, alarm_style) }
+
   ui.separator()
   ui.canvas((edit frame) => review.draw(draft_title, edit frame))
   ui.separator()
@@ -171,10 +175,11 @@ fn ask_to_replace(edit app: App) {
   })
 }
 
-fn ask_to_accept(edit app: App, replaced_count: Size) {
+fn ask_to_accept(edit app: App, replaced_count: Size, is_utf8: Bool) {
   paragraphs = replaced_count.with_noun("paragraph", "paragraphs")
   question = "{app.name} was changed by something other than this editor. Your choices leave out {paragraphs} that it has now."
   ask("Changed elsewhere", question, () => {
+    if not is_utf8 { ui.text("{not_utf8_warning}\n", alarm_style) }
     if answer('r', "Carry on, and replace the file when I save") { app.accept_review() }
     if goes_back() { app.go_back() }
   })
