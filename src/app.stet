@@ -21,6 +21,16 @@ pub data Comparing {
   occasion: Occasion,
 }
 
+// Whether this has `file` on the left and `draft` on the right, with all of the draft kept.
+spec fn Comparing.compares(self, file: Manuscript, draft: Str) -> Bool {
+  sections = @review.comparison.sections
+  @file == file
+    and sections.flat_map(section => section.in_file).join("\n")
+      == manuscript.decoded(file.contents()).utf8_lossy()
+    and sections.flat_map(section => section.in_draft).join("\n") == draft
+    and sections.all(section => section.choice is :draft)
+}
+
 pub type Mode =
   | writing
   // She wants to quit, and the draft isn't saved.
@@ -64,6 +74,15 @@ pub fn App.new(name: Str, text: Str, ignored_size: Size = 0) -> App {
 
 // Starts with a review of what was recovered. Returns none if the file already has all of that.
 pub fn App.recovering(name: Str, file: Manuscript, found: Recovered) -> App? {
+  claim if result is some(app) {
+    app.draft.text == found.text
+      and app.mode is :comparing(comparing)
+      and comparing.compares(file, found.text)
+      and comparing.is_changed_elsewhere == (file.fingerprint() != found.base)
+  } else {
+    manuscript.spells(file.contents(), found.text.bytes)
+  }
+
   if file.has_text(found.text) { return none }
   file_text = file.text()
   comparing = Comparing {
@@ -166,6 +185,10 @@ pub fn App.can_compare(self) -> Bool {
 
 // Her other answer to `:asking_to_replace`.
 pub fn App.compare_with_file(edit self) {
+  claim if (old @mode) is :asking_to_replace(asked) and @mode is :comparing(comparing) {
+    comparing.compares(asked, @draft.text) and comparing.is_changed_elsewhere
+  }
+
   :asking_to_replace(file) = copy @mode else return
   review = Review.of(file.text(), @draft.text) else return
   @mode =

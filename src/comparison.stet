@@ -34,6 +34,7 @@ pub type Comparison { pub readonly sections: List<Section> }
 pub fn Comparison.new(file: Str, draft: Str) -> Comparison {
   claim result.sections.flat_map(section => section.in_file).join("\n") == file
   claim result.sections.flat_map(section => section.in_draft).join("\n") == draft
+  claim result.sections.all(section => section.choice is :draft)
 
   Comparison { sections: cut_into_sections(lines_of(file), lines_of(draft)) }
 }
@@ -50,6 +51,7 @@ fn cut_into_sections(file: [Text], draft: [Text]) -> List<Section> {
   // Every line of each version is in exactly one section, in order.
   claim result.flat_map(section => section.in_file) == file
   claim result.flat_map(section => section.in_draft) == draft
+  claim result.all(section => section.choice is :draft)
 
   var sections = List<Section>(), at = alignment.Cut { left: 0, right: 0 }
   for cut in alignment.cuts(file.map(line => line[..]), draft.map(line => line[..])) {

@@ -28,6 +28,7 @@ pub fn Review.of(file: Str, draft: Str) -> Review? {
   claim if result is some(review) {
     review.comparison.sections.flat_map(section => section.in_file).join("\n") == file
       and review.comparison.sections.flat_map(section => section.in_draft).join("\n") == draft
+      and review.comparison.sections.all(section => section.choice is :draft)
   } else {
     file == draft
   }
