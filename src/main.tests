@@ -383,7 +383,10 @@ test "leaving a review for later keeps what follows damage in the journal" with 
   })
 }
 
-// How far from its end the journal of `after_crash` can be damaged and still have its snapshot.
+// The journal of `after_crash` is a snapshot of 90 bytes, and then a record for each of seven keys.
+const records_size = 7 * 29
+
+// How far from the journal's end the damage is.
 type Distance = Int where 1 <= it <= 290
 type Damage = cut_off | wrong_byte | junk_after
 type Exit = quit | hang_up | kill | cut_power
@@ -402,6 +405,12 @@ test "however a journal is damaged and its review is left, the next start finds 
     }
 
     write_file(journal_name, damaged)
+    if damage is not :junk_after and distance > records_size {
+      expect open_editor("is damaged").wait_for_exit(3s) == 1
+      expect scenarios.read_file_bytes(journal_name) == damaged
+      return
+    }
+
     editor = open_editor("Recovered")
     first_screen = screen(editor)
     press(editor, left, "▌ [x] keep")

@@ -5,10 +5,12 @@ import ./manuscript { Manuscript }
 
 type Editor { app: App, session: ui.Session = ui.Session.new((80, 24)) }
 
-fn Editor.press(edit self, keys: Str) -> Text {
+fn Editor.frame_after(edit self, keys: Str) -> tui.Frame {
   @session.send_keys(keys)
-  @session.render((edit provider) => with ui.View = edit provider { show(edit @app) }).text()
+  @session.render((edit provider) => with ui.View = edit provider { show(edit @app) })
 }
+
+fn Editor.press(edit self, keys: Str) -> Text { @frame_after(keys).text() }
 
 fn holding(text: Str) -> Manuscript { Manuscript.new(copy text.bytes) }
 
@@ -54,6 +56,13 @@ test "a refused save offers no comparison if the texts are the same" {
   expect screen.contains("Replace the file") and not screen.contains("Compare")
 }
 
+// It goes by the style, since the file's own text may have the same words.
+fn count_warnings(frame: tui.Frame) -> Size {
+  frame.runs().flat_map(row => row).count(run => {
+    run.style == alarm_style and run.text.contains("isn't UTF-8")
+  })
+}
+
 test "a review and its question warn just when the file's bytes can't all be kept" (
   bytes: List<u8>,
 ) {
@@ -69,9 +78,10 @@ test "a review and its question warn just when the file's bytes can't all be kep
   }
 
   is_lossy = bytes.utf8() is none
-  expect editor.press("<").contains("isn't UTF-8") == is_lossy
-  question = editor.press("\r").cut_text("╭").1 else panic("the question is open")
-  expect question.contains("isn't UTF-8") == is_lossy
+  expect count_warnings(editor.frame_after("<")) == if is_lossy { 1 } else { 0 }
+
+  // The review is dimmed behind the question, so this one is the question's own.
+  expect count_warnings(editor.frame_after("\r")) == if is_lossy { 1 } else { 0 }
 }
 
 // `answer_save` isn't a key, but the keeper's refusal of the oldest save.
