@@ -10,7 +10,7 @@ const waiting_style = tui.Style { color: :yellow }
 const alarm_style = tui.Style { color: :red, bold: true }
 const quiet_style = tui.Style { dim: true }
 
-const not_utf8_warning = "The file isn't UTF-8. A save loses what each \u{fffd} stands for."
+const not_utf8_warning = "The file isn't UTF-8. What shows as \u{fffd} is lost on saving."
 
 pub fn show(edit app: App) {
   if edit app.mode is :comparing(comparing) | :asking_to_accept(comparing) {
@@ -179,7 +179,11 @@ fn ask_to_accept(edit app: App, replaced_count: Size, is_utf8: Bool) {
   paragraphs = replaced_count.with_noun("paragraph", "paragraphs")
   question = "{app.name} was changed by something other than this editor. Your choices leave out {paragraphs} that it has now."
   ask("Changed elsewhere", question, () => {
-    if not is_utf8 { ui.text("{not_utf8_warning}\n", alarm_style) }
+    if not is_utf8 {
+      ui.text(not_utf8_warning, alarm_style)
+      ui.label("")
+    }
+
     if answer('r', "Carry on, and replace the file when I save") { app.accept_review() }
     if goes_back() { app.go_back() }
   })
