@@ -3,7 +3,11 @@
 ## Open questions
 - **What is a paragraph?** The spec doesn't say. Here it's the text between two presses of Enter, which the editor wraps to the screen. In a file that was wrapped by hand, each line is compared by itself.
 - **Do choices made in a review have to survive a crash?** Here they don't until the review is finished. Both versions of the text do, and the review starts again.
-- **What if the draft itself has a CR before a line break, or starts with a byte-order mark?** That comes from a file with mixed line breaks, or a paste. To read back exactly, it would sometimes have to be doubled in the file. Here it's saved once, so the next start may take it for part of the line break or for the file's mark, and not show it. A review can then list a paragraph that differs only in that.
+- **What if the draft itself has a CR before a line break, or starts with a byte-order mark?** A CR comes from a file with mixed line breaks, and a mark from a paste. To read back exactly, it would sometimes have to be doubled in the file. Here it's saved once, so the next start may take it for part of the line break or for the file's mark, and not show it. A review can then list a paragraph that differs only in that.
+- **Should a file with mixed line breaks be made uniform?** Here each break stays as it is. So if something adds one LF line to a CR LF file, a review lists every paragraph, with a `?` at its end, and what she types at the end of a line goes after that CR. Otherwise the editor could hide every CR before an LF, and save them all in the commoner kind.
+- **Should quitting ask, if the file was replaced or deleted elsewhere after her last save?** Here it says "no unsaved changes" and quits, though it may hold the only copy of what she saved. Asking would also interrupt her after a change that she meant, such as a checkout.
+- **Should hard links be kept?** Here each has its own journal, and a save leaves the old text under the other names. Keeping them would mean writing the file in place, where a crash can leave a part.
+- **Should text after damage in a journal be rescued?** Here it's counted but never shown, and her first change drops it. Otherwise a copy of the journal could be kept.
 
 ## Rules that must always hold
 1. What I get back after a crash is exactly a draft that I once had. A half-written record is never part of it.
@@ -11,11 +15,12 @@
 3. If my file was changed elsewhere, nothing in it is replaced until I've said so.
 4. A crash while I'm recovering loses nothing more.
 5. A review shows me every paragraph that differs, and I get exactly the versions that I chose.
-6. My file only changes when I save, and a crash leaves the old file or the new one, never a part. What's saved reads back as my draft (but see the last question above), and saving it again writes the same bytes.
+6. My file only changes when I save, and a crash leaves the old file or the new one, never a part. What's saved reads back as my draft (but see the question about CRs above), and saving it again writes the same bytes.
 
 ## Other rules
 - A review starts with the recovered version of every paragraph kept. Finishing it is one change, which Ctrl-Z takes back.
 - There's no review if the file already has the recovered text.
+- In a review, a difference that can't be seen, such as a CR or a space of no width, shows as `?`.
 - Blank lines go with the paragraph that they came or went with. Otherwise they're a difference of their own.
 - "Changed elsewhere" goes by the file's contents, and includes a file that was deleted or created. A change in the instant between a save's last check and its rename can't be seen.
 - Every answer to a question is Esc or a Ctrl key, so that typing on can't answer one. Other keys are ignored while it's open.
@@ -23,10 +28,10 @@
 - A journal that's deleted or cut short while the editor is open is written again at the next change, save or exit. A crash before then loses it.
 - Quitting with no unsaved changes leaves any journal if the file no longer has the draft, as after a change elsewhere or a save that failed late. The next start then has a review.
 - A signal or a closed terminal leaves unsaved work in the journal.
-- Damage in the middle of a journal ends the replay there, and the review says how many bytes were ignored. If there's no review, the editor says so until the next save. That journal stays as it is, even through a quit or a crash, until the first change, save or Ctrl-R, or a Ctrl-D.
+- Damage in the middle of a journal ends the replay there, and the review says how many bytes were ignored. If there's no review, the editor says so until the next save. That journal stays as it is, even through a quit or a crash, until she changes, saves or discards the draft, or presses Ctrl-R.
 - If a journal's snapshot can't be read, the editor leaves it alone and doesn't start.
-- A second editor on the same file is refused. It can only get in while the journal's folder is deleted. The first then leaves the second's journal alone, and says that it can't write its own. It can still save.
+- A second editor on the same file is refused. It can only get in while the journal's folder is deleted. The first then leaves the second's journal alone, and says that it can't write its own. It can still save. It does the same if the folder is replaced by a copy.
 - A symbolic link is followed once, at the start, and the journal is beside the file that it leads to. If there's already a journal beside the link, that run uses it instead.
 - A file that isn't UTF-8 is refused, unless there's a draft to recover for it. A review of such a file shows � for what it can't read, and warns that a save loses that.
-- A byte-order mark is kept, and so are CR LF line breaks. In a file that mixes them with LF, each CR shows as `?`, and so do two or more before one LF. Once a save leaves only CR LF in the file, new line breaks are CR LF too.
+- A byte-order mark is kept, and so are CR LF line breaks. In a file that mixes them with LF, each CR shows as `?`, and so do two or more before one LF. Once a save leaves only CR LF in the file, new line breaks are CR LF too, and once it leaves none at all, they're LF.
 - A paragraph of over 16 KB has a short row on the screen about every 16 KB.
