@@ -194,7 +194,7 @@ pub fn Recorder.restart(edit self, base: Fingerprint) {
 
 // Makes everything that has been recorded durable, and writes the journal again if it has gone.
 pub fn Recorder.flush(edit self) {
-  claim @text == old @text
+  claim @text == old @text and @safe_count >= old @safe_count
   claim if old @is_behind and not @is_behind { io.Appender.sync returned _ or io.save returned _ }
   claim if succeeds { not @is_behind }
 
