@@ -1,13 +1,8 @@
 # Notes
 
 ## Open questions
-- **What is a paragraph?** The spec doesn't say. Here it's the text between two presses of Enter, which the editor wraps to the screen. In a file that was wrapped by hand, each line is compared by itself.
-- **Do choices made in a review have to survive a crash?** Here they don't until the review is finished. Both versions of the text do, and the review starts again.
-- **What if the draft itself has a CR before a line break, or starts with a byte-order mark?** A CR comes from a file with mixed line breaks, and a mark from a paste. To read back exactly, it would sometimes have to be doubled in the file. Here it's saved once, so the next start may take it for part of the line break or for the file's mark, and not show it. A review can then list a paragraph that differs only in that.
 - **Should a file with mixed line breaks be made uniform?** Here each break stays as it is. So if something adds one LF line to a CR LF file, a review lists every paragraph, with a `?` at its end, and what she types at the end of a line goes after that CR. Otherwise the editor could hide every CR before an LF, and save them all in the commoner kind.
 - **Should quitting ask, if the file was replaced or deleted elsewhere after her last save?** Here it says "no unsaved changes" and quits, though it may hold the only copy of what she saved. Asking would also interrupt her after a change that she meant, such as a checkout.
-- **Should hard links be kept?** Here each has its own journal, and a save leaves the old text under the other names. Keeping them would mean writing the file in place, where a crash can leave a part.
-- **Should text after damage in a journal be rescued?** Here it's counted but never shown, and her first change drops it. Otherwise a copy of the journal could be kept.
 
 ## Rules that must always hold
 1. What I get back after a crash is exactly a draft that I once had. A half-written record is never part of it.
@@ -15,9 +10,11 @@
 3. If my file was changed elsewhere, nothing in it is replaced until I've said so.
 4. A crash while I'm recovering loses nothing more.
 5. A review shows me every paragraph that differs, and I get exactly the versions that I chose.
-6. My file only changes when I save, and a crash leaves the old file or the new one, never a part. What's saved reads back as my draft (but see the question about CRs above), and saving it again writes the same bytes.
+6. My file only changes when I save, and a crash leaves the old file or the new one, never a part. What's saved reads back as my draft (but for its own CR before a line break, or its own leading byte-order mark), and saving it again writes the same bytes.
 
 ## Other rules
+- A paragraph is the text between two Enters. In a file that was wrapped by hand, each line is compared by itself.
+- Choices in an unfinished review don't survive a crash. Both versions of the text do, and the review starts again.
 - A review starts with the recovered version of every paragraph kept. Finishing it is one change, which Ctrl-Z takes back.
 - There's no review if the file already has the recovered text.
 - In a review, a difference that can't be seen, such as a CR or a space of no width, shows as `?`.
