@@ -112,6 +112,17 @@ def recover_after_rewrite(novel, rewritten):
     assert saved() == "!" + novel.split("\n")[0] + "\n" + rewritten.split("\n", 1)[1]
 
 
+def refuse_named_pipe():
+    os.mkfifo("novel.txt")
+    with Editor() as editor:
+        assert editor.process.wait(PATIENCE) == 1
+        assert b"isn't an ordinary file" in editor.read(PATIENCE)
+    assert os.listdir() == ["novel.txt"]
+    os.remove("novel.txt")
+
+
+refuse_named_pipe()
+
 rng = random.Random(1)
 paragraphs = [prose(rng, 70) for _ in range(10_000)]
 novel = "\n\n".join(paragraphs)
