@@ -591,6 +591,67 @@ test "a file that isn't text is refused" with scenarios {
   })
 }
 
+// What a name can be, other than an ordinary file.
+type Oddity = pipe | folder | device
+
+// Puts it in the place of whatever has the name.
+fn Oddity.take_name(self, name: Path) {
+  main_host().run_function(() => {
+    {
+      io.remove(name)
+      match self {
+        :pipe => file_details.make_pipe(name, 0o600)
+        :folder => io.make_folders(name)
+        :device => file_details.make_symlink("/dev/null", name)
+      }
+    } catch e {
+      panic("{e}")
+    }
+  })
+}
+
+fn expect_refusal(name: Str) {
+  editor = start_command(name, has_terminal: true)
+  expect editor.wait_for_exit(3s) == 1
+  expect editor.terminal_output().contains("isn't an ordinary file")
+}
+
+test "whatever isn't an ordinary file is refused by any name, and nothing is left" with scenarios {
+  (oddity, name) = (each(Oddity.all), each(names))
+  scenarios.run(main, autostart: false, () => {
+    oddity.take_name("novel.txt")
+    make_links()
+    expect_refusal(name)
+    for path in names + ["/dev/null"] {
+      expect not main_host().edit_disk(disk => disk.is_folder("{path}.recovery"))
+    }
+  })
+}
+
+test "so it is with a draft to recover, or as the journal, and the other one is kept"
+    with scenarios {
+  (oddity, is_journal) = (each(Oddity.all), each(true, false))
+  after_crash(() => {
+    oddity.take_name(if is_journal { journal_name } else { "novel.txt" })
+    expect_refusal("novel.txt")
+    if is_journal {
+      expect read_file("novel.txt") == "One.\n\nTwo."
+    } else {
+      expect journaled() == recovered
+    }
+  })
+}
+
+test "if the file turns into one while she writes, a save fails and the journal goes on"
+    with scenarios {
+  while_writing(editor => {
+    each(Oddity.all).take_name("novel.txt")
+    press(editor, save, "The file wasn't saved")
+    press(editor, "red ", "9 of 9 changes")
+    finish(editor, "{quit}{discard}")
+  })
+}
+
 test "a mistyped folder isn't created" with scenarios {
   scenarios.run(main, autostart: false, () => {
     expect run_command(each("boks/novel.txt", "boks/"), has_terminal: true).exit_code == 1
