@@ -29,6 +29,7 @@
 - If a journal's snapshot can't be read, the editor leaves it alone and doesn't start.
 - A second editor on the same file is refused. It can only get in while the journal's folder is deleted. The first then leaves the second's journal alone, and says that it can't write its own. It can still save. It does the same if the folder is replaced by a copy.
 - A symbolic link is followed once, at the start, and the journal is beside the file that it leads to. If there's already a journal beside the link, that run uses it instead.
+- Anything that isn't an ordinary file, a link to one, or missing is refused with exit code 1, even if there's a draft to recover for it. So is such a journal. If the file turns into one later, it counts as unreadable.
 - A file that isn't UTF-8 is refused, unless there's a draft to recover for it. A review of such a file shows � for what it can't read, and warns that a save loses that.
 - A byte-order mark is kept, and so are CR LF line breaks. In a file that mixes them with LF, each CR shows as `?`, and so do two or more before one LF. Once a save leaves only CR LF in the file, new line breaks are CR LF too, and once it leaves none at all, they're LF.
 - A paragraph of over 16 KB has a short row on the screen about every 16 KB.

@@ -48,6 +48,14 @@ const time_to_stop = 5s
 
 type Failure { message: LogLine }
 
+fn unreadable(cause: io.Error) -> Failure {
+  if cause.reason is :not_file {
+    return Failure { message: "{cause.path} isn't an ordinary file" }
+  }
+
+  Failure { message: "can't read {cause}" }
+}
+
 // Runs one pass of the view, and carries the mail between the editor and the keeper.
 fn update(edit app: App) {
   // After each pass, the keeper has been sent exactly the changes that she has made.
@@ -142,8 +150,8 @@ fn open(name: Str, path: Path, take lock: io.Lock) -> (App, Keeper) {
     }
   }
 
-  file = manuscript.read(path) catch e { fail Failure { message: "can't read {e}" } }
-  leftover = recorder.read(path) catch e { fail Failure { message: "can't read {e}" } }
+  file = manuscript.read(path) catch e { fail unreadable(e) }
+  leftover = recorder.read(path) catch e { fail unreadable(e) }
   if leftover is :damaged {
     journal = recorder.journal_for(path).display()
     fail Failure {
@@ -172,7 +180,8 @@ fn edit_file(name: Str, path: Path, take lock: io.Lock) {
 
 fn run(file: cli.File) {
   name = file.path().display()
-  path = recorder.file_named(file.path()) catch e { fail Failure { message: "can't read {e}" } }
+  manuscript.check_ordinary(file.path()) catch e { fail unreadable(e) }
+  path = recorder.file_named(file.path()) catch e { fail unreadable(e) }
   lock = recorder.lock(path) catch e {
     if e.reason is :busy {
       fail Failure { message: "{path.display()} is open in another window" }

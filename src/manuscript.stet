@@ -22,7 +22,16 @@ pub fn Manuscript.new(take bytes: List<u8>?) -> Manuscript {
   Manuscript { snapshot: file_changes.Snapshot { bytes } }
 }
 
-pub fn read(path: Path) -> Manuscript { Manuscript { snapshot: file_changes.snapshot(path) } }
+// Fails with :not_file unless `path` is an ordinary file, a link to one, or missing. This comes
+// before anything opens it, since opening a named pipe waits for its other end.
+pub fn check_ordinary(path: Path) {
+  if io.stat(path) is some(stat) and stat.kind is not :file { fail io.error(path, :not_file) }
+}
+
+pub fn read(path: Path) -> Manuscript {
+  check_ordinary(path)
+  Manuscript { snapshot: file_changes.snapshot(path) }
+}
 
 pub spec fn Manuscript.contents(self) -> [u8] { @snapshot.bytes else [] }
 
@@ -162,9 +171,10 @@ pub fn confirm(path: Path, text: Str) -> Bool {
 
 // Makes what the file holds durable, since whoever wrote it may not have.
 pub fn sync(path: Path) {
-  claim never uses files except [io.sync, io.sync_parent]
+  claim never uses files except [files.read, io.sync, io.sync_parent]
   claim if succeeds { io.sync(path) returned _ and io.sync_parent(path) returned _ }
 
+  check_ordinary(path)
   io.sync(path)  // This does nothing if the file is missing.
   io.sync_parent(path)
 }

@@ -57,6 +57,7 @@ pub fn read(file: Path) -> Leftover {
       and any io.read(path, _) returned on_disk { path == journal_for(file) and on_disk == bytes }
   }
 
+  manuscript.check_ordinary(journal_for(file))
   bytes = io.read(journal_for(file)) catch io.Error { reason: :missing, .. } { return :nothing }
 
   // `append` creates an empty journal if somebody has deleted the real one.
