@@ -84,6 +84,49 @@ test "a file that loses its last plain LF is the same after each save" with scen
   })
 }
 
+// Runs `scene` after the editor was killed, with `count` safe changes made to a file of `contents`.
+fn after_kill(contents: Str, keys: Str, count: Size, scene: fn()) {
+  scenarios.run(main, autostart: false, () => {
+    write_file("novel.txt", contents)
+    editor = open_editor("no unsaved changes")
+    press(editor, keys, "{count} of {count} change")
+    editor.signal(:kill)
+    _ = editor.wait_for_exit(3s)
+    scene()
+  })
+}
+
+test "an LF line that's added to a CR LF file is one difference" with scenarios {
+  contents = "One.\r\n\r\nTwo.\r\n\r\nThree.\r\n"
+  after_kill(contents, "x", 1, () => {
+    write_file("novel.txt", "{contents}Note.\n")
+    editor = open_editor("difference 1 of 2")
+    expect not screen(editor).contains("?")
+    finish(editor, "{down}{left}\r{replace_it}{save}{quit}")
+    expect read_file("novel.txt") == "xOne.\r\n\r\nTwo.\r\n\r\nThree.\r\nNote.\r\n"
+  })
+}
+
+test "mixed line breaks stay until a save, which writes the commoner kind" with scenarios {
+  (before, after) = each<(Str, Str)>(
+    ("One.\r\nTwo.\r\nNote.\n", "One.x\r\nTwo.\r\nNote.\r\n"),
+    ("a\r\nb\n", "ax\nb\n"),
+    ("a\r\r\nb\rc\r\n", "ax\r\nb\rc\r\n"),
+  )
+  scenarios.run(main, autostart: false, () => {
+    write_file("novel.txt", before)
+    finish(open_editor("no unsaved changes"), quit)
+    expect read_file("novel.txt") == before
+
+    editor = open_editor("no unsaved changes")
+    press(editor, "\x1b[Fx", "1 of 1 change")
+    press(editor, save, "no unsaved changes")
+    expect read_file("novel.txt") == after
+    finish(editor, "{save}{quit}")
+    expect read_file("novel.txt") == after
+  })
+}
+
 test "a new file that's left empty leaves nothing behind" with scenarios {
   scenarios.run(main, autostart: false, () => {
     editor = open_editor("0 words")
