@@ -58,6 +58,33 @@ test "what's saved reads back as the draft" (in_file: List<Piece>, in_draft: Lis
   }
 }
 
+// The rules for line breaks, said plainly. This is the text between them.
+fn plain_lines(text: Str) -> List<Text> {
+  parts = text.split('\n').list()
+  List.filled_by(
+    parts.size,
+    n => "{if n < parts.size - 1 { parts[n].trim_end_chars("\r") } else { parts[n] }}",
+  )
+}
+
+fn commoner_break(contents: Str) -> Str {
+  with_cr = contents.count("\r\n")
+  if with_cr > contents.count("\n") - with_cr { "\r\n" } else { "\n" }
+}
+
+test "whatever its line breaks, a file reads as its lines" (pieces: List<Piece>) {
+  contents = "a{spelled(pieces)}"
+  expect holding(contents).text() == plain_lines(contents).join("\n")
+}
+
+test "a save writes the draft's lines, with the commoner break of the file that it replaces" (
+  in_file: List<Piece>,
+  in_draft: List<Piece>,
+) {
+  (contents, draft) = ("a{spelled(in_file)}", spelled(in_draft))
+  expect after_saves(contents, [draft]) == plain_lines(draft).join(commoner_break(contents))
+}
+
 test "new lines get the file's kind of line break" {
   io.save("novel.txt", "a\r\n")
   expect save("novel.txt", holding("a\r\n").fingerprint(), "a\nb\n") is :saved(_)

@@ -84,6 +84,39 @@ test "a review and its question warn just when the file's bytes can't all be kep
   expect count_warnings(editor.frame_after("\r")) == if is_lossy { 1 } else { 0 }
 }
 
+table Break | text: Str {
+  lf        | "\n"
+  cr_lf     | "\r\n"
+  cr_cr_lf  | "\r\r\n"
+}
+
+// A draft has CRs of its own if she has joined one to a break, or its journal is an older editor's.
+test "a review lists the same differences, whatever line breaks either version has" (
+  breaks: List<(Break, Break)>,
+  is_edited: Bool,
+) {
+  file = holding(breaks.map(pair => "Same.{pair.0.text}").join("") + "End.")
+  ending = if is_edited { "End!" } else { "End." }
+  draft = breaks.map(pair => "Same.{pair.1.text}").join("") + ending
+
+  var editor = Editor { app: App.new("novel.txt", draft) }
+  if each(true, false) {
+    found = journal.Recovered { base: [0; 32], text: draft, change_count: 0, ignored_size: 0 }
+    if App.recovering("novel.txt", file, found) is some(app) { editor.app = app }
+  } else {
+    _ = editor.press("\x13")
+    editor.app.receive(:changed_elsewhere(file))
+    expect editor.press("").contains("Compare") == is_edited
+    _ = editor.press("\x10")
+  }
+
+  screen = editor.press("")
+  expect screen.contains("difference") == is_edited
+  if is_edited {
+    expect screen.contains("difference 1 of 1\n") and not screen.contains("?")
+  }
+}
+
 // `answer_save` isn't a key, but the keeper's refusal of the oldest save.
 table Step    | keys: Str {
   letter      | "y"
