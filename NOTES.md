@@ -1,7 +1,6 @@
 # Notes
 
 ## Open questions
-- **Should a file with mixed line breaks be made uniform?** Here each break stays as it is. So if something adds one LF line to a CR LF file, a review lists every paragraph, with a `?` at its end, and what she types at the end of a line goes after that CR. Otherwise the editor could hide every CR before an LF, and save them all in the commoner kind.
 - **Should quitting ask, if the file was replaced or deleted elsewhere after her last save?** Here it says "no unsaved changes" and quits, though it may hold the only copy of what she saved. Asking would also interrupt her after a change that she meant, such as a checkout.
 
 ## Rules that must always hold
@@ -10,7 +9,7 @@
 3. If my file was changed elsewhere, nothing in it is replaced until I've said so.
 4. A crash while I'm recovering loses nothing more.
 5. A review shows me every paragraph that differs, and I get exactly the versions that I chose.
-6. My file only changes when I save, and a crash leaves the old file or the new one, never a part. What's saved reads back as my draft (but for its own CR before a line break, or its own leading byte-order mark), and saving it again writes the same bytes.
+6. My file only changes when I save, and a crash leaves the old file or the new one, never a part. A save changes no character of my draft but the CRs before its line breaks, and saving again writes the same bytes. What's saved reads back as my draft, but for those CRs and a byte-order mark that the draft itself starts with.
 
 ## Other rules
 - A paragraph is the text between two Enters. In a file that was wrapped by hand, each line is compared by itself.
@@ -31,5 +30,8 @@
 - A symbolic link is followed once, at the start, and the journal is beside the file that it leads to. If there's already a journal beside the link, that run uses it instead.
 - Anything that isn't an ordinary file, a link to one, or missing is refused with exit code 1, even if there's a draft to recover for it. So is such a journal. If the file turns into one later, it counts as unreadable.
 - A file that isn't UTF-8 is refused, unless there's a draft to recover for it. A review of such a file shows � for what it can't read, and warns that a save loses that.
-- A byte-order mark is kept, and so are CR LF line breaks. In a file that mixes them with LF, each CR shows as `?`, and so do two or more before one LF. Once a save leaves only CR LF in the file, new line breaks are CR LF too, and once it leaves none at all, they're LF.
+- A byte-order mark is kept.
+- In a file, all CRs directly before an LF belong to the line break. They're never shown, and never a difference. A CR anywhere else is text, and shows as `?`.
+- A save writes every line break in one kind: CR LF if more than half of the breaks in the file being replaced have a CR, and otherwise LF. So a file that's missing, or has no breaks, gets LF.
+- The draft can have a CR of its own before a line break, as when she deletes what was between them. The editor shows that as `?`. A review doesn't, and finishing the review drops it.
 - A paragraph of over 16 KB has a short row on the screen about every 16 KB.

@@ -21,13 +21,15 @@ pub data Comparing {
   occasion: Occasion,
 }
 
-// Whether this has `file` on the left and `draft` on the right, with all of the draft kept.
+// Whether this has `file` on the left and `draft` on the right, with all of the draft kept. Neither
+// has the CRs of its line breaks.
 spec fn Comparing.compares(self, file: Manuscript, draft: Str) -> Bool {
   sections = @review.comparison.sections
   @file == file
     and sections.flat_map(section => section.in_file).join("\n")
       == manuscript.decoded(file.contents()).utf8_lossy()
-    and sections.flat_map(section => section.in_draft).join("\n") == draft
+    and sections.flat_map(section => section.in_draft).join("\n")
+      == manuscript.without_crs(draft.bytes).utf8_lossy()
     and sections.all(section => section.choice is :draft)
 }
 
@@ -86,7 +88,7 @@ pub fn App.recovering(name: Str, file: Manuscript, found: Recovered) -> App? {
   if file.has_text(found.text) { return none }
   file_text = file.text()
   comparing = Comparing {
-    review: try Review.of(file_text, found.text),
+    review: try Review.of(file_text, manuscript.with_plain_breaks(found.text)),
     file,
     is_changed_elsewhere: file.fingerprint() != found.base,
     occasion: :recovery(found.ignored_size),
@@ -180,7 +182,7 @@ pub fn App.replace_file(edit self) {
 // The file can differ from the draft and still have its text, as when it's missing and that's
 // empty.
 pub fn App.can_compare(self) -> Bool {
-  @mode is :asking_to_replace(file) and file.text() != @draft.text
+  @mode is :asking_to_replace(file) and file.text() != manuscript.with_plain_breaks(@draft.text)
 }
 
 // Her other answer to `:asking_to_replace`.
@@ -190,7 +192,7 @@ pub fn App.compare_with_file(edit self) {
   }
 
   :asking_to_replace(file) = copy @mode else return
-  review = Review.of(file.text(), @draft.text) else return
+  review = Review.of(file.text(), manuscript.with_plain_breaks(@draft.text)) else return
   @mode =
     :comparing(Comparing { review, file, is_changed_elsewhere: true, occasion: :refused_save })
 }

@@ -72,15 +72,16 @@ test "saving and quitting leaves only the file" with scenarios {
   })
 }
 
-test "a file that loses its last plain LF is the same after each save" with scenarios {
+test "a CR that she joins to a line break is saved as part of it, each time" with scenarios {
+  line_break = each("\n", "\r\n")
   scenarios.run(main, autostart: false, () => {
-    write_file("novel.txt", "a\r\nb\nc")
+    write_file("novel.txt", "a\rb{line_break}c")
     editor = open_editor("no unsaved changes")
-    press(editor, "{to_end}\x7f\x7f", "2 of 2 changes")
+    press(editor, "{to_end}{left}{left}\x7f", "1 of 1 change")
     press(editor, save, "no unsaved changes")
-    expect read_file("novel.txt") == "a\r\nb"
+    expect read_file("novel.txt") == "a{line_break}c"
     finish(editor, "{save}{quit}")
-    expect read_file("novel.txt") == "a\r\nb" and journaled() is none
+    expect read_file("novel.txt") == "a{line_break}c" and journaled() is none
   })
 }
 
@@ -370,10 +371,10 @@ test "there's no review if the file has all that the journal has" with scenarios
 
 test "nor if the draft's own CR has become part of the file's line break" with scenarios {
   scenarios.run(main, autostart: false, () => {
-    write_file("novel.txt", "a\r\nb\nc")
-    press(open_editor("no unsaved changes"), "{to_end}\x7f\x7f", "2 of 2 changes")
+    write_file("novel.txt", "a\rb\nc")
+    press(open_editor("no unsaved changes"), "{to_end}{left}{left}\x7f", "1 of 1 change")
     scenarios.power_loss()
-    write_file("novel.txt", "a\r\nb")
+    write_file("novel.txt", each("a\r\nc", "a\nc"))
     finish(open_editor("no unsaved changes"), quit)
     expect journaled() is none
   })

@@ -1,7 +1,8 @@
 // The writer's own file. The editor works on plain text with LF line breaks, so a byte-order mark
-// and CR LF line breaks are taken off here, and put back when the file is saved.
+// and the CRs of line breaks are taken off here. A save puts back the mark, and writes every line
+// break in the file's commoner kind.
 //
-// A draft can have marks and CRs of its own, so a save only adds one where there's none. It follows
+// A draft can start with a mark of its own, so a save only adds one where there's none. It follows
 // that a doubled one can't be taken off, since a save wouldn't put it back.
 part manuscript_proofs
 
@@ -59,15 +60,24 @@ pub fn Manuscript.text(self) -> Text {
   some(bytes) = @snapshot.bytes else return ""
   is_single_mark = has_mark(bytes) and not has_mark(bytes[byte_order_mark.size..])
   body = if is_single_mark { bytes[byte_order_mark.size..] } else { bytes[..] }
-  if uses_crlf(bytes) { remove_crs(body).utf8_lossy() } else { body.utf8_lossy() }
+  remove_crs(body).utf8_lossy()
+}
+
+// Returns a draft as it's compared with a file. It can have CRs of its own before a line break, as
+// when she deletes what was between the two, and those are no difference.
+pub fn with_plain_breaks(draft: Str) -> Text {
+  claim result == without_crs(draft.bytes).utf8_lossy()
+
+  remove_crs(draft.bytes).utf8_lossy()
 }
 
 // Returns the bytes to save for `text`, with this file's byte-order mark and line breaks.
 fn Manuscript.encode(self, text: Str) -> List<u8> {
   claim result == encoded(@contents(), text.bytes)
 
-  some(bytes) = @snapshot.bytes else return copy text.bytes
-  body = if uses_crlf(bytes) { add_crs(text.bytes) } else { copy text.bytes }
+  plain = remove_crs(text.bytes)
+  some(bytes) = @snapshot.bytes else return plain
+  body = if uses_crlf(bytes) { add_crs(plain) } else { plain }
   if has_mark(bytes) and not has_mark(body) { concat([byte_order_mark, body]) } else { body }
 }
 
@@ -75,7 +85,7 @@ fn Manuscript.encode(self, text: Str) -> List<u8> {
 pub fn Manuscript.has_text(self, text: Str) -> Bool {
   claim result == spells(@contents(), text.bytes)
 
-  @text() == text or @snapshot.bytes == @encode(text)
+  @text() == with_plain_breaks(text) or @snapshot.bytes == @encode(text)
 }
 
 fn has_mark(bytes: [u8]) -> Bool {
@@ -84,36 +94,51 @@ fn has_mark(bytes: [u8]) -> Bool {
   bytes.starts_with(byte_order_mark)
 }
 
-// A file that mixes the two kinds of line break doesn't count, so that each stays as it is.
+// Whether more than half of the line breaks have a CR.
 fn uses_crlf(bytes: [u8]) -> Bool {
   claim result == is_crlf(bytes)
 
-  bytes.has('\n')
-    and (every i in 0..bytes.size { bytes[i] != '\n' or (i > 0 and bytes[i - 1] == '\r') })
+  var lead = 0
+  for at, byte in bytes {
+    invariant lead == 2 * crlf_count(bytes[..at]) - bytes[..at].count(each => each == '\n')
+
+    if byte == '\n' {
+      lead += if bytes.get(at - 1) == '\r' { 1 } else { -1 }
+    }
+  }
+
+  lead > 0
 }
 
-// Puts a CR before each LF that has none.
+// Puts a CR before each LF.
 fn add_crs(text: [u8]) -> List<u8> {
   claim result == with_crs(text)
 
   var out = List<u8>()
   out.reserve(text.size)
-  for at, byte in text {
-    if byte == '\n' and text.get(at - 1) != '\r' { out.push('\r') }
+  for byte in text {
+    if byte == '\n' { out.push('\r') }
     out.push(byte)
   }
 
   out
 }
 
-// Takes the CR from each LF that has exactly one.
+// Takes out all the CRs that are directly before an LF.
 fn remove_crs(bytes: [u8]) -> List<u8> {
   claim result == without_crs(bytes)
 
   var out = List<u8>()
   out.reserve(bytes.size)
   for at, byte in bytes {
-    if byte == '\n' and bytes.get(at - 1) == '\r' and bytes.get(at - 2) != '\r' { _ = out.pop() }
+    invariant out == without_crs(bytes[..at])
+
+    while byte == '\n' and out.last() == '\r' {
+      invariant without_last_crs(out) == without_last_crs(without_crs(bytes[..at]))
+
+      _ = out.pop()
+    }
+
     out.push(byte)
   }
 

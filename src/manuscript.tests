@@ -6,7 +6,7 @@ fn holding(text: Str) -> Manuscript { Manuscript.new(copy text.bytes) }
 
 expect Manuscript.new(none).text() == ""
 expect holding("\u{feff}a\r\nb\r\n").text() == "a\nb\n"
-expect holding("a\r\nb\n").text() == "a\r\nb\n"
+expect holding("a\r\nb\n").text() == "a\nb\n"
 expect not Manuscript.new([0xff]).is_utf8() and Manuscript.new([0xff]).text() == "\u{fffd}"
 expect Manuscript.new(none).fingerprint() != holding("").fingerprint()
 
@@ -19,9 +19,10 @@ table Piece       | text: Str {
 
 fn spelled(pieces: [Piece]) -> Text { pieces.map(piece => piece.text).join("") }
 
-test "a file that's opened and saved keeps its bytes" (pieces: List<Piece>) {
-  file = holding(spelled(pieces))
-  expect file.encode(file.text()) == spelled(pieces).bytes
+test "a file with one kind of line break keeps its bytes" (pieces: List<Piece>) {
+  contents = plain_lines(spelled(pieces)).join(each("\n", "\r\n"))
+  file = holding(contents)
+  expect file.encode(file.text()) == contents.bytes
 }
 
 // Saves each draft in turn over a file that holds `contents`, and returns what it then holds.
@@ -35,8 +36,8 @@ fn after_saves(contents: Str, drafts: [Str]) -> Text {
 }
 
 test "a CR or a mark that's in the draft isn't doubled" {
-  expect after_saves("a\r\nb\nc", ["a\r\nb", "a\r\nb"]) == "a\r\nb"
-  expect after_saves("a\r\nb\nc", ["a\r\nb", "a\r\nb\nd"]) == "a\r\nb\r\nd"
+  expect after_saves("a\r\nb", ["a\r\nb", "a\r\nb"]) == "a\r\nb"
+  expect after_saves("a\r\nb", ["a\r\nb", "a\r\nb\nd"]) == "a\r\nb\r\nd"
   expect after_saves("a", ["\u{feff}a", "\u{feff}a"]) == "\u{feff}a"
 }
 
@@ -45,17 +46,12 @@ test "saving twice writes the same bytes" (in_file: List<Piece>, in_draft: List<
   expect after_saves(contents, [draft, draft]) == after_saves(contents, [draft])
 }
 
-fn without_marks_and_crs(text: Str) -> Text { text.replace(byte_order_mark, "").replace("\r", "") }
-
 test "what's saved reads back as the draft" (in_file: List<Piece>, in_draft: List<Piece>) {
   draft = spelled(in_draft)
   read_back = holding(after_saves(spelled(in_file), [draft])).text()
-  if draft.contains("\r\n") or draft.starts_with(byte_order_mark) {
-    expect without_marks_and_crs(read_back) == without_marks_and_crs(draft)
-    expect read_back.size <= draft.size
-  } else {
-    expect read_back == draft
-  }
+  plain = plain_lines(draft).join("\n")
+  expect read_back == plain or "{byte_order_mark}{read_back}" == plain
+  if not draft.starts_with(byte_order_mark) { expect read_back == plain }
 }
 
 // The rules for line breaks, said plainly. This is the text between them.
