@@ -160,6 +160,60 @@ test "she can go back from that question, and can reach it from a comparison" wi
   })
 }
 
+const no_longer = "The file no longer has the draft"
+
+// Runs `scene` once she has typed "x" in front of `contents`, and saved that.
+fn after_saving(contents: Str, scene: fn(HostProcess)) {
+  scenarios.run(main, autostart: false, () => {
+    write_file("novel.txt", contents)
+    editor = open_editor("no unsaved changes")
+    press(editor, "x", "1 of 1 change")
+    press(editor, save, "no unsaved changes")
+    scene(editor)
+  })
+}
+
+test "quitting asks if the file was deleted after her save, and can keep the draft" with scenarios {
+  after_saving("Only copy.\n", editor => {
+    scenarios.remove_file("novel.txt")
+    press(editor, quit, no_longer)
+    finish(editor, keep)
+    expect read_file("novel.txt") is none
+
+    next = open_editor("changed elsewhere")
+    expect screen(next).contains("│ xOnly copy.")
+    finish(next, "\r{replace_it}{save}{quit}")
+    expect read_file("novel.txt") == "xOnly copy.\n"
+  })
+}
+
+test "it asks each time if the file was overwritten, and can discard the draft" with scenarios {
+  scenarios.run(main, autostart: false, () => {
+    write_file("novel.txt", "Mine.\n")
+    editor = open_editor("Mine.")
+    press(editor, "x\x7f", "2 of 2 changes")
+    write_file("novel.txt", "Newer.\n")
+    press(editor, quit, no_longer)
+    editor.type_text(escape)
+    scenarios.wait(1s)
+    expect screen(editor).contains("Mine.") and not screen(editor).contains("Discard it")
+    expect not screen(editor).contains("no unsaved changes")
+
+    press(editor, quit, no_longer)
+    finish(editor, discard)
+    expect read_file("novel.txt") == "Newer.\n" and journaled() is none
+    _ = open_editor("no unsaved changes")
+  })
+}
+
+test "it doesn't ask if the file has the same text with other line breaks" with scenarios {
+  after_saving("Mine.\n", editor => {
+    write_file("novel.txt", "xMine.\r\n")
+    finish(editor, quit)
+    expect read_file("novel.txt") == "xMine.\r\n" and journaled() is none
+  })
+}
+
 test "a change that's made elsewhere during a slow save is noticed" with scenarios {
   while_writing(editor => {
     copies = scenarios.count_files_containing("Dark night")
