@@ -538,18 +538,45 @@ fn Mishap.happen(self) {
   }
 }
 
-test "whatever becomes of the journal, she leaves with the draft in it or is told" with scenarios {
+test "whatever becomes of the journal, she only leaves once the draft is in it" with scenarios {
   (mishap, is_in_review, is_full) = (each(Mishap.all), each(true, false), each(true, false))
   after_crash(() => {
     editor = open_editor("Recovered")
     if not is_in_review { press(editor, "{left}\r", "1 of 1 change") }
-    draft = journaled()
+    (draft, keys) = (journaled(), if is_in_review { "{quit}" } else { "{quit}{keep}" })
 
     mishap.happen()
-    if is_full { set_disk_fault(:full) }
-    editor.type_text(if is_in_review { quit } else { "{quit}{keep}" })
-    expect editor.wait_for_exit(3s) == if is_full { 1 } else { 0 }
-    if is_full { set_disk_fault(:ok) } else { expect journaled() == draft }
+    if is_full {
+      set_disk_fault(:full)
+      press(editor, keys, "Can't write the journal")
+      expect editor.wait_for_exit(3s) is none
+      set_disk_fault(:ok)
+      scenarios.wait(2s)
+    }
+
+    finish(editor, keys)
+    expect journaled() == draft
+  })
+}
+
+test "she can still leave a review on a full disk, if its journal is there" with scenarios {
+  after_crash(() => {
+    set_disk_fault(:full)
+    editor = open_editor("Recovered")
+    editor.type_text(quit)
+    expect editor.wait_for_exit(3s) == 1 and journaled() == recovered
+    set_disk_fault(:ok)
+  })
+}
+
+test "a signal doesn't wait for a journal that can't be written, and it says so" with scenarios {
+  while_writing(editor => {
+    Mishap.deleted.happen()
+    set_disk_fault(:full)
+    editor.signal(:term)
+    expect editor.wait_for_exit(3s) is not none
+    expect editor.terminal_output().contains("the journal couldn't be written")
+    set_disk_fault(:ok)
   })
 }
 
@@ -591,8 +618,9 @@ test "whatever one editor does, it leaves alone a journal that another wrote" wi
     first.type_text(keys)
     scenarios.wait(3s)
     expect journaled() == "Last night"
-    if keys.ends_with("red ") { expect screen(first).contains("Can't write the journal") }
-    if keys.ends_with(keep) { expect first.exit_code() == 1 }
+    if keys.ends_with("red ") or keys.ends_with(keep) {
+      expect screen(first).contains("Can't write the journal") and first.exit_code() is none
+    }
   })
 }
 
@@ -750,6 +778,43 @@ test "if the file turns into one while she writes, a save fails and the journal 
   })
 }
 
+// What something else may do to the file while the editor is open.
+type Loss = deleted | overwritten | garbled | denied | odd(Oddity)
+
+fn each_loss() -> Loss {
+  each([Loss.deleted, :overwritten, :garbled, :denied] + Oddity.all.map(oddity => Loss.odd(oddity)))
+}
+
+fn Loss.happen(self) {
+  match self {
+    :deleted => scenarios.remove_file("novel.txt")
+    :overwritten => write_file("novel.txt", "day")
+    :garbled => write_file("novel.txt", [0xff])
+    :denied => main_host().edit_disk(disk => { disk.denied = ["novel.txt"] })
+    :odd(oddity) => oddity.take_name("novel.txt")
+  }
+}
+
+test "whatever became of the file, quitting asks, and only Ctrl-D gives up the draft"
+    with scenarios {
+  (loss, key) = (each_loss(), each(keep, discard))
+  (keys, draft) = each<(Str, Str)>(("", "night"), ("x\x7f", "night"), ("x\x13", "xnight"))
+  scenarios.run(main, autostart: false, () => {
+    write_file("novel.txt", "night")
+    editor = open_editor("night")
+    try_keys(editor, keys)
+    loss.happen()
+    in_file = main_host().edit_disk(disk => copy disk.files.get("novel.txt"))
+
+    // An impatient second key mustn't get around the question.
+    press(editor, each<Text>(quit, "\x03\x03"), no_longer)
+    finish(editor, key)
+    scenarios.power_loss()
+    expect journaled() == if key == keep { some(draft) } else { none }
+    expect main_host().edit_disk(disk => copy disk.files.get("novel.txt")) == in_file
+  })
+}
+
 test "a mistyped folder isn't created" with scenarios {
   scenarios.run(main, autostart: false, () => {
     expect run_command(each("boks/novel.txt", "boks/"), has_terminal: true).exit_code == 1
@@ -799,13 +864,7 @@ fn Model.act(edit self, action: Action) {
     (:writing, :type_letter) => (@draft, @has_journal) = ("a{@draft}", true)
     (:writing, :delete_letter) if @draft != "" => (@draft, @has_journal) = ("{@draft[1..]}", true)
     (:writing, :save) => @save(:writing)
-    (:writing, :quit | :quit_and_save | :quit_and_keep | :quit_and_discard) => if @draft
-        == @agreed {
-      (@stage, @has_journal) = (:ended, @has_journal and @file != @draft)
-    } else {
-      @stage = :asked_to_quit
-      @act(action)
-    }
+    (:writing, :quit | :quit_and_save | :quit_and_keep | :quit_and_discard) => @quit(action)
     (:asked_to_quit, :save | :quit_and_save) => @save(:ended)
     (:asked_to_quit, :quit_and_keep) => @stage = :ended
     (:asked_to_quit, :quit_and_discard) => (@stage, @has_journal) = (:ended, false)
@@ -817,6 +876,18 @@ fn Model.act(edit self, action: Action) {
     (_, :change_elsewhere) => @file += "c"
     (_, :kill | :cut_power) => @stage = :ended
     else => {}
+  }
+}
+
+// A key that comes while it's looking at the file answers nothing.
+fn Model.quit(edit self, action: Action) {
+  if @draft != @agreed {
+    @stage = :asked_to_quit
+    @act(action)
+  } else if @file == @draft {
+    (@stage, @has_journal) = (:ended, false)
+  } else {
+    (@stage, @has_journal) = (:asked_to_quit, true)
   }
 }
 
@@ -984,6 +1055,17 @@ test "whatever fails as she quits, only Ctrl-D can lose the draft" with scenario
       or (read_file("novel.txt") == "Dark night" and key == save)
     draft = draft_after_restart()
     expect draft == "Dark night" or (draft == "night" and key == discard)
+  })
+}
+
+test "whatever fails as she quits from a lost file, it only ends well with the draft kept"
+    with scenarios {
+  after_saving("night", editor => {
+    scenarios.remove_file("novel.txt")
+    simulate(() => for key in [quit, keep] { try_keys(editor, key) })
+    scenarios.wait(1m)
+    expect editor.exit_code() != 1 or journaled() == "xnight"
+    if editor.exit_code() == 0 { expect draft_after_restart() == "xnight" }
   })
 }
 
