@@ -1,7 +1,7 @@
 # Notes
 
 ## Open questions
-- **Should quitting ask, if the file was replaced or deleted elsewhere after her last save?** Here it says "no unsaved changes" and quits, though it may hold the only copy of what she saved. Asking would also interrupt her after a change that she meant, such as a checkout.
+None.
 
 ## Rules that must always hold
 1. What I get back after a crash is exactly a draft that I once had. A half-written record is never part of it.
@@ -10,6 +10,7 @@
 4. A crash while I'm recovering loses nothing more.
 5. A review shows me every paragraph that differs, and I get exactly the versions that I chose.
 6. My file only changes when I save, and a crash leaves the old file or the new one, never a part. A save changes no character of my draft but the CRs before its line breaks, and saving again writes the same bytes. What's saved reads back as my draft, but for those CRs and a byte-order mark that the draft itself starts with.
+7. Ctrl-Q never leaves my draft in neither the file nor the journal, unless I've said to discard it.
 
 ## Other rules
 - A paragraph is the text between two Enters. In a file that was wrapped by hand, each line is compared by itself.
@@ -22,9 +23,11 @@
 - Every answer to a question is Esc or a Ctrl key, so that typing on can't answer one. Other keys are ignored while it's open.
 - If the journal can't be written, typing goes on, the screen says so, and it's tried again every second. If it's still behind at the end, the exit code is 1.
 - A journal that's deleted or cut short while the editor is open is written again at the next change, save or exit. A crash before then loses it.
-- Quitting with no unsaved changes leaves any journal if the file no longer has the draft, as after a change elsewhere or a save that failed late. The next start then has a review.
+- Quitting with no unsaved changes looks at the file each time, even if she only read it. If that lacks the draft's text, or can't be read, she gets the question about quitting, which says so. The draft then goes into the journal, and counts as not saved. A missing file has an empty text.
+- Ctrl-K, and Ctrl-Q in the review of a recovery, only quit once the journal has the draft. If it's gone and can't be written, the editor stays open and says so.
+- Keys are ignored while a quit waits for the disk.
 - A signal or a closed terminal leaves unsaved work in the journal.
-- Damage in the middle of a journal ends the replay there, and the review says how many bytes were ignored. If there's no review, the editor says so until the next save. That journal stays as it is, even through a quit or a crash, until she changes, saves or discards the draft, or presses Ctrl-R.
+- Damage in the middle of a journal ends the replay there, and the review says how many bytes were ignored. If there's no review, the editor says so until the next save. That journal stays as it is, even through a quit or a crash, until she changes, saves or discards the draft, or presses Ctrl-R. Until she changes or saves it, Ctrl-Q in the editor doesn't look at the file.
 - If a journal's snapshot can't be read, the editor leaves it alone and doesn't start.
 - A second editor on the same file is refused. It can only get in while the journal's folder is deleted. The first then leaves the second's journal alone, and says that it can't write its own. It can still save. It does the same if the folder is replaced by a copy.
 - A symbolic link is followed once, at the start, and the journal is beside the file that it leads to. If there's already a journal beside the link, that run uses it instead.

@@ -47,7 +47,8 @@ pub type Mode =
 // `file_text` is the text of the version of the file that the draft may replace. `save_problem` is
 // why the last save failed, if it did. `ignored_size` is how many bytes of an earlier run's journal
 // were ignored with no review to say so. That's shown until she saves. `sent` is the changes that
-// `collect_requests` has returned.
+// `collect_requests` has returned. `is_leaving` is set while she waits to hear whether she may
+// quit, and `file_lacks_draft` once the file has turned out not to have `file_text` any more.
 pub type App {
   pub readonly name: Text,
   pub readonly draft: Draft,
@@ -57,6 +58,8 @@ pub type App {
   pub readonly save_problem: Text? = none,
   pub readonly ignored_size: Size = 0,
   pub readonly sent: ProofOnly<List<Change>> = proof_only([]),
+  pub readonly is_leaving: Bool = false,
+  pub readonly file_lacks_draft: Bool = false,
   file_text: Text,
   requests: List<Request> = [],
   pending_saves: Size = 0,
@@ -97,7 +100,11 @@ pub fn App.recovering(name: Str, file: Manuscript, found: Recovered) -> App? {
   App { name, draft: Draft.new(found.text), file_text, mode: :comparing(comparing) }
 }
 
-pub fn App.is_saved(self) -> Bool { @draft.text == @file_text }
+pub fn App.is_saved(self) -> Bool { @draft.text == @file_text and not @file_lacks_draft }
+
+// Whether an earlier journal is as it was found. What was ignored in it may be work that the file
+// lacks.
+fn App.has_untouched_damage(self) -> Bool { @ignored_size > 0 and @draft.change_count == 0 }
 
 // Whether the draft, as it is now, would survive a power cut.
 pub fn App.is_safe(self) -> Bool {
@@ -138,11 +145,12 @@ fn App.request(edit self, take request: Request) {
 
 pub fn App.receive(edit self, report: Report) {
   claim @progress == if report is :progress(reported) { reported } else { old @progress }
+  claim if @mode is :finished { (old @mode) is :finished or report is :may_quit }
 
   match report {
     :progress(progress) => @progress = progress
     :saved(text) => {
-      (@file_text, @ignored_size) = (text, 0)
+      (@file_text, @file_lacks_draft, @ignored_size) = (text, false, 0)
       if @end_save(none) { @quit() }
     }
     :save_failed(problem) => _ = @end_save(problem)
@@ -152,6 +160,9 @@ pub fn App.receive(edit self, report: Report) {
       // If another save is on its way, that one's answer is the one to ask about.
       if @pending_saves == 0 { @mode = :asking_to_replace(file) }
     }
+    :may_quit => @mode = :finished
+    :file_lacks_draft => (@is_leaving, @file_lacks_draft, @mode) = (false, true, :asking_to_quit)
+    :journal_lacks_draft => @is_leaving = false
   }
 }
 
@@ -201,7 +212,7 @@ fn App.allow_replacing(edit self, file: Manuscript) {
   claim @requests.last() == :allow_replacing(file.fingerprint())
 
   @request(:allow_replacing(file.fingerprint()))
-  @file_text = file.text()
+  (@file_text, @file_lacks_draft) = (file.text(), false)
   @save_problem = none
 }
 
@@ -251,14 +262,16 @@ pub fn App.go_back(edit self) {
 
 // Quits if that loses nothing, and otherwise asks.
 pub fn App.quit(edit self) {
+  // It waits for the keeper's word, except over a damaged journal that she hasn't touched.
+  claim if @mode is :finished { (old @mode) is :finished or @has_untouched_damage() }
+
   if @pending_saves > 0 {
     @quits_after_save = true
-  } else if @ignored_size > 0 and @draft.change_count == 0 {
-    // The earlier journal is untouched, and what was ignored in it may be work that the file lacks.
-    @keep_and_quit()
-  } else if @is_saved() {
-    @request(:close)
+  } else if @has_untouched_damage() {
     @mode = :finished
+  } else if @draft.text == @file_text {
+    @request(:close)
+    @is_leaving = true
   } else {
     @mode = :asking_to_quit
   }
@@ -270,7 +283,12 @@ pub fn App.save_and_quit(edit self) {
 }
 
 // The next start offers to recover the draft.
-pub fn App.keep_and_quit(edit self) { @mode = :finished }
+pub fn App.keep_and_quit(edit self) {
+  claim @mode == old @mode
+
+  @request(:keep)
+  @is_leaving = true
+}
 
 pub fn App.discard_and_quit(edit self) {
   @request(:discard)

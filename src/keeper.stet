@@ -3,6 +3,7 @@
 import io
 import tasks
 import ./change { Change }
+import ./journal { text_in }
 import ./manuscript { Fingerprint, Manuscript }
 import ./recorder { Recorder }
 
@@ -14,8 +15,10 @@ pub type Request =
   | save
   // The writer has agreed that the draft may replace this version of the file.
   | allow_replacing(Fingerprint)
-  // Removes the journal, if the file turns out to have the draft.
+  // She wants to quit. Removes the journal if the file has the draft, and otherwise starts one.
   | close
+  // She wants to quit, and leave the draft in the journal.
+  | keep
   // Removes the journal, since the writer has said that she doesn't want the draft.
   | discard
 
@@ -32,6 +35,10 @@ pub type Report =
   | saved(Text)
   | save_failed(Text)
   | changed_elsewhere(Manuscript)
+  // The answer to `close` or `keep`, if the draft is where she means to leave it.
+  | may_quit
+  | file_lacks_draft
+  | journal_lacks_draft
 
 // How the editor and the keeper talk. Neither ever waits for the other, so the lists have no limit.
 pub shared port Mail = Mailbox { send, stop, collect_reports, has_work, collect_work, report }
@@ -141,7 +148,18 @@ fn Keeper.handle(edit self, request: Request) {
   claim before Recorder.clear(cleared, _) {
     request is :discard
       or last manuscript.save(path: cleared.file, text: cleared.text) returned :saved(_)
-      or last manuscript.confirm(cleared.file, cleared.text) returned true
+      or (last manuscript.holds(cleared.file, cleared.text) returned true
+        and manuscript.sync(cleared.file) returned _)
+  }
+
+  // She's only let go once the draft has been found in the file, or is in the journal.
+  claim before Keeper.report(reporter, report) {
+    if report is :may_quit {
+      last manuscript.holds(old @recorder.file, old @recorder.text) returned true
+        or last recorder.holds(old @recorder.file, old @recorder.text) returned true
+        or (reporter.recorder.durable is some(bytes)
+          and text_in(bytes) == (old @recorder.text).bytes)
+    }
   }
 
   claim before manuscript.save(path, expected, text) {
@@ -165,7 +183,14 @@ fn Keeper.handle(edit self, request: Request) {
       @report(outcome)
     }
     :allow_replacing(fingerprint) => @recorder.restart(fingerprint)
-    :close => @close() catch e { log_kept_journal(e) }
+    :close => {
+      outcome = @close()
+      @report(outcome)
+    }
+    :keep => {
+      outcome = @keep()
+      @report(outcome)
+    }
     :discard => @discard() catch e { log_kept_journal(e) }
   }
 }
@@ -211,12 +236,33 @@ fn Keeper.save(edit self) -> Report {
 
 // The editor only knows what the file held at the start or at the last good save. Since then, a
 // save may have failed after its rename, or something else may have changed it.
-fn Keeper.close(edit self) {
-  if manuscript.confirm(@recorder.file, @recorder.text) { @recorder.clear(@recorder.base) }
+fn Keeper.close(edit self) -> Report {
+  if not manuscript.holds(@recorder.file, @recorder.text) {
+    @recorder.need_journal()
+    return :file_lacks_draft
+  }
+
+  {
+    manuscript.sync(@recorder.file)
+    @recorder.clear(@recorder.base)
+  } catch e {
+    log_kept_journal(e)
+  }
+
+  :may_quit
 }
 
+// The journal may have gone since its last write. One that can't be written may still be there.
+fn Keeper.keep(edit self) -> Report {
+  @recorder.need_journal()
+  @flush()
+  is_kept = not @recorder.is_behind or recorder.holds(@recorder.file, @recorder.text)
+  if is_kept { :may_quit } else { :journal_lacks_draft }
+}
+
+// She has given up the draft even if the file can't be read, and so can't be synced.
 fn Keeper.discard(edit self) {
-  manuscript.sync(@recorder.file)
+  manuscript.sync(@recorder.file) catch _ {}
   @recorder.clear(@recorder.base)
 }
 

@@ -100,7 +100,7 @@ test "closing removes the journal only if the file has the draft" {
   with_keeper(() => {
     _ = ask([insert("b")])
     if in_file is some(text) { io.save(novel, text) } else { io.remove(novel) }
-    _ = ask([:close])
+    expect ask([:close]).1 == [if in_file == "ba" { Report.may_quit } else { :file_lacks_draft }]
     expect journaled() == if in_file == "ba" { none } else { some("ba") }
   })
 }

@@ -74,7 +74,7 @@ fn update(edit app: App) {
       :save => view.is_ctrl('s') returned true or view.answer('r') returned true
       :discard => view.answer('d') returned true
       :allow_replacing(_) => view.answer('r') returned true
-      :record(_) | :close => true
+      :record(_) | :close | :keep => true
     }
   }
 

@@ -1038,10 +1038,13 @@ test "however a save fails, undoing and quitting doesn't lose the draft" with sc
     simulate(only: [:error], () => try_keys(editor, save))
     scenarios.wait(1m)  // The simulation may have paused the whole editor for some seconds.
     press(editor, undo, "6 of 6 changes")
-    finish(
-      editor,
-      if screen(editor).contains("no unsaved changes") { quit } else { "{quit}{keep}" },
-    )
+    if read_file("novel.txt") == "night" {
+      finish(editor, quit)
+    } else {
+      press(editor, quit, "Your draft isn't saved")
+      finish(editor, keep)
+    }
+
     expect draft_after_restart() == "night"
   })
 }

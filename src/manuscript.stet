@@ -181,17 +181,15 @@ pub fn save(path: Path, expected: Fingerprint, text: Str) -> Outcome {
   :saved(Manuscript.new(bytes))
 }
 
-// Returns whether the file has `text`, and if so makes that durable.
-pub fn confirm(path: Path, text: Str) -> Bool {
-  claim if succeeds and result {
-    sync(path) returned _ and any file_changes.snapshot(from) returned seen {
+// Returns whether the file has `text` now. One that can't be read doesn't.
+pub fn holds(path: Path, text: Str) -> Bool {
+  claim if result {
+    any file_changes.snapshot(from) returned seen {
       from == path and spells(seen.bytes else [], text.bytes)
     }
   }
 
-  if not read(path).has_text(text) { return false }
-  sync(path)
-  true
+  read(path).has_text(text) catch _ { false }
 }
 
 // Makes what the file holds durable, since whoever wrote it may not have.

@@ -65,6 +65,17 @@ pub fn read(file: Path) -> Leftover {
   if journal.recover(bytes) is some(found) { :recovered(found, bytes) } else { :damaged }
 }
 
+// Returns whether the journal gives `text` now. One that can't be read doesn't.
+pub fn holds(file: Path, text: Str) -> Bool {
+  claim if result {
+    any io.read(path, _) returned bytes {
+      path == journal_for(file) and text_in(bytes) == text.bytes
+    }
+  }
+
+  (read(file) is :recovered(found, _) and found.text == text) catch _ { false }
+}
+
 // A journal that can be appended to. `unwritten` is the end of what `writer` has produced, which
 // isn't on disk yet. `fold_at_size` and `fold_at_time` say when the next fold is due.
 type OpenJournal {
@@ -104,7 +115,10 @@ pub type Recorder {
   // What's on disk gives the draft with exactly the changes that are called safe.
   claim if @durable is some(bytes) { text_in(bytes) == @history.draft_at(@safe_count) }
   claim if @inherited is some(bytes) {
-    text_in(bytes) == @text.bytes and @change_count == 0 and @open is none
+    text_in(bytes) == @text.bytes
+      and @change_count == 0
+      and @open is none
+      and (@is_behind or @durable is not none)
   }
 
   // The journal's records always lead to the draft.
@@ -193,11 +207,19 @@ pub fn Recorder.restart(edit self, base: Fingerprint) {
   (@open, @inherited, @base, @is_behind) = (none, none, base, true)
 }
 
+// Has the next flush write a journal if there's none, though the draft hasn't changed.
+pub fn Recorder.need_journal(edit self) {
+  claim @is_behind or @durable is not none
+
+  if @open is none and @inherited is none { @is_behind = true }
+}
+
 // Makes everything that has been recorded durable, and writes the journal again if it has gone.
 pub fn Recorder.flush(edit self) {
   claim @text == old @text and @safe_count >= old @safe_count
   claim if old @is_behind and not @is_behind { io.Appender.sync returned _ or io.save returned _ }
   claim if succeeds { not @is_behind }
+  claim if not @is_behind and (old @is_behind or old @durable is not none) { @durable is not none }
 
   if not @is_behind and @is_in_place() { return }
 

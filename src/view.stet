@@ -12,9 +12,14 @@ const quiet_style = tui.Style { dim: true }
 
 const not_utf8_warning = "The file isn't UTF-8. What shows as \u{fffd} is lost on saving."
 
+fn journal_warning(problem: Str) -> Text { "Can't write the journal: {problem}. Still trying." }
+
 pub fn show(edit app: App) {
+  // The keeper's answer has to be about the draft that she leaves, and Ctrl-C mustn't cut it short.
+  if app.is_leaving { ui.intercept_keys(_ => true) }
+
   if edit app.mode is :comparing(comparing) | :asking_to_accept(comparing) {
-    show_review(app.name, edit comparing)
+    show_review(app.name, app.progress.problem, edit comparing)
     occasion = copy comparing.occasion
     handle_review_keys(edit app, occasion)
   } else {
@@ -70,7 +75,8 @@ fn show_editor(edit app: App) {
 
   show_ignored(app.ignored_size)
   show_safety(app)
-  show_help("Ctrl-S save   Ctrl-Z undo   Ctrl-Y redo   Ctrl-Q quit")
+  help = "Ctrl-S save   Ctrl-Z undo   Ctrl-Y redo   Ctrl-Q quit"
+  show_help(if app.is_leaving { "Waiting for the disk" } else { help })
 
   if is_ctrl('s') { app.save() }
   if wants_to_quit() { app.quit() }
@@ -82,7 +88,7 @@ fn show_safety(app: App) {
   changes = app.draft.change_count.with_noun("change", "changes")
   count = "{progress.safe_count.with_commas()} of {changes} safely written"
   if progress.problem is some(problem) {
-    show_line("{count}. Can't write the journal: {problem}. Still trying.", alarm_style)
+    show_line("{count}. {journal_warning(problem)}", alarm_style)
     return
   }
 
@@ -95,7 +101,7 @@ fn show_safety(app: App) {
   })
 }
 
-fn show_review(name: Str, edit comparing: Comparing) {
+fn show_review(name: Str, journal_problem: Text?, edit comparing: Comparing) {
   edit review = comparing.review
   (reason, draft_title, way_out) = match comparing.occasion {
     :recovery(_) => ("Unsaved work was recovered.", "Recovered", "Ctrl-Q decide later")
@@ -110,6 +116,7 @@ fn show_review(name: Str, edit comparing: Comparing) {
   }
 
   if not comparing.file.is_utf8() { show_line(not_utf8_warning, alarm_style) }
+  if journal_problem is some(problem) { show_line(journal_warning(problem), alarm_style) }
 
   ui.separator()
   ui.canvas((edit frame) => review.draw(draft_title, edit frame))
@@ -154,7 +161,8 @@ fn goes_back() -> Bool {
 fn ask_to_quit(edit app: App) {
   claim before App.keep_and_quit(kept) { kept.progress.safe_count == kept.draft.change_count }
 
-  ask("Quit", "Your draft isn't saved in {app.name}.", () => {
+  reason = if app.file_lacks_draft { "\nThe file no longer has the draft." } else { "" }
+  ask("Quit", "Your draft isn't saved in {app.name}.{reason}", () => {
     if answer('s', "Save it") { app.save_and_quit() }
     if app.is_safe() and answer('k', "Keep it in the journal for next time") { app.keep_and_quit() }
     if answer('d', "Discard it") { app.discard_and_quit() }

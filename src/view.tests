@@ -153,7 +153,7 @@ test "whatever she presses, the keeper is sent her draft, and only Ctrl-R lets i
         :record(change) => _ = change.apply_to(edit recorded)
         :save => saves += 1
         :allow_replacing(_) => expect was_asked and step is :replace
-        :close | :discard => panic("she didn't quit")
+        :close | :keep | :discard => panic("she didn't quit")
       }
     }
 
@@ -161,7 +161,7 @@ test "whatever she presses, the keeper is sent her draft, and only Ctrl-R lets i
   }
 }
 
-// The last four aren't keys, but the keeper's reports, which can come at any time.
+// The last six aren't keys, but the keeper's reports, which can come at any time.
 table QuitStep    | keys: Str {
   letter          | "y"
   backspace       | "\x7f"
@@ -175,21 +175,31 @@ table QuitStep    | keys: Str {
   save_succeeds   | ""
   save_fails      | ""
   save_is_refused | ""
+  draft_is_found  | ""
+  draft_is_gone   | ""
 }
 
-// A keeper with no disk. `saves` has the text of each save that it hasn't answered yet.
+// A keeper with no disk. `saves` has the text of each save that it hasn't answered yet, and
+// `leaving` is her request to quit, until that's answered.
 type PlainKeeper {
   draft: Text = "",
   change_count: Size = 0,
   safe_count: Size = 0,
   file: Text = "",
   saves: List<Text> = [],
+  leaving: Request? = none,
 }
 
 fn PlainKeeper.report(edit self, step: QuitStep) -> Report? {
   if step is :catch_up {
     @safe_count = @change_count
     return :progress(Progress { safe_count: @safe_count })
+  }
+
+  if step is :draft_is_found | :draft_is_gone {
+    request = try @leaving.take()
+    if step is :draft_is_found { return :may_quit }
+    return if request is :close { :file_lacks_draft } else { :journal_lacks_draft }
   }
 
   if not step.keys.is_empty() or @saves.is_empty() { return none }
@@ -206,13 +216,17 @@ test "however keys and reports overlap, it only quits with the draft saved, safe
   var editor = Editor { app: App.new("novel.txt", "") }, plain = PlainKeeper {}
   for step in [QuitStep.letter]
       + steps
-      + [:quit, each(QuitStep.keep, :discard, :save), :save_succeeds] {
-    if plain.report(step) is some(report) { editor.app.receive(report) }
+      + [:quit, each(QuitStep.keep, :discard, :save), :save_succeeds, :draft_is_found] {
+    answer = plain.report(step)
+    if answer is some(report) { editor.app.receive(report) }
     was_asked = editor.press("").contains("Your draft isn't saved")
     if not editor.session.has_quit() { _ = editor.press(step.keys) }
 
     requests = editor.app.collect_requests()
     for request in requests {
+      // Nothing changes while the keeper looks.
+      expect plain.leaving is none
+      if request is :close | :keep { plain.leaving = request }
       match request {
         :record(change) => {
           _ = change.apply_to(edit plain.draft)
@@ -224,14 +238,13 @@ test "however keys and reports overlap, it only quits with the draft saved, safe
         }
         :allow_replacing(_) => plain.file = "theirs"
         :close => expect plain.file == plain.draft and plain.saves.is_empty()
+        :keep => expect was_asked and step is :keep and plain.safe_count == plain.change_count
         :discard => expect was_asked and step is :discard
       }
     }
 
-    is_closed = requests.any(request => request is :close | :discard)
-    is_kept = was_asked and step is :keep and plain.safe_count == plain.change_count
     expect plain.draft == editor.app.draft.text
-    expect editor.session.has_quit() == (is_closed or is_kept)
+    expect editor.session.has_quit() == (answer is some(:may_quit) or requests.has(:discard))
     if editor.session.has_quit() { return }
   }
 }
