@@ -350,6 +350,47 @@ test "the terminal shows the recovered words underlined" with scenarios {
   })
 }
 
+const page_up = "\x1b[5~"
+const page_down = "\x1b[6~"
+const out_of_view = "More changed words"
+
+// Runs `scene` in the review of " ZEBRA" at the end of 300 words, with `prefix` typed before them.
+fn in_long_review(prefix: Str, scene: fn(HostProcess)) {
+  words = List.filled_by(300, n => "w{(n + 1).zero_pad(3)}").join(" ")
+  after_kill("{words}\n", "{prefix}{to_end}{left} ZEBRA", prefix.size + 6, () => {
+    scene(open_editor("difference 1 of 1"))
+  })
+}
+
+fn shows_marks(editor: HostProcess, in_file: Str, in_draft: Str) -> Bool {
+  screen(editor).lines().any(row => row.starts_with("▌ {in_file}") and row.contains("│ {in_draft}"))
+}
+
+test "a review opens at the word that was added to a long paragraph" with scenarios {
+  is_small = each(false, true)
+  in_long_review("", editor => {
+    if is_small {
+      editor.resize(40, 8)
+      scenarios.wait(1s)
+      expect screen(editor).lines().count(row => not row.is_blank()) <= 8
+    }
+
+    expect screen(editor).contains("ZEBRA") and shows_marks(editor, "[ ]", "[x] keep")
+    expect not screen(editor).contains(out_of_view)
+    press(editor, left, "▌ [x] keep")
+    expect screen(editor).contains("ZEBRA") and shows_marks(editor, "[x] keep", "[ ]")
+    press(editor, page_up.repeat(100), "w001")
+    expect shows_marks(editor, "[x] keep", "[ ]") and screen(editor).contains(out_of_view)
+  })
+}
+
+test "it opens at the first of two such changes, and says that there's more" with scenarios {
+  in_long_review("A", editor => {
+    expect screen(editor).contains("Aw001") and screen(editor).contains(out_of_view)
+    press(editor, page_down.repeat(5), "ZEBRA")
+  })
+}
+
 test "undo takes back the choices of a review" with scenarios {
   after_crash(() => {
     editor = open_editor("Recovered")
