@@ -84,6 +84,108 @@ test "a review and its question warn just when the file's bytes can't all be kep
   expect count_warnings(editor.frame_after("\r")) == if is_lossy { 1 } else { 0 }
 }
 
+type Columns = Int where 40 <= it <= 90
+type Rows = Int where 8 <= it <= 26
+type Place = Int where 0 <= it <= 80
+type Places = List<Place> where 1 <= it.size <= 3
+type Edit = replaced | added | removed
+
+// All that a review can have to warn of.
+data Trouble { is_changed: Bool, is_garbled: Bool, ignored_size: u16, has_no_journal: Bool }
+
+// Opens the review of a recovery. A garbled file has its bad byte in a first line that both have.
+fn reviewing(in_file: Str, draft: Str, trouble: Trouble, size: (Int, Int)) -> Editor {
+  first: List<u8> = if trouble.is_garbled { [0xff] } else { ['.'] }
+  file = Manuscript.new(concat([first, "\n", in_file]))
+  found = journal.Recovered {
+    base: if trouble.is_changed { [0; 32] } else { file.fingerprint() },
+    text: "{first.utf8_lossy()}\n{draft}",
+    change_count: 0,
+    ignored_size: trouble.ignored_size,
+  }
+
+  var app = App.recovering("novel.txt", file, found) else panic("they differ")
+  if trouble.has_no_journal { app.receive(:progress(Progress { problem: "no room" })) }
+  Editor { app, session: ui.Session.new(size) }
+}
+
+fn check_warnings(screen: Str, trouble: Trouble) {
+  expect screen.contains("elsewhere") == trouble.is_changed
+  expect screen.contains("UTF-8") == trouble.is_garbled
+  expect screen.contains("ignored") == (trouble.ignored_size > 0)
+  expect screen.contains("Can't") == trouble.has_no_journal
+}
+
+// Returns both versions of a paragraph of 81 words, and the words that only one has, in order.
+fn long_versions(places: [Place], change: Edit) -> (Text, Text, List<Text>) {
+  var in_file = List<Text>(), in_draft = List<Text>(), changed = List<Text>()
+  for n in 0..=80 {
+    word = "w{n.zero_pad(2)}{"x".repeat(n % 7)}"
+    in_file.push(word)
+    in_draft.push(word)
+    if not places.has(n) { continue }
+    (was, now) = ("old{n.zero_pad(2)}", "new{n.zero_pad(2)}")
+    if change is not :added {
+      in_file.push(was)
+      changed.push(was)
+    }
+
+    if change is not :removed {
+      in_draft.push(now)
+      changed.push(now)
+    }
+  }
+
+  (in_file.join(" "), in_draft.join(" "), changed)
+}
+
+test "at any size, a review shows the first change, the kept side, its warnings and what's hidden" (
+  places: Places,
+  change: Edit,
+  trouble: Trouble,
+  columns: Columns,
+  rows: Rows,
+  is_selected_later: Bool,
+) {
+  (in_file, in_draft, changed) = long_versions(places, change)
+  (was, now) = if is_selected_later { ("One.\n", "One!\n") } else { ("", "") }
+  size = each<(Int, Int)>((40, 8), (columns, rows))
+  var editor = reviewing("{was}{in_file}\nEnd.", "{now}{in_draft}\nEnd.", trouble, size)
+  opening = editor.press(if is_selected_later { "\x1b[6~\x1b[B\x1b[D" } else { "\x1b[D" })
+  expect changed.first_items(if change is :replaced { 2 } else { 1 })
+    .all(word => opening.contains(word))
+
+  // She pages up to the start, and then down to the end.
+  var unseen = Set.of("{in_file} {in_draft}".words().map(word => "{word}"))
+  for key in ["\x1b[5~", "\x1b[6~"] {
+    var previous: Text = "", screen = editor.press("")
+    while screen != previous {
+      check_warnings(screen, trouble)
+      expect screen.lines().any(row => row.starts_with("▌ [x] keep") and row.ends_with("│ [ ]"))
+      expect screen.contains("On disk") and screen.contains("Recovered")
+      if not changed.all(word => screen.contains(word)) { expect screen.contains("out of view") }
+      unseen.retain(word => not screen.contains(word))
+      previous = screen
+      screen = editor.press(key)
+    }
+  }
+
+  expect unseen.size == 0
+}
+
+test "the first difference is in view even inside one long word, or where it can't be seen" (
+  length: Place,
+  columns: Columns,
+  trouble: Trouble,
+) {
+  start = each("é", "日", "ab-", "a \u{200b}", "a\t").repeat(length * 5)
+  (was, now, shown) =
+    each<(Str, Str, Str)>(("Q", "Z", "Z"), ("", " Z", "Z"), (" ", " \u{feff}", "?"))
+  end = "b".repeat(200)
+  screen = reviewing("{start}{was}{end}", "{start}{now}{end}", trouble, (columns, 8)).press("")
+  expect screen.contains(shown)
+}
+
 table Break | text: Str {
   lf        | "\n"
   cr_lf     | "\r\n"
