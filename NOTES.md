@@ -1,7 +1,7 @@
 # Notes
 
 ## Open questions
-None.
+- **Should `<`, `>` and Enter wait until she has seen every difference?** Here rule 8 is about the selected one. Those keys also settle differences that she hasn't gone to, as they did before.
 
 ## Rules that must always hold
 1. What I get back after a crash is exactly a draft that I once had. A half-written record is never part of it.
@@ -11,11 +11,14 @@ None.
 5. A review shows me every paragraph that differs, and I get exactly the versions that I chose.
 6. My file only changes when I save, and a crash leaves the old file or the new one, never a part. A save changes no character of my draft but the CRs before its line breaks, and saving again writes the same bytes. What's saved reads back as my draft, but for those CRs and a byte-order mark that the draft itself starts with.
 7. Ctrl-Q never leaves my draft in neither the file nor the journal, unless I've said to discard it.
+8. When I choose between two versions, I've been shown where they first differ, and which one I'm keeping.
 
 ## Other rules
 - A paragraph is the text between two Enters. In a file that was wrapped by hand, each line is compared by itself.
 - Choices in an unfinished review don't survive a crash. Both versions of the text do, and the review starts again.
 - A review starts with the recovered version of every paragraph kept. Finishing it is one change, which Ctrl-Z takes back.
+- When a review opens or she selects a difference, the row where its versions first differ is in view. Which side is kept stays in view as she scrolls, and PgUp and PgDn reach every row. While any of that difference's changed words or blank lines are out of view, the screen says so.
+- That holds down to 40 by 8. Help and explanations give way first, and then warnings are shortened, but never dropped.
 - There's no review if the file already has the recovered text.
 - In a review, a difference that can't be seen, such as a CR or a space of no width, shows as `?`.
 - Blank lines go with the paragraph that they came or went with. Otherwise they're a difference of their own.

@@ -7,11 +7,14 @@ import ./comparison { Choice, Comparison, Section }
 
 // `differences` has the indexes of the sections that differ, and `selected` is an index into it.
 // `scroll` is how many rows of the selected one have been scrolled past, for a long paragraph.
+// Until `has_paged`, each drawing sets it so that the row where the versions first differ is in
+// view.
 pub type Review {
   pub readonly comparison: Comparison,
   pub readonly differences: List<Size>,
   pub readonly selected: Size = 0,
   scroll: Size = 0,
+  has_paged: Bool = false,
   height: Size = 0,
 } where selected < differences.size
   // Every section that differs is listed, once and in order, and no other is.
@@ -82,8 +85,8 @@ pub fn Review.handle(edit self, event: tui.Event) -> Bool {
     :down | :tab => @select(min(@selected + 1, @differences.size - 1))
     :home => @select(0)
     :end => @select(@differences.size - 1)
-    :page_up => @scroll = max(@scroll - @height.ceil_div(2), 0)
-    :page_down => @scroll += @height.ceil_div(2)
+    :page_up => @page_by(-@height.ceil_div(2))
+    :page_down => @page_by(@height.ceil_div(2))
     :left => @comparison.choose(current, :file)
     :right => @comparison.choose(current, :draft)
     :char('=') => @comparison.choose(current, :both)
@@ -95,7 +98,9 @@ pub fn Review.handle(edit self, event: tui.Event) -> Bool {
   true
 }
 
-fn Review.select(edit self, difference: Size) { (@selected, @scroll) = (difference, 0) }
+fn Review.select(edit self, difference: Size) { (@selected, @has_paged) = (difference, false) }
+
+fn Review.page_by(edit self, rows: Int) { (@scroll, @has_paged) = (max(@scroll + rows, 0), true) }
 
 fn Review.choose_all(edit self, choice: Choice) {
   claim @comparison.sections.size == (old @comparison.sections).size
@@ -124,6 +129,29 @@ pub fn Review.selected_end(self) -> Size {
 data Cell { runs: List<tui.Run> = [] }
 data Row { file: Cell, draft: Cell, is_selected: Bool }
 
+// The titles, the marks, two rows of text and the notice about what's out of view. It takes two,
+// since a changed word may wrap to the next row in just one version.
+pub const min_rows = 5
+
+fn Cell.text(self) -> Text { @runs.map(run => run.text).join("") }
+
+fn Row.has_changed_run(self, is_wanted: fn(Str) -> Bool) -> Bool {
+  @file.runs.any(run => run.style.underline and is_wanted(run.text))
+    or @draft.runs.any(run => run.style.underline and is_wanted(run.text))
+}
+
+fn has_changes(rows: [Row]) -> Bool { rows.any(row => row.has_changed_run(_ => true)) }
+
+// Returns where a difference's versions first differ, below their marks. That may be some rows into
+// a long changed word. Two characters that can't be seen may differ, though each shows as a ?.
+fn first_differing(rows: [Row]) -> Size {
+  found = rows[1..].find_where(row => {
+    row.file.text() != row.draft.text() or row.has_changed_run(text => text.contains("?"))
+  })
+
+  1 + (found else panic("the versions differ"))
+}
+
 // Draws the selected paragraph a little below the top, and as many others as fit around it.
 pub fn Review.draw(edit self, draft_title: Str, edit frame: tui.Frame) {
   claim @comparison == old @comparison and @selected == old @selected
@@ -133,8 +161,15 @@ pub fn Review.draw(edit self, draft_title: Str, edit frame: tui.Frame) {
   current = @differences[@selected]
 
   var rows = @rows_of(current, width), first = current
+  (selected_size, margin) = (rows.size, max(@height / 4, 1))
+  if not @has_paged {
+    // It and the next row have to be above the last, which the notice may take.
+    differing = first_differing(rows)
+    @scroll = if margin + differing + 2 < @height { 0 } else { differing }
+  }
+
   @scroll = min(@scroll, max(rows.size - @height / 2, 0))
-  var top = @scroll - @height / 4
+  var top = @scroll - margin
   while top < 0 and first > 0 {
     first -= 1
     earlier = @rows_of(first, width)
@@ -143,6 +178,7 @@ pub fn Review.draw(edit self, draft_title: Str, edit frame: tui.Frame) {
   }
 
   top = max(top, 0)
+  (start, end) = (rows.size - selected_size, rows.size)
   for index in current + 1..@comparison.sections.size {
     if rows.size >= top + @height { break }
     rows.append(@rows_of(index, width))
@@ -151,12 +187,31 @@ pub fn Review.draw(edit self, draft_title: Str, edit frame: tui.Frame) {
   title_style = tui.Style { bold: true, underline: true }
   frame.put(2, 0, "On disk", title_style)
   frame.put(width + 5, 0, draft_title, title_style)
-  for y, row in rows[top..].first_items(@height) {
+
+  var shown = copy rows[top..].first_items(@height)
+  if top > start and not shown.is_empty() { shown[0] = rows[start] }  // The marks stay in view.
+  if @height > 2 and notice(rows[start..end], top - start, @height) is some(text) {
+    shown.truncate(@height - 1)
+    frame.put(1, @height, text, tui.Style { color: :yellow, bold: true })
+  }
+
+  for y, row in shown {
     if row.is_selected { frame.put(0, y + 1, "▌", tui.Style { color: :cyan }) }
     frame.put_frame(2, y + 1, row.file.drawn(width))
     frame.put(width + 3, y + 1, "│", tui.Style { dim: true })
     frame.put_frame(width + 5, y + 1, row.draft.drawn(width))
   }
+}
+
+// Returns what to say in the last of `height` rows, if they leave out changes of this difference.
+// They start at `top`, which is negative if they start above it. The marks cover the first.
+fn notice(rows: [Row], top: Int, height: Size) -> Text? {
+  is_above = has_changes(rows.first_items(max(top + 1, 0)))
+  bottom = if is_above { top + height - 1 } else { top + height }
+  is_below = has_changes(rows[min(bottom, rows.size)..])
+  if not is_above and not is_below { return none }
+  keys = if not is_below { "PgUp" } else if is_above { "PgUp/Dn" } else { "PgDn" }
+  "More changed words out of view: {keys}"
 }
 
 fn Cell.drawn(self, width: Size) -> tui.Frame {

@@ -46,8 +46,27 @@ test "one key chooses a side for every paragraph" {
 
 test "a paragraph that's taller than the screen can be read to its end" {
   long = "word ".repeat(200)
-  expect not after_keys("{long}old", "{long}new", "").1.text().contains("new")
-  expect after_keys("{long}old", "{long}new", page_down.repeat(20)).1.text().contains("new")
+  (file, draft) = ("Old {long}end", "New {long}end")
+  expect not after_keys(file, draft, "").1.text().contains("end")
+  expect after_keys(file, draft, page_down.repeat(20)).1.text().contains("end")
+}
+
+test "the notice only shows while changed words are out of view, and says which way they are" {
+  long = "word ".repeat(100)
+  (file, draft) = ("Old {long}was {long}", "New {long}is {long}")
+  var notices = List.filled_by(10, n => {
+    "{after_keys(file, draft, page_down.repeat(n)).1.text().cut_text("out of view: ").1 else ""}"
+  })
+
+  notices.dedup()
+  expect notices == ["PgDn", "PgUp/Dn", "PgUp"]
+  expect not after_keys("Old {long}", "New {long}", "").1.text().contains("out of view")
+}
+
+test "a difference between two characters that can't be seen is still the first" {
+  long = "word ".repeat(100)
+  (_, frame) = after_keys("{long}\u{200b} {long}old", "{long}\u{feff} {long}new", "")
+  expect styled(frame, style => style.underline) == (["?"], ["?"])
 }
 
 // Returns the runs of the file's column and of the draft's that have such a style.

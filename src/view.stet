@@ -2,6 +2,7 @@
 import extra/term_ui as ui
 import extra/tui
 import ./app { App, Comparing, Occasion }
+import ./review
 
 const plain_style = tui.Style {}
 const bar_style = tui.Style { reverse: true }
@@ -55,10 +56,8 @@ fn show_line(text: Str, style: tui.Style) { ui.row(padding: (1, 0), () => ui.tex
 // Help doesn't wrap, so that it leaves room for the text on a small screen.
 fn show_help(text: Str) { ui.row(padding: (1, 0), () => ui.label(text, quiet_style)) }
 
-fn show_ignored(ignored_size: Size) {
-  if ignored_size == 0 { return }
-  size = ignored_size.with_noun("byte", "bytes")
-  show_line("An incomplete end of the journal was ignored ({size}).", waiting_style)
+fn ignored_warning(ignored_size: Size) -> Text {
+  "An incomplete end of the journal was ignored ({ignored_size.with_noun("byte", "bytes")})."
 }
 
 fn show_editor(edit app: App) {
@@ -73,7 +72,7 @@ fn show_editor(edit app: App) {
     show_line("The file wasn't saved: {problem}.", alarm_style)
   }
 
-  show_ignored(app.ignored_size)
+  if app.ignored_size > 0 { show_line(ignored_warning(app.ignored_size), waiting_style) }
   show_safety(app)
   help = "Ctrl-S save   Ctrl-Z undo   Ctrl-Y redo   Ctrl-Q quit"
   show_help(if app.is_leaving { "Waiting for the disk" } else { help })
@@ -101,29 +100,90 @@ fn show_safety(app: App) {
   })
 }
 
+// On a small screen, the `brief` forms of all the warnings about one subject share a row of 40.
+data Warning { text: Text, brief: Text, style: tui.Style = alarm_style }
+
+fn journal_warnings(occasion: Occasion, problem: Text?) -> List<Warning> {
+  var warnings = List<Warning>()
+  if occasion is :recovery(size) and size > 0 {
+    brief = "{size.with_noun("byte", "bytes")} ignored."
+    warnings.push(Warning { text: ignored_warning(size), brief, style: waiting_style })
+  }
+
+  if problem is some(cause) {
+    warnings.push(Warning { text: journal_warning(cause), brief: "Can't journal." })
+  }
+
+  warnings
+}
+
+fn file_warnings(comparing: Comparing) -> List<Warning> {
+  var warnings = List<Warning>()
+  if comparing.is_changed_elsewhere {
+    text = "The file was changed elsewhere since the journal began."
+    warnings.push(Warning { text, brief: "Changed elsewhere." })
+  }
+
+  if not comparing.file.is_utf8() {
+    warnings.push(Warning { text: not_utf8_warning, brief: "Not UTF-8: \u{fffd} lost." })
+  }
+
+  warnings
+}
+
+fn show_briefly(warnings: [Warning]) {
+  if warnings.is_empty() { return }
+  ui.row(
+    gap: 1,
+    padding: (1, 0),
+    () => for warning in warnings { ui.label(warning.brief, warning.style) },
+  )
+}
+
+// How many rows `show_line` takes on a screen of this width.
+fn rows_for(text: Str, columns: Size) -> Size {
+  tui.wrap([tui.Run { text }], max(columns - 2, 1)).size
+}
+
+// Two rows of help, and two separators.
+const help_rows = 4
+
+// If there's too little room for the text, the help and the explanation go first, and then the
+// warnings are shortened.
 fn show_review(name: Str, journal_problem: Text?, edit comparing: Comparing) {
-  edit review = comparing.review
   (reason, draft_title, way_out) = match comparing.occasion {
     :recovery(_) => ("Unsaved work was recovered.", "Recovered", "Ctrl-Q decide later")
     :refused_save => ("Your draft isn't saved.", "Your draft", "Esc go back")
   }
 
-  show_bar(name, "difference {review.selected + 1} of {review.differences.size}")
-  show_line("{reason} Choose which version of each paragraph to keep.", plain_style)
-  if comparing.occasion is :recovery(ignored_size) { show_ignored(ignored_size) }
-  if comparing.is_changed_elsewhere {
-    show_line("The file was changed elsewhere since the journal began.", alarm_style)
-  }
+  explanation = "{reason} Choose which version of each paragraph to keep."
+  subjects = [journal_warnings(comparing.occasion, journal_problem), file_warnings(comparing)]
+  warnings = subjects[0] + subjects[1]
 
-  if not comparing.file.is_utf8() { show_line(not_utf8_warning, alarm_style) }
-  if journal_problem is some(problem) { show_line(journal_warning(problem), alarm_style) }
+  show_bar(
+    name,
+    "difference {comparing.review.selected + 1} of {comparing.review.differences.size}",
+  )
+  ui.with_size((columns, rows) => {
+    spare_rows = rows - review.min_rows - warnings.sum(warning => rows_for(warning.text, columns))
+    has_help = spare_rows >= rows_for(explanation, columns) + help_rows
+    if has_help { show_line(explanation, plain_style) }
+    if spare_rows >= 0 {
+      for warning in warnings { show_line(warning.text, warning.style) }
+    } else {
+      for subject in subjects { show_briefly(subject) }
+    }
 
-  ui.separator()
-  ui.canvas((edit frame) => review.draw(draft_title, edit frame))
-  ui.separator()
-  show_help("Up/Down next difference   Left/Right keep that side   = both   < > all")
-  show_help("Enter carry on writing   PgUp/PgDn scroll   {way_out}")
-  ui.on_event(event => review.handle(event))
+    if has_help { ui.separator() }
+    ui.canvas((edit frame) => comparing.review.draw(draft_title, edit frame))
+    if has_help {
+      ui.separator()
+      show_help("Up/Down next difference   Left/Right keep that side   = both   < > all")
+      show_help("Enter carry on writing   PgUp/PgDn scroll   {way_out}")
+    }
+  })
+
+  ui.on_event(event => comparing.review.handle(event))
 }
 
 fn handle_review_keys(edit app: App, occasion: Occasion) {
