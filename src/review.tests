@@ -132,6 +132,15 @@ test "so it is for each kind of line break, and for characters that take no room
   )
 }
 
+test "an added space is underlined wherever it falls, even past the end of a full row" {
+  start = "{"a".repeat(each(20..28))}{each("", " ", "  ")}"
+  rest = each("", " bbbbbbbb")
+  (_, frame) = after_keys("{start} {rest}", "{start}{rest}", "")
+  expect styled(frame, style => style.underline).0 != []
+  (_, swapped) = after_keys("{start}{rest}", "{start} {rest}", "")
+  expect styled(swapped, style => style.underline).1 != []
+}
+
 // Whether a paragraph differs, and if so what she presses there.
 table Fate   | keys: Str {
   same       | ""
