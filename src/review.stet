@@ -214,9 +214,18 @@ fn notice(rows: [Row], top: Int, height: Size) -> Text? {
   "More changed words out of view: {keys}"
 }
 
+// Spaces at the end of a row may pass the edge. A changed one shows in the gap after the column.
 fn Cell.drawn(self, width: Size) -> tui.Frame {
-  var frame = tui.Frame.new((width, 1))
-  for run in @runs { frame.append(run.text.trim_suffix("\n"), run.style) }
+  var frame = tui.Frame.new((width + 1, 1))
+  for run in @runs {
+    text = run.text.trim_suffix("\n")
+    if frame.write_position().0 < width {
+      frame.append(text, run.style)
+    } else if run.style.underline and not text.is_empty() {
+      frame.put(width, 0, " ", run.style)
+    }
+  }
+
   frame
 }
 
