@@ -98,6 +98,9 @@ fn has_mark(bytes: [u8]) -> Bool {
 fn uses_crlf(bytes: [u8]) -> Bool {
   claim result == is_crlf(bytes)
 
+  if not bytes.has('\r') { return false }
+
+  // The breaks that have a CR, less those that don't.
   var lead = 0
   for at, byte in bytes {
     invariant lead == 2 * crlf_count(bytes[..at]) - bytes[..at].count(each => each == '\n')
@@ -128,6 +131,7 @@ fn add_crs(text: [u8]) -> List<u8> {
 fn remove_crs(bytes: [u8]) -> List<u8> {
   claim result == without_crs(bytes)
 
+  if not bytes.has('\r') { return copy bytes }
   var out = List<u8>()
   out.reserve(bytes.size)
   for at, byte in bytes {
