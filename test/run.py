@@ -5,7 +5,7 @@ The manuscript is longer than War and Peace, so this also checks that keys stay 
 """
 import fcntl, os, pty, random, re, select, struct, subprocess, termios, time
 
-SAVE, QUIT, REDRAW, TO_END = "\x13", "\x11", "\x0c", "\x1b[1;5F"
+SAVE, QUIT, KEEP, REDRAW, TO_END = "\x13", "\x11", "\x0b", "\x0c", "\x1b[1;5F"
 PATIENCE = 30  # seconds
 
 
@@ -112,6 +112,22 @@ def recover_after_rewrite(novel, rewritten):
     assert saved() == "!" + novel.split("\n")[0] + "\n" + rewritten.split("\n", 1)[1]
 
 
+def keep_after_deletion(paragraphs):
+    """She only reads a file with mixed line breaks, and it's deleted before she quits."""
+    write("\r\n\r\n".join(paragraphs) + "\n")
+    with Editor() as editor:
+        timed("open with CRs", lambda: editor.wait_for("no unsaved changes"))
+        os.remove("novel.txt")
+        editor.type(QUIT)
+        timed("look at the file", lambda: editor.wait_for("no longer has the draft"))
+        editor.finish(KEEP)
+
+    with Editor() as editor:
+        timed("recover all of it", lambda: editor.wait_for("changed elsewhere"))
+        editor.finish("\r\x12" + SAVE + QUIT)
+    assert saved() == "\n\n".join(paragraphs) + "\n"
+
+
 def refuse_named_pipe():
     os.mkfifo("novel.txt")
     with Editor() as editor:
@@ -129,6 +145,7 @@ novel = "\n\n".join(paragraphs)
 for delay in [0, 0.01, 0.05]:
     kill_while_typing(novel, delay)
 recover_after_rewrite(novel, "\n\n".join(prose(rng, 70) for _ in paragraphs))
+keep_after_deletion(paragraphs)
 
 print("the same novel as one paragraph")
 kill_while_typing(" ".join(paragraphs), 0.01)
