@@ -1,7 +1,8 @@
 # Notes
 
 ## Open questions
-- **Should `<`, `>` and Enter wait until she has seen every difference?** Here rule 8 is about the selected one. Those keys also settle differences that she hasn't gone to, as they did before.
+- **Should a save go ahead while a cut can't be written to disk?** Here it's refused until she pastes or undoes the cut, or copies something, since the file may have the only copy of the passage (rule 9).
+- **Should `é` typed as one character find an `e` with a combining accent?** Here it doesn't, since the phrase is literal.
 
 ## Rules that must always hold
 1. What I get back after a crash is exactly a draft that I once had. A half-written record is never part of it.
@@ -11,7 +12,10 @@
 5. A review shows me every paragraph that differs, and I get exactly the versions that I chose.
 6. My file only changes when I save, and a crash leaves the old file or the new one, never a part. A save changes no character of my draft but the CRs before its line breaks, and saving again writes the same bytes. What's saved reads back as my draft, but for those CRs and a byte-order mark that the draft itself starts with.
 7. Ctrl-Q never leaves my draft in neither the file nor the journal, unless I've said to discard it.
-8. When I choose between two versions, I've been shown where they first differ, and which one I'm keeping.
+8. When I choose between two versions, I've been shown where they first differ, and which one I'm keeping. That's about the selected difference: `<`, `>` and Enter needn't wait until I've seen the others.
+9. Wherever a crash falls between a cut and its paste, the passage is in the draft that I get back, or Ctrl-V gives it whole.
+10. Replacing all changes exactly the matches that were counted. A crash leaves all of it or none, and one Ctrl-Z takes it back.
+11. Selecting, copying and finding never change my draft.
 
 ## Other rules
 - A paragraph is the text between two Enters. In a file that was wrapped by hand, each line is compared by itself.
@@ -32,7 +36,7 @@
 - A signal or a closed terminal leaves unsaved work in the journal.
 - Damage in the middle of a journal ends the replay there, and the review says how many bytes were ignored. If there's no review, the editor says so until the next save. That journal stays as it is, even through a quit or a crash, until she changes, saves or discards the draft, or presses Ctrl-R. Until she changes or saves it, Ctrl-Q in the editor doesn't look at the file.
 - If a journal's snapshot can't be read, the editor leaves it alone and doesn't start.
-- A second editor on the same file is refused. It can only get in while the journal's folder is deleted. The first then leaves the second's journal alone, and says that it can't write its own. It can still save. It does the same if the folder is replaced by a copy.
+- A second editor on the same file is refused. It can only get in while the journal's folder is deleted. The first then leaves the second's journal and held cut alone, and says that it can't write its own. It can still save, unless it has a cut to hold. It does the same if the folder is replaced by a copy.
 - A symbolic link is followed once, at the start, and the journal is beside the file that it leads to. If there's already a journal beside the link, that run uses it instead.
 - Anything that isn't an ordinary file, a link to one, or missing is refused with exit code 1, even if there's a draft to recover for it. So is such a journal. If the file turns into one later, it counts as unreadable.
 - A file that isn't UTF-8 is refused, unless there's a draft to recover for it. A review of such a file shows � for what it can't read, and warns that a save loses that.
@@ -41,3 +45,13 @@
 - A save writes every line break in one kind: CR LF if more than half of the breaks in the file being replaced have a CR, and otherwise LF. So a file that's missing, or has no breaks, gets LF.
 - The draft can have a CR of its own before a line break, as when she deletes what was between them. The editor shows that as `?`. A review doesn't, and finishing the review drops it.
 - A paragraph of over 16 KB has a short row on the screen about every 16 KB.
+- A selected line break shows as a highlighted space.
+- The screen only calls a cut held once it's on disk. Until then neither the cut nor any later change goes into the journal.
+- While a cut can't be written, the screen says that the journal can't be, a save fails, and Ctrl-Q and Ctrl-K don't quit. Ctrl-D quits, but leaves the journal, and the exit code is 1.
+- A held cut that's deleted or cut short while the editor is open is written again, as the journal is. If one can't be read at the start, the editor leaves it alone and doesn't start.
+- Only Ctrl-V in the draft counts as pasting a cut. The terminal's own paste doesn't, and nor does Ctrl-V in the line. A copy isn't kept for the next start.
+- A match starts and ends between the characters that the cursor moves over. Ignoring case pairs one letter with one, so `ß` doesn't find `SS`.
+- While the line has no match, the cursor is where it was, or after the last replacement. Ctrl-S, Ctrl-Q and a question close the line with its match still selected.
+- In the line, Ctrl-C copies the selection, or quits if there's none. Keys that have no meaning there, such as Ctrl-X and Ctrl-Z, are ignored.
+- While she's replacing, Tab still switches whole words, and pasted text still stops at its first line break. Enter with no match does nothing, so that one too many can't break a paragraph. Esc ends the selection, and leaves the cursor where it is.
+- Ctrl-A leaves the cursor after the last replacement. How many it replaced is shown until she next moves, edits or finds.
