@@ -3,6 +3,9 @@
 // Replaces `removed` bytes, starting at byte `at`, with `inserted`.
 pub data Change { at: Size, removed: Size, inserted: Text }
 
+// The bytes of a text from `start` up to `end`.
+pub data Span { start: Size, end: Size } where start <= end
+
 // Returns `text` after a replacement, or none if that doesn't lie inside it.
 pub spec fn spliced(text: [u8], at: Int, removed: Int, inserted: [u8]) -> [u8]? {
   if at < 0 or removed < 0 or at + removed > text.size { return none }

@@ -1,9 +1,9 @@
-// The text that's being written, with its cursor and its history.
+// The text that's being written, with its cursor, its selection and its history.
 import unicode
-import ./change { Change, History }
+import ./change { Change, History, Span }
 
 // `collected` is the changes that `collect_changes` has returned, and `uncollected` is the rest of
-// the history. `undos` and `redos` are stacks.
+// the history. `undos` and `redos` are stacks. The text between `anchor` and `cursor` is selected.
 pub type Draft {
   pub readonly text: Text,
   pub readonly cursor: Size = 0,
@@ -11,6 +11,7 @@ pub type Draft {
   pub readonly change_count: Size = 0,
   pub readonly history: ProofOnly<History>,
   pub readonly collected: ProofOnly<List<Change>> = proof_only([]),
+  anchor: Size = 0,
   uncollected: List<Change> = [],
   undos: List<Change> = [],
   redos: List<Change> = [],
@@ -57,6 +58,7 @@ fn Draft.apply(edit self, take change: Change) -> Change {
   words_before = words_around(@text, change.at, change.at + change.removed)
   inverse = change.apply_to(edit @text)
   @cursor = change.at + change.inserted.size
+  @anchor = @cursor
   @word_count += words_around(@text, change.at, @cursor) - words_before
   @change_count += 1
   @history = proof_only(@history.followed_by([change]))
@@ -75,7 +77,18 @@ pub fn Draft.replace_range(edit self, start: Size, end: Size, inserted: Str) {
   @redos.clear()
 }
 
-pub fn Draft.insert(edit self, text: Str) { @replace_range(@cursor, @cursor, text) }
+// With nothing selected, this is an empty span at the cursor.
+pub fn Draft.selection(self) -> Span {
+  Span { start: min(@anchor, @cursor), end: max(@anchor, @cursor) }
+}
+
+pub fn Draft.has_selection(self) -> Bool { @anchor != @cursor }
+
+// Puts the text at the cursor, in the place of any selection.
+pub fn Draft.insert(edit self, text: Str) {
+  selection = @selection()
+  @replace_range(selection.start, selection.end, text)
+}
 
 // A word that's typed in one go is undone in one go, along with the space after it.
 pub fn Draft.type_char(edit self, c: Char) {
@@ -89,24 +102,35 @@ pub fn Draft.type_char(edit self, c: Char) {
   @is_in_word = not c.is_space()
 }
 
-// Deletes the text between the cursor and `at`, which may be on either side of it.
+// Deletes the selection, or else the text between the cursor and `at`, on either side of it.
 pub fn Draft.delete_to(edit self, at: Size) {
-  @replace_range(min(at, @cursor), max(at, @cursor), "")
+  if not @has_selection() { @anchor = at }
+  @insert("")
 }
 
 pub fn Draft.undo(edit self) {
+  @end_selection()
   change = @undos.pop() else return
   inverse = @apply(change)
   @redos.push(inverse)
 }
 
 pub fn Draft.redo(edit self) {
+  @end_selection()
   change = @redos.pop() else return
   inverse = @apply(change)
   @undos.push(inverse)
 }
 
+pub fn Draft.end_selection(edit self) { @anchor = @cursor }
+
 pub fn Draft.move_to(edit self, at: Size) {
+  @select_to(at)
+  @end_selection()
+}
+
+// Moves the cursor, and leaves the other end of the selection where it is.
+pub fn Draft.select_to(edit self, at: Size) {
   require at <= @text.size, @text.is_boundary(at)
 
   @cursor = at

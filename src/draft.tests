@@ -37,6 +37,8 @@ type Step =
   | left
   | right
   | next_word
+  | select_left
+  | select_word
   | undo
   | redo
 
@@ -51,6 +53,8 @@ fn Draft.perform(edit self, step: Step) {
     :left => @move_to(@previous_character())
     :right => @move_to(@next_character())
     :next_word => @move_to(@next_word())
+    :select_left => @select_to(@previous_character())
+    :select_word => @select_to(@next_word())
     :undo => @undo()
     :redo => @redo()
   }

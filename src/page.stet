@@ -2,10 +2,12 @@
 // draft.
 import extra/tui
 import ./draft { Draft }
-import ./layout { Layout, Width }
+import ./layout { Layout, Row, Width }
 
 // Longer lines than this are tiring to read, so a wide screen gets margins.
 const max_text_width = 72
+
+const selected_style = tui.Style { reverse: true }
 
 // `top` is a position in the first row that's shown. `goal_column` is the column that a run of Up
 // and Down keys began in, which the cursor returns to after a short row.
@@ -31,13 +33,24 @@ pub fn Page.draw(edit self, draft: Draft, edit frame: tui.Frame) {
   @top = above[first].start
 
   margin = max(frame.columns - @width, 0) / 2
-  for y, row in layout.rows_from(@top, @height) {
-    frame.put(margin, y, layout.text_of(row), tui.Style {})
-  }
+  for y, row in layout.rows_from(@top, @height) { draw_row(edit frame, margin, y, draft, row) }
 
   // Spaces at the end of a row may pass the edge of the screen.
   column = margin + layout.column_of(above[above.size - 1], draft.cursor)
   frame.cursor = (min(column, frame.columns - 1), above.size - 1 - first)
+}
+
+// A selected line break shows as a space, so that she can see that a blank line is selected.
+fn draw_row(edit frame: tui.Frame, x: Size, y: Size, draft: Draft, row: Row) {
+  selection = draft.selection()
+  start = selection.start.clamp(row.start, row.end)
+  end = selection.end.clamp(row.start, row.end)
+  frame.put(x, y, draft.text[row.start..start], tui.Style {})
+  frame.append(draft.text[start..end], selected_style)
+  frame.append(draft.text[end..row.end], tui.Style {})
+  if selection.start <= row.end < selection.end and draft.text[row.end] == '\n' {
+    frame.append(" ", selected_style)
+  }
 }
 
 // Returns false if the event means nothing here.
@@ -56,31 +69,55 @@ pub fn Page.handle(edit self, edit draft: Draft, event: tui.Event) -> Bool {
     :key(:delete, _) => draft.delete_to(draft.next_character())
     :key(:char('z'), :ctrl) => draft.undo()
     :key(:char('y'), :ctrl) => draft.redo()
-    :key(:left, :ctrl | :alt) => draft.move_to(draft.previous_word())
-    :key(:right, :ctrl | :alt) => draft.move_to(draft.next_word())
-    :key(:left, _) => draft.move_to(draft.previous_character())
-    :key(:right, _) => draft.move_to(draft.next_character())
-    :key(:home, :ctrl) => draft.move_to(0)
-    :key(:end, :ctrl) => draft.move_to(draft.text.size)
-    :key(:home, _) | :key(:char('a'), :ctrl) => @move_in_row(edit draft, 0)
-    :key(:end, _) | :key(:char('e'), :ctrl) => @move_in_row(edit draft, Size.largest())
-    :key(:up, _) => @move_by_rows(edit draft, -1, goal_column)
-    :key(:down, _) => @move_by_rows(edit draft, 1, goal_column)
-    :key(:page_up, _) => @move_by_rows(edit draft, -@height, goal_column)
-    :key(:page_down, _) => @move_by_rows(edit draft, @height, goal_column)
+    :key(:escape, _) => draft.end_selection()
+    :key(key, mods) => {
+      at = @destination(draft, key, mods, goal_column) else return false
+
+      // A letter has its Shift in its case.
+      if mods.has_shift or key is :char('A'..='Z') {
+        draft.select_to(at)
+      } else {
+        draft.move_to(at)
+      }
+    }
     else => return false
   }
 
   true
 }
 
-fn Page.move_in_row(self, edit draft: Draft, column: Size) {
-  layout = @layout(draft)
-  draft.move_to(layout.position_in(layout.rows_from(draft.cursor, 1)[0], column))
+// Returns where a key takes the cursor, or none if it's not one that moves it.
+fn Page.destination(
+  edit self,
+  draft: Draft,
+  key: tui.Key,
+  mods: tui.Mods,
+  goal_column: Size?,
+) -> Size? {
+  match (key, mods) {
+    (:left, :ctrl | :ctrl_shift | :alt | :alt_shift) => draft.previous_word()
+    (:right, :ctrl | :ctrl_shift | :alt | :alt_shift) => draft.next_word()
+    (:left, _) => draft.previous_character()
+    (:right, _) => draft.next_character()
+    (:home, :ctrl | :ctrl_shift) => 0
+    (:end, :ctrl | :ctrl_shift) => draft.text.size
+    (:home, _) | (:char('a' | 'A'), :ctrl) => @position_in_row(draft, 0)
+    (:end, _) | (:char('e' | 'E'), :ctrl) => @position_in_row(draft, Size.largest())
+    (:up, _) => @position_by_rows(draft, -1, goal_column)
+    (:down, _) => @position_by_rows(draft, 1, goal_column)
+    (:page_up, _) => @position_by_rows(draft, -@height, goal_column)
+    (:page_down, _) => @position_by_rows(draft, @height, goal_column)
+    else => none
+  }
 }
 
-// Moves down, or up if `count` is negative. Past the first or last row is that end of the text.
-fn Page.move_by_rows(edit self, edit draft: Draft, count: Int, goal_column: Size?) {
+fn Page.position_in_row(self, draft: Draft, column: Size) -> Size {
+  layout = @layout(draft)
+  layout.position_in(layout.rows_from(draft.cursor, 1)[0], column)
+}
+
+// Goes down, or up if `count` is negative. Past the first or last row is that end of the text.
+fn Page.position_by_rows(edit self, draft: Draft, count: Int, goal_column: Size?) -> Size {
   layout = @layout(draft)
   rows = if count < 0 {
     layout.rows_to(draft.cursor, 1 - count).reversed()
@@ -90,8 +127,6 @@ fn Page.move_by_rows(edit self, edit draft: Draft, count: Int, goal_column: Size
 
   column = goal_column else layout.column_of(rows[0], draft.cursor)
   end_of_text = if count < 0 { 0 } else { draft.text.size }
-  draft.move_to(
-    if rows.get(count.abs()) is some(row) { layout.position_in(row, column) } else { end_of_text }
-  )
   @goal_column = column
+  if rows.get(count.abs()) is some(row) { layout.position_in(row, column) } else { end_of_text }
 }

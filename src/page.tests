@@ -1,3 +1,5 @@
+import ./change { Span }
+
 const up = "\x1b[A"
 const down = "\x1b[B"
 const page_down = "\x1b[6~"
@@ -41,17 +43,82 @@ test "a paste is one change, with plain line breaks" {
   expect draft.text == "a\nb\nc" and draft.change_count == 1
 }
 
+const select_word = "\x1b[1;6C"
+
+fn highlights(take frame: tui.Frame) -> List<Text> {
+  // `runs` leaves out the spaces that end a row.
+  for y in 0..frame.rows { frame.put(frame.columns - 1, y, "|", tui.Style {}) }
+  frame.runs().flat_map(row => row).filter(run => run.style.reverse).map(run => copy run.text)
+}
+
+test "with Shift, each key that moves the cursor selects what it passes" {
+  key = each<tui.Key>(:left, :right, :up, :down, :home, :end, :page_up, :page_down)
+  (plain, shifted) =
+    each<(tui.Mods, tui.Mods)>((:plain, :shift), (:ctrl, :ctrl_shift), (:alt, :alt_shift))
+  var moved = Draft.new("one\ntwo three four\nfive"), page = Page.new()
+  moved.move_to(10)
+  var selected = copy moved
+  expect page.handle(edit moved, :key(key, plain))
+    and page.handle(edit selected, :key(key, shifted))
+  expect not moved.has_selection()
+    and selected.cursor == moved.cursor
+    and selected.change_count == 0
+  expect selected.selection() == Span { start: min(moved.cursor, 10), end: max(moved.cursor, 10) }
+}
+
+test "a selection is highlighted, with its line breaks" {
+  (_, frame) = after_keys("ab\n\ncd", "\x1b[C\x1b[1;2B\x1b[1;2B")
+  expect highlights(frame) == ["b ", " ", "c"]
+}
+
+test "highlighting moves no text" {
+  var draft = Draft.new("a\t日"), page = Page.new(), frame = tui.Frame.new((20, 1))
+  draft.select_to(each(0, 1, 2, 5))
+  page.draw(draft, edit frame)
+  expect frame.text().lines() == [" a       日"]
+}
+
+test "typing, pasting or a deleting key replaces the selection, as one change" {
+  (keys, inserted) = each<(Str, Str)>(
+    ("c", "c"),
+    ("\r", "\n"),
+    ("\x1b[200~top \x1b[201~", "top "),
+    ("\x7f", ""),
+    ("\x17", ""),
+    ("\x1b[3~", ""),
+  )
+  (draft, _) = after_keys("a red hat", "\x1b[1;5C{select_word}{keys}")
+  expect draft.text == "a {inserted}hat" and draft.change_count == 1 and not draft.has_selection()
+}
+
+test "a word that's typed over a selection is undone in one go" {
+  expect after_keys("red hat", "{select_word}top \x1a").0.text == "red hat"
+}
+
+test "Esc, undo, redo or a plain move ends the selection, and starts from the cursor" {
+  (event, cursor) = each<(tui.Event, Size)>(
+    (:key(:escape, :plain), 4),
+    (:key(:char('z'), :ctrl), 4),
+    (:key(:char('y'), :ctrl), 4),
+    (:key(:left, :plain), 3),
+  )
+  var draft = Draft.new("red hat"), page = Page.new()
+  draft.select_to(4)
+  expect page.handle(edit draft, event) and not draft.has_selection() and draft.cursor == cursor
+}
+
 type Extent = Int where 1 <= it <= 9
 
 test "the cursor stays on the page, whatever is pressed" (
   text: Text,
-  keys: List<(tui.Key, Bool)>,
+  keys: List<(tui.Key, Bool, Bool)>,
   columns: Extent,
   rows: Extent,
 ) {
   var draft = Draft.new(text), page = Page.new()
-  for (key, has_ctrl) in keys {
-    _ = page.handle(edit draft, :key(key, if has_ctrl { :ctrl } else { :plain }))
+  for (key, has_ctrl, has_shift) in keys {
+    mods = tui.Mods.all[(if has_ctrl { 4 } else { 0 }) + (if has_shift { 1 } else { 0 })]
+    _ = page.handle(edit draft, :key(key, mods))
     var frame = tui.Frame.new((columns, rows))
     page.draw(draft, edit frame)
     expect frame.cursor is some((x, y)) and 0 <= x < columns and 0 <= y < rows
