@@ -49,6 +49,7 @@ pub type Mode =
 // were ignored with no review to say so. That's shown until she saves. `sent` is the changes that
 // `collect_requests` has returned. `is_leaving` is set while she waits to hear whether she may
 // quit, and `file_lacks_draft` once the file has turned out not to have `file_text` any more.
+// `clipboard` is what she last cut or copied.
 pub type App {
   pub readonly name: Text,
   pub readonly draft: Draft,
@@ -61,6 +62,7 @@ pub type App {
   pub readonly is_leaving: Bool = false,
   pub readonly file_lacks_draft: Bool = false,
   file_text: Text,
+  clipboard: Text = "",
   requests: List<Request> = [],
   pending_saves: Size = 0,
   quits_after_save: Bool = false,
@@ -112,7 +114,33 @@ pub fn App.is_safe(self) -> Bool {
 }
 
 // Returns false if the event means nothing while she's writing.
-pub fn App.edit_draft(edit self, event: tui.Event) -> Bool { @page.handle(edit @draft, event) }
+pub fn App.edit_draft(edit self, event: tui.Event) -> Bool {
+  if @page.handle(edit @draft, event) { return true }
+  match event {
+    :key(:char('x'), :ctrl) => @cut()
+    :key(:char('v'), :ctrl) => @paste()
+    else => return false
+  }
+
+  true
+}
+
+pub fn App.copy_selection(edit self) {
+  require @draft.has_selection()
+
+  @clipboard = @draft.selected_text()
+}
+
+fn App.cut(edit self) {
+  if not @draft.has_selection() { return }
+  @clipboard = @draft.selected_text()
+  @draft.insert("")
+}
+
+fn App.paste(edit self) {
+  if @clipboard.is_empty() { return }
+  @draft.insert(@clipboard)
+}
 
 // Returns what the keeper has to do, in order.
 pub fn App.collect_requests(edit self) -> List<Request> {

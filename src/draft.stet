@@ -84,6 +84,8 @@ pub fn Draft.selection(self) -> Span {
 
 pub fn Draft.has_selection(self) -> Bool { @anchor != @cursor }
 
+pub fn Draft.selected_text(self) -> Str { @text[@selection().start..@selection().end] }
+
 // Puts the text at the cursor, in the place of any selection.
 pub fn Draft.insert(edit self, text: Str) {
   selection = @selection()

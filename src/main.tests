@@ -19,6 +19,12 @@ const down = "\x1b[B"
 const left = "\x1b[D"
 const to_end = "\x1b[1;5F"
 const undo = "\x1a"
+const cut = "\x18"
+const copy_it = "\x03"
+const paste = "\x16"
+const to_start = "\x1b[1;5H"
+const select_down = "\x1b[1;2B"
+const select_word = "\x1b[1;6C"
 
 const journal_name = "novel.txt.recovery/journal"
 
@@ -867,6 +873,45 @@ test "it says so if there's no terminal" with scenarios {
   scenarios.run(main, autostart: false, () => {
     result = run_command("novel.txt")
     expect result.exit_code == 1 and result.stderr.contains("can't use the terminal")
+  })
+}
+
+const three_scenes = "One.\n\nTwo.\n\nThree.\n"
+
+// Runs `scene` with an editor that has just opened a file of `contents`.
+fn editing(contents: Str, scene: fn(HostProcess)) {
+  scenarios.run(main, autostart: false, () => {
+    write_file("novel.txt", contents)
+    scene(open_editor("no unsaved changes"))
+  })
+}
+
+// Types the keys, saves, and returns what the file then has.
+fn saved_after(editor: HostProcess, keys: Str) -> Text? {
+  try_keys(editor, "{keys}{save}")
+  read_file("novel.txt")
+}
+
+test "a passage is moved by a cut and a paste" with scenarios {
+  editing(three_scenes, editor => {
+    press(editor, "{cut}{paste}{select_down}{paste}{select_down}{cut}", "1 of 1 change")
+    press(editor, "{down}{down}{paste}", "2 of 2 changes")
+    finish(editor, "{save}{quit}")
+    expect read_file("novel.txt") == "Two.\n\nOne.\n\nThree.\n"
+    expect not main_host().edit_disk(disk => disk.is_folder("novel.txt.recovery"))
+  })
+}
+
+test "Ctrl-C copies a selection and keeps it, and only quits if there's none" with scenarios {
+  editing("red hat\r\nblue\r\n", editor => {
+    try_keys(editor, "{select_down}{copy_it}{copy_it}")
+    expect editor.exit_code() is none and screen(editor).contains("0 of 0 changes")
+    expect not screen(editor).contains("held")
+    press(editor, "{to_end}{paste}{to_start}{select_word}c", "2 of 2 changes")
+    expect saved_after(editor, "") == "chat\r\nblue\r\nred hat\r\n"
+    expect saved_after(editor, undo) == "red hat\r\nblue\r\nred hat\r\n"
+    expect saved_after(editor, "{to_end}{paste}") == "red hat\r\nblue\r\nred hat\r\nred hat\r\n"
+    finish(editor, copy_it)
   })
 }
 

@@ -78,6 +78,7 @@ fn show_editor(edit app: App) {
   show_help(if app.is_leaving { "Waiting for the disk" } else { help })
 
   if is_ctrl('s') { app.save() }
+  if app.draft.has_selection() and is_ctrl('c') { app.copy_selection() }
   if wants_to_quit() { app.quit() }
   ui.on_event(event => app.edit_draft(event))
 }
