@@ -2,7 +2,8 @@
 // own, so that typing never waits for a slow disk.
 import io
 import tasks
-import ./change { Change }
+import ./change { Change, History }
+import ./holder { Holder }
 import ./journal { text_in }
 import ./manuscript { Fingerprint, Manuscript }
 import ./recorder { Recorder }
@@ -11,6 +12,10 @@ const retry_interval = 1s
 
 pub type Request =
   | record(Change)
+  // The next change cuts this passage.
+  | hold(Text)
+  // The last change put the cut back in the draft, or she has copied something else.
+  | release
   // Saves the draft, unless the file was changed elsewhere.
   | save
   // The writer has agreed that the draft may replace this version of the file.
@@ -27,8 +32,13 @@ pub spec fn changes_in(requests: [Request]) -> [Change] {
 }
 
 // `safe_count` is how many of this run's changes would survive a power cut. `problem` is why the
-// rest can't be written, if they can't.
-pub data Progress { safe_count: Size = 0, changes_since_snapshot: Size = 0, problem: Text? = none }
+// rest can't be written, if they can't. `held_words` is the size of the cut that's on disk.
+pub data Progress {
+  safe_count: Size = 0,
+  changes_since_snapshot: Size = 0,
+  problem: Text? = none,
+  held_words: Size? = none,
+}
 
 pub type Report =
   | progress(Progress)
@@ -91,16 +101,23 @@ fn Mailbox.collect_reports(edit self) -> List<Report> {
   replace(edit @reports, [])
 }
 
-pub type Keeper { pub readonly recorder: Recorder, pub readonly progress: Progress = Progress {} }
+// `waiting` is the change that made an unwritten cut, and those after it. They're kept from the
+// recorder, so that the journal can't lose the passage before the disk holds it.
+pub type Keeper {
+  pub readonly recorder: Recorder,
+  pub readonly progress: Progress = Progress {},
+  holder: Holder,
+  waiting: List<Change> = [],
+}
   claim @progress.safe_count <= @recorder.safe_count
 
-pub fn Keeper.new(take recorder: Recorder) -> Keeper { Keeper { recorder } }
+pub spec fn Keeper.history(self) -> History { @recorder.history.followed_by(@waiting) }
 
-// For a draft that was recovered. Its journal is made durable before anything is shown.
-pub fn Keeper.resume(take recorder: Recorder) -> Keeper {
-  claim result.recorder.history == recorder.history and result.recorder.base == recorder.base
+// The journal of a draft that was recovered is made durable before anything is shown.
+pub fn Keeper.start(take recorder: Recorder, take holder: Holder) -> Keeper {
+  claim result.history() == recorder.history and result.recorder.base == recorder.base
 
-  var keeper = Keeper { recorder }
+  var keeper = Keeper { recorder, holder }
   keeper.flush()
   keeper.report(:progress(keeper.progress))
   keeper
@@ -109,7 +126,7 @@ pub fn Keeper.resume(take recorder: Recorder) -> Keeper {
 // Handles requests until `Mail.stop` is called. Those that arrive during a sync share the next one.
 pub fn Keeper.run(edit self) {
   loop {
-    patience = if @recorder.is_behind { retry_interval } else { forever }
+    patience = if @recorder.is_behind or @holder.is_behind() { retry_interval } else { forever }
     _ = was_asked.wait_until(patience, () => Mail.has_work())
     is_last = @handle_mail()
     @flush()
@@ -128,14 +145,17 @@ fn Keeper.report(self, take report: Report) {
 
 // Handles the requests that are waiting, and returns whether they were the last.
 fn Keeper.handle_mail(edit self) -> Bool {
-  // Every change that it's sent is recorded, once and in order.
+  // Every change that it's sent is recorded or waits to be, once and in order.
   claim Mail.collect_work.calls.size == 1
   claim last Mail.collect_work returned work
-    and @recorder.history == (old @recorder.history).followed_by(changes_in(work.0))
+    and @history() == (old @history()).followed_by(changes_in(work.0))
+
+  // A save or a quit mustn't be refused for a cut that can be written by now.
+  if @holder.is_unwritten() { @flush() }
 
   (requests, is_last) = Mail.collect_work()
   for at, request in requests {
-    invariant @recorder.history == (old @recorder.history).followed_by(changes_in(requests[..at]))
+    invariant @history() == (old @history()).followed_by(changes_in(requests[..at]))
 
     @handle(request)
   }
@@ -174,15 +194,30 @@ fn Keeper.handle(edit self, request: Request) {
     or (request is :allow_replacing(allowed) and @recorder.base == allowed)
     or (last manuscript.save returned :saved(file) and @recorder.base == file.fingerprint())
 
-  claim @recorder.history == (old @recorder.history).followed_by(changes_in([request]))
+  claim @history() == (old @history()).followed_by(changes_in([request]))
 
   match request {
-    :record(change) => @recorder.record(change)
+    :record(change) => if @holder.is_unwritten() {
+      @waiting.push(change)
+    } else {
+      @recorder.record(change)
+    }
+    :hold(passage) => {
+      @stop_waiting()
+      @holder.hold(passage)
+      @flush()
+    }
+    :release => {
+      @stop_waiting()
+      @holder.release()
+      @flush()
+    }
     :save => {
       outcome = @save()
       @report(outcome)
     }
-    :allow_replacing(fingerprint) => @recorder.restart(fingerprint)
+    // Her answer mustn't reach the journal before her choices do. Without it, she's asked again.
+    :allow_replacing(fingerprint) => if @waiting.is_empty() { @recorder.restart(fingerprint) }
     :close => {
       outcome = @close()
       @report(outcome)
@@ -196,15 +231,48 @@ fn Keeper.handle(edit self, request: Request) {
 }
 
 fn Keeper.flush(edit self) {
-  @recorder.flush() catch e {
-    @progress.problem = if e.reason is :busy { "another window has taken it" } else { "{e.reason}" }
-    return
+  var problem: Text? = none
+  @write_in_order() catch e {
+    problem = if e.reason is :busy { "another window has taken it" } else { "{e.reason}" }
   }
 
   @progress = Progress {
     safe_count: @recorder.safe_count,
     changes_since_snapshot: @recorder.changes_since_snapshot,
+    problem,
+    held_words: @holder.held_words,
   }
+}
+
+// A paste is written before its cut is let go, and a cut before the change that made it.
+fn Keeper.write_in_order(edit self) {
+  @holder.check(@recorder)
+  @recorder.flush()
+  @holder.flush(edit @recorder)
+  if @waiting.is_empty() { return }
+  @record_waiting()
+  @recorder.flush()
+}
+
+fn Keeper.record_waiting(edit self) {
+  changes = replace(edit @waiting, [])
+  for change in changes { @recorder.record(change) }
+}
+
+// For a cut that's no longer to be held, though it was never written. Its changes go into a new
+// snapshot, since a crash could part the cut's record from its paste's.
+fn Keeper.stop_waiting(edit self) {
+  if @waiting.is_empty() { return }
+  @recorder.restart(@recorder.base)
+  @record_waiting()
+}
+
+// Returns false if there's a cut that the disk doesn't hold. One that has gone is written again.
+fn Keeper.confirm_cut(edit self) -> Bool {
+  if @holder.is_unwritten() { return false }
+  @holder.check(@recorder)
+  if @holder.is_unwritten() { @flush() }
+  not @holder.is_unwritten()
 }
 
 fn Keeper.fold_if_due(edit self) {
@@ -216,6 +284,10 @@ fn Keeper.fold_if_due(edit self) {
 
 fn Keeper.save(edit self) -> Report {
   claim before Recorder.clear(_, _) { manuscript.save returned :saved(_) }
+
+  if not @confirm_cut() {
+    return :save_failed("your cut can't be written, so paste it first")
+  }
 
   // If a crash comes between the save and the journal's removal, the two then hold the same text.
   @flush()
@@ -237,6 +309,7 @@ fn Keeper.save(edit self) -> Report {
 // The editor only knows what the file held at the start or at the last good save. Since then, a
 // save may have failed after its rename, or something else may have changed it.
 fn Keeper.close(edit self) -> Report {
+  if not @confirm_cut() { return :journal_lacks_draft }
   if not manuscript.holds(@recorder.file, @recorder.text) {
     @recorder.need_journal()
     return :file_lacks_draft
@@ -254,6 +327,7 @@ fn Keeper.close(edit self) -> Report {
 
 // The journal may have gone since its last write. One that can't be written may still be there.
 fn Keeper.keep(edit self) -> Report {
+  if not @confirm_cut() { return :journal_lacks_draft }
   @recorder.need_journal()
   @flush()
   is_kept = not @recorder.is_behind or recorder.holds(@recorder.file, @recorder.text)
@@ -262,6 +336,12 @@ fn Keeper.keep(edit self) -> Report {
 
 // She has given up the draft even if the file can't be read, and so can't be synced.
 fn Keeper.discard(edit self) {
+  if not @confirm_cut() {
+    Log.line("drafts: the journal was kept, because your cut couldn't be written")
+    return
+  }
+
+  @holder.cancel_release()
   manuscript.sync(@recorder.file) catch _ {}
   @recorder.clear(@recorder.base)
 }

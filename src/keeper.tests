@@ -15,7 +15,8 @@ fn with_keeper(scene: fn()) {
       Mail.stop()
     },
     () => {
-      var keeper = Keeper.new(Recorder.new(novel, recorder.lock(novel), base, "a"))
+      var keeper =
+        Keeper.start(Recorder.new(novel, recorder.lock(novel), base, "a"), Holder.new(""))
       keeper.run()
     },
   )
@@ -120,4 +121,85 @@ test "the journal isn't removed until the file that has its text is durable" {
 
   Disk.restart(each(0..10))
   expect io.read_text(novel) == "ba"
+}
+
+// Cuts the passage that the draft starts with.
+fn cut(passage: Str) -> List<Request> {
+  [:hold(passage), :record(Change { at: 0, removed: passage.size, inserted: "" })]
+}
+
+fn paste(passage: Str) -> List<Request> { [insert(passage), :release] }
+
+test "a cut is held through a save or any way of quitting, until it's pasted" {
+  with_keeper(() => {
+    expect ask(cut("a") + [each<Request>(:save, :close, :keep, :discard)]).0.held_words == 1
+    expect holder.read(novel) == "a"
+    expect ask(paste("a")).0.held_words is none and holder.read(novel) == "" and journaled() == "a"
+  })
+}
+
+test "while a cut can't be written, both the file and the journal keep the passage" {
+  with_keeper(() => {
+    Fs.denied = ["novel.txt.recovery/cut"]
+    (progress, answers) =
+      ask([insert("b")] + cut("ba") + [insert("c"), :save, :close, :keep, :discard])
+    expect progress is Progress { safe_count: 1, problem: some(_), held_words: none, .. }
+    expect answers is [:save_failed(_), :journal_lacks_draft, :journal_lacks_draft]
+    expect journaled() == "ba" and io.read_text(novel) == "a"
+
+    if each(true, false) {
+      Fs.denied = []
+      expect ask([]).0.safe_count == 3 and journaled() == "c" and holder.read(novel) == "ba"
+    } else {
+      expect ask(paste("ba") + [:save]).1 == [:saved("bac")]
+    }
+  })
+}
+
+test "a cut stays on disk while its paste can't be written, even if she cuts again" {
+  with_keeper(() => {
+    _ = ask(cut("a"))
+    Fs.denied = ["novel.txt.recovery/journal"]
+    expect ask(paste("a")).0.held_words == 1
+    _ = ask([insert("b")] + cut("b"))
+    expect holder.read(novel) == "a"
+    Fs.denied = []
+    expect ask([]).0.safe_count == 4 and journaled() == "a" and holder.read(novel) == "b"
+  })
+}
+
+test "and if she discards the draft before that paste is written" {
+  with_keeper(() => {
+    _ = ask(cut("a"))
+    Fs.free_bytes = 0
+    _ = ask(paste("a") + [:discard])
+  })
+
+  expect journaled() is none and holder.read(novel) == "a"
+}
+
+test "a cut that somebody deletes is written again" {
+  with_keeper(() => {
+    _ = ask(cut("a") + [:save])
+    if each(true, false) {
+      io.remove(recorder.cut_for(novel))
+    } else {
+      io.remove_tree("novel.txt.recovery")
+    }
+
+    _ = ask([each<Request>(insert("b"), :save, :close, :keep, :discard)])
+    expect holder.read(novel) == "a"
+  })
+}
+
+test "her answer about another version of the file doesn't overtake changes that wait" {
+  with_keeper(() => {
+    io.save(novel, "theirs")
+    theirs = manuscript.read(novel)
+    Fs.denied = ["novel.txt.recovery/cut"]
+    _ = ask(cut("a") + [insert("chosen"), :allow_replacing(theirs.fingerprint())])
+    expect journaled() is none
+    Fs.denied = []
+    expect ask([:save]).1 == [:changed_elsewhere(theirs)]
+  })
 }

@@ -8,6 +8,7 @@ import tasks
 import terminal
 import extra/term_ui as ui
 import ./app { App }
+import ./holder { Holder }
 import ./keeper { Keeper, Mail }
 import ./manuscript
 import ./recorder { Recorder }
@@ -16,6 +17,7 @@ import ./view
 // These are the only ways to change a file, and the keeper's claims say when it may save or clear.
 claim never uses files except [
   files.read,
+  Holder.flush,
   manuscript.save,
   manuscript.sync,
   recorder.lock,
@@ -35,7 +37,7 @@ claim never uses Mail.send except [update]
 claim never uses App.collect_requests except [update]
 claim never uses App.receive except [update]
 claim never uses Mail.collect_work except [Keeper.handle_mail]
-claim never uses Recorder.record except [Keeper.handle_mail]
+claim never uses Recorder.record except [Keeper.handle_mail, Keeper.record_waiting]
 claim never uses Mail.report except [Keeper.report]
 
 // Edits FILE, and keeps a journal from which unsaved work is recovered after a crash.
@@ -74,7 +76,7 @@ fn update(edit app: App) {
       :save => view.is_ctrl('s') returned true or view.answer('r') returned true
       :discard => view.answer('d') returned true
       :allow_replacing(_) => view.answer('r') returned true
-      :record(_) | :close | :keep => true
+      :record(_) | :hold(_) | :release | :close | :keep => true
     }
   }
 
@@ -136,7 +138,7 @@ fn run_with_keeper(take app: App, take keeper: Keeper) {
 fn open(name: Str, path: Path, take lock: io.Lock) -> (App, Keeper) {
   // Both begin from the same draft, with no changes.
   claim if succeeds {
-    result.0.draft.history == result.1.recorder.history
+    result.0.draft.history == result.1.history()
       and result.0.draft.change_count == 0
       and result.0.progress.safe_count == 0
   }
@@ -152,6 +154,7 @@ fn open(name: Str, path: Path, take lock: io.Lock) -> (App, Keeper) {
 
   file = manuscript.read(path) catch e { fail unreadable(e) }
   leftover = recorder.read(path) catch e { fail unreadable(e) }
+  held = holder.read(path) catch e { fail unreadable(e) }
   if leftover is :damaged {
     journal = recorder.journal_for(path).display()
     fail Failure {
@@ -160,7 +163,7 @@ fn open(name: Str, path: Path, take lock: io.Lock) -> (App, Keeper) {
   }
 
   if leftover is :recovered(found, bytes) and App.recovering(name, file, found) is some(app) {
-    return (app, Keeper.resume(Recorder.resume(path, lock, found, bytes)))
+    return (app, Keeper.start(Recorder.resume(path, lock, found, bytes), Holder.new(held)))
   }
 
   if not file.is_utf8() {
@@ -170,7 +173,7 @@ fn open(name: Str, path: Path, take lock: io.Lock) -> (App, Keeper) {
   text = file.text()
   ignored_size = if leftover is :recovered(found, _) { found.ignored_size } else { 0 }
   app = App.new(name, text, ignored_size)
-  (app, Keeper.new(Recorder.new(path, lock, file.fingerprint(), text)))
+  (app, Keeper.start(Recorder.new(path, lock, file.fingerprint(), text), Holder.new(held)))
 }
 
 fn edit_file(name: Str, path: Path, take lock: io.Lock) {

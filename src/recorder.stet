@@ -15,6 +15,7 @@ const fold_age = 5m
 
 fn folder_for(file: Path) -> Path { "{file}.recovery" }
 pub fn journal_for(file: Path) -> Path { "{folder_for(file)}/journal" }
+pub fn cut_for(file: Path) -> Path { "{folder_for(file)}/cut" }
 
 // Returns the file that a link leads to, so that all of a file's names have one journal. A journal
 // that's already beside the link comes first, or it would never be found.
@@ -34,8 +35,8 @@ fn lock_folder(file: Path) -> io.Lock {
   io.lock("{folder_for(file)}/", wait: 0s)
 }
 
-// Removes the folder, unless it holds a journal or another editor has it. One that can't be removed
-// does no harm.
+// Removes the folder, unless it holds a journal or a cut, or another editor has it. One that can't
+// be removed does no harm.
 pub fn tidy(file: Path) {
   claim never uses files except [io.lock, file_changes.remove_temps, io.remove_folder_if_empty]
 
@@ -242,18 +243,21 @@ fn Recorder.is_in_place(self) -> Bool {
 }
 
 // The lock is on the folder, so it's lost if that's deleted, and another editor can then start.
-fn Recorder.has_lock(self) -> Bool {
+pub fn Recorder.has_lock(self) -> Bool {
   folder = file_details.metadata(folder_for(@file), follow: true) else return false
   locked = file_details.metadata_of(@lock.file)
   (folder.device, folder.inode) == (locked.device, locked.inode)
 }
 
 // Takes the lock again if it was lost. Fails with :busy if another editor has it, or has left a
-// journal there meanwhile.
-fn Recorder.keep_lock(edit self) {
+// journal or a cut there meanwhile.
+pub fn Recorder.keep_lock(edit self) {
   if @has_lock() { return }
   new_lock = lock_folder(@file)
-  if io.exists(journal_for(@file)) { fail io.error(journal_for(@file), :busy) }
+  if io.exists(journal_for(@file)) or io.exists(cut_for(@file)) {
+    fail io.error(journal_for(@file), :busy)
+  }
+
   @lock = new_lock
 }
 

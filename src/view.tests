@@ -255,6 +255,7 @@ test "whatever she presses, the keeper is sent her draft, and only Ctrl-R lets i
         :record(change) => _ = change.apply_to(edit recorded)
         :save => saves += 1
         :allow_replacing(_) => expect was_asked and step is :replace
+        :hold(_) | :release => panic("she didn't cut")
         :close | :keep | :discard => panic("she didn't quit")
       }
     }
@@ -339,6 +340,7 @@ test "however keys and reports overlap, it only quits with the draft saved, safe
           plain.saves.push(plain.draft)
         }
         :allow_replacing(_) => plain.file = "theirs"
+        :hold(_) | :release => panic("she didn't cut")
         :close => expect plain.file == plain.draft and plain.saves.is_empty()
         :keep => expect was_asked and step is :keep and plain.safe_count == plain.change_count
         :discard => expect was_asked and step is :discard

@@ -1,0 +1,68 @@
+// Holds the writer's last cut on disk until it's pasted. It's a plain text file beside the journal,
+// and not a part of it, since it has to outlast a save, a review and a discarded draft.
+import io
+import ./manuscript
+import ./recorder { Recorder, cut_for }
+
+// Returns the cut that an earlier run has left for this file, which is empty if there's none.
+pub fn read(file: Path) -> Text {
+  claim never uses files except [files.read]
+
+  manuscript.check_ordinary(cut_for(file))
+  bytes = io.read(cut_for(file)) catch io.Error { reason: :missing, .. } { return "" }
+  bytes.into_text() else fail io.error(cut_for(file), :not_utf8)
+}
+
+// While a cut is `unwritten` or `released`, the disk may still have it or an earlier one.
+pub type Cut = nothing | unwritten(Text) | written(Text) | released
+
+// `held_words` is the size of the last cut, from when it's written until it's removed.
+pub type Holder { pub readonly cut: Cut = :nothing, pub readonly held_words: Size? = none }
+
+// For what `read` has returned.
+pub fn Holder.new(found: Str) -> Holder {
+  if found.is_empty() { Holder {} } else { holding(found) }
+}
+
+fn holding(passage: Str) -> Holder {
+  Holder { cut: :written(passage), held_words: passage.words().count() }
+}
+
+pub fn Holder.is_unwritten(self) -> Bool { @cut is :unwritten(_) }
+pub fn Holder.is_behind(self) -> Bool { @cut is :unwritten(_) | :released }
+
+pub fn Holder.hold(edit self, passage: Str) { (@cut, @held_words) = (:unwritten(passage), none) }
+pub fn Holder.release(edit self) { @cut = :released }
+
+// Leaves a released cut on disk after all, for when its paste is never going to be written.
+pub fn Holder.cancel_release(edit self) {
+  if @cut is :released { @cut = :nothing }
+}
+
+// Has the next flush write the cut again if it has gone.
+pub fn Holder.check(edit self, recorder: Recorder) {
+  if @cut is :written(passage) and not is_in_place(passage, recorder) { @hold(passage) }
+}
+
+// Writes the cut or removes it, if either is due.
+pub fn Holder.flush(edit self, edit recorder: Recorder) {
+  // What this replaces or removes may have been pasted, so that has to be safe first.
+  proved require recorder.safe_count == recorder.change_count
+
+  match @cut {
+    :nothing | :written(_) => {}
+    :unwritten(passage) => {
+      recorder.keep_lock()
+      io.save(cut_for(recorder.file), passage)
+      self = holding(passage)
+    }
+    :released => {
+      if recorder.has_lock() { io.remove(cut_for(recorder.file)) }
+      self = Holder {}
+    }
+  }
+}
+
+fn is_in_place(passage: Str, recorder: Recorder) -> Bool {
+  (recorder.has_lock() and io.stat(cut_for(recorder.file))?.size == passage.size) catch _ { false }
+}
