@@ -49,7 +49,8 @@ pub type Mode =
 // were ignored with no review to say so. That's shown until she saves. `sent` is the changes that
 // `collect_requests` has returned. `is_leaving` is set while she waits to hear whether she may
 // quit, and `file_lacks_draft` once the file has turned out not to have `file_text` any more.
-// `clipboard` is what she last cut or copied.
+// `clipboard` is what she last cut or copied. While that's a cut to be held, `cut_depth` is the
+// draft's undo depth just after it.
 pub type App {
   pub readonly name: Text,
   pub readonly draft: Draft,
@@ -63,6 +64,7 @@ pub type App {
   pub readonly file_lacks_draft: Bool = false,
   file_text: Text,
   clipboard: Text = "",
+  cut_depth: Size? = none,
   requests: List<Request> = [],
   pending_saves: Size = 0,
   quits_after_save: Bool = false,
@@ -115,7 +117,11 @@ pub fn App.is_safe(self) -> Bool {
 
 // Returns false if the event means nothing while she's writing.
 pub fn App.edit_draft(edit self, event: tui.Event) -> Bool {
-  if @page.handle(edit @draft, event) { return true }
+  if @page.handle(edit @draft, event) {
+    if @cut_depth is some(depth) and @draft.undo_depth() < depth { @release_cut() }
+    return true
+  }
+
   match event {
     :key(:char('x'), :ctrl) => @cut()
     :key(:char('v'), :ctrl) => @paste()
@@ -129,17 +135,30 @@ pub fn App.copy_selection(edit self) {
   require @draft.has_selection()
 
   @clipboard = @draft.selected_text()
+  @release_cut()
 }
 
 fn App.cut(edit self) {
   if not @draft.has_selection() { return }
   @clipboard = @draft.selected_text()
+  @request(:hold(@clipboard))
   @draft.insert("")
+  @cut_depth = @draft.undo_depth()
 }
 
 fn App.paste(edit self) {
   if @clipboard.is_empty() { return }
   @draft.insert(@clipboard)
+  @release_cut()
+}
+
+fn App.release_cut(edit self) {
+  if @cut_depth.take() is not none { @request(:release) }
+}
+
+// Takes over the cut that an earlier run has left, unless that's empty. No undo reaches back to it.
+pub fn App.inherit_cut(edit self, passage: Str) {
+  if not passage.is_empty() { (@clipboard, @cut_depth) = (passage, 0) }
 }
 
 // Returns what the keeper has to do, in order.

@@ -110,6 +110,9 @@ pub fn Draft.delete_to(edit self, at: Size) {
   @insert("")
 }
 
+// How many steps there are to undo.
+pub fn Draft.undo_depth(self) -> Size { @undos.size }
+
 pub fn Draft.undo(edit self) {
   @end_selection()
   change = @undos.pop() else return

@@ -162,7 +162,10 @@ fn open(name: Str, path: Path, take lock: io.Lock) -> (App, Keeper) {
     }
   }
 
-  if leftover is :recovered(found, bytes) and App.recovering(name, file, found) is some(app) {
+  if leftover is :recovered(found, bytes)
+      and App.recovering(name, file, found) is some(recovering) {
+    var app = recovering
+    app.inherit_cut(held)
     return (app, Keeper.start(Recorder.resume(path, lock, found, bytes), Holder.new(held)))
   }
 
@@ -172,7 +175,8 @@ fn open(name: Str, path: Path, take lock: io.Lock) -> (App, Keeper) {
 
   text = file.text()
   ignored_size = if leftover is :recovered(found, _) { found.ignored_size } else { 0 }
-  app = App.new(name, text, ignored_size)
+  var app = App.new(name, text, ignored_size)
+  app.inherit_cut(held)
   (app, Keeper.start(Recorder.new(path, lock, file.fingerprint(), text), Holder.new(held)))
 }
 

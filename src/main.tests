@@ -876,6 +876,8 @@ test "it says so if there's no terminal" with scenarios {
   })
 }
 
+const cut_name = "novel.txt.recovery/cut"
+const one_word_held = "A cut of 1 word is held"
 const three_scenes = "One.\n\nTwo.\n\nThree.\n"
 
 // Runs `scene` with an editor that has just opened a file of `contents`.
@@ -895,7 +897,9 @@ fn saved_after(editor: HostProcess, keys: Str) -> Text? {
 test "a passage is moved by a cut and a paste" with scenarios {
   editing(three_scenes, editor => {
     press(editor, "{cut}{paste}{select_down}{paste}{select_down}{cut}", "1 of 1 change")
+    expect screen(editor).contains(one_word_held)
     press(editor, "{down}{down}{paste}", "2 of 2 changes")
+    expect not screen(editor).contains("held")
     finish(editor, "{save}{quit}")
     expect read_file("novel.txt") == "Two.\n\nOne.\n\nThree.\n"
     expect not main_host().edit_disk(disk => disk.is_folder("novel.txt.recovery"))
@@ -912,6 +916,104 @@ test "Ctrl-C copies a selection and keeps it, and only quits if there's none" wi
     expect saved_after(editor, undo) == "red hat\r\nblue\r\nred hat\r\n"
     expect saved_after(editor, "{to_end}{paste}") == "red hat\r\nblue\r\nred hat\r\nred hat\r\n"
     finish(editor, copy_it)
+  })
+}
+
+// Runs `scene` once the first of the three scenes is cut and held.
+fn after_cutting(scene: fn(HostProcess)) {
+  editing(three_scenes, editor => {
+    press(editor, "{select_down}{select_down}{cut}", one_word_held)
+    scene(editor)
+  })
+}
+
+fn kill(editor: HostProcess) {
+  editor.signal(:kill)
+  _ = editor.wait_for_exit(3s)
+}
+
+test "a cut stays held through a save, a kill and Ctrl-D, and causes no review" with scenarios {
+  after_cutting(editor => {
+    press(editor, save, "no unsaved changes")
+    kill(editor)
+    expect read_file("novel.txt") == "Two.\n\nThree.\n"
+    finish(open_editor(one_word_held), "x{quit}{discard}")
+    finish(open_editor(one_word_held), "{undo}{quit}")
+    finish(open_editor(one_word_held), "{to_end}{paste}{save}{quit}")
+    expect read_file("novel.txt") == "Two.\n\nThree.\nOne.\n\n" and read_file(cut_name) is none
+  })
+}
+
+test "a cut of words that were never saved stays held through a review" with scenarios {
+  after_kill("End.\n", "New words \x1b[1;2H{cut}", 11, () => {
+    write_file("novel.txt", "Other.\n")
+    finish(open_editor("changed elsewhere"), quit)
+    editor = open_editor("changed elsewhere")
+    press(editor, "{left}\r{replace_it}", "A cut of 2 words is held")
+    expect saved_after(editor, "{to_start}{paste}") == "New words Other.\n"
+  })
+}
+
+test "a cut is held until it's pasted or undone, or she cuts or copies again" with scenarios {
+  (keys, held) = each<(Text, Str?)>(
+    (paste, none),
+    (undo, none),
+    ("{undo}\x19", none),
+    ("{paste}{undo}", none),
+    ("{select_down}{copy_it}", none),
+    ("x y{undo}{undo}{undo}", none),
+    ("x y{undo}{undo}", some("One.\n\n")),
+    ("{cut}\x1b[200~pasted\x1b[201~", some("One.\n\n")),
+    ("{select_down}{cut}", some("Two.\n")),
+    ("{select_down}{cut}{undo}", none),
+  )
+  after_cutting(editor => {
+    try_keys(editor, keys)
+    expect read_file(cut_name) == held and screen(editor).contains("held") == (held is not none)
+  })
+}
+
+test "a cut isn't called held on a full disk, and she can't quit without it" with scenarios {
+  while_writing(editor => {
+    set_disk_fault(:full)
+    press(editor, "\x1b[1;2H{cut}{quit}", "5 of 6 changes safely written. Can't write")
+    expect editor.wait_for_exit(3s) is none and not screen(editor).contains("held")
+    set_disk_fault(:ok)
+    finish(editor, quit)
+    expect read_file(cut_name) == "Dark "
+  })
+}
+
+test "a held cut that can't be read is left alone" with scenarios {
+  after_cutting(editor => {
+    kill(editor)
+    write_file(cut_name, [0xff])
+    expect run_command("novel.txt", has_terminal: true).exit_code == 1
+    expect scenarios.read_file_bytes(cut_name) is some([0xff])
+    each(Oddity.all).take_name(cut_name)
+    expect_refusal("novel.txt")
+  })
+}
+
+test "one editor leaves alone a cut that another holds" with scenarios {
+  with_two_editors((first, second) => {
+    press(second, "{select_word}{cut}{save}", "0 words, no unsaved changes")
+    if each(true, false) { finish(second, quit) }
+    try_keys(first, "\x1b[1;2H{cut}{each("", paste)}")
+    expect read_file(cut_name) == "night"
+  })
+}
+
+test "a cut that was left beside a link is still found" with scenarios {
+  after_cutting(editor => {
+    kill(editor)
+    make_links()
+    main_host().run_function(() => {
+      io.rename("novel.txt.recovery", "latest.txt.recovery") catch e { panic("{e}") }
+    })
+
+    finish(open_by_name("latest.txt", "Recovered"), "\r{save}{quit}")
+    _ = open_by_name("latest.txt", one_word_held)
   })
 }
 
@@ -1276,4 +1378,30 @@ test "a draft that a review has shown survives a power cut, even if it was never
     shown = journaled()
     expect draft_after_restart() == shown
   })
+}
+
+// Types "New " in front of "old end", and then the keys, with faults. Each of the three words has
+// to be in the draft that she gets back, once she has pressed Ctrl-V.
+fn check_moving(keys: [Text]) {
+  editing("old end", editor => {
+    press(editor, "New {to_start}{select_word}", "4 of 4 changes")
+    simulate(() => for key in keys { try_keys(editor, key) })
+    scenarios.power_loss()
+    next = open_editor("novel.txt")
+    if screen(next).contains("difference") { next.type_text("\r{replace_it}") }
+    draft = saved_after(next, "{to_end}{paste}") else panic("it was just saved")
+    expect ["New ", "old ", "end"].all(word => draft.contains(word))
+  })
+}
+
+test "whatever fails between a cut and its paste or undo, the passage isn't lost" with scenarios {
+  check_moving([cut, save, each<Text>("{to_end}{paste}", undo)])
+}
+
+test "nor if she cuts, pastes and cuts again at once" with scenarios {
+  check_moving(["{cut}{to_end}{paste}{to_start}{select_word}{cut}{save}"])
+}
+
+test "nor if she cuts and quits at once, even with Ctrl-D" with scenarios {
+  check_moving([each<Text>("{cut}{quit}", "{cut}x{quit}{discard}")])
 }

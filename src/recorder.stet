@@ -18,9 +18,12 @@ pub fn journal_for(file: Path) -> Path { "{folder_for(file)}/journal" }
 pub fn cut_for(file: Path) -> Path { "{folder_for(file)}/cut" }
 
 // Returns the file that a link leads to, so that all of a file's names have one journal. A journal
-// that's already beside the link comes first, or it would never be found.
+// that's already beside the link comes first, or it would never be found. So does a cut that was
+// left with it, unless the file has a journal of its own.
 pub fn file_named(path: Path) -> Path {
-  if io.exists(journal_for(path)) { path } else { file_details.resolve_link(path) }
+  if io.exists(journal_for(path)) { return path }
+  file = file_details.resolve_link(path)
+  if io.exists(cut_for(path)) and not io.exists(journal_for(file)) { path } else { file }
 }
 
 // Keeps other editors away from this file's journal. Fails with :busy if one has it.

@@ -73,6 +73,10 @@ fn show_editor(edit app: App) {
   }
 
   if app.ignored_size > 0 { show_line(ignored_warning(app.ignored_size), waiting_style) }
+  if app.progress.held_words is some(count) {
+    show_line("A cut of {count.with_noun("word")} is held.", plain_style)
+  }
+
   show_safety(app)
   help = "Ctrl-S save   Ctrl-Z undo   Ctrl-Y redo   Ctrl-Q quit"
   show_help(if app.is_leaving { "Waiting for the disk" } else { help })
