@@ -3,6 +3,7 @@
 import extra/tui
 import ./change { Change }
 import ./draft { Draft }
+import ./finder { Finder }
 import ./journal { Recovered }
 import ./keeper { Progress, Report, Request, changes_in }
 import ./manuscript { Manuscript }
@@ -35,6 +36,7 @@ spec fn Comparing.compares(self, file: Manuscript, draft: Str) -> Bool {
 
 pub type Mode =
   | writing
+  | finding(Finder)
   // She wants to quit, and the draft isn't saved.
   | asking_to_quit
   // She wants to save, and the file has become this version.
@@ -115,8 +117,24 @@ pub fn App.is_safe(self) -> Bool {
   @progress.safe_count == @draft.change_count and @progress.problem is none
 }
 
-// Returns false if the event means nothing while she's writing.
+// Returns false if the event means nothing while she's writing or finding.
 pub fn App.edit_draft(edit self, event: tui.Event) -> Bool {
+  :finding(finder) = edit @mode else return @handle_writing(event)
+  typed: tui.Event = if event is :key(:char('v'), :ctrl) { :paste(@clipboard) } else { event }
+  match finder.handle(edit @draft, typed) {
+    :ignored => return false
+    :still_open => @page.scroll_up_to(@draft.selection().start)
+    :closed => @mode = :writing
+  }
+
+  true
+}
+
+pub fn App.stop_finding(edit self) {
+  if @mode is :finding(_) { @mode = :writing }
+}
+
+fn App.handle_writing(edit self, event: tui.Event) -> Bool {
   if @page.handle(edit @draft, event) {
     if @cut_depth is some(depth) and @draft.undo_depth() < depth { @release_cut() }
     return true
@@ -125,6 +143,7 @@ pub fn App.edit_draft(edit self, event: tui.Event) -> Bool {
   match event {
     :key(:char('x'), :ctrl) => @cut()
     :key(:char('v'), :ctrl) => @paste()
+    :key(:char('f'), :ctrl) => @mode = :finding(Finder.new(@draft.cursor))
     else => return false
   }
 

@@ -22,6 +22,8 @@ const undo = "\x1a"
 const cut = "\x18"
 const copy_it = "\x03"
 const paste = "\x16"
+const find = "\x06"
+const up = "\x1b[A"
 const to_start = "\x1b[1;5H"
 const select_down = "\x1b[1;2B"
 const select_word = "\x1b[1;6C"
@@ -1014,6 +1016,36 @@ test "a cut that was left beside a link is still found" with scenarios {
 
     finish(open_by_name("latest.txt", "Recovered"), "\r{save}{quit}")
     _ = open_by_name("latest.txt", one_word_held)
+  })
+}
+
+const anns = "Ann met Anna.\nANN planned Ann's day.\n"
+
+test "she finds a phrase, and types over the match that she chose" with scenarios {
+  editing(anns, editor => {
+    press(editor, "{find}ann", "match 1 of 5")
+    press(editor, up, "match 5 of 5")
+    press(editor, "\t", "match 1 of 3, whole words")
+    try_keys(editor, escape)
+    press(editor, "{find}Ann{cut}{undo}", "match 1 of 3\n")
+    expect screen(editor).contains("0 of 0 changes")
+    expect saved_after(editor, "{down}\rH") == "Ann met Ha.\nANN planned Ann's day.\n"
+  })
+}
+
+test "Ctrl-S and Ctrl-Q close the line, and work as usual" with scenarios {
+  (key, expected) = each<(Str, Str)>((save, "no unsaved changes"), (quit, "Discard it"))
+  while_writing(editor => {
+    press(editor, "{find}c.t", "no matches")
+    press(editor, key, expected)
+    expect not screen(editor).contains("Find:")
+  })
+}
+
+test "a cut that's pasted into the line stays held" with scenarios {
+  after_cutting(editor => {
+    try_keys(editor, "{find}{paste}")
+    expect screen(editor).contains("Find: One.\n") and read_file(cut_name) == "One.\n\n"
   })
 }
 

@@ -22,6 +22,9 @@ pub fn Page.new() -> Page { Page {} }
 
 fn Page.layout(self, draft: Draft) -> Layout { Layout { text: draft.text, width: @width } }
 
+// Has the next drawing show this position too, if it's above the cursor and there's room for both.
+pub fn Page.scroll_up_to(edit self, at: Size) { @top = min(@top, at) }
+
 // Fits the page to the frame, scrolls as little as will show the cursor, and draws the text.
 pub fn Page.draw(edit self, draft: Draft, edit frame: tui.Frame) {
   @width = (frame.columns - 2).clamp(1, max_text_width)

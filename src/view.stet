@@ -1,7 +1,9 @@
 // The whole screen, and the keys that aren't for typing.
+import unicode
 import extra/term_ui as ui
 import extra/tui
 import ./app { App, Comparing, Occasion }
+import ./finder { Finder }
 import ./review
 
 const plain_style = tui.Style {}
@@ -68,6 +70,7 @@ fn show_editor(edit app: App) {
     if app.mode is not :writing { frame.cursor = none }
   })
 
+  if app.mode is :finding(finder) { show_finder(finder) }
   if app.save_problem is some(problem) {
     show_line("The file wasn't saved: {problem}.", alarm_style)
   }
@@ -83,8 +86,36 @@ fn show_editor(edit app: App) {
 
   if is_ctrl('s') { app.save() }
   if app.draft.has_selection() and is_ctrl('c') { app.copy_selection() }
-  if wants_to_quit() { app.quit() }
+  if wants_to_quit() {
+    app.stop_finding()
+    app.quit()
+  }
+
   ui.on_event(event => app.edit_draft(event))
+}
+
+fn show_finder(finder: Finder) {
+  show_field("Find:", finder.query.phrase)
+  (place, count) = (finder.current + 1, finder.matches.size)
+  status = if count == 0 {
+    "no matches"
+  } else {
+    "match {place.with_commas()} of {count.with_commas()}"
+  }
+
+  switch = if finder.query.is_whole_words { ", whole words" } else { "" }
+  ui.row(padding: (1, 0), () => ui.label("{status}{switch}"))
+}
+
+// A row that she types in. If it's too long, its end is shown.
+fn show_field(title: Str, typed: Str) {
+  ui.canvas(height: :fixed(1), (edit frame) => {
+    frame.put(1, 0, title, tui.Style { bold: true })
+    start = title.size + 2
+    shown = unicode.truncate_start(typed.replace("\t", "⇥"), frame.columns - start - 1)
+    frame.put(start, 0, shown, plain_style)
+    frame.cursor = frame.write_position()
+  })
 }
 
 fn show_safety(app: App) {

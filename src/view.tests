@@ -352,3 +352,18 @@ test "however keys and reports overlap, it only quits with the draft saved, safe
     if editor.session.has_quit() { return }
   }
 }
+
+test "all of a match that wraps is brought into view, from above or below" {
+  filler = "\n".repeat(20)
+  text = "red hat{filler}{"x".repeat(33)} red hat{filler}red hat"
+  var editor = Editor { app: App.new("novel.txt", text), session: ui.Session.new((40, 8)) }
+  _ = editor.press("\x06red hat")
+  for key in each<List<Text>>(["\x1b[B"], ["\x1b[A", "\x1b[A"]) { _ = editor.press(key) }
+  expect editor.press("").contains("x red\n hat\n")
+}
+
+test "a long phrase shows its end, with the cursor after it" {
+  var editor = Editor { app: App.new("novel.txt", ""), session: ui.Session.new((40, 8)) }
+  frame = editor.frame_after("\x06{"long ".repeat(20)}tail")
+  expect frame.text().contains("long tail\n") and frame.cursor is some((39, _))
+}

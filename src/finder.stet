@@ -1,0 +1,76 @@
+// The line in which the writer finds a phrase, and what each key does while it's open.
+import unicode
+import extra/tui
+import ./change { Span }
+import ./draft { Draft }
+import ./search { Query }
+
+// `current` is the index of the selected match, if there are any. `origin` is where the cursor was.
+pub type Finder {
+  pub readonly query: Query = Query {},
+  pub readonly matches: List<Span> = [],
+  pub readonly current: Size = 0,
+  origin: Size,
+}
+
+pub fn Finder.new(origin: Size) -> Finder { Finder { origin } }
+
+pub type Outcome = ignored | still_open | closed
+
+pub fn Finder.handle(edit self, edit draft: Draft, event: tui.Event) -> Outcome {
+  match event {
+    :key(:char(c), :plain) => @set_line(edit draft, "{@line()}{c}")
+    :paste(text) => @set_line(edit draft, "{@line()}{first_line(text)}")
+    :key(:backspace, _) | :key(:char('h'), :ctrl) => @set_line(edit draft, without_last(@line()))
+    :key(:tab, :plain) => {
+      @query.is_whole_words = not @query.is_whole_words
+      @search(edit draft)
+    }
+    :key(:down, _) => @select(edit draft, @current + 1)
+    :key(:up, _) => @select(edit draft, @current - 1)
+    :key(:enter, _) | :key(:char('j'), :ctrl) => {
+      @select(edit draft, @current)
+      return :closed
+    }
+    :key(:escape, _) => {
+      draft.move_to(@origin)
+      return :closed
+    }
+    :key(:char('z'), :ctrl) => {}  // If this were passed on, it would suspend the program.
+    else => return :ignored
+  }
+
+  :still_open
+}
+
+// A terminal sends a pasted line break as a CR.
+fn first_line(text: Str) -> Str { text.cut('\n').0.cut('\r').0 }
+
+fn without_last(line: Str) -> Text { line[..unicode.grapheme_start(line, max(line.size - 1, 0))] }
+
+// What she's typing.
+fn Finder.line(self) -> Str { @query.phrase }
+
+fn Finder.set_line(edit self, edit draft: Draft, take line: Text) {
+  if line != @query.phrase {
+    @query.phrase = line
+    @search(edit draft)
+  }
+}
+
+fn Finder.search(edit self, edit draft: Draft) {
+  @matches = @query.matches_in(draft.text)
+  @select(edit draft, @matches.partition_point(span => span.start < @origin))
+}
+
+// An index past either end goes around. With no match, the cursor goes back.
+fn Finder.select(edit self, edit draft: Draft, index: Int) {
+  if @matches.is_empty() {
+    draft.move_to(@origin)
+    return
+  }
+
+  @current = index.floor_mod(@matches.size)
+  draft.move_to(@matches[@current].start)
+  draft.select_to(@matches[@current].end)
+}
