@@ -52,7 +52,8 @@ pub type Mode =
 // `collect_requests` has returned. `is_leaving` is set while she waits to hear whether she may
 // quit, and `file_lacks_draft` once the file has turned out not to have `file_text` any more.
 // `clipboard` is what she last cut or copied. While that's a cut to be held, `cut_depth` is the
-// draft's undo depth just after it.
+// draft's undo depth just after it. `replaced_count` is set if her last key replaced all the
+// matches.
 pub type App {
   pub readonly name: Text,
   pub readonly draft: Draft,
@@ -64,6 +65,7 @@ pub type App {
   pub readonly sent: ProofOnly<List<Change>> = proof_only([]),
   pub readonly is_leaving: Bool = false,
   pub readonly file_lacks_draft: Bool = false,
+  pub readonly replaced_count: Size? = none,
   file_text: Text,
   clipboard: Text = "",
   cut_depth: Size? = none,
@@ -119,12 +121,18 @@ pub fn App.is_safe(self) -> Bool {
 
 // Returns false if the event means nothing while she's writing or finding.
 pub fn App.edit_draft(edit self, event: tui.Event) -> Bool {
-  :finding(finder) = edit @mode else return @handle_writing(event)
+  :finding(finder) = edit @mode else {
+    is_handled = @handle_writing(event)
+    if is_handled { @replaced_count = none }
+    return is_handled
+  }
+
   typed: tui.Event = if event is :key(:char('v'), :ctrl) { :paste(@clipboard) } else { event }
   match finder.handle(edit @draft, typed) {
     :ignored => return false
     :still_open => @page.scroll_up_to(@draft.selection().start)
     :closed => @mode = :writing
+    :replaced_all(count) => (@mode, @replaced_count) = (:writing, count)
   }
 
   true

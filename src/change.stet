@@ -50,6 +50,23 @@ pub fn Change.apply_to(self, edit text: Text) -> Change {
   inverse
 }
 
+// Returns the one change that puts `inserted` in the place of each span.
+pub fn replacing_each(text: Str, spans: [Span], inserted: Str) -> Change {
+  require spans.size > 0
+
+  var joined: Text = inserted
+  for i in 1..spans.size {
+    joined.add(text[spans[i - 1].end..spans[i].start])
+    joined.add(inserted)
+  }
+
+  Change {
+    at: spans[0].start,
+    removed: spans[spans.size - 1].end - spans[0].start,
+    inserted: joined,
+  }
+}
+
 test "a change replaces part of a text, and its inverse puts that back" {
   var text: Text = "a red hat"
   inverse = Change { at: 2, removed: 3, inserted: "blue" }.apply_to(edit text)

@@ -1,6 +1,6 @@
 // The text that's being written, with its cursor, its selection and its history.
 import unicode
-import ./change { Change, History, Span }
+import ./change { Change, History, Span, replacing_each }
 
 // `collected` is the changes that `collect_changes` has returned, and `uncollected` is the rest of
 // the history. `undos` and `redos` are stacks. The text between `anchor` and `cursor` is selected.
@@ -75,6 +75,13 @@ pub fn Draft.replace_range(edit self, start: Size, end: Size, inserted: Str) {
   inverse = @apply(Change { at: start, removed: end - start, inserted })
   @undos.push(inverse)
   @redos.clear()
+}
+
+// This is one change, so a crash leaves all of it or none, and one undo takes it back.
+pub fn Draft.replace_each(edit self, spans: [Span], inserted: Str) {
+  if spans.is_empty() { return }
+  whole = replacing_each(@text, spans, inserted)
+  @replace_range(whole.at, whole.at + whole.removed, whole.inserted)
 }
 
 // With nothing selected, this is an empty span at the cursor.

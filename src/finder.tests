@@ -47,3 +47,61 @@ test "Enter closes the line on its match, and Esc or no match puts the cursor ba
     each<(Text, Str)>(("b\r", "a [b]"), ("b{escape}", "a[] b"), ("bx\r", "a[] b"), ("\r", "a[] b"))
   expect shown("a b", 1, keys) == expected and after_keys("a b", 1, keys).2 is :closed
 }
+
+const replace_with = "\x14"
+const replace_all = "\x01"
+
+test "Enter replaces a match and selects the first after the new text, and Down skips one" {
+  keys = "cat{replace_with}cats\r"
+  expect shown("aaaaa cat cat cat\n", 0, keys) == "aaaaa cats [cat] cat\n"
+  expect shown("aaaaa cat cat cat\n", 0, "{keys}{down}\r") == "aaaaa [cat]s cat cats\n"
+  expect shown("aaaaa cat cat cat\n", 0, "{keys}{down}\r{escape}") == "aaaaa cat[]s cat cats\n"
+}
+
+test "the new text may be empty, and keeps its own case" {
+  expect shown("Cat cat", 0, "cat{replace_with}dOg{replace_all}") == "dOg dOg[]"
+  expect shown("a cat", 5, "cat{replace_with}x\x7f\x7f\r\r\t") == "a []"
+}
+
+test "nothing is replaced without Ctrl-T, and that needs a match" {
+  expect shown("cat", 0, "cat{replace_all}") == "[cat]"
+  expect after_keys("cat", 0, "x{replace_with}").1.new_text is none
+}
+
+test "Ctrl-A replaces the matches that the draft has by then" {
+  (draft, _, outcome) = after_keys("a a", 0, "a{replace_with}aa\r{replace_all}")
+  expect draft.text == "aaaa aa" and outcome == :replaced_all(3) and draft.change_count == 2
+}
+
+table Step  | keys: Str {
+  small     | "é"
+  capital   | "É"
+  space     | " "
+  accent    | "\u{301}"
+  backspace | "\x7f"
+  tab       | "\t"
+  up        | "\x1b[A"
+  down      | "\x1b[B"
+  enter     | "\r"
+}
+
+test "whatever she has pressed, Ctrl-A changes just the counted matches, and one undo takes it back" (
+  finding: List<Step>,
+  replacing: List<Step>,
+) {
+  text = "éé É é\u{301} é\n é"
+  keys = "é{finding.first_items(2).map(step => step.keys).join("")}"
+  expect after_keys(text, 0, finding.map(step => step.keys).join("")).0.change_count == 0
+
+  (before, opened, _) =
+    after_keys(text, 0, "{keys}{replace_with}{replacing.map(step => step.keys).join("")}")
+  new_text = opened.new_text else return
+  expect opened.matches == opened.query.matches_in(before.text)
+  var expected = copy before.text, draft = copy before, finder = copy opened
+  for span in reverse opened.matches { expected.replace_range(span.start, span.end, new_text) }
+
+  expect finder.handle(edit draft, :key(:char('a'), :ctrl)) == :replaced_all(opened.matches.size)
+  expect draft.text == expected and draft.word_count == expected.words().count()
+  if not opened.matches.is_empty() { draft.undo() }
+  expect draft.text == before.text
+}

@@ -1033,6 +1033,22 @@ test "she finds a phrase, and types over the match that she chose" with scenario
   })
 }
 
+const rename = "\x06Ann\t\x14Mary Ann\x01"
+const renamed = "Mary Ann met Anna.\nANN planned Mary Ann's day.\n"
+
+test "replacing all is one change, for a crash and for undo" with scenarios {
+  editing(anns, editor => {
+    press(editor, rename, "1 of 1 change")
+    expect screen(editor).contains("2 matches replaced") and not screen(editor).contains("Find:")
+    if each(true, false) {
+      kill(editor)
+      expect draft_after_restart() == renamed
+    } else {
+      expect saved_after(editor, undo) == anns and not screen(editor).contains("replaced")
+    }
+  })
+}
+
 test "Ctrl-S and Ctrl-Q close the line, and work as usual" with scenarios {
   (key, expected) = each<(Str, Str)>((save, "no unsaved changes"), (quit, "Discard it"))
   while_writing(editor => {
@@ -1436,4 +1452,14 @@ test "nor if she cuts, pastes and cuts again at once" with scenarios {
 
 test "nor if she cuts and quits at once, even with Ctrl-D" with scenarios {
   check_moving([each<Text>("{cut}{quit}", "{cut}x{quit}{discard}")])
+}
+
+test "whatever fails as she replaces all, she gets back all of it or none" with scenarios {
+  editing(anns, editor => {
+    press(editor, "x\x7f", "2 of 2 changes")
+    simulate(() => try_keys(editor, rename))
+    is_safe = safe_count(editor) == 3
+    draft = draft_after_restart()
+    expect draft == renamed or (draft == anns and not is_safe)
+  })
 }

@@ -71,6 +71,10 @@ fn show_editor(edit app: App) {
   })
 
   if app.mode is :finding(finder) { show_finder(finder) }
+  if app.replaced_count is some(count) {
+    show_line("{count.with_noun("match", "matches")} replaced.", plain_style)
+  }
+
   if app.save_problem is some(problem) {
     show_line("The file wasn't saved: {problem}.", alarm_style)
   }
