@@ -99,7 +99,8 @@ fn show_editor(edit app: App) {
 }
 
 fn show_finder(finder: Finder) {
-  show_field("Find:", finder.query.phrase)
+  show_field("Find:", finder.query.phrase, finder.new_text is none)
+  if finder.new_text is some(text) { show_field("Replace with:", text, true) }
   (place, count) = (finder.current + 1, finder.matches.size)
   status = if count == 0 {
     "no matches"
@@ -112,13 +113,13 @@ fn show_finder(finder: Finder) {
 }
 
 // A row that she types in. If it's too long, its end is shown.
-fn show_field(title: Str, typed: Str) {
+fn show_field(title: Str, typed: Str, has_cursor: Bool) {
   ui.canvas(height: :fixed(1), (edit frame) => {
     frame.put(1, 0, title, tui.Style { bold: true })
     start = title.size + 2
     shown = unicode.truncate_start(typed.replace("\t", "⇥"), frame.columns - start - 1)
     frame.put(start, 0, shown, plain_style)
-    frame.cursor = frame.write_position()
+    if has_cursor { frame.cursor = frame.write_position() }
   })
 }
 

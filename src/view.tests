@@ -367,3 +367,10 @@ test "a long phrase shows its end, with the cursor after it" {
   frame = editor.frame_after("\x06{"long ".repeat(20)}tail")
   expect frame.text().contains("long tail\n") and frame.cursor is some((39, _))
 }
+
+test "the new text is typed below the phrase" {
+  var editor = Editor { app: App.new("novel.txt", "cat") }
+  frame = editor.frame_after("\x06cat\x14dog")
+  expect frame.text().contains(" Find: cat\n Replace with: dog\n match 1 of 1\n")
+  expect frame.cursor is some((18, y)) and frame.text().lines()[y].ends_with("dog")
+}
