@@ -65,28 +65,14 @@ fn ignored_warning(ignored_size: Size) -> Text {
 fn show_editor(edit app: App) {
   state = if app.is_saved() { "no unsaved changes" } else { "not saved" }
   show_bar(app.name, "{app.draft.word_count.with_noun("word", "words")}, {state}")
-  ui.canvas((edit frame) => {
-    app.page.draw(app.draft, edit frame)
-    if app.mode is not :writing { frame.cursor = none }
+  ui.with_size((columns, rows) => {
+    ui.canvas((edit frame) => {
+      app.page.draw(app.draft, edit frame)
+      if app.mode is not :writing { frame.cursor = none }
+    })
+
+    show_footer(app, columns, rows - min_text_rows)
   })
-
-  if app.mode is :finding(finder) { show_finder(finder) }
-  if app.replaced_count is some(count) {
-    show_line("{count.with_noun("match", "matches")} replaced.", plain_style)
-  }
-
-  if app.save_problem is some(problem) {
-    show_line("The file wasn't saved: {problem}.", alarm_style)
-  }
-
-  if app.ignored_size > 0 { show_line(ignored_warning(app.ignored_size), waiting_style) }
-  if app.progress.held_words is some(count) {
-    show_line("A cut of {count.with_noun("word")} is held.", plain_style)
-  }
-
-  show_safety(app)
-  help = "Ctrl-S save   Ctrl-Z undo   Ctrl-Y redo   Ctrl-Q quit"
-  show_help(if app.is_leaving { "Waiting for the disk" } else { help })
 
   if is_ctrl('s') { app.save() }
   if app.draft.has_selection() and is_ctrl('c') { app.copy_selection() }
@@ -98,7 +84,80 @@ fn show_editor(edit app: App) {
   ui.on_event(event => app.edit_draft(event))
 }
 
-fn show_finder(finder: Finder) {
+// It takes two rows to show a match that wraps.
+const min_text_rows = 2
+
+// Shows all that's below the text. If that needs more than `rows`, the help goes first, and then
+// the notices are shortened.
+fn show_footer(app: App, columns: Size, rows: Int) {
+  var spare_rows = rows
+  if app.mode is :finding(finder) { spare_rows -= show_finder(finder) }
+  if app.replaced_count is some(count) {
+    show_line("{count.with_noun("match", "matches")} replaced.", plain_style)
+    spare_rows -= 1
+  }
+
+  notices = draft_notices(app) + journal_warnings(app.ignored_size, none)
+  alarm = app.progress.problem.map(problem => "{safe_count_of(app)}. {journal_warning(problem)}")
+  spare_rows -= notices.sum(notice => rows_for(notice.text, columns))
+  spare_rows -= if alarm is some(text) { rows_for(text, columns) } else { 1 }
+  if spare_rows < 0 {
+    show_briefly(draft_notices(app))
+    show_briefly(journal_warnings(app.ignored_size, app.progress.problem))
+    show_safety(app)
+    return
+  }
+
+  for notice in notices { show_line(notice.text, notice.style) }
+  if alarm is some(text) { show_line(text, alarm_style) } else { show_safety(app) }
+  help = help_for(app)
+  fits = help.full.lines().all(line => line.size <= columns - 2)
+  lines = (if fits { help.full } else { help.brief }).lines()
+  for line in lines.first_items(spare_rows) { show_help(line) }
+}
+
+fn draft_notices(app: App) -> List<Warning> {
+  var notices = List<Warning>()
+  if app.save_problem is some(problem) {
+    notices.push(Warning { text: "The file wasn't saved: {problem}.", brief: "Can't save." })
+  }
+
+  if app.progress.held_words is some(count) {
+    words = count.with_noun("word")
+    brief = "Cut of {words} held."
+    notices.push(Warning { text: "A cut of {words} is held.", brief, style: plain_style })
+  }
+
+  notices
+}
+
+// Each line of `brief` fits a row of 40.
+data Help { full: Text, brief: Text }
+
+fn help_for(app: App) -> Help {
+  if app.is_leaving {
+    return Help { full: "Waiting for the disk", brief: "Waiting for the disk" }
+  }
+
+  match app.mode {
+    :finding(finder) if finder.new_text is none => Help {
+      full: "Up/Down next   Tab whole words   Ctrl-T replace   Enter select   Esc go back",
+      brief: "↑↓ Tab whole words ^T replace Esc back",
+    }
+    :finding(_) => Help {
+      full: "Enter replace   Up/Down skip   Ctrl-A replace all   Esc close",
+      brief: "Enter replace ↑↓ skip ^A all Esc close",
+    }
+    else => Help {
+      full: "Ctrl-S save   Ctrl-Z undo   Ctrl-Y redo   Ctrl-F find   Ctrl-Q quit\n"
+        + "Shift-arrows select   Ctrl-X cut   Ctrl-C copy   Ctrl-V paste",
+      brief: "^S save ^Z/Y undo/redo ^F find ^Q quit\nShift select ^X cut ^C copy ^V paste",
+    }
+  }
+}
+
+// Returns how many rows it took.
+fn show_finder(finder: Finder) -> Size {
   show_field("Find:", finder.query.phrase, finder.new_text is none)
   if finder.new_text is some(text) { show_field("Replace with:", text, true) }
   (place, count) = (finder.current + 1, finder.matches.size)
@@ -110,6 +169,7 @@ fn show_finder(finder: Finder) {
 
   switch = if finder.query.is_whole_words { ", whole words" } else { "" }
   ui.row(padding: (1, 0), () => ui.label("{status}{switch}"))
+  if finder.new_text is none { 2 } else { 3 }
 }
 
 // A row that she types in. If it's too long, its end is shown.
@@ -123,19 +183,16 @@ fn show_field(title: Str, typed: Str, has_cursor: Bool) {
   })
 }
 
-fn show_safety(app: App) {
-  progress = app.progress
+fn safe_count_of(app: App) -> Text {
   changes = app.draft.change_count.with_noun("change", "changes")
-  count = "{progress.safe_count.with_commas()} of {changes} safely written"
-  if progress.problem is some(problem) {
-    show_line("{count}. {journal_warning(problem)}", alarm_style)
-    return
-  }
+  "{app.progress.safe_count.with_commas()} of {changes} safely written"
+}
 
+fn show_safety(app: App) {
   ui.row(gap: 2, padding: (1, 0), () => {
-    ui.label(count, if app.is_safe() { safe_style } else { waiting_style })
+    ui.label(safe_count_of(app), if app.is_safe() { safe_style } else { waiting_style })
     if not app.is_saved() {
-      journal = "journal: snapshot + {progress.changes_since_snapshot.with_commas()}"
+      journal = "journal: snapshot + {app.progress.changes_since_snapshot.with_commas()}"
       ui.label(journal, quiet_style, align: :right, width: :fill)
     }
   })
@@ -144,11 +201,11 @@ fn show_safety(app: App) {
 // On a small screen, the `brief` forms of all the warnings about one subject share a row of 40.
 data Warning { text: Text, brief: Text, style: tui.Style = alarm_style }
 
-fn journal_warnings(occasion: Occasion, problem: Text?) -> List<Warning> {
+fn journal_warnings(ignored_size: Size, problem: Text?) -> List<Warning> {
   var warnings = List<Warning>()
-  if occasion is :recovery(size) and size > 0 {
-    brief = "{size.with_noun("byte", "bytes")} ignored."
-    warnings.push(Warning { text: ignored_warning(size), brief, style: waiting_style })
+  if ignored_size > 0 {
+    brief = "{ignored_size.with_noun("byte", "bytes")} ignored."
+    warnings.push(Warning { text: ignored_warning(ignored_size), brief, style: waiting_style })
   }
 
   if problem is some(cause) {
@@ -198,7 +255,8 @@ fn show_review(name: Str, journal_problem: Text?, edit comparing: Comparing) {
   }
 
   explanation = "{reason} Choose which version of each paragraph to keep."
-  subjects = [journal_warnings(comparing.occasion, journal_problem), file_warnings(comparing)]
+  ignored_size = if comparing.occasion is :recovery(size) { size } else { 0 }
+  subjects = [journal_warnings(ignored_size, journal_problem), file_warnings(comparing)]
   warnings = subjects[0] + subjects[1]
 
   show_bar(

@@ -374,3 +374,49 @@ test "the new text is typed below the phrase" {
   expect frame.text().contains(" Find: cat\n Replace with: dog\n match 1 of 1\n")
   expect frame.cursor is some((18, y)) and frame.text().lines()[y].ends_with("dog")
 }
+
+test "the help names the keys, down to 40 by 8" (columns: Columns, rows: Rows) {
+  size = each<(Int, Int)>((40, 8), (80, 24), (columns, rows))
+  var editor = Editor { app: App.new("novel.txt", "cat"), session: ui.Session.new(size) }
+  screen = editor.press("")
+  for name in ["S save", "Q quit", "Shift", "X cut", "C copy", "V paste", "F find"] {
+    expect screen.contains(name)
+  }
+
+  expect editor.press("\x06c").contains("T replace") and editor.press("").contains("Tab whole")
+  expect editor.press("\x14").contains(" all ") and not editor.press("").contains("…")
+}
+
+test "at any size, the match, the line, the count and every notice are in view" (
+  columns: Columns,
+  rows: Rows,
+  ignored_size: u16,
+  is_held: Bool,
+  has_no_journal: Bool,
+  has_failed_save: Bool,
+) {
+  size = each<(Int, Int)>((40, 8), (columns, rows))
+  app = App.new("novel.txt", "{"Ann\n".repeat(30)}Last Ann", ignored_size)
+  var editor = Editor { app, session: ui.Session.new(size) }, progress = Progress {}
+  if is_held { progress.held_words = 800_000 }
+  if has_no_journal { progress.problem = "no room" }
+  editor.app.receive(:progress(progress))
+  if has_failed_save {
+    _ = editor.press("\x13")
+    editor.app.receive(:save_failed("no room"))
+  }
+
+  steps: List<(Text, List<Text>)> = [
+    ("\x06Ann\t\x1b[A", ["Last Ann", "Find: Ann", "match 31 of 31, whole words", "0 of 0 changes"]),
+    ("\x14Beth", ["Last Ann", "Find: Ann", "with: Beth", "match 31 of 31", "0 of 0 changes"]),
+    ("\x01", ["Last Beth", "31 matches replaced", "0 of 1 change safely written"]),
+  ]
+  for (keys, expected) in steps {
+    screen = editor.press(keys)
+    for text in expected { expect screen.contains(text) }
+    expect (screen.contains("800,000 words") and screen.contains("held.")) == is_held
+    expect screen.contains("ignored") == (ignored_size > 0)
+    expect (screen.contains("Can't write") or screen.contains("Can't journal")) == has_no_journal
+    expect (screen.contains("wasn't saved") or screen.contains("Can't save")) == has_failed_save
+  }
+}
