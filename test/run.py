@@ -6,13 +6,16 @@ The manuscript is longer than War and Peace, so this also checks that keys stay 
 import fcntl, os, pty, random, re, select, struct, subprocess, termios, time
 
 SAVE, QUIT, KEEP, REDRAW, TO_END = "\x13", "\x11", "\x0b", "\x0c", "\x1b[1;5F"
+CUT, PASTE, UNDO, FIND, REPLACE, REPLACE_ALL = "\x18", "\x16", "\x1a", "\x06", "\x14", "\x01"
+UP, SELECT_TO_END = "\x1b[A", "\x1b[1;6F"
+CURSOR_MOVE = re.compile(rb"\x1b\[\d+;\d+H")  # A space in plain text is sent as one of these.
 PATIENCE = 30  # seconds
 
 
 class Editor:
-    def __init__(self):
+    def __init__(self, columns=80, rows=24):
         self.terminal, other_end = pty.openpty()
-        fcntl.ioctl(other_end, termios.TIOCSWINSZ, struct.pack("HHHH", 24, 80, 0, 0))
+        fcntl.ioctl(other_end, termios.TIOCSWINSZ, struct.pack("HHHH", rows, columns, 0, 0))
         self.process = subprocess.Popen(
             [os.environ["PROGRAM"], "novel.txt"],
             stdin=other_end, stdout=other_end, stderr=other_end,
@@ -39,7 +42,7 @@ class Editor:
     def wait_for(self, pattern):
         """Only the cells that change are sent, so it asks for the whole screen when all is quiet."""
         output, deadline = b"", time.monotonic() + PATIENCE
-        while not (found := re.search(pattern.encode(), output)):
+        while not (found := re.search(pattern.encode(), CURSOR_MOVE.sub(b" ", output))):
             assert time.monotonic() < deadline, f"it didn't show {pattern}: {output[-2000:]}"
             piece = self.read(0.05)
             if not piece and output:
@@ -76,7 +79,9 @@ def prose(rng, word_count):
 def timed(what, action):
     start = time.monotonic()
     action()
-    print(f"{what}: {time.monotonic() - start:.2f} s")
+    seconds = time.monotonic() - start
+    print(f"{what}: {seconds:.2f} s")
+    return seconds
 
 
 def kill_while_typing(novel, delay):
@@ -128,6 +133,41 @@ def keep_after_deletion(paragraphs):
     assert saved() == "\n\n".join(paragraphs) + "\n"
 
 
+def rename_on_a_small_screen(novel):
+    """Each of 10,000 paragraphs has Ann once."""
+    write(novel)
+    with Editor(40, 8) as editor:
+        def press(keys, pattern):
+            editor.type(keys)
+            return timed(repr(keys), lambda: editor.wait_for(pattern))
+
+        editor.wait_for("0 of 0 changes")
+        assert press(FIND + "a", f"match 1 of {novel.lower().count('a'):,}") < 1
+        press("\x7fAnn" + UP, "match 10,000 of 10,000")
+        assert press(REPLACE + "Beth" + REPLACE_ALL, "1 of 1 change") < 2
+        assert press(UNDO, "2 of 2 changes") < 2
+        press("\x19", "3 of 3 changes")
+
+    with Editor() as editor:
+        timed("recover the renaming", lambda: editor.wait_for("difference 1 of"))
+        editor.finish("\r" + SAVE + QUIT)
+    assert saved() == novel.replace("Ann", "Beth")
+
+
+def kill_with_all_of_it_cut(novel):
+    write(novel)
+    with Editor() as editor:
+        editor.wait_for("no unsaved changes")
+        editor.type(SELECT_TO_END + CUT + SAVE)
+        timed("cut all of it and save", lambda: editor.wait_for(" 0 words, no unsaved changes"))
+    assert saved() == ""
+
+    with Editor() as editor:
+        editor.wait_for("A cut of 800,000 words is held")
+        editor.finish(PASTE + SAVE + QUIT)
+    assert saved() == novel and os.listdir() == ["novel.txt"]
+
+
 def refuse_named_pipe():
     os.mkfifo("novel.txt")
     with Editor() as editor:
@@ -146,6 +186,10 @@ for delay in [0, 0.01, 0.05]:
     kill_while_typing(novel, delay)
 recover_after_rewrite(novel, "\n\n".join(prose(rng, 70) for _ in paragraphs))
 keep_after_deletion(paragraphs)
+
+with_ann = "\n\n".join(f"{prose(rng, 40)} Ann {prose(rng, 39)}" for _ in paragraphs)
+rename_on_a_small_screen(with_ann)
+kill_with_all_of_it_cut(with_ann)
 
 print("the same novel as one paragraph")
 kill_while_typing(" ".join(paragraphs), 0.01)
