@@ -161,6 +161,8 @@ fn App.handle_writing(edit self, event: tui.Event) -> Bool {
 pub fn App.copy_selection(edit self) {
   require @draft.has_selection()
 
+  claim @draft.history == old @draft.history
+
   @clipboard = @draft.selected_text()
   @release_cut()
 }

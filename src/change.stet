@@ -50,12 +50,35 @@ pub fn Change.apply_to(self, edit text: Text) -> Change {
   inverse
 }
 
+// Whether the spans are in order, don't overlap, and lie inside a text of this size.
+pub spec fn are_in_order(spans: [Span], size: Int) -> Bool {
+  (every span in spans { span.start < span.end <= size })
+    and (every i in 1..spans.size { spans[i - 1].end <= spans[i].start })
+}
+
+// Returns `text` with `inserted` in the place of each span, and all the rest as it was.
+pub spec fn each_replaced(text: [u8], spans: [Span], inserted: [u8]) -> [u8]? {
+  last = spans.last() else return text
+  if last.end > text.size { return none }
+  before = try each_replaced(text[..last.start], spans[..spans.size - 1], inserted)
+  before + inserted + text[last.end..]
+}
+
 // Returns the one change that puts `inserted` in the place of each span.
 pub fn replacing_each(text: Str, spans: [Span], inserted: Str) -> Change {
   require spans.size > 0
 
+  claim spliced(text.bytes, result.at, result.removed, result.inserted.bytes)
+    == each_replaced(text.bytes, spans, inserted.bytes)
+
   var joined: Text = inserted
   for i in 1..spans.size {
+    invariant spans[0].start <= spans[i - 1].start
+    invariant every end in spans[i - 1].end..=text.size {
+      each_replaced(text.bytes[..end], spans[..i], inserted.bytes)
+        == text.bytes[..spans[0].start] + joined.bytes + text.bytes[spans[i - 1].end..end]
+    }
+
     joined.add(text[spans[i - 1].end..spans[i].start])
     joined.add(inserted)
   }

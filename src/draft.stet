@@ -1,6 +1,6 @@
 // The text that's being written, with its cursor, its selection and its history.
 import unicode
-import ./change { Change, History, Span, replacing_each }
+import ./change { Change, History, Span, each_replaced, replacing_each }
 
 // `collected` is the changes that `collect_changes` has returned, and `uncollected` is the rest of
 // the history. `undos` and `redos` are stacks. The text between `anchor` and `cursor` is selected.
@@ -79,6 +79,9 @@ pub fn Draft.replace_range(edit self, start: Size, end: Size, inserted: Str) {
 
 // This is one change, so a crash leaves all of it or none, and one undo takes it back.
 pub fn Draft.replace_each(edit self, spans: [Span], inserted: Str) {
+  claim each_replaced((old @text).bytes, spans, inserted.bytes) == @text.bytes
+  claim @change_count <= old @change_count + 1
+
   if spans.is_empty() { return }
   whole = replacing_each(@text, spans, inserted)
   @replace_range(whole.at, whole.at + whole.removed, whole.inserted)

@@ -1,7 +1,7 @@
 // The line in which the writer finds and replaces a phrase, and what each key does while it's open.
 import unicode
 import extra/tui
-import ./change { Span }
+import ./change { Span, each_replaced }
 import ./draft { Draft }
 import ./search { Query }
 
@@ -20,6 +20,20 @@ pub fn Finder.new(origin: Size) -> Finder { Finder { origin } }
 pub type Outcome = ignored | still_open | closed | replaced_all(count: Size)
 
 pub fn Finder.handle(edit self, edit draft: Draft, event: tui.Event) -> Outcome {
+  claim draft.collected == old draft.collected and draft.history.start == old draft.history.start
+
+  // Nothing changes the draft until she has pressed Ctrl-T.
+  claim if (old @new_text) is none {
+    draft.history == old draft.history and (@new_text is none or event is :key(:char('t'), :ctrl))
+  }
+
+  // Replacing all changes exactly the matches that were counted, in one change.
+  claim if (old @new_text) is some(new_text) and event is :key(:char('a'), :ctrl) {
+    result == :replaced_all((old @matches).size)
+      and each_replaced((old draft.text).bytes, old @matches, new_text.bytes) == draft.text.bytes
+      and draft.change_count <= old draft.change_count + 1
+  }
+
   match event {
     :key(:char(c), :plain) => @set_line(edit draft, "{@line()}{c}")
     :paste(text) => @set_line(edit draft, "{@line()}{first_line(text)}")

@@ -49,6 +49,24 @@ pub fn Holder.flush(edit self, edit recorder: Recorder) {
   // What this replaces or removes may have been pasted, so that has to be safe first.
   proved require recorder.safe_count == recorder.change_count
 
+  // A cut only counts as written once all of it is durable, and is only removed once it's released.
+  claim if (old @cut) is :unwritten(passage) {
+    if succeeds {
+      @cut == :written(passage) and any io.save(path, bytes, durable) returned _ {
+        path == cut_for(old recorder.file) and bytes == passage.bytes and durable
+      }
+    } else {
+      @cut == old @cut
+    }
+  }
+
+  claim before io.save(path, _, _) { path == cut_for(old recorder.file) and old @is_unwritten() }
+  claim before io.remove(path, _) {
+    path == cut_for(old recorder.file) and (old @cut) is :released
+  }
+
+  claim never uses files except [files.read, Recorder.keep_lock, io.save, io.remove]
+
   match @cut {
     :nothing | :written(_) => {}
     :unwritten(passage) => {

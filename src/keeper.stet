@@ -110,6 +110,7 @@ pub type Keeper {
   waiting: List<Change> = [],
 }
   claim @progress.safe_count <= @recorder.safe_count
+  claim @waiting.is_empty() or @holder.is_unwritten()
 
 pub spec fn Keeper.history(self) -> History { @recorder.history.followed_by(@waiting) }
 
@@ -182,11 +183,29 @@ fn Keeper.handle(edit self, request: Request) {
     }
   }
 
+  // While a cut isn't on disk, the journal and the file keep the passage, and she isn't let go.
+  claim if old @holder.is_unwritten() and request is not :hold(_) | :release {
+    @recorder.history == old @recorder.history
+      and manuscript.save never called
+      and Recorder.clear never called
+  }
+
+  claim before Keeper.report(reporter, report) {
+    if report is :may_quit { not reporter.holder.is_unwritten() }
+  }
+
+  claim if request is :hold(passage) {
+    @holder.cut == :unwritten(passage) or @holder.cut == :written(passage)
+  }
+
+  claim before Holder.release(_) { request is :release }
+
   claim before manuscript.save(path, expected, text) {
     request is :save
       and path == old @recorder.file
       and expected == old @recorder.base
       and text == old @recorder.text
+      and old @waiting.is_empty()
   }
 
   // The version that a save may replace is one that she has allowed, or that a save has written.
@@ -246,17 +265,28 @@ fn Keeper.flush(edit self) {
 
 // A paste is written before its cut is let go, and a cut before the change that made it.
 fn Keeper.write_in_order(edit self) {
+  claim @history() == old @history()
+  claim if @holder.is_unwritten() { @recorder.history == old @recorder.history }
+
   @holder.check(@recorder)
   @recorder.flush()
   @holder.flush(edit @recorder)
   if @waiting.is_empty() { return }
-  @record_waiting()
+  record_waiting(edit @waiting, edit @recorder)
   @recorder.flush()
 }
 
-fn Keeper.record_waiting(edit self) {
-  changes = replace(edit @waiting, [])
-  for change in changes { @recorder.record(change) }
+pub fn record_waiting(edit waiting: List<Change>, edit recorder: Recorder) {
+  claim waiting == [] and recorder.history == (old recorder.history).followed_by(old waiting)
+  claim recorder.base == old recorder.base and recorder.safe_count == old recorder.safe_count
+
+  for at, change in waiting {
+    invariant recorder.history == (old recorder.history).followed_by(waiting[..at])
+
+    recorder.record(change)
+  }
+
+  waiting.clear()
 }
 
 // For a cut that's no longer to be held, though it was never written. Its changes go into a new
@@ -264,7 +294,7 @@ fn Keeper.record_waiting(edit self) {
 fn Keeper.stop_waiting(edit self) {
   if @waiting.is_empty() { return }
   @recorder.restart(@recorder.base)
-  @record_waiting()
+  record_waiting(edit @waiting, edit @recorder)
 }
 
 // Returns false if there's a cut that the disk doesn't hold. One that has gone is written again.
@@ -285,12 +315,11 @@ fn Keeper.fold_if_due(edit self) {
 fn Keeper.save(edit self) -> Report {
   claim before Recorder.clear(_, _) { manuscript.save returned :saved(_) }
 
-  if not @confirm_cut() {
+  // If a crash comes between the save and the journal's removal, the two then hold the same text.
+  if not @holder.is_unwritten() { @flush() }
+  if @holder.is_unwritten() {
     return :save_failed("your cut can't be written, so paste it first")
   }
-
-  // If a crash comes between the save and the journal's removal, the two then hold the same text.
-  @flush()
 
   outcome = manuscript.save(@recorder.file, @recorder.base, @recorder.text) catch e {
     return :save_failed("{e.reason}")
@@ -327,11 +356,11 @@ fn Keeper.close(edit self) -> Report {
 
 // The journal may have gone since its last write. One that can't be written may still be there.
 fn Keeper.keep(edit self) -> Report {
-  if not @confirm_cut() { return :journal_lacks_draft }
+  if @holder.is_unwritten() { return :journal_lacks_draft }
   @recorder.need_journal()
   @flush()
   is_kept = not @recorder.is_behind or recorder.holds(@recorder.file, @recorder.text)
-  if is_kept { :may_quit } else { :journal_lacks_draft }
+  if is_kept and not @holder.is_unwritten() { :may_quit } else { :journal_lacks_draft }
 }
 
 // She has given up the draft even if the file can't be read, and so can't be synced.

@@ -30,6 +30,7 @@ claim never uses files except [
 
 claim never uses manuscript.save except [Keeper.handle]
 claim never uses Recorder.clear except [Keeper.handle]
+claim never uses Holder.release except [Keeper.handle]
 claim never uses App.allow_replacing except [App.replace_file, App.accept_review]
 
 // Nothing goes around the functions that are proved to carry the changes and their count.
@@ -37,7 +38,8 @@ claim never uses Mail.send except [update]
 claim never uses App.collect_requests except [update]
 claim never uses App.receive except [update]
 claim never uses Mail.collect_work except [Keeper.handle_mail]
-claim never uses Recorder.record except [Keeper.handle_mail, Keeper.record_waiting]
+claim never uses Recorder.record except [Keeper.handle_mail, keeper.record_waiting]
+claim never uses keeper.record_waiting except [Keeper.handle_mail, Keeper.write_in_order]
 claim never uses Mail.report except [Keeper.report]
 
 // Edits FILE, and keeps a journal from which unsaved work is recovered after a crash.

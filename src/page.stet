@@ -60,6 +60,11 @@ fn draw_row(edit frame: tui.Frame, x: Size, y: Size, draft: Draft, row: Row) {
 pub fn Page.handle(edit self, edit draft: Draft, event: tui.Event) -> Bool {
   claim draft.collected == old draft.collected and draft.history.start == old draft.history.start
 
+  // Moving and selecting never change the draft.
+  claim if event is :key(:left | :right | :up | :down | :home | :end | :page_up | :page_down, _) {
+    draft.history == old draft.history
+  }
+
   goal_column = @goal_column.take()
   match event {
     :paste(text) => draft.insert(text.replace("\r\n", "\n").replace("\r", "\n"))

@@ -1,15 +1,17 @@
 // Where a phrase matches in a text.
 import unicode
-import ./change { Span }
+import ./change { Span, are_in_order }
 
 pub data Query { phrase: Text = "", is_whole_words: Bool = false }
 
 // Returns the matches, counted from the top.
 pub fn Query.matches_in(self, text: Str) -> List<Span> {
+  claim are_in_order(result, text.size)
+
   var matches = List<Span>()
-  if @phrase.is_empty() { return matches }
   ignores_case = not @phrase.char_list().any(c => is_capital(c))
   wanted = @phrase.char_list().map(c => comparable(c, ignores_case))
+  if wanted.is_empty() { return matches }
 
   var start: Size = 0
   while start < text.size {
@@ -35,6 +37,10 @@ fn comparable(c: Char, ignores_case: Bool) -> Char {
 // Returns where the wanted characters end, if the text has them at `start`. That can't be told from
 // the phrase's size, since a letter's two cases may have different sizes.
 fn end_of(wanted: [Char], text: Str, start: Size, ignores_case: Bool) -> Size? {
+  claim if result is some(end) {
+    start + wanted.size <= end and (wanted.is_empty() or end <= text.size)
+  }
+
   var end = start
   for expected in wanted {
     (c, size) = try text.bytes.decode_char(end)
