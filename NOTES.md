@@ -55,3 +55,4 @@
 - In the line, Ctrl-C copies the selection, or quits if there's none. Keys that have no meaning there, such as Ctrl-X and Ctrl-Z, are ignored.
 - While she's replacing, Tab still switches whole words, and pasted text still stops at its first line break. Enter with no match does nothing, so that one too many can't break a paragraph. Esc ends the selection, and leaves the cursor where it is.
 - Ctrl-A leaves the cursor after the last replacement. How many it replaced is shown until she next moves, edits or finds.
+- A review also says that a cut is held, except at 8 rows with warnings about both the file and the journal.

@@ -4,6 +4,7 @@ import extra/term_ui as ui
 import extra/tui
 import ./app { App, Comparing, Occasion }
 import ./finder { Finder }
+import ./keeper { Progress }
 import ./review
 
 const plain_style = tui.Style {}
@@ -22,7 +23,7 @@ pub fn show(edit app: App) {
   if app.is_leaving { ui.intercept_keys(_ => true) }
 
   if edit app.mode is :comparing(comparing) | :asking_to_accept(comparing) {
-    show_review(app.name, app.progress.problem, edit comparing)
+    show_review(app.name, app.progress, edit comparing)
     occasion = copy comparing.occasion
     handle_review_keys(edit app, occasion)
   } else {
@@ -122,13 +123,13 @@ fn draft_notices(app: App) -> List<Warning> {
     notices.push(Warning { text: "The file wasn't saved: {problem}.", brief: "Can't save." })
   }
 
-  if app.progress.held_words is some(count) {
-    words = count.with_noun("word")
-    brief = "Cut of {words} held."
-    notices.push(Warning { text: "A cut of {words} is held.", brief, style: plain_style })
-  }
+  notices + cut_notices(app.progress)
+}
 
-  notices
+fn cut_notices(progress: Progress) -> List<Warning> {
+  count = progress.held_words else return []
+  words = count.with_noun("word")
+  [Warning { text: "A cut of {words} is held.", brief: "Cut of {words} held.", style: plain_style }]
 }
 
 // Each line of `brief` fits a row of 40.
@@ -247,8 +248,9 @@ fn rows_for(text: Str, columns: Size) -> Size {
 const help_rows = 4
 
 // If there's too little room for the text, the help and the explanation go first, and then the
-// warnings are shortened.
-fn show_review(name: Str, journal_problem: Text?, edit comparing: Comparing) {
+// warnings are shortened. If even those don't fit, a held cut isn't mentioned until the review
+// ends.
+fn show_review(name: Str, progress: Progress, edit comparing: Comparing) {
   (reason, draft_title, way_out) = match comparing.occasion {
     :recovery(_) => ("Unsaved work was recovered.", "Recovered", "Ctrl-Q decide later")
     :refused_save => ("Your draft isn't saved.", "Your draft", "Esc go back")
@@ -256,8 +258,12 @@ fn show_review(name: Str, journal_problem: Text?, edit comparing: Comparing) {
 
   explanation = "{reason} Choose which version of each paragraph to keep."
   ignored_size = if comparing.occasion is :recovery(size) { size } else { 0 }
-  subjects = [journal_warnings(ignored_size, journal_problem), file_warnings(comparing)]
-  warnings = subjects[0] + subjects[1]
+  subjects = [
+    journal_warnings(ignored_size, progress.problem),
+    file_warnings(comparing),
+    cut_notices(progress),
+  ].filter(subject => not subject.is_empty())
+  warnings = subjects.flat_map(subject => subject)
 
   show_bar(
     name,
@@ -270,7 +276,7 @@ fn show_review(name: Str, journal_problem: Text?, edit comparing: Comparing) {
     if spare_rows >= 0 {
       for warning in warnings { show_line(warning.text, warning.style) }
     } else {
-      for subject in subjects { show_briefly(subject) }
+      for subject in subjects.first_items(max(rows - review.min_rows, 2)) { show_briefly(subject) }
     }
 
     if has_help { ui.separator() }

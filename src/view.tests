@@ -420,3 +420,16 @@ test "at any size, the match, the line, the count and every notice are in view" 
     expect (screen.contains("wasn't saved") or screen.contains("Can't save")) == has_failed_save
   }
 }
+
+test "a review says that a cut is held, unless its warnings need the room" (trouble: Trouble) {
+  rows = each(8, 9, 24)
+  var editor = reviewing("One.", "One!", trouble, (40, rows))
+  editor.app.receive(:progress(Progress { ..editor.app.progress, held_words: 2 }))
+  screen = editor.press("")
+  check_warnings(screen, trouble)
+  expect screen.contains("One!")
+  is_crowded = rows == 8
+    and (trouble.is_changed or trouble.is_garbled)
+    and (trouble.ignored_size > 0 or trouble.has_no_journal)
+  expect screen.contains("of 2 words") == not is_crowded
+}
