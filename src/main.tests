@@ -986,6 +986,15 @@ test "a cut isn't called held on a full disk, and she can't quit without it" wit
   })
 }
 
+test "Ctrl-D then leaves the journal, which still has the passage" with scenarios {
+  while_writing(editor => {
+    set_disk_fault(:full)
+    editor.type_text("\x1b[1;2H{cut}x{quit}{discard}")
+    expect editor.wait_for_exit(3s) == 1 and journaled() == "Dark night"
+    set_disk_fault(:ok)
+  })
+}
+
 test "a held cut that can't be read is left alone" with scenarios {
   after_cutting(editor => {
     kill(editor)
