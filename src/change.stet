@@ -74,6 +74,8 @@ pub fn replacing_each(text: Str, spans: [Span], inserted: Str) -> Change {
   var joined: Text = inserted
   for i in 1..spans.size {
     invariant spans[0].start <= spans[i - 1].start
+
+    // `joined` is what the text has become from the first span to the last one so far.
     invariant every end in spans[i - 1].end..=text.size {
       each_replaced(text.bytes[..end], spans[..i], inserted.bytes)
         == text.bytes[..spans[0].start] + joined.bytes + text.bytes[spans[i - 1].end..end]
