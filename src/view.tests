@@ -416,7 +416,10 @@ test "at any size, the match, the line, the count and every notice are in view" 
     for text in expected { expect screen.contains(text) }
     expect (screen.contains("800,000 words") and screen.contains("held.")) == is_held
     expect screen.contains("ignored") == (ignored_size > 0)
-    expect (screen.contains("Can't write") or screen.contains("Can't journal")) == has_no_journal
+
+    // The long form wraps.
+    is_warned = screen.words().list().join(" ").contains("Can't write the journal")
+    expect (is_warned or screen.contains("Can't journal")) == has_no_journal
     expect (screen.contains("wasn't saved") or screen.contains("Can't save")) == has_failed_save
   }
 }
