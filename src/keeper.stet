@@ -255,12 +255,12 @@ fn Keeper.flush(edit self) {
     problem = if e.reason is :busy { "another window has taken it" } else { "{e.reason}" }
   }
 
-  @progress = Progress {
-    safe_count: @recorder.safe_count,
-    changes_since_snapshot: @recorder.changes_since_snapshot,
-    problem,
-    held_words: @holder.held_words,
-  }
+  (@progress.problem, @progress.held_words) = (problem, @holder.held_words)
+
+  // Even after a save, a journal that's behind would offer her an older draft.
+  if @recorder.is_behind { return }
+  @progress.safe_count = @recorder.safe_count
+  @progress.changes_since_snapshot = @recorder.changes_since_snapshot
 }
 
 // A paste is written before its cut is let go, and a cut before the change that made it.

@@ -203,3 +203,12 @@ test "her answer about another version of the file doesn't overtake changes that
     expect ask([:save]).1 == [:changed_elsewhere(theirs)]
   })
 }
+
+test "a saved change isn't called safe while an older journal can't be removed or replaced" {
+  with_keeper(() => {
+    _ = ask([insert("b")])
+    Fs.denied = ["novel.txt.recovery/journal"]
+    (progress, answers) = ask([insert("c"), :save])
+    expect answers == [:saved("cba")] and progress.safe_count == 1
+  })
+}
