@@ -1,8 +1,7 @@
 # Notes
 
 ## Open questions
-- **Should a save go ahead while a cut can't be written to disk?** Here it's refused until she pastes or undoes the cut, or copies something, since the file may have the only copy of the passage (rule 9).
-- **Should `é` typed as one character find an `e` with a combining accent?** Here it doesn't, since the phrase is literal.
+- **Should undoing one press of a run of Ctrl-K take its paragraph out of the cut?** Here it doesn't, just as undoing Ctrl-X doesn't change what Ctrl-V pastes. So the paragraph is then both in the draft and in the cut, and Ctrl-Y can't lose it.
 
 ## Rules that must always hold
 1. What I get back after a crash is exactly a draft that I once had. A half-written record is never part of it.
@@ -16,6 +15,9 @@
 9. Wherever a crash falls between a cut and its paste, the passage is in the draft that I get back, or Ctrl-V gives it whole.
 10. Replacing all changes exactly the matches that were counted. A crash leaves all of it or none, and one Ctrl-Z takes it back.
 11. Selecting, copying and finding never change my draft.
+12. Ctrl-V straight after a run of Ctrl-K that cut something gives back exactly the draft that I had before the run.
+13. Ctrl-K never cuts just a part of a paragraph.
+14. A save is refused while a cut can't be written, since my file may have the only copy of the passage.
 
 ## Other rules
 - A paragraph is the text between two Enters. In a file that was wrapped by hand, each line is compared by itself.
@@ -31,7 +33,7 @@
 - If the journal can't be written, typing goes on, the screen says so, and it's tried again every second. If it's still behind at the end, the exit code is 1.
 - A journal that's deleted or cut short while the editor is open is written again at the next change, save or exit. A crash before then loses it.
 - Quitting with no unsaved changes looks at the file each time, even if she only read it. If that lacks the draft's text, or can't be read, she gets the question about quitting, which says so. The draft then goes into the journal, and counts as not saved. A missing file has an empty text.
-- Ctrl-K, and Ctrl-Q in the review of a recovery, only quit once the journal has the draft. If it's gone and can't be written, the editor stays open and says so.
+- Ctrl-K in the question about quitting, and Ctrl-Q in the review of a recovery, only quit once the journal has the draft. If it's gone and can't be written, the editor stays open and says so.
 - Keys are ignored while a quit waits for the disk.
 - A signal or a closed terminal leaves unsaved work in the journal.
 - Damage in the middle of a journal ends the replay there, and the review says how many bytes were ignored. If there's no review, the editor says so until the next save. That journal stays as it is, even through a quit or a crash, until she changes, saves or discards the draft, or presses Ctrl-R. Until she changes or saves it, Ctrl-Q in the editor doesn't look at the file.
@@ -47,10 +49,14 @@
 - A paragraph of over 16 KB has a short row on the screen about every 16 KB.
 - A selected line break shows as a highlighted space.
 - The screen only calls a cut held once it's on disk. Until then neither the cut nor any later change goes into the journal.
-- While a cut can't be written, the screen says that the journal can't be, a save fails, and Ctrl-Q and Ctrl-K don't quit. Ctrl-D quits, but leaves the journal, and the exit code is 1.
+- While a cut can't be written, the screen says that the journal can't be, and neither Ctrl-Q nor the question's Ctrl-K quits. Ctrl-D quits, but leaves the journal, and the exit code is 1.
 - A held cut that's deleted or cut short while the editor is open is written again, as the journal is. If one can't be read at the start, the editor leaves it alone and doesn't start.
 - Only Ctrl-V in the draft counts as pasting a cut. The terminal's own paste doesn't, and nor does Ctrl-V in the line. A copy isn't kept for the next start.
-- A match starts and ends between the characters that the cursor moves over. Ignoring case pairs one letter with one, so `ß` doesn't find `SS`.
+- For Ctrl-K, a line that has only spaces isn't empty. There's nothing to cut only when nothing is selected and the cursor is on an empty last line, and an earlier cut then stays held.
+- Any other key ends a run of Ctrl-K, even Ctrl-S or one that means nothing. Waiting or resizing the window doesn't.
+- All of a run's cut stays held until its first press is undone. While an addition to it can't be written, the whole counts as a cut that can't be.
+- Ctrl-K is ignored in a review, in the line, and in every question but the one about quitting. It never cuts there, even before keeping the draft is offered.
+- A match starts and ends between the characters that the cursor moves over. Ignoring case pairs one letter with one, so `ß` doesn't find `SS`. An `é` typed as one character doesn't find `e` with a combining accent.
 - While the line has no match, the cursor is where it was, or after the last replacement. Ctrl-S, Ctrl-Q and a question close the line with its match still selected.
 - In the line, Ctrl-C copies the selection, or quits if there's none. Keys that have no meaning there, such as Ctrl-X and Ctrl-Z, are ignored.
 - While she's replacing, Tab still switches whole words, and pasted text still stops at its first line break. Enter with no match does nothing, so that one too many can't break a paragraph. Esc ends the selection, and leaves the cursor where it is.
