@@ -150,6 +150,7 @@ fn App.handle_writing(edit self, event: tui.Event) -> Bool {
 
   match event {
     :key(:char('x'), :ctrl) => @cut()
+    :key(:char('k'), :ctrl) => return @cut_paragraphs()
     :key(:char('v'), :ctrl) => @paste()
     :key(:char('f'), :ctrl) => @mode = :finding(Finder.new(@draft.cursor))
     else => return false
@@ -173,6 +174,14 @@ fn App.cut(edit self) {
   @request(:hold(@clipboard))
   @draft.insert("")
   @cut_depth = @draft.undo_depth()
+}
+
+// Returns false if there's nothing to cut.
+fn App.cut_paragraphs(edit self) -> Bool {
+  @draft.select_paragraphs()
+  if not @draft.has_selection() { return false }
+  @cut()
+  true
 }
 
 fn App.paste(edit self) {

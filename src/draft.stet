@@ -152,6 +152,20 @@ pub fn Draft.select_to(edit self, at: Size) {
   @is_in_word = false
 }
 
+// Widens the selection, or the cursor, to whole paragraphs and the empty lines after them.
+pub fn Draft.select_paragraphs(edit self) {
+  whole = paragraphs_around(@text.bytes, @selection())
+  @move_to(whole.start)
+  @select_to(whole.end)
+}
+
+fn paragraphs_around(text: [u8], span: Span) -> Span {
+  // A span that ends just after a line break has none of the next paragraph.
+  last = max(span.start, span.end - 1)
+  start = if text[..span.start].find_last('\n') is some(line_break) { line_break + 1 } else { 0 }
+  Span { start, end: text.skip(last + text[last..].find_or_end('\n'), "\n") }
+}
+
 // A character is what a reader sees as one, such as a letter with its accents.
 pub fn Draft.previous_character(self) -> Size {
   if @cursor == 0 { 0 } else { unicode.grapheme_start(@text, @cursor - 1) }

@@ -76,3 +76,41 @@ test "the counts stay right, and everything can be undone" (start: Text, steps: 
 
   expect draft.text == start
 }
+
+table Piece  | text: Str {
+  letter     | "é"
+  space      | " "
+  cr         | "\r"
+  line_break | "\n"
+  empty_line | "\n\n"
+}
+
+// The plain rule, a line at a time.
+fn plain_paragraphs(text: Str, selection: Span) -> Span {
+  var taken = List<Span>(), start = 0
+  for line in text.split('\n') {
+    end = start + line.size + 1
+    has_cursor = start <= selection.start < end
+    is_selected = max(start, selection.start) < min(end, selection.end)
+    follows = line.is_empty() and taken.last()?.end == start
+    if has_cursor or is_selected or follows { taken.push(Span { start, end }) }
+    start = end
+  }
+
+  Span { start: taken[0].start, end: min(taken[taken.size - 1].end, text.size) }
+}
+
+test "any cursor or selection widens to the paragraphs that the plain rule gives" (
+  before: List<Piece>,
+  inside: List<Piece>,
+  after: List<Piece>,
+) {
+  parts = [before, inside, after].map(pieces => pieces.map(piece => piece.text).join(""))
+  (start, end) = (parts[0].size, parts[0].size + parts[1].size)
+  var draft = Draft.new(parts.join(""))
+  draft.move_to(each(start, end))
+  draft.select_to(each(start, end))
+  expected = plain_paragraphs(draft.text, draft.selection())
+  draft.select_paragraphs()
+  expect draft.selection() == expected
+}

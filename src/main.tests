@@ -17,9 +17,11 @@ const compare = "\x10"
 const escape = "\x1b"
 const down = "\x1b[B"
 const left = "\x1b[D"
+const right = "\x1b[C"
 const to_end = "\x1b[1;5F"
 const undo = "\x1a"
 const cut = "\x18"
+const cut_paragraph = "\x0b"
 const copy_it = "\x03"
 const paste = "\x16"
 const find = "\x06"
@@ -1025,6 +1027,53 @@ test "a cut that was left beside a link is still found" with scenarios {
 
     finish(open_by_name("latest.txt", "Recovered"), "\r{save}{quit}")
     _ = open_by_name("latest.txt", one_word_held)
+  })
+}
+
+test "Ctrl-K cuts a paragraph, and after another key it begins a new cut" with scenarios {
+  editing("a\nb\nc\n", editor => {
+    expect saved_after(editor, "{cut_paragraph}{down}{cut_paragraph}{to_start}{paste}") == "c\nb\n"
+  })
+}
+
+test "it cuts every paragraph that has a selected character or line break" with scenarios {
+  (keys, expected) = each<(Text, Str)>(
+    ("{select_down}{cut_paragraph}{to_end}{paste}", "blue\r\nend\r\nred hat\r\n"),
+    ("{right}{select_down}{cut_paragraph}", "end\r\n"),
+  )
+  editing("red hat\r\nblue\r\nend\r\n", editor => { expect saved_after(editor, keys) == expected })
+}
+
+test "it cuts all of a paragraph that's taller than the screen, and undo lets it go"
+    with scenarios {
+  contents = "{List.filled(300, "word").join(" ")}\n\nEnd.\n"
+  editing(contents, editor => {
+    editor.resize(40, 8)
+    press(editor, "", "^K")
+    press(editor, "{down.repeat(3)}{cut_paragraph}", "A cut of 300 words is held")
+    expect journaled() == "End.\n"
+    press(editor, undo, "2 of 2 changes")
+    expect journaled() == contents and read_file(cut_name) is none
+    expect not screen(editor).contains("held")
+  })
+}
+
+test "with nothing to cut, it leaves an earlier cut held" with scenarios {
+  after_cutting(editor => {
+    try_keys(editor, "{to_end}{cut_paragraph}{cut_paragraph}")
+    expect screen(editor).contains("1 of 1 change") and read_file(cut_name) == "One.\n\n"
+    expect saved_after(editor, paste) == "Two.\n\nThree.\nOne.\n\n"
+  })
+}
+
+test "it's ignored in the line, and still keeps the draft when she's quitting" with scenarios {
+  editing("a\nb\n", editor => {
+    try_keys(editor, "{find}a{cut_paragraph}{escape}")
+    expect screen(editor).contains("0 of 0 changes")
+    press(editor, "x", "1 of 1 change")
+    finish(editor, "{quit}{keep}")
+    next = open_editor("Recovered")
+    expect not screen(next).contains("held") and saved_after(next, "\r") == "xa\nb\n"
   })
 }
 

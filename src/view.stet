@@ -151,8 +151,8 @@ fn help_for(app: App) -> Help {
     }
     else => Help {
       full: "Ctrl-S save   Ctrl-Z undo   Ctrl-Y redo   Ctrl-F find   Ctrl-Q quit\n"
-        + "Shift-arrows select   Ctrl-X cut   Ctrl-C copy   Ctrl-V paste",
-      brief: "^S save ^Z/Y undo/redo ^F find ^Q quit\nShift select ^X cut ^C copy ^V paste",
+        + "Shift select   Ctrl-K cut paragraph   Ctrl-X cut   Ctrl-C copy   Ctrl-V paste",
+      brief: "^S save ^Z/Y undo/redo ^F find ^Q quit\nShift select ^K/X cut ^C copy ^V paste",
     }
   }
 }

@@ -340,7 +340,8 @@ test "however keys and reports overlap, it only quits with the draft saved, safe
           plain.saves.push(plain.draft)
         }
         :allow_replacing(_) => plain.file = "theirs"
-        :hold(_) | :release => panic("she didn't cut")
+        :hold(_) => expect step is :keep and not was_asked
+        :release => panic("she didn't paste")
         :close => expect plain.file == plain.draft and plain.saves.is_empty()
         :keep => expect was_asked and step is :keep and plain.safe_count == plain.change_count
         :discard => expect was_asked and step is :discard
@@ -383,6 +384,7 @@ test "the help names the keys, down to 40 by 8" (columns: Columns, rows: Rows) {
     expect screen.contains(name)
   }
 
+  expect screen.contains(if size.0 >= 79 { "Ctrl-K cut paragraph" } else { "^K/X cut" })
   expect editor.press("\x06c").contains("T replace") and editor.press("").contains("Tab whole")
   expect editor.press("\x14").contains(" all ") and not editor.press("").contains("…")
 }
@@ -435,4 +437,30 @@ test "a review says that a cut is held, unless its warnings need the room" (trou
     and (trouble.is_changed or trouble.is_garbled)
     and (trouble.ignored_size > 0 or trouble.has_no_journal)
   expect screen.contains("of 2 words") == not is_crowded
+}
+
+test "Ctrl-K cuts nothing in the line, a question or a review, or while a quit waits" {
+  var editor = Editor { app: App.new("novel.txt", "a\nb\n") }
+  match each(0..3) {
+    0 => _ = editor.press(each("\x06a", "\x06a\x14", "x\x11", "\x11"))
+    1 => {
+      _ = editor.press("\x13")
+      editor.app.receive(:changed_elsewhere(holding("theirs")))
+      _ = editor.press(each("", "\x10", "\x10\r"))
+    }
+    else => {
+      trouble = Trouble {
+        is_changed: false,
+        is_garbled: false,
+        ignored_size: 0,
+        has_no_journal: false,
+      }
+
+      editor = reviewing("One.", "One!", trouble, (80, 24))
+    }
+  }
+
+  before = editor.press("")
+  _ = editor.app.collect_requests()
+  expect editor.press("\x0b") == before and editor.app.collect_requests().is_empty()
 }
