@@ -34,6 +34,12 @@ pub fn Holder.is_behind(self) -> Bool { @cut is :unwritten(_) | :released }
 pub fn Holder.hold(edit self, passage: Str) { (@cut, @held_words) = (:unwritten(passage), none) }
 pub fn Holder.release(edit self) { @cut = :released }
 
+// The disk keeps the shorter cut until the longer one is written.
+pub fn Holder.hold_more(edit self, more: Str) {
+  :unwritten(held) | :written(held) = replace(edit @cut, :nothing) else panic("a cut is held")
+  (@cut, @held_words) = (:unwritten(held + more), none)
+}
+
 // Leaves a released cut on disk after all, for when its paste is never going to be written.
 pub fn Holder.cancel_release(edit self) {
   if @cut is :released { @cut = :nothing }

@@ -14,6 +14,8 @@ pub type Request =
   | record(Change)
   // The next change cuts this passage.
   | hold(Text)
+  // The next change cuts this too, and it goes at the end of the cut that's held.
+  | hold_more(Text)
   // The last change put the cut back in the draft, or she has copied something else.
   | release
   // Saves the draft, unless the file was changed elsewhere.
@@ -151,13 +153,13 @@ fn Keeper.handle_mail(edit self) -> Bool {
   claim last Mail.collect_work returned work
     and @history() == (old @history()).followed_by(changes_in(work.0))
 
-  // A save or a quit mustn't be refused for a cut that can be written by now.
-  if @holder.is_unwritten() { @flush() }
-
   (requests, is_last) = Mail.collect_work()
   for at, request in requests {
     invariant @history() == (old @history()).followed_by(changes_in(requests[..at]))
 
+    // A save or a quit mustn't be refused for a cut that can be written by now. Additions to a cut
+    // share one write, since each write is of all of it.
+    if @holder.is_unwritten() and request is not :record(_) | :hold_more(_) { @flush() }
     @handle(request)
   }
 
@@ -226,6 +228,7 @@ fn Keeper.handle(edit self, request: Request) {
       @holder.hold(passage)
       @flush()
     }
+    :hold_more(passage) => @holder.hold_more(passage)
     :release => {
       @stop_waiting()
       @holder.release()

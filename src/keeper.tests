@@ -178,6 +178,37 @@ test "and if she discards the draft before that paste is written" {
   expect journaled() is none and holder.read(novel) == "a"
 }
 
+fn cut_more(passage: Str) -> List<Request> {
+  [:hold_more(passage), :record(Change { at: 0, removed: passage.size, inserted: "" })]
+}
+
+test "a cut grows in order, and a save or a quit straight after that isn't refused" {
+  with_keeper(() => {
+    last = each<Request>(:save, :close, :keep, :discard)
+    (progress, answers) =
+      ask([insert("x y z ")] + cut("x ") + cut_more("y ") + cut_more("z ") + [last])
+    expect answers is [] | [:saved(_) | :may_quit]
+    expect progress is Progress { safe_count: 4, held_words: some(3), .. }
+    expect holder.read(novel) == "x y z " and (journaled() is not none) == (last is :keep)
+  })
+}
+
+test "while a growing cut can't be written, the journal keeps all that the disk doesn't hold" {
+  is_first_written = each(true, false)
+  with_keeper(() => {
+    if not is_first_written { Fs.denied = ["novel.txt.recovery/cut"] }
+    _ = ask([insert("x y z ")] + cut("x "))
+    Fs.denied = ["novel.txt.recovery/cut"]
+    (progress, answers) = ask(cut_more("y ") + cut_more("z ") + [:save])
+    expect progress.held_words is none and answers is [:save_failed(_)]
+    expect journaled() == if is_first_written { "y z a" } else { "x y z a" }
+
+    Fs.denied = []
+    expect holder.read(novel) == if is_first_written { "x " } else { "" }
+    expect ask([]).0.safe_count == 4 and journaled() == "a" and holder.read(novel) == "x y z "
+  })
+}
+
 test "a cut that somebody deletes is written again" {
   with_keeper(() => {
     _ = ask(cut("a") + [:save])
