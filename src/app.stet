@@ -52,8 +52,8 @@ pub type Mode =
 // `collect_requests` has returned. `is_leaving` is set while she waits to hear whether she may
 // quit, and `file_lacks_draft` once the file has turned out not to have `file_text` any more.
 // `clipboard` is what she last cut or copied. While that's a cut to be held, `cut_depth` is the
-// draft's undo depth just after it. `replaced_count` is set if her last key replaced all the
-// matches.
+// draft's undo depth just after it began. `is_cut_growing` is set during a run of Ctrl-K that has
+// cut something. `replaced_count` is set if her last key replaced all the matches.
 pub type App {
   pub readonly name: Text,
   pub readonly draft: Draft,
@@ -69,6 +69,7 @@ pub type App {
   file_text: Text,
   clipboard: Text = "",
   cut_depth: Size? = none,
+  is_cut_growing: Bool = false,
   requests: List<Request> = [],
   pending_saves: Size = 0,
   quits_after_save: Bool = false,
@@ -117,6 +118,11 @@ fn App.has_untouched_damage(self) -> Bool { @ignored_size > 0 and @draft.change_
 // Whether the draft, as it is now, would survive a power cut.
 pub fn App.is_safe(self) -> Bool {
   @progress.safe_count == @draft.change_count and @progress.problem is none
+}
+
+// For every key and paste, whatever goes on to handle it.
+pub fn App.notice(edit self, event: tui.Event) {
+  if event is not :key(:char('k'), :ctrl) { @is_cut_growing = false }
 }
 
 // Returns false if the event means nothing while she's writing or finding.
@@ -180,8 +186,16 @@ fn App.cut(edit self) {
 fn App.cut_paragraphs(edit self) -> Bool {
   @draft.select_paragraphs()
   if not @draft.has_selection() { return false }
-  @cut()
+  if @is_cut_growing { @cut_more() } else { @cut() }
+  @is_cut_growing = true
   true
+}
+
+// `cut_depth` stays, so that undoing just this part doesn't let go of the earlier ones.
+fn App.cut_more(edit self) {
+  @clipboard += @draft.selected_text()
+  @request(:hold_more(@draft.selected_text()))
+  @draft.insert("")
 }
 
 fn App.paste(edit self) {

@@ -1077,6 +1077,52 @@ test "it's ignored in the line, and still keeps the draft when she's quitting" w
   })
 }
 
+test "a run of Ctrl-K is one cut" with scenarios {
+  editing("One.\n\nTwo words.\n\nThree.\n", editor => {
+    press(editor, "{right}{right}{cut_paragraph}", one_word_held)
+    expect journaled() == "Two words.\n\nThree.\n"
+    press(editor, cut_paragraph, "2 of 2 changes")
+    expect screen(editor).contains("A cut of 3 words is held")
+    finish(editor, "{to_end}\r{paste}{save}{quit}")
+    expect read_file("novel.txt") == "Three.\n\nOne.\n\nTwo words.\n\n"
+    expect not main_host().edit_disk(disk => disk.is_folder("novel.txt.recovery"))
+  })
+}
+
+test "an empty line is a paragraph, and presses past the end add nothing" with scenarios {
+  editing("a\n\n\nb", editor => {
+    expect saved_after(editor, "{down}{cut_paragraph}") == "a\nb"
+    try_keys(editor, cut_paragraph.repeat(3))
+    expect journaled() == "a\n" and screen(editor).contains("2 of 2 changes")
+    expect saved_after(editor, paste) == "a\nb"
+  })
+}
+
+test "all of a run stays held until its first press is undone" with scenarios {
+  (keys, draft, held) = each<(Text, Str, Str?)>(
+    (undo, "Two.\n\nThree.\n", some("One.\n\nTwo.\n\n")),
+    ("{undo}\x19", "Three.\n", some("One.\n\nTwo.\n\n")),
+    ("{undo}{undo}", three_scenes, none),
+    ("{undo}{cut_paragraph}", "Two.\n\n", some("Three.\n")),
+    (paste, three_scenes, none),
+  )
+  editing(three_scenes, editor => {
+    try_keys(editor, "{cut_paragraph}{cut_paragraph}{keys}")
+    expect journaled() == draft and read_file(cut_name) == held
+  })
+}
+
+test "Ctrl-K doesn't add to a cut by Ctrl-X, or to one from before a crash" with scenarios {
+  after_cutting(editor => {
+    has_crashed = each(true, false)
+    if has_crashed { kill(editor) }
+    current = if has_crashed { open_editor("Recovered") } else { editor }
+    if has_crashed { try_keys(current, "\r{to_start}") }
+    try_keys(current, cut_paragraph)
+    expect read_file(cut_name) == "Two.\n\n"
+  })
+}
+
 const anns = "Ann met Anna.\nANN planned Ann's day.\n"
 
 test "she finds a phrase, and types over the match that she chose" with scenarios {

@@ -465,3 +465,67 @@ test "Ctrl-K cuts nothing in the line, a question or a review, or while a quit w
   _ = editor.app.collect_requests()
   expect editor.press("\x0b") == before and editor.app.collect_requests().is_empty()
 }
+
+test "any other key or paste ends a run of Ctrl-K, whatever handles it" {
+  var editor = Editor { app: App.new("novel.txt", "a\nb\nc\n") }
+  _ = editor.press("\x0b")
+  _ = editor.press(
+    each(
+      "\x13",
+      "\x18",
+      "\x19",
+      "\x0c",
+      "\x1b",
+      "\x1b[15~",
+      "\x06\r",
+      "\x11\x03",
+      "\x1b[200~\x1b[201~",
+    )
+  )
+  _ = editor.press("\x0b\x16")
+  expect editor.app.draft.text == "b\nc\n"
+}
+
+test "nothing else ends it" {
+  var editor = Editor { app: App.new("novel.txt", "a\nb\nc\n") }
+  _ = editor.press("\x13\x0b")
+  editor.app.receive(:saved("a\nb\nc\n"))
+  editor.session.resize((40, 8))
+  editor.session.advance(1h)
+  editor.session.send_event(:focus_lost)
+  _ = editor.press("\x0b\x16")
+  expect editor.app.draft.text == "a\nb\nc\n"
+}
+
+table CutStep   | keys: Str {
+  letter        | "é"
+  enter         | "\r"
+  left          | "\x1b[D"
+  down          | "\x1b[B"
+  select_left   | "\x1b[1;2D"
+  select_down   | "\x1b[1;2B"
+  cut           | "\x18"
+  cut_paragraph | "\x0b"
+  paste         | "\x16"
+  undo          | "\x1a"
+}
+
+type Presses = Int where 1 <= it <= 6
+
+test "whatever came before, Ctrl-V after a run of Ctrl-K gives the draft back in one change" (
+  steps: List<CutStep>,
+  presses: Presses,
+) {
+  var editor = Editor { app: App.new("novel.txt", "\nOne.\n\n\nTwo\r\n \nThree.\nFour") }
+  _ = editor.press(steps.map(step => step.keys).join("") + "\x13")
+  before = copy editor.app.draft.text
+  _ = editor.press("\x0b".repeat(presses))
+  if editor.app.draft.text == before {
+    expect editor.app.draft.cursor == before.size and "\n{before}".ends_with("\n")
+    return
+  }
+
+  count = editor.app.draft.change_count
+  _ = editor.press("\x16")
+  expect editor.app.draft.text == before and editor.app.draft.change_count == count + 1
+}
