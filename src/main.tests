@@ -1123,6 +1123,17 @@ test "Ctrl-K doesn't add to a cut by Ctrl-X, or to one from before a crash" with
   })
 }
 
+test "a run on a full disk loses nothing, and can't be saved until it's pasted" with scenarios {
+  editing(three_scenes, editor => {
+    set_disk_fault(:full)
+    press(editor, "{cut_paragraph}{cut_paragraph}{save}", "your cut can't be written")
+    expect read_file("novel.txt") == three_scenes and not screen(editor).contains("held")
+    try_keys(editor, "{to_end}{paste}")
+    set_disk_fault(:ok)
+    expect saved_after(editor, "") == "Three.\nOne.\n\nTwo.\n\n"
+  })
+}
+
 const anns = "Ann met Anna.\nANN planned Ann's day.\n"
 
 test "she finds a phrase, and types over the match that she chose" with scenarios {
@@ -1556,6 +1567,28 @@ test "nor if she cuts, pastes and cuts again at once" with scenarios {
 
 test "nor if she cuts and quits at once, even with Ctrl-D" with scenarios {
   check_moving([each<Text>("{cut}{quit}", "{cut}x{quit}{discard}")])
+}
+
+// Types the keys into `three_scenes`, with faults. They cut from the start, and paste at the end.
+fn check_run(keys: [Text]) {
+  editing(three_scenes, editor => {
+    simulate(() => for key in keys { try_keys(editor, key) })
+    draft = draft_after_restart()
+    held = read_file(cut_name)
+    match draft {
+      "Three.\n" => expect held == "One.\n\nTwo.\n\n"
+      "Two.\n\nThree.\n" => expect held is "One.\n\n" | "One.\n\nTwo.\n\n"
+      else => expect draft == three_scenes or draft == "Three.\nOne.\n\nTwo.\n\n"
+    }
+  })
+}
+
+test "whatever fails in a run of Ctrl-K, all that the draft lacks is held" with scenarios {
+  check_run([cut_paragraph, cut_paragraph, each<Text>("{to_end}{paste}", undo)])
+}
+
+test "the same if she presses it twice and saves at once" with scenarios {
+  check_run(["{cut_paragraph}{cut_paragraph}{save}"])
 }
 
 test "whatever fails as she replaces all, she gets back all of it or none" with scenarios {

@@ -7,7 +7,7 @@ import fcntl, os, pty, random, re, select, struct, subprocess, termios, time
 
 SAVE, QUIT, KEEP, REDRAW, TO_END = "\x13", "\x11", "\x0b", "\x0c", "\x1b[1;5F"
 CUT, PASTE, UNDO, FIND, REPLACE, REPLACE_ALL = "\x18", "\x16", "\x1a", "\x06", "\x14", "\x01"
-UP, SELECT_TO_END = "\x1b[A", "\x1b[1;6F"
+UP, SELECT_TO_END, CUT_PARAGRAPH = "\x1b[A", "\x1b[1;6F", "\x0b"
 CURSOR_MOVE = re.compile(rb"\x1b\[\d+;\d+H")  # A space in plain text is sent as one of these.
 PATIENCE = 30  # seconds
 
@@ -168,6 +168,25 @@ def kill_with_all_of_it_cut(novel):
     assert saved() == novel and os.listdir() == ["novel.txt"]
 
 
+def kill_after_cutting_each_paragraph(novel):
+    """The keys come far faster than the growing cut could be written for each."""
+    write(novel)
+    with Editor() as editor:
+        def cut_all():
+            for _ in range(100):
+                editor.type(CUT_PARAGRAPH * 100)
+                editor.read(PATIENCE)
+            editor.wait_for("10,000 of 10,000 changes")
+
+        editor.wait_for("no unsaved changes")
+        timed("cut 10,000 paragraphs in one run", cut_all)
+
+    with Editor() as editor:
+        editor.wait_for("A cut of 800,000 words is held")
+        editor.finish("\r" + PASTE + SAVE + QUIT)
+    assert saved() == novel and os.listdir() == ["novel.txt"]
+
+
 def refuse_named_pipe():
     os.mkfifo("novel.txt")
     with Editor() as editor:
@@ -190,6 +209,7 @@ keep_after_deletion(paragraphs)
 with_ann = "\n\n".join(f"{prose(rng, 40)} Ann {prose(rng, 39)}" for _ in paragraphs)
 rename_on_a_small_screen(with_ann)
 kill_with_all_of_it_cut(with_ann)
+kill_after_cutting_each_paragraph(with_ann)
 
 print("the same novel as one paragraph")
 kill_while_typing(" ".join(paragraphs), 0.01)
