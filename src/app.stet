@@ -1,8 +1,8 @@
 // The state of the editor, and what the writer can do to it. Nothing here touches the terminal or
 // the disk: it makes requests for the keeper, and is given the keeper's reports.
 import extra/tui
-import ./change { Change }
-import ./draft { Draft }
+import ./change { Change, spliced }
+import ./draft { Draft, is_paragraph_edge, starts_paragraph }
 import ./finder { Finder }
 import ./journal { Recovered }
 import ./keeper { Progress, Report, Request, changes_in }
@@ -182,8 +182,41 @@ fn App.cut(edit self) {
   @cut_depth = @draft.undo_depth()
 }
 
+// The draft that Ctrl-V would give.
+spec fn App.pasted(self) -> [u8]? {
+  selection = @draft.selection()
+  spliced(@draft.text.bytes, selection.start, selection.end - selection.start, @clipboard.bytes)
+}
+
+spec fn App.is_at_paragraph_start(self) -> Bool {
+  not @draft.has_selection() and starts_paragraph(@draft.text.bytes, @draft.cursor)
+}
+
 // Returns false if there's nothing to cut.
 fn App.cut_paragraphs(edit self) -> Bool {
+  // It never cuts a part of a paragraph, and it makes one change or none.
+  claim before Draft.replace_range(edited, start, end, inserted) {
+    is_paragraph_edge(edited.text.bytes, start)
+      and is_paragraph_edge(edited.text.bytes, end)
+      and inserted.is_empty()
+  }
+
+  claim if result {
+    @draft.change_count == old @draft.change_count + 1
+      and @is_cut_growing
+      and not @clipboard.is_empty()
+  } else {
+    @draft.history == old @draft.history
+      and @is_cut_growing == old @is_cut_growing
+      and @clipboard == old @clipboard
+  }
+
+  // After the first press, Ctrl-V gives the draft back. Each press leaves the cursor where the next
+  // keeps that so.
+  claim if result and not old @is_cut_growing { @pasted() == (old @draft.text).bytes }
+  claim @is_at_paragraph_start()
+  claim if old @is_cut_growing and old @is_at_paragraph_start() { @pasted() == old @pasted() }
+
   @draft.select_paragraphs()
   if not @draft.has_selection() { return false }
   if @is_cut_growing { @cut_more() } else { @cut() }
@@ -199,6 +232,9 @@ fn App.cut_more(edit self) {
 }
 
 fn App.paste(edit self) {
+  claim if not (old @clipboard).is_empty() { old @pasted() == @draft.text.bytes }
+  claim @draft.change_count <= old @draft.change_count + 1
+
   if @clipboard.is_empty() { return }
   @draft.insert(@clipboard)
   @release_cut()

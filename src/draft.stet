@@ -154,12 +154,36 @@ pub fn Draft.select_to(edit self, at: Size) {
 
 // Widens the selection, or the cursor, to whole paragraphs and the empty lines after them.
 pub fn Draft.select_paragraphs(edit self) {
+  claim @text == old @text and @history == old @history
+  claim @selection() == paragraphs_around(@text.bytes, old @selection())
+
   whole = paragraphs_around(@text.bytes, @selection())
   @move_to(whole.start)
   @select_to(whole.end)
 }
 
+pub spec fn starts_paragraph(text: [u8], at: Int) -> Bool { at == 0 or text.get(at - 1) == '\n' }
+
+// Whether no paragraph is partly before this position and partly after it.
+pub spec fn is_paragraph_edge(text: [u8], at: Int) -> Bool {
+  starts_paragraph(text, at) or at == text.size
+}
+
 fn paragraphs_around(text: [u8], span: Span) -> Span {
+  require span.end <= text.size
+
+  claim result.start <= span.start and span.end <= result.end <= text.size
+  claim starts_paragraph(text, result.start) and is_paragraph_edge(text, result.end)
+
+  // It has the cursor's paragraph, and leaves no empty line after it.
+  claim result.end == text.size or (result.end > span.start and text[result.end] != '\n')
+
+  // It reaches no earlier paragraph, and no later one that isn't empty.
+  claim every at in result.start..span.start { text[at] != '\n' }
+  claim every at in max(span.start + 1, span.end)..result.end {
+    if text[at - 1] == '\n' { text[at] == '\n' }
+  }
+
   // A span that ends just after a line break has none of the next paragraph.
   last = max(span.start, span.end - 1)
   start = if text[..span.start].find_last('\n') is some(line_break) { line_break + 1 } else { 0 }

@@ -200,6 +200,12 @@ fn Keeper.handle(edit self, request: Request) {
     @holder.cut == :unwritten(passage) or @holder.cut == :written(passage)
   }
 
+  claim if request is :hold_more(more) {
+    (old @holder.cut) is :unwritten(held) | :written(held)
+      and @holder.cut is :unwritten(longer)
+      and longer.bytes == held.bytes + more.bytes
+  }
+
   claim before Holder.release(_) { request is :release }
 
   claim before manuscript.save(path, expected, text) {
