@@ -66,10 +66,10 @@ pub type App {
   pub readonly is_leaving: Bool = false,
   pub readonly file_lacks_draft: Bool = false,
   pub readonly replaced_count: Size? = none,
+  pub readonly is_cut_growing: Bool = false,
   file_text: Text,
   clipboard: Text = "",
   cut_depth: Size? = none,
-  is_cut_growing: Bool = false,
   requests: List<Request> = [],
   pending_saves: Size = 0,
   quits_after_save: Bool = false,
@@ -120,7 +120,7 @@ pub fn App.is_safe(self) -> Bool {
   @progress.safe_count == @draft.change_count and @progress.problem is none
 }
 
-// For every key and paste, whatever goes on to handle it.
+// For every key and paste during a run of Ctrl-K, whatever goes on to handle it.
 pub fn App.notice(edit self, event: tui.Event) {
   if event is not :key(:char('k'), :ctrl) { @is_cut_growing = false }
 }

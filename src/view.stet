@@ -19,10 +19,13 @@ const not_utf8_warning = "The file isn't UTF-8. What shows as \u{fffd} is lost o
 fn journal_warning(problem: Str) -> Text { "Can't write the journal: {problem}. Still trying." }
 
 pub fn show(edit app: App) {
-  ui.intercept_keys(event => {
-    app.notice(event)
-    false
-  })
+  // This costs each key another pass of the view, so it's only there when it's needed.
+  if app.is_cut_growing {
+    ui.intercept_keys(event => {
+      app.notice(event)
+      false
+    })
+  }
 
   // The keeper's answer has to be about the draft that she leaves, and Ctrl-C mustn't cut it short.
   if app.is_leaving { ui.intercept_keys(_ => true) }

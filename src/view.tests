@@ -486,7 +486,16 @@ test "any other key or paste ends a run of Ctrl-K, whatever handles it" {
   expect editor.app.draft.text == "b\nc\n"
 }
 
-test "nothing else ends it" {
+test "the key that ends a run still does its own job, once" {
+  var editor = Editor { app: App.new("novel.txt", "a\nb\nc\nd\n") }
+  _ = editor.press("\x0b\x13\x0bx\r\x0b\x11")
+  editor.app.receive(:saved("b\nc\nd\n"))
+  expect editor.press("").contains("Discard it")
+  expect editor.app.draft.text == "x\nd\n"
+  expect editor.app.collect_requests().count(request => request is :save) == 1
+}
+
+test "a run outlasts a report, a resize and a long wait" {
   var editor = Editor { app: App.new("novel.txt", "a\nb\nc\n") }
   _ = editor.press("\x13\x0b")
   editor.app.receive(:saved("a\nb\nc\n"))
