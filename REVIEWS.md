@@ -37,3 +37,41 @@ I saw each of these. They're as README.md, NOTES.md or a ticket has them, or are
 6. **Should a save remove the journal in a folder that was replaced by a copy,** as a syncing tool might do? She types on, saves and quits. The next start offers the older draft as "unsaved work", with that side kept, and says that the file was changed elsewhere.
 7. **Should a question's answers be in view at 40 by 8?** The one after a review of a file that was changed elsewhere shows none, and the one about quitting hides Ctrl-D and Esc. PgDn scrolls to those, but only a scroll bar hints at it.
 8. **Should a file keep its CR LF through a save with no line breaks?** With `a\r\nb\r\n`, Ctrl-K twice, Ctrl-S, Ctrl-V and Ctrl-S give `a\nb\n`.
+
+## 2027-01-07, a second review, at 99d53bd
+I drove the built program in a terminal at 80 by 24, and looked where the review above didn't. The code hasn't changed since then, so its bugs and questions still stand.
+
+- A slow disk, with signals, two signals in a row and a closed terminal. A kill in the middle of a save, a limit on file size, and other programs' locks on the file, its folder and the journal.
+- 200 generated sessions of 60 steps, sent in bursts and compared with a model of my own. They typed, selected, cut, pasted, undid, found, replaced, saved and pressed stray keys in a question. The journal, the file, the held cut and the counts on the screen always agreed with it.
+- Generated reviews with mixed choices, which all kept one blank line between paragraphs. Differences that can't be seen, and tabs.
+- Novels of up to 27 MB in Russian, Hindi, Korean, Thai and Chinese. Finding, replacing all and opening a review each took under half a second.
+- Odd and long file names, a file or its folder renamed while open, the file's mode and attributes, pastes that come in pieces or have control characters, and windows from 0 by 0 to 500 by 200.
+
+I didn't try a real power cut, a real full disk or a user other than root either. To slow each sync by 1.5 seconds, I ran:
+
+    strace -DDD -f -o /dev/null -e trace=fsync,fdatasync -e inject=fsync,fdatasync:delay_enter=1500000 tmp/main n.txt
+
+### Bugs, worst first
+**1. On a slow disk, a signal or a closed terminal loses the last changes.**
+- Input: the file is `a\n`, and each sync takes 1.5 seconds, as above. Type `x` and wait until it's safe. Press Ctrl-S, type `New words.` at once, and close the terminal or send SIGTERM. Start the editor again.
+- Right answer: it recovers `xNew words.a\n`, as it does when a sync takes 1 second. NOTES.md says that "a signal or a closed terminal leaves unsaved work in the journal". The test "after a signal, it waits for a slow disk to take the last changes" expects that even of a disk that takes 10 seconds.
+- What it did: it ended after about 5 seconds, with no journal. The next start shows `xa` and "no unsaved changes", and says nothing of the loss. After SIGTERM it prints `stopped: the grace period after a signal ran out` and a stack trace. The screen hadn't yet called the lost changes safe. With syncs of 4 seconds, it loses the last keys without any save.
+
+**2. Keys still change the draft while a quit waits for its save.**
+- Input: the file is `a\n`. Type `x`, and press Ctrl-Q and Ctrl-S. Before the save ends, type the shell's next command, `ls` and Enter. On a quick disk, send the keys in one burst. With syncs of 0.2 seconds, they can come after a pause. Ctrl-S and then Ctrl-Q is the same.
+- Right answer: it saves `xa\n` and quits. NOTES.md says that "keys are ignored while a quit waits for the disk", and README.md that the draft can't change then. A Ctrl-Q with nothing to save does ignore them.
+- What it did: the draft became `xls\na\n`, and the question about quitting came back, as if the save had failed. Answering Ctrl-S again put `ls` in the file. The test "what's typed during a save isn't taken for saved" expects such keys to be taken, so either it or the rule is wrong.
+
+**3. A review doesn't show some invisible differences as `?`.**
+- Input: the file is `Auflage\n`. Press Right three times, and type the zero-width non-joiner U+200C, which Persian and typeset German use. Wait until it's safe, kill the editor, and start it again.
+- Right answer: the recovered side has a `?`, as it has for U+200B. NOTES.md says that in a review "a difference that can't be seen, such as a CR or a space of no width, shows as `?`".
+- What it did: both sides read `Auflage`. The word is underlined, but nothing shows how the two differ, or which side has the character. U+200D is the same.
+
+### For the owner to decide
+I saw each of these. They're numbered on from the review above.
+
+9. **Should undoing a review also take back her permission to replace the file?** Open `a\n`, type `x`, and add `Note.\n` to the file elsewhere. Ctrl-S, Ctrl-P, `<` and Enter say that her choices "leave out 0 paragraphs", and she presses Ctrl-R. Then Ctrl-Z, Ctrl-S and Ctrl-Q leave `xa\n`. The note is gone for good, with no question, though she never agreed to lose it.
+10. **Should the editor warn when the book's folder is renamed while it's open?** Open `book/n.txt` by its absolute path, type `x`, rename `book` to `novel`, and type `y`. The editor makes a new `book` for its journal, and says "2 of 2 changes safely written". After a kill, `novel/n.txt` recovers only the `x`, with no hint that the rest is in the other folder.
+11. **Should "Go back" return to a comparison?** In the review after a refused save, Ctrl-Q and Esc go to the draft, and all of her choices so far are dropped without warning.
+12. **Should `=` put a blank line between the two versions, in a book that has one between paragraphs?** It gives `One.\n\nShe ran home.\nShe ran far home.\n\nEnd.\n`, which Markdown reads as one paragraph.
+13. **What's a word in a language without spaces?** At the end of a Chinese paragraph, Ctrl-W deletes the whole paragraph.
