@@ -20,6 +20,7 @@ const left = "\x1b[D"
 const right = "\x1b[C"
 const to_end = "\x1b[1;5F"
 const undo = "\x1a"
+const redo = "\x19"
 const cut = "\x18"
 const cut_paragraph = "\x0b"
 const copy_it = "\x03"
@@ -1131,6 +1132,47 @@ test "a run on a full disk loses nothing, and can't be saved until it's pasted" 
     try_keys(editor, "{to_end}{paste}")
     set_disk_fault(:ok)
     expect saved_after(editor, "") == "Three.\nOne.\n\nTwo.\n\n"
+  })
+}
+
+test "undoing a paste holds its cut again, and redoing it lets that go" with scenarios {
+  editing("Scene.\nOld.\n", editor => {
+    press(editor, "{cut_paragraph}{save}{to_end}{paste}{undo}", "3 of 3 changes")
+    expect screen(editor).contains(one_word_held)
+    if each(true, false) {
+      kill(editor)
+      expect saved_after(open_editor(one_word_held), paste) == "Scene.\nOld.\n"
+    } else {
+      press(editor, redo, "4 of 4 changes")
+      expect not screen(editor).contains("held")
+      finish(editor, "{save}{quit}")
+      expect read_file("novel.txt") == "Old.\nScene.\n"
+      expect not main_host().edit_disk(disk => disk.is_folder("novel.txt.recovery"))
+    }
+  })
+}
+
+test "redoing a cut holds it again, and undoing one brings back the one before" with scenarios {
+  editing("Scene.\nOld.\n", editor => {
+    press(editor, "{cut_paragraph}{save}{undo}{redo}", "3 of 3 changes")
+    kill(editor)
+    next = open_editor(one_word_held)
+    press(next, "{cut_paragraph}{undo}", "2 of 2 changes")
+    kill(next)
+    expect saved_after(open_editor(one_word_held), paste) == "Scene.\nOld.\n"
+  })
+}
+
+test "undoing a press of a run takes its paragraph out of the cut" with scenarios {
+  (keys, notice, expected) = each<(Text, Str?, Str)>(
+    (undo, some(one_word_held), "b\nc\na\n"),
+    ("{undo}{redo}", some("A cut of 2 words is held"), "c\na\nb\n"),
+    ("{undo}{undo}", none, "a\nb\nc\na\n"),
+  )
+  editing("a\nb\nc\n", editor => {
+    try_keys(editor, "{cut_paragraph}{cut_paragraph}{keys}")
+    expect screen(editor).contains(notice else "held") == (notice is not none)
+    expect saved_after(editor, "{to_end}{paste}") == expected
   })
 }
 
