@@ -1,5 +1,7 @@
 import io
 import system { FakeDisk }
+import extra/tui
+import ./app { App }
 
 with Fs, Disk, FileInfo, FileControl = FakeDisk.new()
 
@@ -242,4 +244,82 @@ test "a saved change isn't called safe while an older journal can't be removed o
     (progress, answers) = ask([insert("c"), :save])
     expect answers == [:saved("cba")] and progress.safe_count == 1
   })
+}
+
+// The first five are her keys. The keeper gets all of those since its last `turn` at once.
+type Step = cut | paste | undo | redo | save | turn | deny_cut | deny_journal | allow_all
+type Steps = List<Step> where it.size <= 16
+
+const scenes = "one\ntwo\nthree\nfour\n"
+
+fn has_every_scene(text: [u8]) -> Bool { scenes.words().all(scene => text.contains(scene)) }
+
+// Whether each scene is in the draft that a restart would give, or in the cut.
+fn has_lost_nothing() -> Bool {
+  draft = if Fs.files.get("novel.txt.recovery/journal") is some(bytes) {
+    (journal.recover(bytes) else return false).text.into_bytes()
+  } else {
+    copy Fs.files["novel.txt"]
+  }
+
+  has_every_scene(concat([draft, Fs.files.get("novel.txt.recovery/cut") else []]))
+}
+
+fn App.press(edit self, letter: Char) {
+  event: tui.Event = :key(:char(letter), :ctrl)
+  @notice(event)
+  _ = @edit_draft(event)
+}
+
+fn Keeper.follow(edit self, edit app: App, step: Step) {
+  match step {
+    // She never begins a cut in the place of one that's a scene's only copy.
+    :cut => if app.is_cut_growing or has_every_scene(app.draft.text.bytes) { app.press('k') }
+    :paste => app.press('v')
+    :undo => app.press('z')
+    :redo => app.press('y')
+    :save => app.save()
+    :turn => {
+      Mail.send(app.collect_requests())
+      _ = @handle_mail()
+      @flush()
+    }
+    :deny_cut => Fs.denied.push("novel.txt.recovery/cut")
+    :deny_journal => Fs.denied.push("novel.txt.recovery/journal")
+    :allow_all => Fs.denied = []
+  }
+}
+
+// A kill may come at any moment, and the power is cut after `disk_changes`.
+fn check_steps(steps: [Step], disk_changes: Int, seed: Int) {
+  io.save(novel, scenes)
+  base = manuscript.read(novel).fingerprint()
+  var app = App.new("novel.txt", scenes)
+  var keeper = Keeper.start(Recorder.new(novel, recorder.lock(novel), base, scenes), Holder.new(""))
+  Disk.power_loss_after = disk_changes
+  always(has_lost_nothing, () => {
+    for step in steps + [Step.allow_all, :turn] { keeper.follow(edit app, step) }
+  })
+
+  Disk.restart(seed)
+  expect has_lost_nothing()
+}
+
+test "however her keys, the keeper's turns and its troubles fall, no crash loses a scene" (
+  steps: Steps,
+  disk_changes: u8,
+  seed: u8,
+) {
+  start = each<List<Step>>([], [:cut, :cut, :turn], [:cut, :turn, :deny_cut, :cut, :cut])
+  check_steps(start + steps, disk_changes, seed)
+}
+
+test "nor does a power cut at any moment, as she takes back presses that couldn't be written" {
+  steps = each<List<Step>>(
+    [:deny_cut, :cut, :cut, :undo, :turn],
+    [:cut, :turn, :deny_cut, :cut, :cut, :undo, :undo, :redo, :turn],
+    [:cut, :cut, :cut, :turn, :deny_cut, :cut, :undo, :undo, :undo, :redo, :turn],
+    [:cut, :cut, :turn, :deny_journal, :undo, :turn, :redo, :paste, :undo, :undo, :turn],
+  )
+  check_steps(steps, each(0..60), each(0..4))
 }

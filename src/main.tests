@@ -1339,6 +1339,131 @@ test "her answer starts a journal, even if the save is then refused again" with 
   check_against_model([:save, :change_elsewhere, :save, :change_elsewhere, :replace, :cut_power])
 }
 
+// She cuts and copies the first paragraph, and pastes and adds at the end. `restart` isn't a key.
+table Move      | keys: Str {
+  cut_paragraph | "\x1b[1;5H\x0b"
+  cut_two       | "\x1b[1;5H\x0b\x0b"
+  cut           | "\x1b[1;5H\x1b[1;2B\x18"
+  copy_it       | "\x1b[1;5H\x1b[1;2B\x03"
+  paste         | "\x1b[1;5F\x16"
+  add           | "\x1b[1;5F\x1b[200~new\n\x1b[201~"
+  undo          | "\x1a"
+  undo_two      | "\x1a\x1a"
+  redo          | "\x19"
+  redo_two      | "\x19\x19"
+  restart       | ""
+}
+
+type Moves = List<Move> where it.size <= 12
+
+// One step for undo: the draft on each side of it, and what it did to the cut.
+data Done { before: Text, after: Text, held: Text? = none, let_go: Text? = none }
+
+// What README.md and NOTES.md say of the cut, with whole copies of everything.
+type CutModel {
+  draft: Text,
+  held: Text? = none,
+  clipboard: Text = "",
+  undos: List<Done> = [],
+  redos: List<Done> = [],
+}
+
+fn CutModel.first_paragraph(self) -> Text { "{@draft.cut('\n').0}\n" }
+
+fn CutModel.hold(edit self, take passage: Text?) {
+  if passage is some(text) { @clipboard = text }
+  @held = passage
+}
+
+fn CutModel.change(edit self, after: Str, take held: Text?, take let_go: Text?) {
+  @undos.push(Done { before: @draft, after, held, let_go })
+  @redos.clear()
+  @draft = after
+}
+
+fn CutModel.cut(edit self, earlier_in_run: Str) {
+  if @draft.is_empty() { return }
+  (paragraph, let_go) = (@first_paragraph(), copy @held)
+  @hold("{earlier_in_run}{paragraph}")
+  @change("{@draft[paragraph.size..]}", copy @held, let_go)
+}
+
+fn CutModel.undo(edit self) {
+  done = @undos.pop() else return
+  @draft = done.before
+  if done.held is not none or done.let_go is not none { @hold(done.let_go) }
+  @redos.push(done)
+}
+
+fn CutModel.redo(edit self) {
+  var done = @redos.pop() else return
+  @draft = done.after
+  if done.held is not none and @held is not none { done.let_go = @held }
+  if done.held is not none or done.let_go is not none { @hold(done.held) }
+  @undos.push(done)
+}
+
+fn CutModel.act(edit self, move: Move) {
+  match move {
+    :cut_paragraph | :cut => @cut("")
+    :cut_two => {
+      @cut("")
+      @cut(copy @clipboard)
+    }
+    :copy_it => (@clipboard, @held) = (@first_paragraph(), none)
+    :paste => if not @clipboard.is_empty() {
+      let_go = @held.take()
+      @change("{@draft}{@clipboard}", none, let_go)
+    }
+    :add => @change("{@draft}new\n", none, none)
+    :undo => @undo()
+    :undo_two => for _ in 0..2 { @undo() }
+    :redo => @redo()
+    :redo_two => for _ in 0..2 { @redo() }
+    :restart => self = CutModel { draft: @draft, held: @held, clipboard: @held else "" }
+  }
+}
+
+fn check_against_cut_model(moves: [Move]) {
+  var model = CutModel { draft: "a\nb\nc\nd\ne\n" }
+  editing(copy model.draft, first => {
+    var editor = first
+    for move in moves + [Move.paste] {
+      if move is :copy_it and model.draft.is_empty() { continue }  // That would quit.
+      model.act(move)
+      try_keys(editor, move.keys)
+      if move is :restart {
+        kill(editor)
+        editor = open_editor("novel.txt")
+        if screen(editor).contains("difference") { try_keys(editor, "\r") }
+      }
+
+      expect (journaled() else read_file("novel.txt")) == model.draft
+      expect read_file(cut_name) == model.held
+      expect screen(editor).contains("is held") == (model.held is not none)
+    }
+  })
+}
+
+test "however she cuts, pastes, undoes and redoes, what's held is what a plain model says" (
+  moves: Moves,
+) with scenarios {
+  check_against_cut_model([Move.cut_two] + moves)
+}
+
+test "the same when a copy has let the cut go in between" with scenarios {
+  check_against_cut_model(
+    each<List<Move>>(
+      [:cut_two, :copy_it, :undo],
+      [:cut_two, :undo, :copy_it, :redo],
+      [:cut, :paste, :undo, :copy_it, :redo, :undo],
+      [:cut, :copy_it, :paste, :undo_two, :redo_two],
+      [:cut, :copy_it, :cut, :undo_two, :redo_two, :undo],
+      [:cut, :cut, :undo, :copy_it, :redo, :undo],
+    )
+  )
+}
+
 // The rest of these tests are run again with a kill, a power cut or a disk error at each file
 // operation.
 
@@ -1601,6 +1726,10 @@ fn check_moving(keys: [Text]) {
 
 test "whatever fails between a cut and its paste or undo, the passage isn't lost" with scenarios {
   check_moving([cut, save, each<Text>("{to_end}{paste}", undo)])
+}
+
+test "nor if she undoes its paste, or redoes the cut" with scenarios {
+  check_moving(["{cut}{save}{to_end}{paste}", undo, each<Text>(redo, "{undo}{redo}")])
 }
 
 test "nor if she cuts, pastes and cuts again at once" with scenarios {
