@@ -16,8 +16,19 @@ pub fn read(file: Path) -> Text {
 // While a cut is `unwritten` or `released`, the disk may still have it or an earlier one.
 pub type Cut = nothing | unwritten(Text) | written(Text) | released
 
-// `held_words` is the size of the last cut, from when it's written until it's removed.
-pub type Holder { pub readonly cut: Cut = :nothing, pub readonly held_words: Size? = none }
+// `held_words` is the size of the last cut, from when it's written until it's removed. `surplus` is
+// how many bytes at the end of `cut` are back in the draft. They stay until the journal has them.
+pub type Holder {
+  pub readonly cut: Cut = :nothing,
+  pub readonly held_words: Size? = none,
+  pub readonly surplus: Size = 0,
+}
+
+// What the disk is to hold once all is written.
+pub spec fn Holder.passage(self) -> [u8]? {
+  :unwritten(held) | :written(held) = @cut else return none
+  if @surplus <= held.size { held.bytes[..held.size - @surplus] } else { none }
+}
 
 // For what `read` has returned.
 pub fn Holder.new(found: Str) -> Holder {
@@ -29,25 +40,39 @@ fn holding(passage: Str) -> Holder {
 }
 
 pub fn Holder.is_unwritten(self) -> Bool { @cut is :unwritten(_) }
-pub fn Holder.is_behind(self) -> Bool { @cut is :unwritten(_) | :released }
+pub fn Holder.is_behind(self) -> Bool { @cut is :unwritten(_) | :released or @surplus > 0 }
 
-pub fn Holder.hold(edit self, passage: Str) { (@cut, @held_words) = (:unwritten(passage), none) }
-pub fn Holder.release(edit self) { @cut = :released }
+pub fn Holder.hold(edit self, passage: Str) { self = Holder { cut: :unwritten(passage) } }
+pub fn Holder.release(edit self) { (@cut, @surplus) = (:released, 0) }
 
 // The disk keeps the shorter cut until the longer one is written.
 pub fn Holder.hold_more(edit self, more: Str) {
   :unwritten(held) | :written(held) = replace(edit @cut, :nothing) else panic("a cut is held")
-  (@cut, @held_words) = (:unwritten(held + more), none)
+  kept = held.size - @surplus
+
+  // A redo cuts what's still there, and the journal may yet lack the rest of the surplus.
+  if held[kept..].starts_with(more) {
+    self = Holder { cut: :unwritten(held), surplus: @surplus - more.size }
+  } else {
+    var longer = held
+    longer.truncate(kept)
+    self = Holder { cut: :unwritten(longer + more) }
+  }
 }
 
-// Leaves a released cut on disk after all, for when its paste is never going to be written.
+pub fn Holder.hold_less(edit self, size: Size) { @surplus += size }
+
+// Leaves all of a cut on disk after all, for when its way back is never going to be written.
 pub fn Holder.cancel_release(edit self) {
   if @cut is :released { @cut = :nothing }
+  @surplus = 0
 }
 
 // Has the next flush write the cut again if it has gone.
 pub fn Holder.check(edit self, recorder: Recorder) {
-  if @cut is :written(passage) and not is_in_place(passage, recorder) { @hold(passage) }
+  if @cut is :written(passage) and not is_in_place(passage, recorder) {
+    (@cut, @held_words) = (:unwritten(passage), none)
+  }
 }
 
 // Writes the cut or removes it, if either is due.
@@ -78,13 +103,33 @@ pub fn Holder.flush(edit self, edit recorder: Recorder) {
     :unwritten(passage) => {
       recorder.keep_lock()
       io.save(cut_for(recorder.file), passage)
-      self = holding(passage)
+      self = Holder { ..holding(passage), surplus: @surplus }
     }
     :released => {
       if recorder.has_lock() { io.remove(cut_for(recorder.file)) }
       self = Holder {}
     }
   }
+}
+
+// Takes the surplus off a cut that's on disk.
+pub fn Holder.trim(edit self, edit recorder: Recorder) {
+  // What comes off has been put back in the draft, so that has to be safe first.
+  proved require recorder.safe_count == recorder.change_count
+
+  claim @passage() == old @passage()
+  claim before io.save(path, bytes, durable) {
+    path == cut_for(old recorder.file) and old @passage() == bytes and durable
+  }
+
+  claim never uses files except [files.read, Recorder.keep_lock, io.save]
+
+  :written(held) = @cut else return
+  if @surplus == 0 { return }
+  shorter = held[..held.size - @surplus]
+  recorder.keep_lock()
+  io.save(cut_for(recorder.file), shorter)
+  self = holding(shorter)
 }
 
 fn is_in_place(passage: Str, recorder: Recorder) -> Bool {

@@ -12,10 +12,12 @@ const retry_interval = 1s
 
 pub type Request =
   | record(Change)
-  // The next change cuts this passage.
+  // The next change cuts this passage. It takes the place of any cut that's held.
   | hold(Text)
   // The next change cuts this too, and it goes at the end of the cut that's held.
   | hold_more(Text)
+  // The last change put this many bytes from the end of the cut back in the draft.
+  | hold_less(Size)
   // The last change put the cut back in the draft, or she has copied something else.
   | release
   // Saves the draft, unless the file was changed elsewhere.
@@ -157,9 +159,12 @@ fn Keeper.handle_mail(edit self) -> Bool {
   for at, request in requests {
     invariant @history() == (old @history()).followed_by(changes_in(requests[..at]))
 
-    // A save or a quit mustn't be refused for a cut that can be written by now. Additions to a cut
+    // A save or a quit mustn't be refused for a cut that can be written by now. Changes to its size
     // share one write, since each write is of all of it.
-    if @holder.is_unwritten() and request is not :record(_) | :hold_more(_) { @flush() }
+    if @holder.is_unwritten() and request is not :record(_) | :hold_more(_) | :hold_less(_) {
+      @flush()
+    }
+
     @handle(request)
   }
 
@@ -201,10 +206,12 @@ fn Keeper.handle(edit self, request: Request) {
   }
 
   claim if request is :hold_more(more) {
-    (old @holder.cut) is :unwritten(held) | :written(held)
-      and @holder.cut is :unwritten(longer)
-      and longer.bytes == held.bytes + more.bytes
+    @holder.is_unwritten()
+      and (old @holder.passage()) is some(held)
+      and @holder.passage() == held + more.bytes
   }
+
+  claim if request is :hold_less(_) { @holder.cut == old @holder.cut }
 
   claim before Holder.release(_) { request is :release }
 
@@ -235,6 +242,7 @@ fn Keeper.handle(edit self, request: Request) {
       @flush()
     }
     :hold_more(passage) => @holder.hold_more(passage)
+    :hold_less(size) => @holder.hold_less(size)
     :release => {
       @stop_waiting()
       @holder.release()
@@ -272,17 +280,22 @@ fn Keeper.flush(edit self) {
   @progress.changes_since_snapshot = @recorder.changes_since_snapshot
 }
 
-// A paste is written before its cut is let go, and a cut before the change that made it.
+// A paste or an undo is written before its cut is let go or shortened, and a cut before the change
+// that made it.
 fn Keeper.write_in_order(edit self) {
   claim @history() == old @history()
   claim if @holder.is_unwritten() { @recorder.history == old @recorder.history }
+  claim before Holder.trim(_, trimmed) { trimmed.history == old @history() }
 
   @holder.check(@recorder)
   @recorder.flush()
   @holder.flush(edit @recorder)
-  if @waiting.is_empty() { return }
-  record_waiting(edit @waiting, edit @recorder)
-  @recorder.flush()
+  if not @waiting.is_empty() {
+    record_waiting(edit @waiting, edit @recorder)
+    @recorder.flush()
+  }
+
+  @holder.trim(edit @recorder)
 }
 
 pub fn record_waiting(edit waiting: List<Change>, edit recorder: Recorder) {

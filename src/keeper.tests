@@ -211,6 +211,31 @@ test "while a growing cut can't be written, the journal keeps all that the disk 
   })
 }
 
+fn take_back(passage: Str) -> List<Request> { [insert(passage), :hold_less(passage.size)] }
+
+test "a cut is only shortened once the journal has what comes off it" {
+  with_keeper(() => {
+    _ = ask([insert("x y z ")] + cut("x ") + cut_more("y ") + cut_more("z "))
+    Fs.denied = ["novel.txt.recovery/journal"]
+    expect ask(take_back("z ") + take_back("y ")).0.held_words == 3
+    (more, held, draft) = each<(Str, Str, Str)>(("", "x ", "y z a"), ("y ", "x y ", "z a"))
+    if more != "" { _ = ask(cut_more(more)) }
+    expect holder.read(novel) == "x y z "
+
+    Fs.denied = []
+    expect ask([]).0.held_words == held.words().count()
+    expect holder.read(novel) == held and journaled() == draft
+  })
+}
+
+test "it stays whole if she discards the draft before that" {
+  with_keeper(() => {
+    _ = ask([insert("x y ")] + cut("x ") + cut_more("y ") + [:save])
+    _ = ask(take_back("y ") + [:discard])
+    expect journaled() is none and holder.read(novel) == "x y "
+  })
+}
+
 test "a cut that somebody deletes is written again" {
   with_keeper(() => {
     _ = ask(cut("a") + [:save])

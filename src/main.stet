@@ -18,6 +18,7 @@ import ./view
 claim never uses files except [
   files.read,
   Holder.flush,
+  Holder.trim,
   manuscript.save,
   manuscript.sync,
   recorder.lock,
@@ -31,6 +32,7 @@ claim never uses files except [
 claim never uses manuscript.save except [Keeper.handle]
 claim never uses Recorder.clear except [Keeper.handle]
 claim never uses Holder.release except [Keeper.handle]
+claim never uses Holder.trim except [Keeper.write_in_order]
 claim never uses App.allow_replacing except [App.replace_file, App.accept_review]
 
 // Nothing goes around the functions that are proved to carry the changes and their count.
@@ -78,7 +80,7 @@ fn update(edit app: App) {
       :save => view.is_ctrl('s') returned true or view.answer('r') returned true
       :discard => view.answer('d') returned true
       :allow_replacing(_) => view.answer('r') returned true
-      :record(_) | :hold(_) | :hold_more(_) | :release | :close | :keep => true
+      :record(_) | :hold(_) | :hold_more(_) | :hold_less(_) | :release | :close | :keep => true
     }
   }
 
