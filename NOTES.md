@@ -1,7 +1,7 @@
 # Notes
 
 ## Open questions
-- **Should undoing one press of a run of Ctrl-K take its paragraph out of the cut?** Here it doesn't, just as undoing Ctrl-X doesn't change what Ctrl-V pastes. So the paragraph is then both in the draft and in the cut, and Ctrl-Y can't lose it.
+- **What does undoing a cut hold, once that cut has been redone?** A copy in between can make two different cuts the one "just before it". Here it's the one that the redo took the place of, or if there was none, the one from the time before. That way neither is lost.
 
 ## Rules that must always hold
 1. What I get back after a crash is exactly a draft that I once had. A half-written record is never part of it.
@@ -12,7 +12,7 @@
 6. My file only changes when I save, and a crash leaves the old file or the new one, never a part. A save changes no character of my draft but the CRs before its line breaks, and saving again writes the same bytes. What's saved reads back as my draft, but for those CRs and a byte-order mark that the draft itself starts with.
 7. Ctrl-Q never leaves my draft in neither the file nor the journal, unless I've said to discard it.
 8. When I choose between two versions, I've been shown where they first differ, and which one I'm keeping. That's about the selected difference: `<`, `>` and Enter needn't wait until I've seen the others.
-9. Wherever a crash falls between a cut and its paste, the passage is in the draft that I get back, or Ctrl-V gives it whole.
+9. Wherever a crash falls between a cut and its paste, the passage is in the draft that I get back, or Ctrl-V gives it whole. The same goes for a crash as I undo or redo a cut or its paste.
 10. Replacing all changes exactly the matches that were counted. A crash leaves all of it or none, and one Ctrl-Z takes it back.
 11. Selecting, copying and finding never change my draft.
 12. Ctrl-V straight after a run of Ctrl-K that cut something gives back exactly the draft that I had before the run.
@@ -54,7 +54,7 @@
 - Only Ctrl-V in the draft counts as pasting a cut. The terminal's own paste doesn't, and nor does Ctrl-V in the line. A copy isn't kept for the next start.
 - For Ctrl-K, a line that has only spaces isn't empty. There's nothing to cut only when nothing is selected and the cursor is on an empty last line, and an earlier cut then stays held.
 - Any other key ends a run of Ctrl-K, even Ctrl-S or one that means nothing. Waiting or resizing the window doesn't.
-- All of a run's cut stays held until its first press is undone. While an addition to it can't be written, the whole counts as a cut that can't be.
+- While an addition to a run's cut can't be written, the whole counts as a cut that can't be, even if that press is undone. A paragraph only comes off the cut on disk once its undo is safe, so a crash can leave it in both.
 - Ctrl-K is ignored in a review, in the line, and in every question but the one about quitting. It never cuts there, even before keeping the draft is offered.
 - A match starts and ends between the characters that the cursor moves over. Ignoring case pairs one letter with one, so `ß` doesn't find `SS`. An `é` typed as one character doesn't find `e` with a combining accent.
 - While the line has no match, the cursor is where it was, or after the last replacement. Ctrl-S, Ctrl-Q and a question close the line with its match still selected.

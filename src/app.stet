@@ -46,14 +46,25 @@ pub type Mode =
   | asking_to_accept(Comparing)
   | finished
 
+// The first `size` bytes of one of `App.passages`. The presses of a run share theirs, since a copy
+// for each would take gigabytes in a long one.
+data Cut { passage: Size, size: Size }
+
+// What a change did besides changing the text, which undo and redo have to follow.
+type Effect =
+  // `earlier` is the cut that it took the place of, or added to.
+  | held(cut: Cut, earlier: Cut?)
+  | pasted(Cut)
+
 // `file_text` is the text of the version of the file that the draft may replace. `save_problem` is
 // why the last save failed, if it did. `ignored_size` is how many bytes of an earlier run's journal
 // were ignored with no review to say so. That's shown until she saves. `sent` is the changes that
 // `collect_requests` has returned. `is_leaving` is set while she waits to hear whether she may
 // quit, and `file_lacks_draft` once the file has turned out not to have `file_text` any more.
-// `clipboard` is what she last cut or copied. While that's a cut to be held, `cut_depth` is the
-// draft's undo depth just after it began. `is_cut_growing` is set during a run of Ctrl-K that has
-// cut something. `replaced_count` is set if her last key replaced all the matches.
+// `clipboard` is what was last held or copied, and `held` is set while that's a cut to be held.
+// `passages` has all that she has cut, and `effects` goes by the number of a change.
+// `is_cut_growing` is set during a run of Ctrl-K that has cut something. `replaced_count` is set if
+// her last key replaced all the matches.
 pub type App {
   pub readonly name: Text,
   pub readonly draft: Draft,
@@ -69,7 +80,9 @@ pub type App {
   pub readonly is_cut_growing: Bool = false,
   file_text: Text,
   clipboard: Text = "",
-  cut_depth: Size? = none,
+  held: Cut? = none,
+  passages: List<Text> = [],
+  effects: Map<Size, Effect> = Map(),
   requests: List<Request> = [],
   pending_saves: Size = 0,
   quits_after_save: Bool = false,
@@ -149,12 +162,10 @@ pub fn App.stop_finding(edit self) {
 }
 
 fn App.handle_writing(edit self, event: tui.Event) -> Bool {
-  if @page.handle(edit @draft, event) {
-    if @cut_depth is some(depth) and @draft.undo_depth() < depth { @release_cut() }
-    return true
-  }
-
+  if @page.handle(edit @draft, event) { return true }
   match event {
+    :key(:char('z'), :ctrl) => @undo()
+    :key(:char('y'), :ctrl) => @redo()
     :key(:char('x'), :ctrl) => @cut()
     :key(:char('k'), :ctrl) => return @cut_paragraphs()
     :key(:char('v'), :ctrl) => @paste()
@@ -163,6 +174,55 @@ fn App.handle_writing(edit self, event: tui.Event) -> Bool {
   }
 
   true
+}
+
+fn App.effect_of(self, number: Size?) -> Effect? { @effects.get(try number) }
+
+// A passage is held before it leaves the draft, and only let go once it's back.
+fn App.undo(edit self) {
+  match @effect_of(@draft.next_undo()) {
+    some(:held(_, earlier)) => {
+      @draft.undo()
+      if earlier is some(cut) { @hold_again(cut) } else { @release_cut() }
+    }
+    some(:pasted(cut)) => {
+      @hold_again(cut)
+      @draft.undo()
+    }
+    none => @draft.undo()
+  }
+}
+
+fn App.redo(edit self) {
+  number = @draft.next_redo() else return @draft.end_selection()
+  match @effect_of(number) {
+    some(:held(cut, earlier)) => {
+      @effects[number] = :held(cut, @held else earlier)
+      @hold_again(cut)
+      @draft.redo()
+    }
+    some(:pasted(_)) => {
+      @draft.redo()
+      @release_cut()
+    }
+    none => @draft.redo()
+  }
+}
+
+fn App.hold_again(edit self, cut: Cut) {
+  if @held?.passage != cut.passage {
+    @clipboard = @passages[cut.passage][..cut.size]
+    @request(:hold(@clipboard))
+  } else if cut.size < @clipboard.size {
+    @request(:hold_less(@clipboard.size - cut.size))
+    @clipboard.truncate(cut.size)
+  } else {
+    more: Text = @passages[cut.passage][@clipboard.size..cut.size]
+    @clipboard += more
+    @request(:hold_more(more))
+  }
+
+  @held = cut
 }
 
 pub fn App.copy_selection(edit self) {
@@ -177,9 +237,16 @@ pub fn App.copy_selection(edit self) {
 fn App.cut(edit self) {
   if not @draft.has_selection() { return }
   @clipboard = @draft.selected_text()
+  @passages.push(@clipboard)
   @request(:hold(@clipboard))
+  @delete_as_cut()
+}
+
+// Deletes the selection, which has just become the last passage or its end.
+fn App.delete_as_cut(edit self) {
+  cut = Cut { passage: @passages.size - 1, size: @clipboard.size }
   @draft.insert("")
-  @cut_depth = @draft.undo_depth()
+  @effects[@draft.change_count] = :held(cut, replace(edit @held, cut))
 }
 
 // The draft that Ctrl-V would give.
@@ -224,11 +291,11 @@ fn App.cut_paragraphs(edit self) -> Bool {
   true
 }
 
-// `cut_depth` stays, so that undoing just this part doesn't let go of the earlier ones.
 fn App.cut_more(edit self) {
   @clipboard += @draft.selected_text()
+  @passages[@passages.size - 1] += @draft.selected_text()
   @request(:hold_more(@draft.selected_text()))
-  @draft.insert("")
+  @delete_as_cut()
 }
 
 fn App.paste(edit self) {
@@ -237,16 +304,19 @@ fn App.paste(edit self) {
 
   if @clipboard.is_empty() { return }
   @draft.insert(@clipboard)
+  if @held is some(cut) { @effects[@draft.change_count] = :pasted(cut) }
   @release_cut()
 }
 
 fn App.release_cut(edit self) {
-  if @cut_depth.take() is not none { @request(:release) }
+  if @held.take() is not none { @request(:release) }
 }
 
-// Takes over the cut that an earlier run has left, unless that's empty. No undo reaches back to it.
+// Takes over the cut that an earlier run has left, unless that's empty.
 pub fn App.inherit_cut(edit self, passage: Str) {
-  if not passage.is_empty() { (@clipboard, @cut_depth) = (passage, 0) }
+  if passage.is_empty() { return }
+  (@clipboard, @held) = (passage, Cut { passage: @passages.size, size: passage.size })
+  @passages.push(passage)
 }
 
 // Returns what the keeper has to do, in order.

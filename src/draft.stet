@@ -2,6 +2,9 @@
 import unicode
 import ./change { Change, History, Span, each_replaced, replacing_each }
 
+// A step for undo or redo. `number` is the draft's change count just after it was first made.
+data Reversal { change: Change, number: Size }
+
 // `collected` is the changes that `collect_changes` has returned, and `uncollected` is the rest of
 // the history. `undos` and `redos` are stacks. The text between `anchor` and `cursor` is selected.
 pub type Draft {
@@ -13,8 +16,8 @@ pub type Draft {
   pub readonly collected: ProofOnly<List<Change>> = proof_only([]),
   anchor: Size = 0,
   uncollected: List<Change> = [],
-  undos: List<Change> = [],
-  redos: List<Change> = [],
+  undos: List<Reversal> = [],
+  redos: List<Reversal> = [],
   is_in_word: Bool = false,
 }
   // The text never changes without a record of it for the journal, and each record is counted.
@@ -73,7 +76,7 @@ pub fn Draft.replace_range(edit self, start: Size, end: Size, inserted: Str) {
 
   if start == end and inserted.is_empty() { return }
   inverse = @apply(Change { at: start, removed: end - start, inserted })
-  @undos.push(inverse)
+  @undos.push(Reversal { change: inverse, number: @change_count })
   @redos.clear()
 }
 
@@ -108,7 +111,7 @@ pub fn Draft.type_char(edit self, c: Char) {
   @insert("{c}")
   if continues_word {
     _ = @undos.pop()
-    @undos[@undos.size - 1].removed += c.utf8_size()
+    @undos[@undos.size - 1].change.removed += c.utf8_size()
   }
 
   @is_in_word = not c.is_space()
@@ -120,21 +123,22 @@ pub fn Draft.delete_to(edit self, at: Size) {
   @insert("")
 }
 
-// How many steps there are to undo.
-pub fn Draft.undo_depth(self) -> Size { @undos.size }
+// The number of the change that would be undone, or redone.
+pub fn Draft.next_undo(self) -> Size? { @undos.last()?.number }
+pub fn Draft.next_redo(self) -> Size? { @redos.last()?.number }
 
 pub fn Draft.undo(edit self) {
   @end_selection()
-  change = @undos.pop() else return
-  inverse = @apply(change)
-  @redos.push(inverse)
+  step = @undos.pop() else return
+  inverse = @apply(step.change)
+  @redos.push(Reversal { change: inverse, number: step.number })
 }
 
 pub fn Draft.redo(edit self) {
   @end_selection()
-  change = @redos.pop() else return
-  inverse = @apply(change)
-  @undos.push(inverse)
+  step = @redos.pop() else return
+  inverse = @apply(step.change)
+  @undos.push(Reversal { change: inverse, number: step.number })
 }
 
 pub fn Draft.end_selection(edit self) { @anchor = @cursor }

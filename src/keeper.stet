@@ -12,7 +12,7 @@ const retry_interval = 1s
 
 pub type Request =
   | record(Change)
-  // The next change cuts this passage. It takes the place of any cut that's held.
+  // This passage is the cut from now on. If it's still in the draft, the next change takes it out.
   | hold(Text)
   // The next change cuts this too, and it goes at the end of the cut that's held.
   | hold_more(Text)

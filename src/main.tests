@@ -963,14 +963,14 @@ test "a cut is held until it's pasted or undone, or she cuts or copies again" wi
   (keys, held) = each<(Text, Str?)>(
     (paste, none),
     (undo, none),
-    ("{undo}\x19", none),
-    ("{paste}{undo}", none),
+    ("{undo}{redo}", some("One.\n\n")),
+    ("{paste}{undo}", some("One.\n\n")),
     ("{select_down}{copy_it}", none),
     ("x y{undo}{undo}{undo}", none),
     ("x y{undo}{undo}", some("One.\n\n")),
     ("{cut}\x1b[200~pasted\x1b[201~", some("One.\n\n")),
     ("{select_down}{cut}", some("Two.\n")),
-    ("{select_down}{cut}{undo}", none),
+    ("{select_down}{cut}{undo}", some("One.\n\n")),
   )
   after_cutting(editor => {
     try_keys(editor, keys)
@@ -1099,10 +1099,10 @@ test "an empty line is a paragraph, and presses past the end add nothing" with s
   })
 }
 
-test "all of a run stays held until its first press is undone" with scenarios {
+test "a run holds the paragraphs of the presses that aren't undone" with scenarios {
   (keys, draft, held) = each<(Text, Str, Str?)>(
-    (undo, "Two.\n\nThree.\n", some("One.\n\nTwo.\n\n")),
-    ("{undo}\x19", "Three.\n", some("One.\n\nTwo.\n\n")),
+    (undo, "Two.\n\nThree.\n", some("One.\n\n")),
+    ("{undo}{redo}", "Three.\n", some("One.\n\nTwo.\n\n")),
     ("{undo}{undo}", three_scenes, none),
     ("{undo}{cut_paragraph}", "Two.\n\n", some("Three.\n")),
     (paste, three_scenes, none),

@@ -75,8 +75,6 @@ pub fn Page.handle(edit self, edit draft: Draft, event: tui.Event) -> Bool {
       draft.delete_to(draft.previous_character())
     :key(:backspace, _) | :key(:char('w'), :ctrl) => draft.delete_to(draft.previous_word())
     :key(:delete, _) => draft.delete_to(draft.next_character())
-    :key(:char('z'), :ctrl) => draft.undo()
-    :key(:char('y'), :ctrl) => draft.redo()
     :key(:escape, _) => draft.end_selection()
     :key(key, mods) => {
       at = @destination(draft, key, mods, goal_column) else return false

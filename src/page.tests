@@ -92,16 +92,13 @@ test "typing, pasting or a deleting key replaces the selection, as one change" {
 }
 
 test "a word that's typed over a selection is undone in one go" {
-  expect after_keys("red hat", "{select_word}top \x1a").0.text == "red hat"
+  var draft = after_keys("red hat", "{select_word}top ").0
+  draft.undo()
+  expect draft.text == "red hat"
 }
 
-test "Esc, undo, redo or a plain move ends the selection, and starts from the cursor" {
-  (event, cursor) = each<(tui.Event, Size)>(
-    (:key(:escape, :plain), 4),
-    (:key(:char('z'), :ctrl), 4),
-    (:key(:char('y'), :ctrl), 4),
-    (:key(:left, :plain), 3),
-  )
+test "Esc or a plain move ends the selection, and starts from the cursor" {
+  (event, cursor) = each<(tui.Event, Size)>((:key(:escape, :plain), 4), (:key(:left, :plain), 3))
   var draft = Draft.new("red hat"), page = Page.new()
   draft.select_to(4)
   expect page.handle(edit draft, event) and not draft.has_selection() and draft.cursor == cursor

@@ -506,6 +506,12 @@ test "a run outlasts a report, a resize and a long wait" {
   expect editor.app.draft.text == "a\nb\nc\n"
 }
 
+test "undo or redo ends the selection, even with nothing to do" {
+  var editor = Editor { app: App.new("novel.txt", "red hat") }
+  _ = editor.press("\x1b[1;6C{each("\x1a", "\x19")}")
+  expect not editor.app.draft.has_selection() and editor.app.draft.cursor == 4
+}
+
 table CutStep   | keys: Str {
   letter        | "é"
   enter         | "\r"

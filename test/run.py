@@ -7,7 +7,7 @@ import fcntl, os, pty, random, re, select, struct, subprocess, termios, time
 
 SAVE, QUIT, KEEP, REDRAW, TO_END = "\x13", "\x11", "\x0b", "\x0c", "\x1b[1;5F"
 CUT, PASTE, UNDO, FIND, REPLACE, REPLACE_ALL = "\x18", "\x16", "\x1a", "\x06", "\x14", "\x01"
-UP, SELECT_TO_END, CUT_PARAGRAPH = "\x1b[A", "\x1b[1;6F", "\x0b"
+UP, SELECT_TO_END, CUT_PARAGRAPH, REDO = "\x1b[A", "\x1b[1;6F", "\x0b", "\x19"
 CURSOR_MOVE = re.compile(rb"\x1b\[\d+;\d+H")  # A space in plain text is sent as one of these.
 PATIENCE = 30  # seconds
 
@@ -146,7 +146,7 @@ def rename_on_a_small_screen(novel):
         press("\x7fAnn" + UP, "match 10,000 of 10,000")
         assert press(REPLACE + "Beth" + REPLACE_ALL, "1 of 1 change") < 2
         assert press(UNDO, "2 of 2 changes") < 2
-        press("\x19", "3 of 3 changes")
+        press(REDO, "3 of 3 changes")
 
     with Editor() as editor:
         timed("recover the renaming", lambda: editor.wait_for("difference 1 of"))
@@ -172,14 +172,17 @@ def kill_after_cutting_each_paragraph(novel):
     """The keys come far faster than the growing cut could be written for each."""
     write(novel)
     with Editor() as editor:
-        def cut_all():
+        def press_for_each(key, count):
             for _ in range(100):
-                editor.type(CUT_PARAGRAPH * 100)
+                editor.type(key * 100)
                 editor.read(PATIENCE)
-            editor.wait_for("10,000 of 10,000 changes")
+            editor.wait_for(f"{count:,} of {count:,} changes")
 
         editor.wait_for("no unsaved changes")
-        timed("cut 10,000 paragraphs in one run", cut_all)
+        timed("cut 10,000 paragraphs in one run", lambda: press_for_each(CUT_PARAGRAPH, 10_000))
+        timed("undo each press", lambda: press_for_each(UNDO, 20_000))
+        assert os.listdir("novel.txt.recovery") == ["journal"]
+        timed("redo each press", lambda: press_for_each(REDO, 30_000))
 
     with Editor() as editor:
         editor.wait_for("A cut of 800,000 words is held")
