@@ -353,6 +353,17 @@ test "after a power cut, she keeps either version of each paragraph and carries 
   })
 }
 
+test "a paragraph is beside its other version, between a cut one and a new one" with scenarios {
+  hens = "Ann fed the hens and counted the eggs."
+  (keys, start) =
+    each<(Text, Text)>(("{down}{left}", hens), (left, "It was raining.\n\n{hens} Twice."))
+  typed = "{cut_paragraph}\x1b[F Twice.\r\rA boat came in."
+  after_kill("It was raining.\n\n{hens}\n\nThe end.\n", typed, 25, () => {
+    editor = open_editor("difference 1 of 3")
+    expect saved_after(editor, "{keys}\r") == "{start}\n\nA boat came in.\n\nThe end.\n"
+  })
+}
+
 test "the terminal shows the recovered words underlined" with scenarios {
   after_crash(() => {
     runs = frame_of(open_editor("Three.")).runs().flat_map(row => row)

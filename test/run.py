@@ -3,11 +3,12 @@
 
 The manuscript is longer than War and Peace, so this also checks that keys stay quick.
 """
-import fcntl, os, pty, random, re, select, struct, subprocess, termios, time
+import fcntl, itertools, os, pty, random, re, select, struct, subprocess, termios, time
 
 SAVE, QUIT, KEEP, REDRAW, TO_END = "\x13", "\x11", "\x0b", "\x0c", "\x1b[1;5F"
 CUT, PASTE, UNDO, FIND, REPLACE, REPLACE_ALL = "\x18", "\x16", "\x1a", "\x06", "\x14", "\x01"
 UP, SELECT_TO_END, CUT_PARAGRAPH, REDO = "\x1b[A", "\x1b[1;6F", "\x0b", "\x19"
+DOWN, LEFT, TO_START = "\x1b[B", "\x1b[D", "\x1b[1;5H"
 CURSOR_MOVE = re.compile(rb"\x1b\[\d+;\d+H")  # A space in plain text is sent as one of these.
 PATIENCE = 30  # seconds
 
@@ -74,6 +75,15 @@ def saved():
 def prose(rng, word_count):
     words = "the sea was grey and she walked on toward a café where nobody waited".split()
     return " ".join(rng.choices(words, k=word_count)) + "."
+
+
+VOCABULARY = ["".join(letters) for letters in itertools.product("bdklmprst", "aeiou", repeat=2)]
+FREQUENCIES = list(itertools.accumulate(1 / rank for rank in range(1, len(VOCABULARY) + 1)))
+
+
+def varied_prose(rng, word_count):
+    """Two of these have about as many words in common as two paragraphs of a novel."""
+    return " ".join(rng.choices(VOCABULARY, cum_weights=FREQUENCIES, k=word_count)) + "."
 
 
 def timed(what, action):
@@ -154,6 +164,24 @@ def rename_on_a_small_screen(novel):
     assert saved() == novel.replace("Ann", "Beth")
 
 
+def review_after_renaming_and_moving(paragraphs):
+    write("".join(paragraphs))
+    with Editor() as editor:
+        editor.wait_for("no unsaved changes")
+        editor.type(FIND + "Ann" + REPLACE + "Beth" + REPLACE_ALL)
+        editor.type(TO_START + CUT_PARAGRAPH + TO_END + PASTE)
+        editor.wait_for("3 of 3 changes")
+
+    with Editor() as editor:
+        assert timed("pair every paragraph", lambda: editor.wait_for("difference 1 of 10,?001")) < 2
+        editor.type(DOWN * 499)
+        editor.wait_for("difference 500 of")
+        editor.finish(LEFT + "\r" + SAVE + QUIT)
+    chosen = [paragraph.replace("Ann", "Beth") for paragraph in paragraphs]
+    chosen[499] = paragraphs[499]
+    assert saved() == "".join(chosen[1:] + chosen[:1])
+
+
 def kill_with_all_of_it_cut(novel):
     write(novel)
     with Editor() as editor:
@@ -213,6 +241,9 @@ with_ann = "\n\n".join(f"{prose(rng, 40)} Ann {prose(rng, 39)}" for _ in paragra
 rename_on_a_small_screen(with_ann)
 kill_with_all_of_it_cut(with_ann)
 kill_after_cutting_each_paragraph(with_ann)
+review_after_renaming_and_moving(
+    [f"{varied_prose(rng, 40)} Ann {varied_prose(rng, 39)}\n\n" for _ in paragraphs]
+)
 
 print("the same novel as one paragraph")
 kill_while_typing(" ".join(paragraphs), 0.01)
