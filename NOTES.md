@@ -27,6 +27,7 @@
 - That holds down to 40 by 8. Help and explanations give way first, and then warnings are shortened, but never dropped.
 - There's no review if the file already has the recovered text.
 - In a review, a difference that can't be seen, such as a CR or a space of no width, shows as `?`.
+- If an edited paragraph and an unchanged one have changed places, it's the unchanged one that counts as moved. All the copies of a line such as `* * *` count as one pair.
 - Blank lines go with the paragraph that they came or went with. Otherwise they're a difference of their own.
 - "Changed elsewhere" goes by the file's contents, and includes a file that was deleted or created. A change in the instant between a save's last check and its rename can't be seen.
 - Every answer to a question is Esc or a Ctrl key, so that typing on can't answer one. Other keys are ignored while it's open.

@@ -1,6 +1,6 @@
 // Lines up the paragraphs of two texts. It only proposes where to cut them, so a mistake here can
 // make a review harder to read, but can't hide or lose any text.
-import diff
+import ./pairing
 
 // A place at which both texts are cut, as the number of lines of each that come before it.
 pub data Cut { left: Size, right: Size }
@@ -39,19 +39,18 @@ type Pair = same(Size, Size) | edited(Size, Size) | only_left(Size) | only_right
 // Blank lines are left out, since they all look alike and would line up unrelated paragraphs.
 fn pair_paragraphs(left: [Str], right: [Str]) -> List<Pair> {
   (left_numbers, right_numbers) = (paragraph_numbers(left), paragraph_numbers(right))
-  var pairs = List<Pair>(), removed = List<Size>(), added = List<Size>()
-  for change in diff.items(left_numbers.map(i => left[i]), right_numbers.map(j => right[j])) {
-    match change {
-      :removed(i) => removed.push(left_numbers[i])
-      :added(j) => added.push(right_numbers[j])
-      :same(i, j) => {
-        pairs.append(pair_changed(left, replace(edit removed, []), right, replace(edit added, [])))
-        pairs.push(:same(left_numbers[i], right_numbers[j]))
-      }
-    }
+  var pairs = List<Pair>(), next_i = 0, next_j = 0
+  for pair in pairing.pairs(left_numbers.map(i => left[i]), right_numbers.map(j => right[j])) {
+    for number in left_numbers[next_i..pair.left] { pairs.push(:only_left(number)) }
+    for number in right_numbers[next_j..pair.right] { pairs.push(:only_right(number)) }
+    (i, j) = (left_numbers[pair.left], right_numbers[pair.right])
+    pairs.push(if left[i] == right[j] { :same(i, j) } else { :edited(i, j) })
+    (next_i, next_j) = (pair.left + 1, pair.right + 1)
   }
 
-  pairs + pair_changed(left, removed, right, added)
+  for number in left_numbers[next_i..] { pairs.push(:only_left(number)) }
+  for number in right_numbers[next_j..] { pairs.push(:only_right(number)) }
+  pairs
 }
 
 fn paragraph_numbers(lines: [Str]) -> List<Size> {
@@ -61,25 +60,6 @@ fn paragraph_numbers(lines: [Str]) -> List<Size> {
   }
 
   numbers
-}
-
-// Pairs the paragraphs of one changed stretch by how alike they are.
-fn pair_changed(left: [Str], removed: [Size], right: [Str], added: [Size]) -> List<Pair> {
-  var pairs = List<Pair>(), next_i = 0, next_j = 0
-  for (i, j) in diff.pair_lines(
-    removed.map(i => left[i]),
-    added.map(j => right[j]),
-    line => line.bytes,
-  ) {
-    for number in removed[next_i..i] { pairs.push(:only_left(number)) }
-    for number in added[next_j..j] { pairs.push(:only_right(number)) }
-    pairs.push(:edited(removed[i], added[j]))
-    (next_i, next_j) = (i + 1, j + 1)
-  }
-
-  for number in removed[next_i..] { pairs.push(:only_left(number)) }
-  for number in added[next_j..] { pairs.push(:only_right(number)) }
-  pairs
 }
 
 fn blanks_at(lines: [Str], start: Size) -> Size {

@@ -99,7 +99,9 @@ fn check_pairs(fates: [Fate], stretch: Size, separator: Str, take author: Author
     if fate is not :added { file.push(was) }
     if fate is :kept | :edited | :added { draft.push(now) }
     if fate is :moved | :moved_and_edited { moved.push(now) }
-    if fate is :kept | :edited { pairs.push((was, now)) }
+
+    // Where unchanged lines have changed places, either may count as moved.
+    if fate is :edited or (fate is :kept and separator.is_blank()) { pairs.push((was, now)) }
   }
 
   sections = Comparison.new(file.join(separator), (draft + moved).join(separator)).sections
@@ -120,6 +122,14 @@ test "whatever becomes of its neighbours, a paragraph is beside its other versio
 test "so it is when many neighbours are cut, added or moved at once" {
   author = Author { rng: random.new(1), size: each(4, 80), vocabulary: 5000 }
   check_pairs(List.filled(700, each(Fate.cut, :added, :moved, :moved_and_edited)), 1, "\n", author)
+}
+
+test "and when the lines between scenes would line up better without it" {
+  fates = each<List<Fate>>(
+    [:added, :added, :edited, :moved_and_edited],
+    [:added, :added, :added, :edited, :cut, :cut],
+  )
+  check_pairs(fates, 1, "\n* * *\n", Author { rng: random.new(0), size: 4, vocabulary: 100_000 })
 }
 
 test "and when it changes places with a neighbour that's left alone" {

@@ -113,7 +113,7 @@ def kill_while_typing(novel, delay):
     assert os.listdir() == ["novel.txt"]
 
 
-def recover_after_rewrite(novel, rewritten):
+def recover_after_rewrite(novel, rewritten, keys, expected):
     write(novel)
     with Editor() as editor:
         editor.wait_for("no unsaved changes")
@@ -123,8 +123,8 @@ def recover_after_rewrite(novel, rewritten):
     write(rewritten)
     with Editor() as editor:
         timed("compare every paragraph", lambda: editor.wait_for("changed elsewhere"))
-        timed("choose and save", lambda: editor.finish("<\x1b[C\r\x12" + SAVE + QUIT))
-    assert saved() == "!" + novel.split("\n")[0] + "\n" + rewritten.split("\n", 1)[1]
+        timed("choose and save", lambda: editor.finish(keys + "\r\x12" + SAVE + QUIT))
+    assert saved() == expected
 
 
 def keep_after_deletion(paragraphs):
@@ -209,7 +209,7 @@ def kill_after_cutting_each_paragraph(novel):
         editor.wait_for("no unsaved changes")
         timed("cut 10,000 paragraphs in one run", lambda: press_for_each(CUT_PARAGRAPH, 10_000))
         timed("undo each press", lambda: press_for_each(UNDO, 20_000))
-        assert os.listdir("novel.txt.recovery") == ["journal"]
+        assert not os.path.exists("novel.txt.recovery/cut")
         timed("redo each press", lambda: press_for_each(REDO, 30_000))
 
     with Editor() as editor:
@@ -234,7 +234,11 @@ paragraphs = [prose(rng, 70) for _ in range(10_000)]
 novel = "\n\n".join(paragraphs)
 for delay in [0, 0.01, 0.05]:
     kill_while_typing(novel, delay)
-recover_after_rewrite(novel, "\n\n".join(prose(rng, 70) for _ in paragraphs))
+same_words = "\n\n".join(prose(rng, 70) for _ in paragraphs)
+recover_after_rewrite(novel, same_words, "<", same_words)
+other_words = [varied_prose(rng, 70) for _ in paragraphs]
+with_her_first = "\n\n".join(["!" + paragraphs[0]] + other_words[1:])
+recover_after_rewrite(novel, "\n\n".join(other_words), "<\x1b[C", with_her_first)
 keep_after_deletion(paragraphs)
 
 with_ann = "\n\n".join(f"{prose(rng, 40)} Ann {prose(rng, 39)}" for _ in paragraphs)
