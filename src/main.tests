@@ -274,6 +274,51 @@ test "leaving that comparison changes nothing, and the next save asks again" wit
   })
 }
 
+const with_note = "a\nNote.\n"
+const asks = "Nothing has been replaced"
+
+// Runs `scene` once a review has brought a note from elsewhere into her draft, "xa\n".
+fn after_merging(scene: fn(HostProcess)) {
+  editing("a\n", editor => {
+    press(editor, "x", "1 of 1 change")
+    write_file("novel.txt", with_note)
+    press(editor, save, asks)
+    press(editor, "{compare}{down}{left}\r{replace_it}", "2 of 2 changes")
+    expect journaled() == "xa\nNote.\n"
+    scene(editor)
+  })
+}
+
+test "undoing a review takes back its Ctrl-R, and a redo doesn't give that again" with scenarios {
+  (keys, draft) = each<(Text, Str)>((undo, "xa\n"), ("{undo}{redo}", "xa\nNote.\n"))
+  after_merging(editor => {
+    press(editor, "{keys}{save}", asks)
+    expect read_file("novel.txt") == with_note
+    press(editor, replace_it, "no unsaved changes")
+    expect read_file("novel.txt") == draft
+  })
+}
+
+test "nor does a crash" with scenarios {
+  after_merging(editor => {
+    press(editor, undo, "3 of 3 changes")
+    kill(editor)
+    press(open_editor("changed elsewhere since the journal began"), "\r", "Carry on, and replace")
+  })
+}
+
+test "once a review is saved, undoing it is a change like any other" with scenarios {
+  after_merging(editor => {
+    if each(true, false) {
+      expect saved_after(editor, "") == "xa\nNote.\n"
+    } else {
+      editor.type_text(save)
+    }
+
+    expect saved_after(editor, undo) == "xa\n"
+  })
+}
+
 test "typing goes on while the disk is full, and isn't called safe" with scenarios {
   while_writing(editor => {
     set_disk_fault(:full)
