@@ -1520,6 +1520,59 @@ test "the same when a copy has let the cut go in between" with scenarios {
   )
 }
 
+// `merge` tries to save, and if it's asked, keeps the file's side of a comparison. `add_note` is
+// done elsewhere, and `restart` keeps the file's side of a recovery.
+type Turn = type_word | undo | redo | save | merge | add_note | restart
+type Turns = List<Turn> where it.size <= 10
+
+// Answers any question that's about the file by keeping all of that.
+fn keep_the_file(editor: HostProcess) {
+  if screen(editor).contains(asks) { try_keys(editor, compare) }
+  if screen(editor).contains("difference") { try_keys(editor, "<\r") }
+  if screen(editor).contains("leave out 0 paragraphs") { try_keys(editor, replace_it) }
+}
+
+// She never agrees to leave out a note, so none may go until a save of her own has had it.
+fn check_notes(turns: [Turn]) {
+  editing("a\n", first => {
+    var editor = first, unsaved_notes = List<Text>()
+    for number, turn in turns + [Turn.undo, :save] {
+      before = read_file("novel.txt") else panic("there's a file")
+      match turn {
+        :type_word => try_keys(editor, "{to_start}x ")
+        :undo => try_keys(editor, undo)
+        :redo => try_keys(editor, redo)
+        :save | :merge => try_keys(editor, save)
+        :add_note => {
+          unsaved_notes.push("Note {number}.")
+          write_file("novel.txt", "{before}Note {number}.\n")
+        }
+        :restart => {
+          scenarios.power_loss()
+          editor = open_editor("novel.txt")
+          keep_the_file(editor)
+        }
+      }
+
+      file = read_file("novel.txt") else panic("there's a file")
+      expect unsaved_notes.all(note => file.contains(note))
+      if not screen(editor).contains(asks) {
+        if turn is :save | :merge { unsaved_notes.clear() }
+      } else if turn is :merge {
+        keep_the_file(editor)
+      } else {
+        try_keys(editor, escape)
+      }
+    }
+  })
+}
+
+test "however she merges, undoes and redoes, no save drops a note from elsewhere unasked" (
+  turns: Turns,
+) with scenarios {
+  check_notes([Turn.type_word, :add_note, each(Turn.merge, :restart)] + turns)
+}
+
 // The rest of these tests are run again with a kill, a power cut or a disk error at each file
 // operation.
 
@@ -1726,6 +1779,24 @@ test "whatever fails as she answers, saves and quits at once, all that she chose
       _ = open_editor("changed elsewhere since the journal began")
     } else {
       expect draft_after_restart() == merged
+    }
+  })
+}
+
+test "whatever fails as she undoes her choices, her answer never survives without them"
+    with scenarios {
+  at_the_question(left, editor => {
+    press(editor, replace_it, "1 of 1 change")
+    simulate(() => for key in [undo, save] { try_keys(editor, key) })
+    is_undo_safe = safe_count(editor) == 2
+
+    scenarios.power_loss()
+    is_asked_again = screen(open_editor("Recovered")).contains("changed elsewhere")
+    expect read_file("novel.txt") == theirs
+    expect if journaled() == merged {
+      not is_undo_safe
+    } else {
+      journaled() == recovered and is_asked_again
     }
   })
 }
