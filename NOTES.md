@@ -6,7 +6,7 @@
 ## Rules that must always hold
 1. What I get back after a crash is exactly a draft that I once had. A half-written record is never part of it.
 2. Once the screen says that a change is safe, no crash or power cut loses it. The journal is only removed when the file has my draft, or I've said to discard that.
-3. If my file was changed elsewhere, nothing in it is replaced until I've said so.
+3. If my file was changed elsewhere, nothing in it is replaced until I've said so. Once I undo a review that I haven't saved, I have to say so again.
 4. A crash while I'm recovering loses nothing more.
 5. A review shows me every paragraph that differs, and I get exactly the versions that I chose.
 6. My file only changes when I save, and a crash leaves the old file or the new one, never a part. A save changes no character of my draft but the CRs before its line breaks, and saving again writes the same bytes. What's saved reads back as my draft, but for those CRs and a byte-order mark that the draft itself starts with.
@@ -23,6 +23,7 @@
 - A paragraph is the text between two Enters. In a file that was wrapped by hand, each line is compared by itself.
 - Choices in an unfinished review don't survive a crash. Both versions of the text do, and the review starts again.
 - A review starts with the recovered version of every paragraph kept. Finishing it is one change, which Ctrl-Z takes back.
+- Undoing a review that isn't saved also takes back any later Ctrl-R, even that of a review that changed nothing. A save that failed doesn't count as saving it.
 - When a review opens or she selects a difference, the row where its versions first differ is in view. Which side is kept stays in view as she scrolls, and PgUp and PgDn reach every row. While any of that difference's changed words or blank lines are out of view, the screen says so.
 - That holds down to 40 by 8. Help and explanations give way first, and then warnings are shortened, but never dropped.
 - There's no review if the file already has the recovered text.

@@ -55,14 +55,16 @@ type Effect =
   // `earlier` is the cut that it took the place of, or added to.
   | held(cut: Cut, earlier: Cut?)
   | pasted(Cut)
+  // Her choices in a review, with which she agreed to replace the file.
+  | accepted
 
-// `file_text` is the text of the version of the file that the draft may replace. `save_problem` is
-// why the last save failed, if it did. `ignored_size` is how many bytes of an earlier run's journal
-// were ignored with no review to say so. That's shown until she saves. `sent` is the changes that
-// `collect_requests` has returned. `is_leaving` is set while she waits to hear whether she may
-// quit, and `file_lacks_draft` once the file has turned out not to have `file_text` any more.
-// `clipboard` is what was last held or copied, and `held` is set while that's a cut to be held.
-// `passages` has all that she has cut, and `effects` goes by the number of a change.
+// `file_text` is the text of the file as she last opened, saved or answered about it.
+// `save_problem` is why the last save failed, if it did. `ignored_size` is how many bytes of an
+// earlier run's journal were ignored with no review to say so. That's shown until she saves. `sent`
+// is the changes that `collect_requests` has returned. `is_leaving` is set while she waits to hear
+// whether she may quit, and `file_lacks_draft` once the file has turned out not to have `file_text`
+// any more. `clipboard` is what was last held or copied, and `held` is set while that's a cut to be
+// held. `passages` has all that she has cut, and `effects` goes by the number of a change.
 // `is_cut_growing` is set during a run of Ctrl-K that has cut something. `replaced_count` is set if
 // her last key replaced all the matches.
 pub type App {
@@ -176,11 +178,11 @@ fn App.handle_writing(edit self, event: tui.Event) -> Bool {
   true
 }
 
-fn App.effect_of(self, number: Size?) -> Effect? { @effects.get(try number) }
-
-// A passage is held before it leaves the draft, and only let go once it's back.
+// A passage is held before it leaves the draft, and only let go once it's back. Her answer about
+// the file is taken back before her choices are.
 fn App.undo(edit self) {
-  match @effect_of(@draft.next_undo()) {
+  number = @draft.next_undo() else return @draft.end_selection()
+  match copy @effects.get(number) {
     some(:held(_, earlier)) => {
       @draft.undo()
       if earlier is some(cut) { @hold_again(cut) } else { @release_cut() }
@@ -189,13 +191,17 @@ fn App.undo(edit self) {
       @hold_again(cut)
       @draft.undo()
     }
+    some(:accepted) => {
+      @request(:take_back(number))
+      @draft.undo()
+    }
     none => @draft.undo()
   }
 }
 
 fn App.redo(edit self) {
   number = @draft.next_redo() else return @draft.end_selection()
-  match @effect_of(number) {
+  match copy @effects.get(number) {
     some(:held(cut, earlier)) => {
       @effects[number] = :held(cut, @held else earlier)
       @hold_again(cut)
@@ -205,7 +211,7 @@ fn App.redo(edit self) {
       @draft.redo()
       @release_cut()
     }
-    none => @draft.redo()
+    some(:accepted) | none => @draft.redo()
   }
 }
 
@@ -446,7 +452,9 @@ pub fn App.accept_review(edit self) {
   }
 
   :asking_to_accept(comparing) = copy @mode else return
+  count = @draft.change_count
   @carry_on(comparing.review)
+  if @draft.change_count > count { @effects[@draft.change_count] = :accepted }
   @allow_replacing(comparing.file)
 }
 

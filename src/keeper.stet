@@ -24,6 +24,9 @@ pub type Request =
   | save
   // The writer has agreed that the draft may replace this version of the file.
   | allow_replacing(Fingerprint)
+  // She's undoing the review that made the change with this number. Unless that has been saved, it
+  // takes back what she has allowed since.
+  | take_back(Size)
   // She wants to quit. Removes the journal if the file has the draft, and otherwise starts one.
   | close
   // She wants to quit, and leave the draft in the journal.
@@ -105,13 +108,19 @@ fn Mailbox.collect_reports(edit self) -> List<Report> {
   replace(edit @reports, [])
 }
 
+// When she allowed another version of the file to be replaced, and which one it was until then.
+data Answer { change_count: Size, earlier_base: Fingerprint }
+
 // `waiting` is the change that made an unwritten cut, and those after it. They're kept from the
-// recorder, so that the journal can't lose the passage before the disk holds it.
+// recorder, so that the journal can't lose the passage before the disk holds it. `saved_count` is
+// the number of changes at the last save, and `answers` are those since then, in order.
 pub type Keeper {
   pub readonly recorder: Recorder,
   pub readonly progress: Progress = Progress {},
   holder: Holder,
   waiting: List<Change> = [],
+  saved_count: Size = 0,
+  answers: List<Answer> = [],
 }
   claim @progress.safe_count <= @recorder.safe_count
   claim @waiting.is_empty() or @holder.is_unwritten()
@@ -223,10 +232,17 @@ fn Keeper.handle(edit self, request: Request) {
       and old @waiting.is_empty()
   }
 
-  // The version that a save may replace is one that she has allowed, or that a save has written.
+  // The version that a save may replace is one that she has allowed, or that a save has written, or
+  // the one from before an answer that she takes back.
   claim @recorder.base == old @recorder.base
     or (request is :allow_replacing(allowed) and @recorder.base == allowed)
     or (last manuscript.save returned :saved(file) and @recorder.base == file.fingerprint())
+    or (request is :take_back(_)
+      and (old @answers).any(answer => answer.earlier_base == @recorder.base))
+
+  claim every answer in @answers {
+    (old @answers).has(answer) or answer.earlier_base == old @recorder.base
+  }
 
   claim @history() == (old @history()).followed_by(changes_in([request]))
 
@@ -253,7 +269,11 @@ fn Keeper.handle(edit self, request: Request) {
       @report(outcome)
     }
     // Her answer mustn't reach the journal before her choices do. Without it, she's asked again.
-    :allow_replacing(fingerprint) => if @waiting.is_empty() { @recorder.restart(fingerprint) }
+    :allow_replacing(fingerprint) => if @waiting.is_empty() {
+      @answers.push(Answer { change_count: @recorder.change_count, earlier_base: @recorder.base })
+      @recorder.restart(fingerprint)
+    }
+    :take_back(number) => @take_back(number)
     :close => {
       outcome = @close()
       @report(outcome)
@@ -264,6 +284,14 @@ fn Keeper.handle(edit self, request: Request) {
     }
     :discard => @discard() catch e { log_kept_journal(e) }
   }
+}
+
+// The undo that follows goes into a new journal, so no crash leaves it with her answer.
+fn Keeper.take_back(edit self, number: Size) {
+  if number <= @saved_count { return }
+  first = @answers.find_where(answer => answer.change_count >= number) else return
+  @recorder.restart(@answers[first].earlier_base)
+  @answers.truncate(first)
 }
 
 fn Keeper.flush(edit self) {
@@ -352,6 +380,7 @@ fn Keeper.save(edit self) -> Report {
     :saved(file) => {
       // A journal that can't be removed may be out of date, so it's written again instead.
       @recorder.clear(file.fingerprint()) catch _ { @recorder.restart(file.fingerprint()) }
+      (@saved_count, @answers) = (@recorder.change_count, [])
       :saved(@recorder.text)
     }
   }

@@ -80,7 +80,8 @@ fn update(edit app: App) {
       :save => view.is_ctrl('s') returned true or view.answer('r') returned true
       :discard => view.answer('d') returned true
       :allow_replacing(_) => view.answer('r') returned true
-      :record(_) | :hold(_) | :hold_more(_) | :hold_less(_) | :release | :close | :keep => true
+      :record(_) | :hold(_) | :hold_more(_) | :hold_less(_) | :release => true
+      :take_back(_) | :close | :keep => true
     }
   }
 

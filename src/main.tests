@@ -319,6 +319,41 @@ test "once a review is saved, undoing it is a change like any other" with scenar
   })
 }
 
+test "a review whose save has failed is still taken back" with scenarios {
+  after_merging(editor => {
+    set_disk_fault(:full)
+    press(editor, "{save}{undo}", "The file wasn't saved")
+    set_disk_fault(:ok)
+    press(editor, save, asks)
+  })
+}
+
+test "a review that changes nothing leaves its Ctrl-R standing, whatever she undoes"
+    with scenarios {
+  after_merging(editor => {
+    expect saved_after(editor, "") == "xa\nNote.\n"
+    write_file("novel.txt", "Other.\n")
+    press(editor, save, asks)
+    expect saved_after(editor, "{compare}\r{replace_it}{undo}") == "xa\n"
+  })
+}
+
+test "but undoing a review that isn't saved also takes back a later Ctrl-R" with scenarios {
+  after_merging(editor => {
+    press(editor, "{undo}{redo}{save}", asks)
+    press(editor, "{compare}\r{replace_it}{undo}", "5 of 5 changes")
+    press(editor, save, asks)
+    expect read_file("novel.txt") == with_note
+  })
+}
+
+test "after that undo, a file that's changed back no longer counts as changed" with scenarios {
+  after_merging(editor => {
+    write_file("novel.txt", "a\n")
+    expect saved_after(editor, undo) == "xa\n"
+  })
+}
+
 test "typing goes on while the disk is full, and isn't called safe" with scenarios {
   while_writing(editor => {
     set_disk_fault(:full)

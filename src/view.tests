@@ -255,6 +255,7 @@ test "whatever she presses, the keeper is sent her draft, and only Ctrl-R lets i
         :record(change) => _ = change.apply_to(edit recorded)
         :save => saves += 1
         :allow_replacing(_) => expect was_asked and step is :replace
+        :take_back(_) => expect step is :undo
         :hold(_) | :hold_more(_) | :hold_less(_) | :release => panic("she didn't cut")
         :close | :keep | :discard => panic("she didn't quit")
       }
@@ -342,6 +343,7 @@ test "however keys and reports overlap, it only quits with the draft saved, safe
         :allow_replacing(_) => plain.file = "theirs"
         :hold(_) => expect step is :keep and not was_asked
         :hold_more(_) | :hold_less(_) => panic("there's only one paragraph")
+        :take_back(_) => panic("she didn't undo")
         :release => panic("she didn't paste")
         :close => expect plain.file == plain.draft and plain.saves.is_empty()
         :keep => expect was_asked and step is :keep and plain.safe_count == plain.change_count
