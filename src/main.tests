@@ -161,6 +161,22 @@ test "quitting with unsaved work asks what to do with it" with scenarios {
   })
 }
 
+test "Ctrl-Z does nothing in that question, or in a review" with scenarios {
+  editing("a\n", editor => {
+    press(editor, "x{quit}", "Keep it in the journal")
+    shown = editor.terminal_output()
+    try_keys(editor, undo)
+    expect editor.terminal_output() == shown
+    finish(editor, keep)
+
+    next = open_editor("Recovered")
+    press(next, left, "▌ [x] keep")
+    reviewed = next.terminal_output()
+    try_keys(next, undo)
+    expect next.terminal_output() == reviewed and saved_after(next, "\r") == "a\n"
+  })
+}
+
 test "she can go back from that question, and can reach it from a comparison" with scenarios {
   while_writing(editor => {
     write_file("novel.txt", "day")

@@ -14,13 +14,16 @@ PATIENCE = 30  # seconds
 
 
 class Editor:
-    def __init__(self, columns=80, rows=24):
+    def __init__(self, columns=80, rows=24, is_job=False):
+        """Only a shell's job can be suspended. The shell then kills it, and exits with 148."""
         self.terminal, other_end = pty.openpty()
         fcntl.ioctl(other_end, termios.TIOCSWINSZ, struct.pack("HHHH", rows, columns, 0, 0))
+        shell = ["bash", "-mc", '"$@"; code=$?; kill -9 %1 2>/dev/null; exit $code', "-"]
         self.process = subprocess.Popen(
-            [os.environ["PROGRAM"], "novel.txt"],
+            (shell if is_job else []) + [os.environ["PROGRAM"], "novel.txt"],
             stdin=other_end, stdout=other_end, stderr=other_end,
             env={**os.environ, "TERM": "xterm"}, start_new_session=True,
+            preexec_fn=(lambda: fcntl.ioctl(0, termios.TIOCSCTTY, 0)) if is_job else None,
         )
         os.close(other_end)
 
@@ -218,6 +221,20 @@ def kill_after_cutting_each_paragraph(novel):
     assert saved() == novel and os.listdir() == ["novel.txt"]
 
 
+def stay_open_at_ctrl_z():
+    write("a\n")
+    with Editor(is_job=True) as editor:
+        editor.wait_for("no unsaved changes")
+        editor.type("x" + QUIT)
+        editor.wait_for("Keep it in the journal")
+        editor.finish(UNDO + KEEP)
+
+    with Editor(is_job=True) as editor:
+        editor.wait_for("difference 1 of 1")
+        editor.finish(LEFT + UNDO + "\r" + SAVE + QUIT)
+    assert saved() == "a\n" and os.listdir() == ["novel.txt"]
+
+
 def refuse_named_pipe():
     os.mkfifo("novel.txt")
     with Editor() as editor:
@@ -228,6 +245,7 @@ def refuse_named_pipe():
 
 
 refuse_named_pipe()
+stay_open_at_ctrl_z()
 
 rng = random.Random(1)
 paragraphs = [prose(rng, 70) for _ in range(10_000)]
