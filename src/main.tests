@@ -1624,6 +1624,63 @@ test "however she merges, undoes and redoes, no save drops a note from elsewhere
   check_notes([Turn.type_word, :add_note, each(Turn.merge, :restart)] + turns)
 }
 
+// The keys that lead from one screen to another, and what else can change the screen.
+table Cue          | keys: Str {
+  letter           | "x"
+  enter            | "\r"
+  back             | "\x03"
+  find             | "\x06"
+  start_replacing  | "\x14"
+  save             | "\x13"
+  compare          | "\x10"
+  replace          | "\x12"
+  keep             | "\x0b"
+  quit             | "\x11"
+  change_elsewhere | ""
+  slow_the_disk    | ""
+  shrink           | ""
+}
+
+type Cues = List<Cue> where it.size <= 10
+
+test "whatever is on the screen, Ctrl-Z never gives the terminal back to the shell" (cues: Cues)
+    with scenarios {
+  start = each<List<Cue>>([], [:enter], [:enter, :change_elsewhere, :save, :compare])
+  after_crash(() => {
+    editor = open_editor("Recovered")
+    for number, cue in start + cues {
+      match cue {
+        :change_elsewhere => write_file("novel.txt", "Theirs {number}.")
+        :slow_the_disk => set_disk_fault(:slow(100ms))
+        :shrink => editor.resize(1, 1)
+        else => try_keys(editor, cue.keys)
+      }
+
+      try_keys(editor, undo)
+      expect editor.terminal_output().count("\x1b[?1049h") == 1  // It takes the screen just once.
+    }
+
+    set_disk_fault(:ok)
+  })
+}
+
+test "nor if it comes just as the keeper's answer changes the screen" with scenarios {
+  (key, delay) = (each(save, quit), each(0..4))
+  editing("a\n", editor => {
+    write_file("novel.txt", "Theirs.")
+    set_disk_fault(:slow(1ms * delay))
+    editor.type_text(key)
+    for _ in 0..100 {
+      editor.type_text(undo)
+      scenarios.wait(1ms)
+    }
+
+    set_disk_fault(:ok)
+    press(editor, "", "Go back")
+    expect editor.terminal_output().count("\x1b[?1049h") == 1
+  })
+}
+
 // The rest of these tests are run again with a kill, a power cut or a disk error at each file
 // operation.
 

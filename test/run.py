@@ -235,6 +235,18 @@ def stay_open_at_ctrl_z():
     assert saved() == "a\n" and os.listdir() == ["novel.txt"]
 
 
+def ignore_ctrl_z_while_opening(novel):
+    """Until the editor has the screen, it's the terminal that would suspend it."""
+    write(novel)
+    with Editor(is_job=True) as editor:
+        deadline = time.monotonic() + PATIENCE
+        while not os.path.exists("novel.txt.recovery"):
+            assert time.monotonic() < deadline
+        editor.type(UNDO)
+        editor.wait_for("no unsaved changes")
+        editor.finish(QUIT)
+
+
 def refuse_named_pipe():
     os.mkfifo("novel.txt")
     with Editor() as editor:
@@ -250,6 +262,7 @@ stay_open_at_ctrl_z()
 rng = random.Random(1)
 paragraphs = [prose(rng, 70) for _ in range(10_000)]
 novel = "\n\n".join(paragraphs)
+ignore_ctrl_z_while_opening(novel)
 for delay in [0, 0.01, 0.05]:
     kill_while_typing(novel, delay)
 same_words = "\n\n".join(prose(rng, 70) for _ in paragraphs)
