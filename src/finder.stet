@@ -44,7 +44,6 @@ pub fn Finder.handle(edit self, edit draft: Draft, event: tui.Event) -> Outcome 
     }
     :key(:down, _) => @select(edit draft, @current + 1)
     :key(:up, _) => @select(edit draft, @current - 1)
-    :key(:char('z'), :ctrl) => {}  // If this were passed on, it would suspend the program.
     else => {
       new_text = copy @new_text else return @handle_finding(edit draft, event)
       return @handle_replacing(edit draft, event, new_text)

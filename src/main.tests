@@ -1651,7 +1651,7 @@ test "whatever is on the screen, Ctrl-Z never gives the terminal back to the she
     for number, cue in start + cues {
       match cue {
         :change_elsewhere => write_file("novel.txt", "Theirs {number}.")
-        :slow_the_disk => set_disk_fault(:slow(100ms))
+        :slow_the_disk => set_disk_fault(:slow(100ms), optional: true)
         :shrink => editor.resize(1, 1)
         else => try_keys(editor, cue.keys)
       }
@@ -1668,8 +1668,8 @@ test "nor if it comes just as the keeper's answer changes the screen" with scena
   (key, delay) = (each(save, quit), each(0..4))
   editing("a\n", editor => {
     write_file("novel.txt", "Theirs.")
-    set_disk_fault(:slow(1ms * delay))
-    editor.type_text(key)
+    if delay > 0 { set_disk_fault(:slow(1ms * delay)) }
+    editor.type_text("x\x7f{key}")
     for _ in 0..100 {
       editor.type_text(undo)
       scenarios.wait(1ms)

@@ -45,7 +45,11 @@ pub fn show(edit app: App) {
   }
 
   if app.mode is :finished { ui.quit() }
+  ignore_ctrl_z()
 }
+
+// The library would suspend the program at a Ctrl-Z that nothing has taken. A dialog needs its own.
+fn ignore_ctrl_z() { _ = is_ctrl('z') }
 
 fn is_ctrl(letter: Char) -> Bool {
   claim if result { ui.is_pressed(:char(letter), mods: :ctrl) returned true }
@@ -316,6 +320,7 @@ fn ask(title: Str, question: Str, answers: fn()) {
     ui.text(question)
     ui.label("")
     answers()
+    ignore_ctrl_z()
   }))
 }
 
