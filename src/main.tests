@@ -830,6 +830,41 @@ test "a draft is recovered when its file is opened through a link" with scenario
   })
 }
 
+test "at 40 by 8, each question shows its answers and its warning, with a long name"
+    with scenarios {
+  name = "n".repeat(100)
+  scenarios.run(main, autostart: false, () => {
+    write_file(name, "a\n")
+    editor = open_by_name(name, "no unsaved changes")
+    editor.resize(40, 8)
+    press(editor, "x", "1 of 1 change")
+    quit_answers = ["Ctrl-S  Save", "Ctrl-K  Keep", "Ctrl-D  Discard", "Esc     Go back"]
+    expect_all(editor, quit, quit_answers)
+    try_keys(editor, escape)
+
+    write_file(name, "Other.\n")
+    expect_all(editor, save, [
+      "hanged elsewhere", "Ctrl-P  Compare", "Ctrl-R  Replace", "Esc     Go back",
+    ])
+    expect_all(editor, "{compare}\r", [
+      "leave out 1 paragraph",
+      "Ctrl-R  Carry on",
+      "Esc     Go back",
+    ])
+    try_keys(editor, "{replace_it}{save}")
+    expect read_file(name) == "xa\n"
+
+    scenarios.remove_file(name)
+    expect_all(editor, quit, quit_answers)
+    expect screen(editor).contains(no_longer)
+  })
+}
+
+fn expect_all(editor: HostProcess, keys: Str, expected: [Str]) {
+  try_keys(editor, keys)
+  for text in expected { expect screen(editor).contains(text) }
+}
+
 const names: List<Text> = ["novel.txt", "./novel.txt", "latest.txt", "desk.txt"]
 
 test "all of a file's names share one lock and one journal, even before it exists" with scenarios {
