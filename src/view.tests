@@ -429,6 +429,64 @@ test "at any size, the match, the line, the count and every notice are in view" 
   }
 }
 
+// The rows of the question that's open, without its border or what's behind it.
+fn question_in(frame: tui.Frame) -> Text {
+  rows = frame.runs().map(row => row.filter(run => not run.style.dim).map(run => run.text).join(""))
+  rows.flat_map(row => row.replace("│", " ").words().map(word => "{word}")).join(" ")
+}
+
+type Question = quit | quit_lost_file | replace | accept
+type NameSize = Int where 1 <= it <= 1000
+
+test "at any size and with any name, a question shows all of its answers and warnings" (
+  columns: Columns,
+  rows: Rows,
+  letters: Text,
+  name_size: NameSize,
+  is_garbled: Bool,
+) {
+  size = each<(Int, Int)>((40, 8), (columns, 8), (40, rows), (columns, rows))
+  name = each<Text>("n.txt", "{letters}n".repeat(name_size).first_chars(name_size))
+  var editor = Editor { app: App.new(name, ""), session: ui.Session.new(size) }
+  _ = editor.press("x")
+  editor.app.receive(:progress(Progress { safe_count: 1 }))
+
+  var expected: List<Text> = ["Esc Go back"]
+  question = each(Question.all)
+  if question is :quit | :quit_lost_file {
+    _ = editor.press("\x11")
+    expected += [
+      "isn't saved",
+      "Ctrl-S Save it",
+      "Ctrl-K Keep it in the journal",
+      "Ctrl-D Discard it",
+    ]
+  } else {
+    _ = editor.press("\x13")
+    last: List<u8> = if is_garbled { [0xff] } else { ['.'] }
+    editor.app.receive(:changed_elsewhere(Manuscript.new(concat(["Theirs.\n".repeat(999), last]))))
+    expected.push("was changed")
+  }
+
+  match question {
+    :quit => {}
+    :quit_lost_file => {
+      editor.app.receive(:file_lacks_draft)
+      expected.push("The file no longer has the draft.")
+    }
+    :replace => expected += ["Ctrl-P Compare them", "Ctrl-R Replace the file"]
+    :accept => {
+      _ = editor.press("\x10\r")
+      expected += ["leave out 1,000 paragraphs", "Ctrl-R Carry on", "replace"]
+      if is_garbled { expected.push("UTF-8") }
+    }
+  }
+
+  shown = question_in(editor.frame_after(""))
+  for text in expected { expect shown.contains(text) }
+  expect question_in(editor.frame_after("\x1b[6~")) == shown  // There's nothing to scroll.
+}
+
 test "a review says that a cut is held, unless its warnings need the room" (trouble: Trouble) {
   rows = each(8, 9, 24)
   var editor = reviewing("One.", "One!", trouble, (40, rows))
