@@ -32,6 +32,7 @@
 - Blank lines go with the paragraph that they came or went with. Otherwise they're a difference of their own.
 - "Changed elsewhere" goes by the file's contents, and includes a file that was deleted or created. A change in the instant between a save's last check and its rename can't be seen.
 - Every answer to a question is Esc or a Ctrl key, so that typing on can't answer one. Other keys are ignored while it's open.
+- Down to 40 by 8, a question shows all of its answers and warnings without scrolling. If it might not fit, it's worded briefly, without the file's name.
 - If the journal can't be written, typing goes on, the screen says so, and it's tried again every second. If it's still behind at the end, the exit code is 1.
 - A journal that's deleted or cut short while the editor is open is written again at the next change, save or exit. A crash before then loses it.
 - Quitting with no unsaved changes looks at the file each time, even if she only read it. If that lacks the draft's text, or can't be read, she gets the question about quitting, which says so. The draft then goes into the journal, and counts as not saved. A missing file has an empty text.

@@ -14,7 +14,10 @@ const waiting_style = tui.Style { color: :yellow }
 const alarm_style = tui.Style { color: :red, bold: true }
 const quiet_style = tui.Style { dim: true }
 
-const not_utf8_warning = "The file isn't UTF-8. What shows as \u{fffd} is lost on saving."
+const not_utf8_warning = Warning {
+  text: "The file isn't UTF-8. What shows as \u{fffd} is lost on saving.",
+  brief: "Not UTF-8: \u{fffd} lost.",
+}
 
 fn journal_warning(problem: Str) -> Text { "Can't write the journal: {problem}. Still trying." }
 
@@ -30,19 +33,22 @@ pub fn show(edit app: App) {
   // The keeper's answer has to be about the draft that she leaves, and Ctrl-C mustn't cut it short.
   if app.is_leaving { ui.intercept_keys(_ => true) }
 
-  if edit app.mode is :comparing(comparing) | :asking_to_accept(comparing) {
-    show_review(app.name, app.progress, edit comparing)
-    occasion = copy comparing.occasion
-    handle_review_keys(edit app, occasion)
-  } else {
-    show_editor(edit app)
-  }
+  ui.with_size((columns, rows) => {
+    if edit app.mode is :comparing(comparing) | :asking_to_accept(comparing) {
+      show_review(app.name, app.progress, edit comparing)
+      occasion = copy comparing.occasion
+      handle_review_keys(edit app, occasion)
+    } else {
+      show_editor(edit app)
+    }
 
-  if app.mode is :asking_to_quit { ask_to_quit(edit app) }
-  if app.mode is :asking_to_replace(_) { ask_to_replace(edit app) }
-  if app.mode is :asking_to_accept(comparing) {
-    ask_to_accept(edit app, comparing.review.replaced_count(), comparing.file.is_utf8())
-  }
+    window = Window { columns, rows }
+    if app.mode is :asking_to_quit { ask_to_quit(edit app, window) }
+    if app.mode is :asking_to_replace(_) { ask_to_replace(edit app, window) }
+    if app.mode is :asking_to_accept(comparing) {
+      ask_to_accept(edit app, window, comparing.review.replaced_count(), comparing.file.is_utf8())
+    }
+  })
 
   if app.mode is :finished { ui.quit() }
   ignore_ctrl_z()
@@ -235,10 +241,7 @@ fn file_warnings(comparing: Comparing) -> List<Warning> {
     warnings.push(Warning { text, brief: "Changed elsewhere." })
   }
 
-  if not comparing.file.is_utf8() {
-    warnings.push(Warning { text: not_utf8_warning, brief: "Not UTF-8: \u{fffd} lost." })
-  }
-
+  if not comparing.file.is_utf8() { warnings.push(not_utf8_warning) }
   warnings
 }
 
@@ -314,12 +317,31 @@ fn handle_review_keys(edit app: App, occasion: Occasion) {
   }
 }
 
-// A question may appear while she's still typing, so no answer is a plain letter or Enter.
-fn ask(title: Str, question: Str, answers: fn()) {
-  ui.dialog(title, title, width: :fixed(64), () => ui.column(padding: (2, 1), () => {
-    ui.text(question)
-    ui.label("")
-    answers()
+data Window { columns: Size, rows: Size }
+
+const question_width = 64
+
+// What a question's border and padding take from its width and its height.
+const question_margins = (8, 4)
+
+// The most that any question's answers take in full, in a window of 40.
+const answer_rows = 5
+
+// A question may appear while she's still typing, so no answer is a plain letter or Enter. If it
+// might not fit, it has no spacing, and `answers` is told to be brief too. That has to fit 6 rows
+// of 36.
+fn ask(window: Window, title: Str, parts: [Warning], answers: fn(Bool)) {
+  width = max(min(window.columns, question_width) - question_margins.0, 1)
+  text_rows = parts.sum(part => tui.wrap([tui.Run { text: part.text }], width).size + 1)
+  is_brief = text_rows + answer_rows + question_margins.1 > window.rows
+  padding = if is_brief { (0, 0) } else { (2, 1) }
+  ui.dialog(title, title, width: :fixed(question_width), () => ui.column(padding: padding, () => {
+    for part in parts {
+      ui.text(if is_brief { part.brief } else { part.text }, part.style)
+      if not is_brief { ui.label("") }
+    }
+
+    answers(is_brief)
     ignore_ctrl_z()
   }))
 }
@@ -336,41 +358,58 @@ fn goes_back() -> Bool {
   ui.is_pressed(:escape) or is_ctrl('c')
 }
 
-fn ask_to_quit(edit app: App) {
+fn ask_to_quit(edit app: App, window: Window) {
   claim before App.keep_and_quit(kept) { kept.progress.safe_count == kept.draft.change_count }
 
   reason = if app.file_lacks_draft { "\nThe file no longer has the draft." } else { "" }
-  ask("Quit", "Your draft isn't saved in {app.name}.{reason}", () => {
+  question = Warning {
+    text: "Your draft isn't saved in {app.name}.{reason}",
+    brief: "Your draft isn't saved.{reason}",
+    style: plain_style,
+  }
+
+  ask(window, "Quit", [question], is_brief => {
+    keep = if is_brief { "Keep it in the journal" } else { "Keep it in the journal for next time" }
     if answer('s', "Save it") { app.save_and_quit() }
-    if app.is_safe() and answer('k', "Keep it in the journal for next time") { app.keep_and_quit() }
+    if app.is_safe() and answer('k', keep) { app.keep_and_quit() }
     if answer('d', "Discard it") { app.discard_and_quit() }
     if goes_back() { app.go_back() }
   })
 }
 
-fn ask_to_replace(edit app: App) {
-  question =
-    "{app.name} was changed by something other than this editor. Nothing has been replaced."
-  ask("Changed elsewhere", question, () => {
-    if app.can_compare() and answer('p', "Compare them, paragraph by paragraph") {
-      app.compare_with_file()
-    }
+fn changed_elsewhere(name: Str, more: Str, more_briefly: Str) -> Warning {
+  Warning {
+    text: "{name} was changed by something other than this editor. {more}",
+    brief: "The file was changed elsewhere.\n{more_briefly}",
+    style: plain_style,
+  }
+}
 
-    if answer('r', "Replace the file with my draft") { app.replace_file() }
+fn ask_to_replace(edit app: App, window: Window) {
+  outcome = "Nothing has been replaced."
+  ask(window, "Changed elsewhere", [changed_elsewhere(app.name, outcome, outcome)], is_brief => {
+    compare = if is_brief { "Compare them" } else { "Compare them, paragraph by paragraph" }
+    replace_it = if is_brief { "Replace the file" } else { "Replace the file with my draft" }
+    if app.can_compare() and answer('p', compare) { app.compare_with_file() }
+    if answer('r', replace_it) { app.replace_file() }
     if goes_back() { app.go_back() }
   })
 }
 
-fn ask_to_accept(edit app: App, replaced_count: Size, is_utf8: Bool) {
-  paragraphs = replaced_count.with_noun("paragraph", "paragraphs")
-  question = "{app.name} was changed by something other than this editor. Your choices leave out {paragraphs} that it has now."
-  ask("Changed elsewhere", question, () => {
-    if not is_utf8 {
-      ui.text(not_utf8_warning, alarm_style)
-      ui.label("")
+fn ask_to_accept(edit app: App, window: Window, replaced_count: Size, is_utf8: Bool) {
+  left_out = "Your choices leave out {replaced_count.with_noun("paragraph", "paragraphs")}"
+  var parts: List<Warning> = [
+    changed_elsewhere(app.name, "{left_out} that it has now.", "{left_out}."),
+  ]
+  if not is_utf8 { parts.push(not_utf8_warning) }
+  ask(window, "Changed elsewhere", parts, is_brief => {
+    accept = if is_brief {
+      "Carry on, and replace it"
+    } else {
+      "Carry on, and replace the file when I save"
     }
 
-    if answer('r', "Carry on, and replace the file when I save") { app.accept_review() }
+    if answer('r', accept) { app.accept_review() }
     if goes_back() { app.go_back() }
   })
 }
