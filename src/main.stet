@@ -4,7 +4,6 @@
 import cli
 import io
 import screen_io { ScreenIo }
-import sockets
 import tasks
 import terminal
 import extra/term_ui as ui
@@ -214,10 +213,9 @@ fn run(file: cli.File) {
 fn main() -> u8 {
   options = cli.read<Options>("drafts") catch e { return cli.report(e) }
 
-  // Before and after the editor has the screen, the terminal turns Ctrl-Z into this signal.
-  sockets.receive_signals([:tstp], _ => run(options.file)) catch failure {
-    return io.report(1, "drafts: {failure.message}")
-  }
-
+  // Before and after the editor has the screen, the terminal turns Ctrl-Z into this signal. It's
+  // caught until the process ends, and never read.
+  _ = Signals.open_queue([:tstp])
+  run(options.file) catch failure { return io.report(1, "drafts: {failure.message}") }
   0
 }

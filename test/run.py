@@ -3,7 +3,7 @@
 
 The manuscript is longer than War and Peace, so this also checks that keys stay quick.
 """
-import fcntl, itertools, os, pty, random, re, select, struct, subprocess, termios, time
+import contextlib, fcntl, itertools, os, pty, random, re, select, struct, subprocess, termios, time
 
 SAVE, QUIT, KEEP, REDRAW, TO_END = "\x13", "\x11", "\x0b", "\x0c", "\x1b[1;5F"
 CUT, PASTE, UNDO, FIND, REPLACE, REPLACE_ALL = "\x18", "\x16", "\x1a", "\x06", "\x14", "\x01"
@@ -235,8 +235,8 @@ def stay_open_at_ctrl_z():
     assert saved() == "a\n" and os.listdir() == ["novel.txt"]
 
 
-def ignore_ctrl_z_while_opening(novel):
-    """Until the editor has the screen, it's the terminal that would suspend it."""
+def ignore_ctrl_z_at_each_end(novel):
+    """Before and after the editor has the screen, it's the terminal that would suspend it."""
     write(novel)
     with Editor(is_job=True) as editor:
         deadline = time.monotonic() + PATIENCE
@@ -244,7 +244,12 @@ def ignore_ctrl_z_while_opening(novel):
             assert time.monotonic() < deadline
         editor.type(UNDO)
         editor.wait_for("no unsaved changes")
-        editor.finish(QUIT)
+        editor.type(QUIT)
+        with contextlib.suppress(OSError):  # The editor has closed its end.
+            while editor.process.poll() is None and time.monotonic() < deadline:
+                editor.type(UNDO)
+                editor.read(0)
+        assert editor.process.wait(PATIENCE) == 0
 
 
 def refuse_named_pipe():
@@ -262,7 +267,7 @@ stay_open_at_ctrl_z()
 rng = random.Random(1)
 paragraphs = [prose(rng, 70) for _ in range(10_000)]
 novel = "\n\n".join(paragraphs)
-ignore_ctrl_z_while_opening(novel)
+ignore_ctrl_z_at_each_end(novel)
 for delay in [0, 0.01, 0.05]:
     kill_while_typing(novel, delay)
 same_words = "\n\n".join(prose(rng, 70) for _ in paragraphs)
