@@ -53,6 +53,7 @@
 - A selected line break shows as a highlighted space.
 - The screen only calls a cut held once it's on disk. Until then neither the cut nor any later change goes into the journal.
 - While a cut can't be written, the screen says that the journal can't be, and neither Ctrl-Q nor the question's Ctrl-K quits. Ctrl-D quits, but leaves the journal, and the exit code is 1.
+- Only one cut is on disk. So a crash between a new cut and its undo still loses the cut that was held before it.
 - A held cut that's deleted or cut short while the editor is open is written again, as the journal is. If one can't be read at the start, the editor leaves it alone and doesn't start.
 - Only Ctrl-V in the draft counts as pasting a cut. The terminal's own paste doesn't, and nor does Ctrl-V in the line. A copy isn't kept for the next start.
 - For Ctrl-K, a line that has only spaces isn't empty. There's nothing to cut only when nothing is selected and the cursor is on an empty last line, and an earlier cut then stays held.

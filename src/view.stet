@@ -22,6 +22,8 @@ const not_utf8_warning = Warning {
 fn journal_warning(problem: Str) -> Text { "Can't write the journal: {problem}. Still trying." }
 
 pub fn show(edit app: App) {
+  claim app.draft.history.start == old app.draft.history.start
+
   // This costs each key another pass of the view, so it's only there when it's needed.
   if app.is_cut_growing {
     ui.intercept_keys(event => {
