@@ -2041,3 +2041,81 @@ test "whatever fails as she replaces all, she gets back all of it or none" with 
     expect draft == renamed or (draft == anns and not is_safe)
   })
 }
+
+test "undoing a redone run of Ctrl-K holds the cut from an earlier start again" with scenarios {
+  editing("Scene.\nb\nc\nd\n", first => {
+    finish(first, "{cut_paragraph}{save}{quit}")
+    editor = open_editor(one_word_held)
+    press(editor, cut_paragraph.repeat(2), "A cut of 2 words is held")
+    press(editor, undo.repeat(2), "4 of 4 changes")
+    expect read_file(cut_name) == "Scene.\n"
+    press(editor, redo.repeat(2), "6 of 6 changes")
+    expect read_file(cut_name) == "b\nc\n"
+    press(editor, undo.repeat(2), "8 of 8 changes")
+    kill(editor)
+
+    next = open_editor("no unsaved changes")
+    expect not screen(next).contains("difference")
+    expect saved_after(next, paste) == "Scene.\nb\nc\nd\n"
+  })
+}
+
+test "undoing a paste over a selection holds its cut again" with scenarios {
+  editing("One.\nTwo.\nEnd.\n", editor => {
+    press(editor, "{cut_paragraph}{select_down}{paste}{undo}", "3 of 3 changes")
+    expect read_file(cut_name) == "One.\n"
+    expect saved_after(editor, "") == "Two.\nEnd.\n"
+    expect saved_after(editor, "{to_end}{paste}") == "Two.\nEnd.\nOne.\n"
+  })
+}
+
+test "undoing the second of two reviews leaves the first one's Ctrl-R standing" with scenarios {
+  editing("a\n", editor => {
+    press(editor, "x", "1 of 1 change")
+    for done, version in ["a\nOne.\n", "a\nOne.\nTwo.\n"] {
+      write_file("novel.txt", version)
+      press(editor, save, asks)
+      press(editor, "{compare}{down}{left}\r{replace_it}", "{done + 2} of {done + 2} changes")
+    }
+
+    press(editor, "{undo}{save}", asks)
+    try_keys(editor, escape)
+    write_file("novel.txt", "a\nOne.\n")
+    expect saved_after(editor, "") == "xa\nOne.\n" and not screen(editor).contains(asks)
+  })
+}
+
+test "two paragraphs are paired if they share exactly half of their words, and not with fewer"
+    with scenarios {
+  (typed, count) = each<(Str, Int)>(("one two five six", 3), ("one five six seven", 2))
+  keys = "{cut_paragraph}{cut_paragraph}{typed}\rBoat.\r"
+  after_kill("Rain.\none two three four\n", keys, typed.size + 9, () => {
+    _ = open_editor("difference 1 of {count}")
+  })
+}
+
+test "Ctrl-A and Ctrl-E go to a row's ends, and End, Home and Tab move through a review"
+    with scenarios {
+  after_kill("a\nb\nc\n", "\x051{down}\x052{down}\x013", 3, () => {
+    editor = open_editor("difference 1 of 3")
+    press(editor, "\x1b[F", "difference 3 of 3")
+    press(editor, "\x1b[H", "difference 1 of 3")
+    press(editor, "\t", "difference 2 of 3")
+    expect saved_after(editor, "{left}\r!") == "a1\nb!\n3c\n"
+  })
+}
+
+test "a second editor says that the file is open in another window" with scenarios {
+  editing("a\n", _ => {
+    expect open_editor("is open in another window").wait_for_exit(3s) == 1
+  })
+}
+
+test "an empty file beside the journal counts as no cut" with scenarios {
+  scenarios.run(main, autostart: false, files: [("novel.txt", "a\n"), (cut_name, "")], () => {
+    expect read_file(cut_name) == ""
+    editor = open_editor("no unsaved changes")
+    try_keys(editor, paste)
+    expect screen(editor).contains("0 of 0 changes") and not screen(editor).contains("held")
+  })
+}
