@@ -2,6 +2,7 @@
 // the disk: it makes requests for the keeper, and is given the keeper's reports.
 import extra/tui
 import ./change { Change, spliced }
+import ./clipboard { Clipboard }
 import ./draft { Draft, is_paragraph_edge, starts_paragraph }
 import ./finder { Finder }
 import ./journal { Recovered }
@@ -46,27 +47,14 @@ pub type Mode =
   | asking_to_accept(Comparing)
   | finished
 
-// The first `size` bytes of one of `App.passages`. The presses of a run share theirs, since a copy
-// for each would take gigabytes in a long one.
-data Cut { passage: Size, size: Size }
-
-// What a change did besides changing the text, which undo and redo have to follow.
-type Effect =
-  // `earlier` is the cut that it took the place of, or added to.
-  | held(cut: Cut, earlier: Cut?)
-  | pasted(Cut)
-  // Her choices in a review, with which she agreed to replace the file.
-  | accepted
-
 // `file_text` is the text of the file as she last opened, saved or answered about it.
 // `save_problem` is why the last save failed, if it did. `ignored_size` is how many bytes of an
 // earlier run's journal were ignored with no review to say so. That's shown until she saves. `sent`
 // is the changes that `collect_requests` has returned. `is_leaving` is set while she waits to hear
 // whether she may quit, and `file_lacks_draft` once the file has turned out not to have `file_text`
-// any more. `clipboard` is what was last held or copied, and `held` is set while that's a cut to be
-// held. `passages` has all that she has cut, and `effects` goes by the number of a change.
-// `is_cut_growing` is set during a run of Ctrl-K that has cut something. `replaced_count` is set if
-// her last key replaced all the matches.
+// any more. `accepted_reviews` has the number of each change that was her choices in a review, with
+// which she agreed to replace the file. `replaced_count` is set if her last key replaced all the
+// matches.
 pub type App {
   pub readonly name: Text,
   pub readonly draft: Draft,
@@ -79,12 +67,9 @@ pub type App {
   pub readonly is_leaving: Bool = false,
   pub readonly file_lacks_draft: Bool = false,
   pub readonly replaced_count: Size? = none,
-  pub readonly is_cut_growing: Bool = false,
+  pub readonly clipboard: Clipboard = Clipboard.new(""),
   file_text: Text,
-  clipboard: Text = "",
-  held: Cut? = none,
-  passages: List<Text> = [],
-  effects: Map<Size, Effect> = Map(),
+  accepted_reviews: Set<Size> = Set(),
   requests: List<Request> = [],
   pending_saves: Size = 0,
   quits_after_save: Bool = false,
@@ -135,9 +120,9 @@ pub fn App.is_safe(self) -> Bool {
   @progress.safe_count == @draft.change_count and @progress.problem is none
 }
 
-// For every key and paste during a run of Ctrl-K, whatever goes on to handle it.
-pub fn App.notice(edit self, event: tui.Event) {
-  if event is not :key(:char('k'), :ctrl) { @is_cut_growing = false }
+// This has to see every key and paste during a run of Ctrl-K, whatever goes on to handle it.
+pub fn App.end_run_unless_ctrl_k(edit self, event: tui.Event) {
+  if event is not :key(:char('k'), :ctrl) { @clipboard.end_run() }
 }
 
 // Returns false if the event means nothing while she's writing or finding.
@@ -148,7 +133,12 @@ pub fn App.edit_draft(edit self, event: tui.Event) -> Bool {
     return is_handled
   }
 
-  typed: tui.Event = if event is :key(:char('v'), :ctrl) { :paste(@clipboard) } else { event }
+  typed: tui.Event = if event is :key(:char('v'), :ctrl) {
+    :paste(@clipboard.text())
+  } else {
+    event
+  }
+
   match finder.handle(edit @draft, typed) {
     :ignored => return false
     :still_open => @page.scroll_up_to(@draft.selection().start)
@@ -182,53 +172,17 @@ fn App.handle_writing(edit self, event: tui.Event) -> Bool {
 // the file is taken back before her choices are.
 fn App.undo(edit self) {
   number = @draft.next_undo() else return @draft.end_selection()
-  match copy @effects.get(number) {
-    some(:held(_, earlier)) => {
-      @draft.undo()
-      if earlier is some(cut) { @hold_again(cut) } else { @release_cut() }
-    }
-    some(:pasted(cut)) => {
-      @hold_again(cut)
-      @draft.undo()
-    }
-    some(:accepted) => {
-      @request(:take_back(number))
-      @draft.undo()
-    }
-    none => @draft.undo()
-  }
+  if @accepted_reviews.has(number) { @request(:take_back(number)) }
+  @request_if_any(@clipboard.undo_paste(number))
+  @draft.undo()
+  @request_if_any(@clipboard.undo_cut(number))
 }
 
 fn App.redo(edit self) {
   number = @draft.next_redo() else return @draft.end_selection()
-  match copy @effects.get(number) {
-    some(:held(cut, earlier)) => {
-      @effects[number] = :held(cut, @held else earlier)
-      @hold_again(cut)
-      @draft.redo()
-    }
-    some(:pasted(_)) => {
-      @draft.redo()
-      @release_cut()
-    }
-    some(:accepted) | none => @draft.redo()
-  }
-}
-
-fn App.hold_again(edit self, cut: Cut) {
-  if @held?.passage != cut.passage {
-    @clipboard = @passages[cut.passage][..cut.size]
-    @request(:hold(@clipboard))
-  } else if cut.size < @clipboard.size {
-    @request(:hold_less(@clipboard.size - cut.size))
-    @clipboard.truncate(cut.size)
-  } else {
-    more: Text = @passages[cut.passage][@clipboard.size..cut.size]
-    @clipboard += more
-    @request(:hold_more(more))
-  }
-
-  @held = cut
+  @request_if_any(@clipboard.redo_cut(number))
+  @draft.redo()
+  @request_if_any(@clipboard.redo_paste(number))
 }
 
 pub fn App.copy_selection(edit self) {
@@ -236,29 +190,24 @@ pub fn App.copy_selection(edit self) {
 
   claim @draft.history == old @draft.history
 
-  @clipboard = @draft.selected_text()
-  @release_cut()
+  @request_if_any(@clipboard.copy_text(@draft.selected_text()))
 }
 
 fn App.cut(edit self) {
   if not @draft.has_selection() { return }
-  @clipboard = @draft.selected_text()
-  @passages.push(@clipboard)
-  @request(:hold(@clipboard))
-  @delete_as_cut()
-}
-
-// Deletes the selection, which has just become the last passage or its end.
-fn App.delete_as_cut(edit self) {
-  cut = Cut { passage: @passages.size - 1, size: @clipboard.size }
+  @request(@clipboard.cut(@draft.selected_text(), @draft.change_count + 1))
   @draft.insert("")
-  @effects[@draft.change_count] = :held(cut, replace(edit @held, cut))
 }
 
 // The draft that Ctrl-V would give.
 spec fn App.pasted(self) -> [u8]? {
   selection = @draft.selection()
-  spliced(@draft.text.bytes, selection.start, selection.end - selection.start, @clipboard.bytes)
+  spliced(
+    @draft.text.bytes,
+    selection.start,
+    selection.end - selection.start,
+    @clipboard.text().bytes,
+  )
 }
 
 spec fn App.is_at_paragraph_start(self) -> Bool {
@@ -276,54 +225,40 @@ fn App.cut_paragraphs(edit self) -> Bool {
 
   claim if result {
     @draft.change_count == old @draft.change_count + 1
-      and @is_cut_growing
-      and not @clipboard.is_empty()
+      and @clipboard.is_growing()
+      and not @clipboard.text().is_empty()
   } else {
     @draft.history == old @draft.history
-      and @is_cut_growing == old @is_cut_growing
-      and @clipboard == old @clipboard
+      and @clipboard.is_growing() == old @clipboard.is_growing()
+      and @clipboard.text() == old @clipboard.text()
   }
 
   // After the first press, Ctrl-V gives the draft back. Each press leaves the cursor where the next
   // keeps that so.
-  claim if result and not old @is_cut_growing { @pasted() == (old @draft.text).bytes }
+  claim if result and not old @clipboard.is_growing() { @pasted() == (old @draft.text).bytes }
   claim @is_at_paragraph_start()
-  claim if old @is_cut_growing and old @is_at_paragraph_start() { @pasted() == old @pasted() }
+  claim if old @clipboard.is_growing() and old @is_at_paragraph_start() {
+    @pasted() == old @pasted()
+  }
 
   @draft.select_paragraphs()
   if not @draft.has_selection() { return false }
-  if @is_cut_growing { @cut_more() } else { @cut() }
-  @is_cut_growing = true
+  @request(@clipboard.cut_in_run(@draft.selected_text(), @draft.change_count + 1))
+  @draft.insert("")
   true
 }
 
-fn App.cut_more(edit self) {
-  @clipboard += @draft.selected_text()
-  @passages[@passages.size - 1] += @draft.selected_text()
-  @request(:hold_more(@draft.selected_text()))
-  @delete_as_cut()
-}
-
 fn App.paste(edit self) {
-  claim if not (old @clipboard).is_empty() { old @pasted() == @draft.text.bytes }
+  claim if not (old @clipboard.text()).is_empty() { old @pasted() == @draft.text.bytes }
   claim @draft.change_count <= old @draft.change_count + 1
 
-  if @clipboard.is_empty() { return }
-  @draft.insert(@clipboard)
-  if @held is some(cut) { @effects[@draft.change_count] = :pasted(cut) }
-  @release_cut()
-}
-
-fn App.release_cut(edit self) {
-  if @held.take() is not none { @request(:release) }
+  if @clipboard.text().is_empty() { return }
+  @draft.insert(@clipboard.text())
+  @request_if_any(@clipboard.paste(@draft.change_count))
 }
 
 // Takes over the cut that an earlier run has left, unless that's empty.
-pub fn App.inherit_cut(edit self, passage: Str) {
-  if passage.is_empty() { return }
-  (@clipboard, @held) = (passage, Cut { passage: @passages.size, size: passage.size })
-  @passages.push(passage)
-}
+pub fn App.inherit_cut(edit self, passage: Str) { @clipboard = Clipboard.new(passage) }
 
 // Returns what the keeper has to do, in order.
 pub fn App.collect_requests(edit self) -> List<Request> {
@@ -352,6 +287,12 @@ fn App.request(edit self, take request: Request) {
 
   @record_changes()
   @requests.push(request)
+}
+
+fn App.request_if_any(edit self, take request: Request?) {
+  proved require request is not some(:record(_))
+
+  if take request is some(made) { @request(made) }
 }
 
 pub fn App.receive(edit self, report: Report) {
@@ -454,7 +395,7 @@ pub fn App.accept_review(edit self) {
   :asking_to_accept(comparing) = copy @mode else return
   count = @draft.change_count
   @carry_on(comparing.review)
-  if @draft.change_count > count { @effects[@draft.change_count] = :accepted }
+  if @draft.change_count > count { @accepted_reviews.add(@draft.change_count) }
   @allow_replacing(comparing.file)
 }
 

@@ -292,14 +292,16 @@ fn has_lost_nothing() -> Bool {
 
 fn App.press(edit self, letter: Char) {
   event: tui.Event = :key(:char(letter), :ctrl)
-  @notice(event)
+  @end_run_unless_ctrl_k(event)
   _ = @edit_draft(event)
 }
 
 fn Keeper.follow(edit self, edit app: App, step: Step) {
   match step {
     // She never begins a cut in the place of one that's a scene's only copy.
-    :cut => if app.is_cut_growing or has_every_scene(app.draft.text.bytes) { app.press('k') }
+    :cut => if app.clipboard.is_growing() or has_every_scene(app.draft.text.bytes) {
+      app.press('k')
+    }
     :paste => app.press('v')
     :undo => app.press('z')
     :redo => app.press('y')

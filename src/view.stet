@@ -25,9 +25,9 @@ pub fn show(edit app: App) {
   claim app.draft.history.start == old app.draft.history.start
 
   // This costs each key another pass of the view, so it's only there when it's needed.
-  if app.is_cut_growing {
+  if app.clipboard.is_growing() {
     ui.intercept_keys(event => {
-      app.notice(event)
+      app.end_run_unless_ctrl_k(event)
       false
     })
   }
