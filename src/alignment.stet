@@ -1,36 +1,36 @@
-// Lines up the paragraphs of two texts. It only proposes where to cut them, so a mistake here can
-// make a review harder to read, but can't hide or lose any text.
+// Lines up the paragraphs of two texts. It only proposes where to divide them, so a mistake here
+// can make a review harder to read, but can't hide or lose any text.
 import ./pairing
 
-// A place at which both texts are cut, as the number of lines of each that come before it.
-pub data Cut { left: Size, right: Size }
+// A place at which both texts are divided, as the number of lines of each that come before it.
+pub data Boundary { left: Size, right: Size }
 
-// Returns the cuts in order. The last is at the end of both texts. Between two cuts, each text has
+// Returns the boundaries in order. The last is at the end of both texts. Between two, each text has
 // at most one paragraph, with any blank lines that came or went along with it.
-pub fn cuts(left: [Str], right: [Str]) -> List<Cut> {
-  var cutter = Cutter { left, right }
+pub fn boundaries(left: [Str], right: [Str]) -> List<Boundary> {
+  var divider = Divider { left, right }
   for pair in pair_paragraphs(left, right) {
-    cutter.pass_shared_blanks()
+    divider.pass_shared_blanks()
     match pair {
       :same(i, j) => {
-        cutter.pass_other_blanks(i, j)
-        cutter.cut(i + 1, j + 1, is_change: false)
+        divider.pass_other_blanks(i, j)
+        divider.divide(i + 1, j + 1, is_change: false)
       }
-      :edited(i, j) => cutter.cut(i + 1, j + 1, is_change: true)
+      :edited(i, j) => divider.divide(i + 1, j + 1, is_change: true)
       :only_left(i) => {
-        end = end_with_spacing(left, cutter.at.left, i, blanks_at(right, cutter.at.right))
-        cutter.cut(end, cutter.at.right, is_change: true)
+        end = end_with_spacing(left, divider.at.left, i, blanks_at(right, divider.at.right))
+        divider.divide(end, divider.at.right, is_change: true)
       }
       :only_right(j) => {
-        end = end_with_spacing(right, cutter.at.right, j, blanks_at(left, cutter.at.left))
-        cutter.cut(cutter.at.left, end, is_change: true)
+        end = end_with_spacing(right, divider.at.right, j, blanks_at(left, divider.at.left))
+        divider.divide(divider.at.left, end, is_change: true)
       }
     }
   }
 
-  cutter.pass_shared_blanks()
-  cutter.pass_other_blanks(left.size, right.size)
-  cutter.cuts
+  divider.pass_shared_blanks()
+  divider.pass_other_blanks(left.size, right.size)
+  divider.boundaries
 }
 
 // Each case has line numbers.
@@ -73,30 +73,30 @@ fn end_with_spacing(lines: [Str], start: Size, paragraph: Size, other_blanks: Si
   if start < paragraph { after } else { after + max(blanks_at(lines, after) - other_blanks, 0) }
 }
 
-// `at` is the last cut, and `follows_change` says whether the texts differ just before it.
-type Cutter {
+// `at` is the last boundary, and `follows_change` says whether the texts differ just before it.
+type Divider {
   left: [Str],
   right: [Str],
-  cuts: List<Cut> = [],
-  at: Cut = Cut { left: 0, right: 0 },
+  boundaries: List<Boundary> = [],
+  at: Boundary = Boundary { left: 0, right: 0 },
   follows_change: Bool = false,
 }
 
-fn Cutter.cut(edit self, left: Size, right: Size, is_change: Bool) {
-  @at = Cut { left, right }
-  @cuts.push(@at)
+fn Divider.divide(edit self, left: Size, right: Size, is_change: Bool) {
+  @at = Boundary { left, right }
+  @boundaries.push(@at)
   @follows_change = is_change
 }
 
-fn Cutter.pass_shared_blanks(edit self) {
+fn Divider.pass_shared_blanks(edit self) {
   while @left.get(@at.left) is some(line) and line.is_blank() and @right.get(@at.right) == line {
-    @cut(@at.left + 1, @at.right + 1, is_change: false)
+    @divide(@at.left + 1, @at.right + 1, is_change: false)
   }
 }
 
 // Blank lines that only one text has join the change before them, if there is one.
-fn Cutter.pass_other_blanks(edit self, left: Size, right: Size) {
-  if @at == (Cut { left, right }) { return }
-  if @follows_change { _ = @cuts.pop() }
-  @cut(left, right, is_change: true)
+fn Divider.pass_other_blanks(edit self, left: Size, right: Size) {
+  if @at == (Boundary { left, right }) { return }
+  if @follows_change { _ = @boundaries.pop() }
+  @divide(left, right, is_change: true)
 }

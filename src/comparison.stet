@@ -36,7 +36,7 @@ pub fn Comparison.new(file: Str, draft: Str) -> Comparison {
   claim result.sections.flat_map(section => section.in_draft).join("\n") == draft
   claim result.sections.all(section => section.choice is :draft)
 
-  Comparison { sections: cut_into_sections(lines_of(file), lines_of(draft)) }
+  Comparison { sections: divide_into_sections(lines_of(file), lines_of(draft)) }
 }
 
 fn lines_of(text: Str) -> List<Text> {
@@ -47,26 +47,26 @@ fn lines_of(text: Str) -> List<Text> {
   lines
 }
 
-fn cut_into_sections(file: [Text], draft: [Text]) -> List<Section> {
+fn divide_into_sections(file: [Text], draft: [Text]) -> List<Section> {
   // Every line of each version is in exactly one section, in order.
   claim result.flat_map(section => section.in_file) == file
   claim result.flat_map(section => section.in_draft) == draft
   claim result.all(section => section.choice is :draft)
 
-  var sections = List<Section>(), at = alignment.Cut { left: 0, right: 0 }
-  for cut in alignment.cuts(file.map(line => line[..]), draft.map(line => line[..])) {
+  var sections = List<Section>(), at = alignment.Boundary { left: 0, right: 0 }
+  for boundary in alignment.boundaries(file.map(line => line[..]), draft.map(line => line[..])) {
     invariant sections.flat_map(section => section.in_file) == file[..at.left]
     invariant sections.flat_map(section => section.in_draft) == draft[..at.right]
 
     sections.push(Section {
-      in_file: copy file[at.left..cut.left],
-      in_draft: copy draft[at.right..cut.right],
+      in_file: copy file[at.left..boundary.left],
+      in_draft: copy draft[at.right..boundary.right],
     })
 
-    at = cut
+    at = boundary
   }
 
-  // This is empty if the cuts are right. It's here so that nothing depends on that.
+  // This is empty if the boundaries are right. It's here so that nothing depends on that.
   sections.push(Section { in_file: copy file[at.left..], in_draft: copy draft[at.right..] })
   sections
 }

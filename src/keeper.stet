@@ -211,16 +211,16 @@ fn Keeper.handle(edit self, request: Request) {
   }
 
   claim if request is :hold(passage) {
-    @holder.cut == :unwritten(passage) or @holder.cut == :written(passage)
+    @holder.stored == :unwritten(passage) or @holder.stored == :written(passage)
   }
 
   claim if request is :hold_more(more) {
     @holder.is_unwritten()
-      and (old @holder.passage()) is some(held)
-      and @holder.passage() == held + more.bytes
+      and (old @holder.cut()) is some(held)
+      and @holder.cut() == held + more.bytes
   }
 
-  claim if request is :hold_less(_) { @holder.cut == old @holder.cut }
+  claim if request is :hold_less(_) { @holder.stored == old @holder.stored }
 
   claim before Holder.release(_) { request is :release }
 
