@@ -10,6 +10,7 @@ import ./keeper { Progress, Report, Request, changes_in }
 import ./manuscript { Manuscript }
 import ./page { Page }
 import ./review { Review }
+import ./saves { Saves }
 
 // Why a review began. `ignored_size` is how many bytes at the end of the journal weren't a whole
 // record.
@@ -47,32 +48,30 @@ pub type Mode =
   | asking_to_accept(Comparing)
   | finished
 
-// `file_text` is the text of the file as she last opened, saved or answered about it.
-// `save_problem` is why the last save failed, if it did. `ignored_size` is how many bytes of an
-// earlier run's journal were ignored with no review to say so. That's shown until she saves. `sent`
-// is the changes that `collect_requests` has returned. `is_leaving` is set while she waits to hear
-// whether she may quit, and `file_lacks_draft` once the file has turned out not to have `file_text`
-// any more. `accepted_reviews` has the number of each change that was her choices in a review, with
-// which she agreed to replace the file. `replaced_count` is set if her last key replaced all the
-// matches.
 pub type App {
   pub readonly name: Text,
+  pub mode: Mode = :writing,
+
   pub readonly draft: Draft,
   pub page: Page = Page.new(),
-  pub mode: Mode = :writing,
-  pub readonly progress: Progress = Progress {},
-  pub readonly save_problem: Text? = none,
-  pub readonly ignored_size: Size = 0,
-  pub readonly sent: ProofOnly<List<Change>> = proof_only([]),
-  pub readonly is_leaving: Bool = false,
-  pub readonly file_lacks_draft: Bool = false,
-  pub readonly replaced_count: Size? = none,
   pub readonly clipboard: Clipboard = Clipboard.new(""),
-  file_text: Text,
+  // Set if her last key replaced all the matches.
+  pub readonly replaced_count: Size? = none,
+  // The number of each change that was her choices in a review that she ended with Ctrl-R.
   accepted_reviews: Set<Size> = Set(),
+
+  pub readonly saves: Saves,
+  // Set while she waits to hear whether she may quit.
+  pub readonly is_leaving: Bool = false,
+  // How many bytes of an earlier run's journal were ignored, with no review to say so. That's shown
+  // until she saves.
+  pub readonly ignored_size: Size = 0,
+
+  // What the keeper last reported.
+  pub readonly progress: Progress = Progress {},
+  // What `collect_requests` will return next, and the changes that it has returned so far.
   requests: List<Request> = [],
-  pending_saves: Size = 0,
-  quits_after_save: Bool = false,
+  pub readonly sent: ProofOnly<List<Change>> = proof_only([]),
 }
   // No change is dropped, repeated or reordered on its way to the keeper.
   claim @sent + changes_in(@requests) == @draft.collected
@@ -83,7 +82,7 @@ pub type App {
   claim every method except [receive] { @progress == old @progress }
 
 pub fn App.new(name: Str, text: Str, ignored_size: Size = 0) -> App {
-  App { name, draft: Draft.new(text), ignored_size, file_text: text }
+  App { name, draft: Draft.new(text), saves: Saves.new(text), ignored_size }
 }
 
 // Starts with a review of what was recovered. Returns none if the file already has all of that.
@@ -106,10 +105,17 @@ pub fn App.recovering(name: Str, file: Manuscript, found: Recovered) -> App? {
     occasion: :recovery(found.ignored_size),
   }
 
-  App { name, draft: Draft.new(found.text), file_text, mode: :comparing(comparing) }
+  App {
+    name,
+    draft: Draft.new(found.text),
+    saves: Saves.new(file_text),
+    mode: :comparing(comparing),
+  }
 }
 
-pub fn App.is_saved(self) -> Bool { @draft.text == @file_text and not @file_lacks_draft }
+pub fn App.is_saved(self) -> Bool {
+  @draft.text == @saves.file_text and not @saves.file_lacks_draft
+}
 
 // Whether an earlier journal is as it was found. What was ignored in it may be work that the file
 // lacks.
@@ -302,32 +308,28 @@ pub fn App.receive(edit self, report: Report) {
   match report {
     :progress(progress) => @progress = progress
     :saved(text) => {
-      (@file_text, @file_lacks_draft, @ignored_size) = (text, false, 0)
-      if @end_save(none) { @quit() }
+      @ignored_size = 0
+      if @saves.end_well(text) { @quit() }
     }
-    :save_failed(problem) => _ = @end_save(problem)
+    :save_failed(problem) => @saves.end_badly(problem)
     :changed_elsewhere(file) => {
-      _ = @end_save("it was changed elsewhere")
+      @saves.end_badly("it was changed elsewhere")
 
       // If another save is on its way, that one's answer is the one to ask about.
-      if @pending_saves == 0 { @mode = :asking_to_replace(file) }
+      if not @saves.are_pending() { @mode = :asking_to_replace(file) }
     }
     :may_quit => @mode = :finished
-    :file_lacks_draft => (@is_leaving, @file_lacks_draft, @mode) = (false, true, :asking_to_quit)
+    :file_lacks_draft => {
+      @saves.note_missing_draft()
+      (@is_leaving, @mode) = (false, :asking_to_quit)
+    }
     :journal_lacks_draft => @is_leaving = false
   }
 }
 
-// Returns whether she was waiting for this save in order to quit.
-fn App.end_save(edit self, take problem: Text?) -> Bool {
-  @pending_saves -= 1
-  @save_problem = problem
-  replace(edit @quits_after_save, false)
-}
-
 pub fn App.save(edit self) {
   @request(:save)
-  @pending_saves += 1
+  @saves.begin()
   @mode = :writing
 }
 
@@ -364,8 +366,7 @@ fn App.allow_replacing(edit self, file: Manuscript) {
   claim @requests.last() == :allow_replacing(file.fingerprint())
 
   @request(:allow_replacing(file.fingerprint()))
-  (@file_text, @file_lacks_draft) = (file.text(), false)
-  @save_problem = none
+  @saves.settle_on(file.text())
 }
 
 pub fn App.finish_review(edit self) {
@@ -419,11 +420,11 @@ pub fn App.quit(edit self) {
   // It waits for the keeper's word, except over a damaged journal that she hasn't touched.
   claim if @mode is :finished { (old @mode) is :finished or @has_untouched_damage() }
 
-  if @pending_saves > 0 {
-    @quits_after_save = true
+  if @saves.are_pending() {
+    @saves.quit_after_next()
   } else if @has_untouched_damage() {
     @mode = :finished
-  } else if @draft.text == @file_text {
+  } else if @draft.text == @saves.file_text {
     @request(:close)
     @is_leaving = true
   } else {

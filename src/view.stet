@@ -139,7 +139,7 @@ fn show_footer(app: App, columns: Size, rows: Int) {
 
 fn draft_notices(app: App) -> List<Warning> {
   var notices = List<Warning>()
-  if app.save_problem is some(problem) {
+  if app.saves.problem is some(problem) {
     notices.push(Warning { text: "The file wasn't saved: {problem}.", brief: "Can't save." })
   }
 
@@ -363,7 +363,7 @@ fn goes_back() -> Bool {
 fn ask_to_quit(edit app: App, window: Window) {
   claim before App.keep_and_quit(kept) { kept.progress.safe_count == kept.draft.change_count }
 
-  reason = if app.file_lacks_draft { "\nThe file no longer has the draft." } else { "" }
+  reason = if app.saves.file_lacks_draft { "\nThe file no longer has the draft." } else { "" }
   question = Warning {
     text: "Your draft isn't saved in {app.name}.{reason}",
     brief: "Your draft isn't saved.{reason}",
