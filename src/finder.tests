@@ -1,6 +1,6 @@
-const up = "\x1b[A"
-const down = "\x1b[B"
-const escape = "\x1b"
+import ./keyboard {
+  backspace, down, enter, escape, paste_end, paste_start, replace_all, replace_with, tab, up,
+}
 
 // Opens the line with the cursor at `origin`, and presses the keys.
 fn after_keys(text: Str, origin: Size, keys: Str) -> (Draft, Finder, Outcome) {
@@ -33,34 +33,37 @@ test "Down and Up go around too" {
 }
 
 test "a change of the phrase or the switch starts again from where the cursor was" {
-  expect shown("ab ab ab", 3, each<Text>("a{down}b", "ab{down}\t", "ab{down}x\x7f")) == "ab [ab] ab"
-  expect shown("ab ab ab", 3, "ab{down}\x1b[200~\n\x1b[201~") == "ab ab [ab]"
+  expect shown("ab ab ab", 3, each<Text>("a{down}b", "ab{down}{tab}", "ab{down}x{backspace}"))
+    == "ab [ab] ab"
+  expect shown("ab ab ab", 3, "ab{down}{paste_start}\n{paste_end}") == "ab ab [ab]"
 }
 
 test "pasted text stops at its first line break, and Backspace takes a whole character" {
-  expect after_keys("", 0, "a\x1b[200~b c{each("\r", "\n")}d\x1b[201~").1.query.phrase == "ab c"
-  expect after_keys("", 0, "\x7fae\u{301}\x7f").1.query.phrase == "a"
+  expect after_keys("", 0, "a{paste_start}b c{each("\r", "\n")}d{paste_end}").1.query.phrase
+    == "ab c"
+  expect after_keys("", 0, "{backspace}ae\u{301}{backspace}").1.query.phrase == "a"
 }
 
 test "Enter closes the line on its match, and Esc or no match puts the cursor back" {
-  (keys, expected) =
-    each<(Text, Str)>(("b\r", "a [b]"), ("b{escape}", "a[] b"), ("bx\r", "a[] b"), ("\r", "a[] b"))
+  (keys, expected) = each<(Text, Str)>(
+    ("b{enter}", "a [b]"),
+    ("b{escape}", "a[] b"),
+    ("bx{enter}", "a[] b"),
+    (enter, "a[] b"),
+  )
   expect shown("a b", 1, keys) == expected and after_keys("a b", 1, keys).2 is :closed
 }
 
-const replace_with = "\x14"
-const replace_all = "\x01"
-
 test "Enter replaces a match and selects the first after the new text, and Down skips one" {
-  keys = "cat{replace_with}cats\r"
+  keys = "cat{replace_with}cats{enter}"
   expect shown("aaaaa cat cat cat\n", 0, keys) == "aaaaa cats [cat] cat\n"
-  expect shown("aaaaa cat cat cat\n", 0, "{keys}{down}\r") == "aaaaa [cat]s cat cats\n"
-  expect shown("aaaaa cat cat cat\n", 0, "{keys}{down}\r{escape}") == "aaaaa cat[]s cat cats\n"
+  expect shown("aaaaa cat cat cat\n", 0, "{keys}{down}{enter}") == "aaaaa [cat]s cat cats\n"
+  expect shown("aaaaa cat cat cat\n", 0, "{keys}{down}{enter}{escape}") == "aaaaa cat[]s cat cats\n"
 }
 
 test "the new text may be empty, and keeps its own case" {
   expect shown("Cat cat", 0, "cat{replace_with}dOg{replace_all}") == "dOg dOg[]"
-  expect shown("a cat", 5, "cat{replace_with}x\x7f\x7f\r\r\t") == "a []"
+  expect shown("a cat", 5, "cat{replace_with}x{backspace}{backspace}{enter}{enter}{tab}") == "a []"
 }
 
 test "nothing is replaced without Ctrl-T, and that needs a match" {
@@ -69,7 +72,7 @@ test "nothing is replaced without Ctrl-T, and that needs a match" {
 }
 
 test "Ctrl-A replaces the matches that the draft has by then" {
-  (draft, _, outcome) = after_keys("a a", 0, "a{replace_with}aa\r{replace_all}")
+  (draft, _, outcome) = after_keys("a a", 0, "a{replace_with}aa{enter}{replace_all}")
   expect draft.text == "aaaa aa" and outcome == :replaced_all(3) and draft.change_count == 2
 }
 
@@ -78,11 +81,11 @@ table Step  | keys: Str {
   capital   | "É"
   space     | " "
   accent    | "\u{301}"
-  backspace | "\x7f"
-  tab       | "\t"
-  up        | "\x1b[A"
-  down      | "\x1b[B"
-  enter     | "\r"
+  backspace | backspace
+  tab       | tab
+  up        | up
+  down      | down
+  enter     | enter
 }
 
 test "whatever she has pressed, Ctrl-A changes just the counted matches, and one undo takes it back" (

@@ -7,29 +7,12 @@ import server/scenarios {
   write_file,
 }
 import ./journal
-
-const quit = "\x11"
-const save = "\x13"
-const keep = "\x0b"
-const discard = "\x04"
-const replace_it = "\x12"
-const compare = "\x10"
-const escape = "\x1b"
-const down = "\x1b[B"
-const left = "\x1b[D"
-const right = "\x1b[C"
-const to_end = "\x1b[1;5F"
-const undo = "\x1a"
-const redo = "\x19"
-const cut = "\x18"
-const cut_paragraph = "\x0b"
-const copy_it = "\x03"
-const paste = "\x16"
-const find = "\x06"
-const up = "\x1b[A"
-const to_start = "\x1b[1;5H"
-const select_down = "\x1b[1;2B"
-const select_word = "\x1b[1;6C"
+import ./keyboard {
+  backspace, compare, copy_it, ctrl_c, cut, cut_paragraph, delete, discard, down, end_key, enter,
+  escape, find, home, keep, left, page_down, page_up, paste, paste_end, paste_start, quit, redo,
+  replace_all, replace_it, replace_with, right, save, select_down, select_home, select_word, tab,
+  to_end, to_row_end, to_row_start, to_start, undo, up,
+}
 
 const journal_name = "novel.txt.recovery/journal"
 
@@ -88,7 +71,7 @@ test "a CR that she joins to a line break is saved as part of it, each time" wit
   scenarios.run(main, autostart: false, () => {
     write_file("novel.txt", "a\rb{line_break}c")
     editor = open_editor("no unsaved changes")
-    press(editor, "{to_end}{left}{left}\x7f", "1 of 1 change")
+    press(editor, "{to_end}{left}{left}{backspace}", "1 of 1 change")
     press(editor, save, "no unsaved changes")
     expect read_file("novel.txt") == "a{line_break}c"
     finish(editor, "{save}{quit}")
@@ -114,7 +97,7 @@ test "an LF line that's added to a CR LF file is one difference" with scenarios 
     write_file("novel.txt", "{contents}Note.\n")
     editor = open_editor("difference 1 of 2")
     expect not screen(editor).contains("?")
-    finish(editor, "{down}{left}\r{replace_it}{save}{quit}")
+    finish(editor, "{down}{left}{enter}{replace_it}{save}{quit}")
     expect read_file("novel.txt") == "xOne.\r\n\r\nTwo.\r\n\r\nThree.\r\nNote.\r\n"
   })
 }
@@ -131,7 +114,7 @@ test "mixed line breaks stay until a save, which writes the commoner kind" with 
     expect read_file("novel.txt") == before
 
     editor = open_editor("no unsaved changes")
-    press(editor, "\x1b[Fx", "1 of 1 change")
+    press(editor, "{end_key}x", "1 of 1 change")
     press(editor, save, "no unsaved changes")
     expect read_file("novel.txt") == after
     finish(editor, "{save}{quit}")
@@ -142,7 +125,7 @@ test "mixed line breaks stay until a save, which writes the commoner kind" with 
 test "a new file that's left empty leaves nothing behind" with scenarios {
   scenarios.run(main, autostart: false, () => {
     editor = open_editor("0 words")
-    press(editor, "a\x7f", "2 of 2 changes")
+    press(editor, "a{backspace}", "2 of 2 changes")
     finish(editor, quit)
     expect read_file("novel.txt") is none and journaled() is none
   })
@@ -173,7 +156,7 @@ test "Ctrl-Z does nothing in that question, or in a review" with scenarios {
     press(next, left, "▌ [x] keep")
     reviewed = next.terminal_output()
     try_keys(next, undo)
-    expect next.terminal_output() == reviewed and saved_after(next, "\r") == "a\n"
+    expect next.terminal_output() == reviewed and saved_after(next, enter) == "a\n"
   })
 }
 
@@ -182,7 +165,7 @@ test "she can go back from that question, and can reach it from a comparison" wi
     write_file("novel.txt", "day")
     press(editor, save, "Nothing has been replaced")
     press(editor, "{compare}{left}{quit}", "Discard it")
-    press(editor, "\x03!", "6 of 6 changes")
+    press(editor, "{ctrl_c}!", "6 of 6 changes")
     expect read_file("novel.txt") == "day" and journaled() == "Dark !night"
   })
 }
@@ -209,7 +192,7 @@ test "quitting asks if the file was deleted after her save, and can keep the dra
 
     next = open_editor("changed elsewhere")
     expect screen(next).contains("│ xOnly copy.")
-    finish(next, "\r{replace_it}{save}{quit}")
+    finish(next, "{enter}{replace_it}{save}{quit}")
     expect read_file("novel.txt") == "xOnly copy.\n"
   })
 }
@@ -218,7 +201,7 @@ test "it asks each time if the file was overwritten, and can discard the draft" 
   scenarios.run(main, autostart: false, () => {
     write_file("novel.txt", "Mine.\n")
     editor = open_editor("Mine.")
-    press(editor, "x\x7f", "2 of 2 changes")
+    press(editor, "x{backspace}", "2 of 2 changes")
     write_file("novel.txt", "Newer.\n")
     press(editor, quit, no_longer)
     editor.type_text(escape)
@@ -260,7 +243,7 @@ test "a save asks before it replaces a file that was changed elsewhere" with sce
   while_writing(editor => {
     write_file("novel.txt", "day")
     press(editor, "{save}{quit}", "Nothing has been replaced")
-    press(editor, "yes, really\r{escape}", "Dark night")
+    press(editor, "yes, really{enter}{escape}", "Dark night")
     expect read_file("novel.txt") == "day"
     press(editor, save, "Nothing has been replaced")
     press(editor, replace_it, "no unsaved changes")
@@ -273,7 +256,7 @@ test "a file that was changed elsewhere can be merged with the draft" with scena
     write_file("novel.txt", "Chapter 1\nnight")
     press(editor, save, "Nothing has been replaced")
     press(editor, compare, "difference 1 of 2")
-    press(editor, "{left}\r", "leave out 1 paragraph ")
+    press(editor, "{left}{enter}", "leave out 1 paragraph ")
     finish(editor, "{replace_it}{save}{quit}")
     expect read_file("novel.txt") == "Chapter 1\nDark night"
   })
@@ -299,7 +282,7 @@ fn after_merging(scene: fn(HostProcess)) {
     press(editor, "x", "1 of 1 change")
     write_file("novel.txt", with_note)
     press(editor, save, asks)
-    press(editor, "{compare}{down}{left}\r{replace_it}", "2 of 2 changes")
+    press(editor, "{compare}{down}{left}{enter}{replace_it}", "2 of 2 changes")
     expect journaled() == "xa\nNote.\n"
     scene(editor)
   })
@@ -319,7 +302,7 @@ test "nor does a crash" with scenarios {
   after_merging(editor => {
     press(editor, undo, "3 of 3 changes")
     kill(editor)
-    press(open_editor("changed elsewhere since the journal began"), "\r", "Carry on, and replace")
+    press(open_editor("changed elsewhere since the journal began"), enter, "Carry on, and replace")
   })
 }
 
@@ -350,14 +333,14 @@ test "a review that changes nothing leaves its Ctrl-R standing, whatever she und
     expect saved_after(editor, "") == "xa\nNote.\n"
     write_file("novel.txt", "Other.\n")
     press(editor, save, asks)
-    expect saved_after(editor, "{compare}\r{replace_it}{undo}") == "xa\n"
+    expect saved_after(editor, "{compare}{enter}{replace_it}{undo}") == "xa\n"
   })
 }
 
 test "but undoing a review that isn't saved also takes back a later Ctrl-R" with scenarios {
   after_merging(editor => {
     press(editor, "{undo}{redo}{save}", asks)
-    press(editor, "{compare}\r{replace_it}{undo}", "5 of 5 changes")
+    press(editor, "{compare}{enter}{replace_it}{undo}", "5 of 5 changes")
     press(editor, save, asks)
     expect read_file("novel.txt") == with_note
   })
@@ -442,7 +425,7 @@ test "after a power cut, she keeps either version of each paragraph and carries 
   after_crash(() => {
     editor = open_editor("difference 1 of 2")
     expect screen(editor).contains("Two. Three.") and not screen(editor).contains("elsewhere")
-    press(editor, "{left}{down}\r", "3 words, not saved")
+    press(editor, "{left}{down}{enter}", "3 words, not saved")
     expect read_file("novel.txt") == "One.\n\nTwo."
     finish(editor, " Four.{save}{quit}")
     expect read_file("novel.txt") == "One.\n\nTwo. Three. Four." and journaled() is none
@@ -453,10 +436,10 @@ test "a paragraph is beside its other version, between a cut one and a new one" 
   hens = "Ann fed the hens and counted the eggs."
   (keys, start) =
     each<(Text, Text)>(("{down}{left}", hens), (left, "It was raining.\n\n{hens} Twice."))
-  typed = "{cut_paragraph}\x1b[F Twice.\r\rA boat came in."
+  typed = "{cut_paragraph}{end_key} Twice.{enter}{enter}A boat came in."
   after_kill("It was raining.\n\n{hens}\n\nThe end.\n", typed, 25, () => {
     editor = open_editor("difference 1 of 3")
-    expect saved_after(editor, "{keys}\r") == "{start}\n\nA boat came in.\n\nThe end.\n"
+    expect saved_after(editor, "{keys}{enter}") == "{start}\n\nA boat came in.\n\nThe end.\n"
   })
 }
 
@@ -468,8 +451,6 @@ test "the terminal shows the recovered words underlined" with scenarios {
   })
 }
 
-const page_up = "\x1b[5~"
-const page_down = "\x1b[6~"
 const out_of_view = "More changed words"
 
 // Runs `scene` in the review of " ZEBRA" at the end of 300 words, with `prefix` typed before them.
@@ -512,7 +493,7 @@ test "it opens at the first of two such changes, and says that there's more" wit
 test "undo takes back the choices of a review" with scenarios {
   after_crash(() => {
     editor = open_editor("Recovered")
-    press(editor, "<\r", "no unsaved changes")
+    press(editor, "<{enter}", "no unsaved changes")
     press(editor, undo, "2 of 2 changes")
     expect journaled() == "No. One.\n\nTwo. Three."
   })
@@ -522,7 +503,7 @@ test "a half-written last record is ignored" with scenarios {
   after_crash(() => {
     bytes = scenarios.read_file_bytes(journal_name) else panic("there's a journal")
     write_file(journal_name, bytes[..bytes.size - 1])
-    finish(open_editor("ignored (28 bytes)"), "\r{save}{quit}")
+    finish(open_editor("ignored (28 bytes)"), "{enter}{save}{quit}")
     expect read_file("novel.txt") == "No. One.\n\nTwo. Three"
   })
 }
@@ -541,10 +522,10 @@ test "it asks before replacing a file that was changed since the journal began" 
   after_crash(() => {
     write_file("novel.txt", "One!\n\nTwo.")
     editor = open_editor("changed elsewhere since the journal began")
-    press(editor, "\r", "leave out 2 paragraphs")
-    press(editor, "{save}\ry{escape}", "[x] keep")
+    press(editor, enter, "leave out 2 paragraphs")
+    press(editor, "{save}{enter}y{escape}", "[x] keep")
     scenarios.wait(1s)
-    press(editor, "{left}\r", "leave out 1 paragraph ")
+    press(editor, "{left}{enter}", "leave out 1 paragraph ")
     press(editor, replace_it, "not saved")
     expect read_file("novel.txt") == "One!\n\nTwo."
     finish(editor, "{save}{quit}")
@@ -560,7 +541,7 @@ test "a draft is recovered even if its file is gone or garbled" with scenarios {
       write_file("novel.txt", [0xff, 0])
     }
 
-    finish(open_editor("changed elsewhere"), "\r{replace_it}{save}{quit}")
+    finish(open_editor("changed elsewhere"), "{enter}{replace_it}{save}{quit}")
     expect read_file("novel.txt") == "No. One.\n\nTwo. Three."
   })
 }
@@ -569,7 +550,7 @@ test "she's warned before she takes paragraphs from a file that isn't UTF-8" wit
   while_writing(editor => {
     write_file("novel.txt", concat(["caf", [0xe9]]))
     press(editor, save, "Nothing has been replaced")
-    press(editor, "{compare}<\r", "Carry on, and replace the file")
+    press(editor, "{compare}<{enter}", "Carry on, and replace the file")
     expect screen(editor).contains("isn't UTF-8")
   })
 }
@@ -585,7 +566,7 @@ test "there's no review if the file has all that the journal has" with scenarios
 test "nor if the draft's own CR has become part of the file's line break" with scenarios {
   scenarios.run(main, autostart: false, () => {
     write_file("novel.txt", "a\rb\nc")
-    press(open_editor("no unsaved changes"), "{to_end}{left}{left}\x7f", "1 of 1 change")
+    press(open_editor("no unsaved changes"), "{to_end}{left}{left}{backspace}", "1 of 1 change")
     scenarios.power_loss()
     write_file("novel.txt", each("a\r\nc", "a\nc"))
     finish(open_editor("no unsaved changes"), quit)
@@ -600,7 +581,7 @@ fn after_damage(scene: fn(HostProcess, [u8])) {
     write_file("novel.txt", "night")
     editor = open_editor("night")
     press(editor, "x", "1 of 1 change")
-    press(editor, "\x7fDark ", "7 of 7 changes")
+    press(editor, "{backspace}Dark ", "7 of 7 changes")
     scenarios.power_loss()
 
     var damaged = scenarios.read_file_bytes(journal_name) else panic("there's a journal")
@@ -701,7 +682,7 @@ test "whatever becomes of the journal, she only leaves once the draft is in it" 
   (mishap, is_in_review, is_full) = (each(Mishap.all), each(true, false), each(true, false))
   after_crash(() => {
     editor = open_editor("Recovered")
-    if not is_in_review { press(editor, "{left}\r", "1 of 1 change") }
+    if not is_in_review { press(editor, "{left}{enter}", "1 of 1 change") }
     (draft, keys) = (journaled(), if is_in_review { "{quit}" } else { "{quit}{keep}" })
 
     mishap.happen()
@@ -846,7 +827,7 @@ test "at 40 by 8, each question shows its answers and its warning, with a long n
     expect_all(editor, save, [
       "hanged elsewhere", "Ctrl-P  Compare", "Ctrl-R  Replace", "Esc     Go back",
     ])
-    expect_all(editor, "{compare}\r", [
+    expect_all(editor, "{compare}{enter}", [
       "leave out 1 paragraph",
       "Ctrl-R  Carry on",
       "Esc     Go back",
@@ -878,7 +859,7 @@ test "all of a file's names share one lock and one journal, even before it exist
     scenarios.power_loss()
     editor = open_by_name(other_name, "Recovered")
     expect screen(editor).contains(other_name)
-    finish(editor, "\r{save}{quit}")
+    finish(editor, "{enter}{save}{quit}")
     expect read_file("novel.txt") == "Dark {old_text}" and journaled() is none
   })
 }
@@ -890,7 +871,7 @@ test "a journal that's beside a link is still recovered" with scenarios {
       io.rename("novel.txt.recovery", "latest.txt.recovery") catch e { panic("{e}") }
     })
 
-    finish(open_by_name("latest.txt", "Recovered"), "\r{save}{quit}")
+    finish(open_by_name("latest.txt", "Recovered"), "{enter}{save}{quit}")
     expect read_file("novel.txt") == recovered
   })
 }
@@ -992,7 +973,7 @@ fn Loss.happen(self) {
 test "whatever became of the file, quitting asks, and only Ctrl-D gives up the draft"
     with scenarios {
   (loss, key) = (each_loss(), each(keep, discard))
-  (keys, draft) = each<(Str, Str)>(("", "night"), ("x\x7f", "night"), ("x\x13", "xnight"))
+  (keys, draft) = each<(Text, Str)>(("", "night"), ("x{backspace}", "night"), ("x{save}", "xnight"))
   scenarios.run(main, autostart: false, () => {
     write_file("novel.txt", "night")
     editor = open_editor("night")
@@ -1001,7 +982,7 @@ test "whatever became of the file, quitting asks, and only Ctrl-D gives up the d
     in_file = main_host().edit_disk(disk => copy disk.files.get("novel.txt"))
 
     // An impatient second key mustn't get around the question.
-    press(editor, each<Text>(quit, "\x03\x03"), no_longer)
+    press(editor, each<Text>(quit, "{ctrl_c}{ctrl_c}"), no_longer)
     finish(editor, key)
     scenarios.power_loss()
     expect journaled() == if key == keep { some(draft) } else { none }
@@ -1092,11 +1073,11 @@ test "a cut stays held through a save, a kill and Ctrl-D, and causes no review" 
 }
 
 test "a cut of words that were never saved stays held through a review" with scenarios {
-  after_kill("End.\n", "New words \x1b[1;2H{cut}", 11, () => {
+  after_kill("End.\n", "New words {select_home}{cut}", 11, () => {
     write_file("novel.txt", "Other.\n")
     finish(open_editor("changed elsewhere"), quit)
     editor = open_editor("changed elsewhere")
-    press(editor, "{left}\r{replace_it}", "A cut of 2 words is held")
+    press(editor, "{left}{enter}{replace_it}", "A cut of 2 words is held")
     expect saved_after(editor, "{to_start}{paste}") == "New words Other.\n"
   })
 }
@@ -1110,7 +1091,7 @@ test "a cut is held until it's pasted or undone, or she cuts or copies again" wi
     ("{select_down}{copy_it}", none),
     ("x y{undo}{undo}{undo}", none),
     ("x y{undo}{undo}", some("One.\n\n")),
-    ("{cut}\x1b[200~pasted\x1b[201~", some("One.\n\n")),
+    ("{cut}{paste_start}pasted{paste_end}", some("One.\n\n")),
     ("{select_down}{cut}", some("Two.\n")),
     ("{select_down}{cut}{undo}", some("One.\n\n")),
   )
@@ -1123,7 +1104,7 @@ test "a cut is held until it's pasted or undone, or she cuts or copies again" wi
 test "a cut isn't called held on a full disk, and she can't quit without it" with scenarios {
   while_writing(editor => {
     set_disk_fault(:full)
-    press(editor, "\x1b[1;2H{cut}{quit}", "5 of 6 changes safely written. Can't write")
+    press(editor, "{select_home}{cut}{quit}", "5 of 6 changes safely written. Can't write")
     expect editor.wait_for_exit(3s) is none and not screen(editor).contains("held")
     set_disk_fault(:ok)
     finish(editor, quit)
@@ -1134,7 +1115,7 @@ test "a cut isn't called held on a full disk, and she can't quit without it" wit
 test "Ctrl-D then leaves the journal, which still has the passage" with scenarios {
   while_writing(editor => {
     set_disk_fault(:full)
-    editor.type_text("\x1b[1;2H{cut}x{quit}{discard}")
+    editor.type_text("{select_home}{cut}x{quit}{discard}")
     expect editor.wait_for_exit(3s) == 1 and journaled() == "Dark night"
     set_disk_fault(:ok)
   })
@@ -1155,7 +1136,7 @@ test "one editor leaves alone a cut that another holds" with scenarios {
   with_two_editors((first, second) => {
     press(second, "{select_word}{cut}{save}", "0 words, no unsaved changes")
     if each(true, false) { finish(second, quit) }
-    try_keys(first, "\x1b[1;2H{cut}{each("", paste)}")
+    try_keys(first, "{select_home}{cut}{each("", paste)}")
     expect read_file(cut_name) == "night"
   })
 }
@@ -1168,7 +1149,7 @@ test "a cut that was left beside a link is still found" with scenarios {
       io.rename("novel.txt.recovery", "latest.txt.recovery") catch e { panic("{e}") }
     })
 
-    finish(open_by_name("latest.txt", "Recovered"), "\r{save}{quit}")
+    finish(open_by_name("latest.txt", "Recovered"), "{enter}{save}{quit}")
     _ = open_by_name("latest.txt", one_word_held)
   })
 }
@@ -1216,7 +1197,7 @@ test "it's ignored in the line, and still keeps the draft when she's quitting" w
     press(editor, "x", "1 of 1 change")
     finish(editor, "{quit}{keep}")
     next = open_editor("Recovered")
-    expect not screen(next).contains("held") and saved_after(next, "\r") == "xa\nb\n"
+    expect not screen(next).contains("held") and saved_after(next, enter) == "xa\nb\n"
   })
 }
 
@@ -1226,7 +1207,7 @@ test "a run of Ctrl-K is one cut" with scenarios {
     expect journaled() == "Two words.\n\nThree.\n"
     press(editor, cut_paragraph, "2 of 2 changes")
     expect screen(editor).contains("A cut of 3 words is held")
-    finish(editor, "{to_end}\r{paste}{save}{quit}")
+    finish(editor, "{to_end}{enter}{paste}{save}{quit}")
     expect read_file("novel.txt") == "Three.\n\nOne.\n\nTwo words.\n\n"
     expect not main_host().edit_disk(disk => disk.is_folder("novel.txt.recovery"))
   })
@@ -1260,7 +1241,7 @@ test "Ctrl-K doesn't add to a cut by Ctrl-X, or to one from before a crash" with
     has_crashed = each(true, false)
     if has_crashed { kill(editor) }
     current = if has_crashed { open_editor("Recovered") } else { editor }
-    if has_crashed { try_keys(current, "\r{to_start}") }
+    if has_crashed { try_keys(current, "{enter}{to_start}") }
     try_keys(current, cut_paragraph)
     expect read_file(cut_name) == "Two.\n\n"
   })
@@ -1324,15 +1305,15 @@ test "she finds a phrase, and types over the match that she chose" with scenario
   editing(anns, editor => {
     press(editor, "{find}ann", "match 1 of 5")
     press(editor, up, "match 5 of 5")
-    press(editor, "\t", "match 1 of 3, whole words")
+    press(editor, tab, "match 1 of 3, whole words")
     try_keys(editor, escape)
     press(editor, "{find}Ann{cut}{undo}", "match 1 of 3\n")
     expect screen(editor).contains("0 of 0 changes")
-    expect saved_after(editor, "{down}\rH") == "Ann met Ha.\nANN planned Ann's day.\n"
+    expect saved_after(editor, "{down}{enter}H") == "Ann met Ha.\nANN planned Ann's day.\n"
   })
 }
 
-const rename = "\x06Ann\t\x14Mary Ann\x01"
+const rename = "{find}Ann{tab}{replace_with}Mary Ann{replace_all}"
 const renamed = "Mary Ann met Anna.\nANN planned Mary Ann's day.\n"
 
 test "replacing all is one change, for a crash and for undo" with scenarios {
@@ -1366,15 +1347,15 @@ test "a cut that's pasted into the line stays held" with scenarios {
 
 // The last three aren't keys. She types and deletes at the start of the text.
 table Action       | keys: Str {
-  type_letter      | "\x01a"
-  delete_letter    | "\x01\x1b[3~"
-  save             | "\x13"
-  quit             | "\x11"
-  quit_and_save    | "\x11\x13"
-  quit_and_keep    | "\x11\x0b"
-  quit_and_discard | "\x11\x04"
-  replace          | "\x12"
-  go_back          | "\x1b"
+  type_letter      | "{to_row_start}a"
+  delete_letter    | "{to_row_start}{delete}"
+  save             | save
+  quit             | quit
+  quit_and_save    | "{quit}{save}"
+  quit_and_keep    | "{quit}{keep}"
+  quit_and_discard | "{quit}{discard}"
+  replace          | replace_it
+  go_back          | escape
   change_elsewhere | ""
   kill             | ""
   cut_power        | ""
@@ -1444,7 +1425,7 @@ fn Model.reopen(edit self) -> HostProcess {
 
   editor = open_editor("Recovered")
   expect screen(editor).contains("changed elsewhere") == (@file != @agreed)
-  press(editor, "\r{replace_it}", "not saved")
+  press(editor, "{enter}{replace_it}", "not saved")
   @agreed = @file
   editor
 }
@@ -1483,16 +1464,16 @@ test "her answer starts a journal, even if the save is then refused again" with 
 
 // She cuts and copies the first paragraph, and pastes and adds at the end. `restart` isn't a key.
 table Move      | keys: Str {
-  cut_paragraph | "\x1b[1;5H\x0b"
-  cut_two       | "\x1b[1;5H\x0b\x0b"
-  cut           | "\x1b[1;5H\x1b[1;2B\x18"
-  copy_it       | "\x1b[1;5H\x1b[1;2B\x03"
-  paste         | "\x1b[1;5F\x16"
-  add           | "\x1b[1;5F\x1b[200~new\n\x1b[201~"
-  undo          | "\x1a"
-  undo_two      | "\x1a\x1a"
-  redo          | "\x19"
-  redo_two      | "\x19\x19"
+  cut_paragraph | "{to_start}{cut_paragraph}"
+  cut_two       | "{to_start}{cut_paragraph}{cut_paragraph}"
+  cut           | "{to_start}{select_down}{cut}"
+  copy_it       | "{to_start}{select_down}{copy_it}"
+  paste         | "{to_end}{paste}"
+  add           | "{to_end}{paste_start}new\n{paste_end}"
+  undo          | undo
+  undo_two      | "{undo}{undo}"
+  redo          | redo
+  redo_two      | "{redo}{redo}"
   restart       | ""
 }
 
@@ -1577,7 +1558,7 @@ fn check_against_cut_model(moves: [Move]) {
       if move is :restart {
         kill(editor)
         editor = open_editor("novel.txt")
-        if screen(editor).contains("difference") { try_keys(editor, "\r") }
+        if screen(editor).contains("difference") { try_keys(editor, enter) }
       }
 
       expect (journaled() else read_file("novel.txt")) == model.draft
@@ -1614,7 +1595,7 @@ type Turns = List<Turn> where it.size <= 10
 // Answers any question that's about the file by keeping all of that.
 fn keep_the_file(editor: HostProcess) {
   if screen(editor).contains(asks) { try_keys(editor, compare) }
-  if screen(editor).contains("difference") { try_keys(editor, "<\r") }
+  if screen(editor).contains("difference") { try_keys(editor, "<{enter}") }
   if screen(editor).contains("leave out 0 paragraphs") { try_keys(editor, replace_it) }
 }
 
@@ -1662,15 +1643,15 @@ test "however she merges, undoes and redoes, no save drops a note from elsewhere
 // The keys that lead from one screen to another, and what else can change the screen.
 table Cue          | keys: Str {
   letter           | "x"
-  enter            | "\r"
-  back             | "\x03"
-  find             | "\x06"
-  start_replacing  | "\x14"
-  save             | "\x13"
-  compare          | "\x10"
-  replace          | "\x12"
-  keep             | "\x0b"
-  quit             | "\x11"
+  enter            | enter
+  back             | ctrl_c
+  find             | find
+  start_replacing  | replace_with
+  save             | save
+  compare          | compare
+  replace          | replace_it
+  keep             | keep
+  quit             | quit
   change_elsewhere | ""
   slow_the_disk    | ""
   shrink           | ""
@@ -1704,7 +1685,7 @@ test "nor if it comes just as the keeper's answer changes the screen" with scena
   editing("a\n", editor => {
     write_file("novel.txt", "Theirs.")
     if delay > 0 { set_disk_fault(:slow(1ms * delay)) }
-    editor.type_text("x\x7f{key}")
+    editor.type_text("x{backspace}{key}")
     for _ in 0..100 {
       editor.type_text(undo)
       scenarios.wait(1ms)
@@ -1736,7 +1717,7 @@ fn safe_count(editor: HostProcess) -> Int {
 fn draft_after_restart() -> Text {
   scenarios.power_loss()
   editor = open_editor("novel.txt")
-  if screen(editor).contains("difference") { editor.type_text("\r{replace_it}") }
+  if screen(editor).contains("difference") { editor.type_text("{enter}{replace_it}") }
   finish(editor, "{save}{quit}")
   read_file("novel.txt") else panic("it was just saved")
 }
@@ -1753,7 +1734,7 @@ test "both kinds of paste do have the journal folded" with scenarios {
     press(editor, "a", "6 of 6 changes")
     expect not screen(editor).contains("snapshot + 0")
     scenarios.wait(fold.pause)
-    press(editor, "\x1b[200~{"z".repeat(fold.paste_size)}\x1b[201~", "snapshot + 0")
+    press(editor, "{paste_start}{"z".repeat(fold.paste_size)}{paste_end}", "snapshot + 0")
   })
 }
 
@@ -1763,7 +1744,7 @@ fn check_writing(fold: Fold, first: Size, end: Size) {
   scenarios.run(main, autostart: false, () => {
     write_file("novel.txt", "!")
     pasted = "z".repeat(fold.paste_size)
-    keys = ["a", "b", save, "c", "\x1b[200~{pasted}\x1b[201~", "\x7f"]
+    keys = ["a", "b", save, "c", "{paste_start}{pasted}{paste_end}", backspace]
     drafts = ["!", "a!", "ab!", "abc!", "abc{pasted}!", "abc{pasted[1..]}!"]
 
     var typist = Typist { editor: open_editor("!"), pause: fold.pause }
@@ -1783,7 +1764,7 @@ type Typist { editor: HostProcess, pause: Duration, safe: Int = 0 }
 
 fn Typist.press_each(edit self, keys: [Str]) {
   for key in keys {
-    if key.starts_with("\x1b[200~") { scenarios.wait(@pause) }
+    if key.starts_with(paste_start) { scenarios.wait(@pause) }
     try_keys(@editor, key)
     @safe = max(@safe, safe_count(@editor))
   }
@@ -1847,7 +1828,7 @@ test "whatever fails during a recovery, nothing more is lost" with scenarios {
     var is_choice_safe = false
     simulate(() => {
       editor = start_command("novel.txt", has_terminal: true)
-      for key in ["", left, "\r", save, quit] {
+      for key in ["", left, enter, save, quit] {
         try_keys(editor, key)
         if safe_count(editor) == 1 { is_choice_safe = true }
       }
@@ -1868,7 +1849,7 @@ fn at_the_question(choices: Str, scene: fn(HostProcess)) {
   after_crash(() => {
     write_file("novel.txt", theirs)
     editor = open_editor("changed elsewhere since the journal began")
-    press(editor, "{choices}\r", "Carry on, and replace the file")
+    press(editor, "{choices}{enter}", "Carry on, and replace the file")
     scene(editor)
   })
 }
@@ -1879,11 +1860,11 @@ test "whatever fails before she answers, both versions are left and she's asked 
     write_file("novel.txt", theirs)
     simulate(() => {
       editor = start_command("novel.txt", has_terminal: true)
-      for key in ["", left, "\r", save] { try_keys(editor, key) }
+      for key in ["", left, enter, save] { try_keys(editor, key) }
     })
 
     scenarios.power_loss()
-    press(open_editor("changed elsewhere since the journal began"), "\r", "leave out 2 paragraphs")
+    press(open_editor("changed elsewhere since the journal began"), enter, "leave out 2 paragraphs")
     expect read_file("novel.txt") == theirs and journaled() == recovered
   })
 }
@@ -1988,7 +1969,7 @@ fn check_moving(keys: [Text]) {
     simulate(() => for key in keys { try_keys(editor, key) })
     scenarios.power_loss()
     next = open_editor("novel.txt")
-    if screen(next).contains("difference") { next.type_text("\r{replace_it}") }
+    if screen(next).contains("difference") { next.type_text("{enter}{replace_it}") }
     draft = saved_after(next, "{to_end}{paste}") else panic("it was just saved")
     expect ["New ", "old ", "end"].all(word => draft.contains(word))
   })
@@ -2034,7 +2015,7 @@ test "the same if she presses it twice and saves at once" with scenarios {
 
 test "whatever fails as she replaces all, she gets back all of it or none" with scenarios {
   editing(anns, editor => {
-    press(editor, "x\x7f", "2 of 2 changes")
+    press(editor, "x{backspace}", "2 of 2 changes")
     simulate(() => try_keys(editor, rename))
     is_safe = safe_count(editor) == 3
     draft = draft_after_restart()
@@ -2075,7 +2056,7 @@ test "undoing the second of two reviews leaves the first one's Ctrl-R standing" 
     for done, version in ["a\nOne.\n", "a\nOne.\nTwo.\n"] {
       write_file("novel.txt", version)
       press(editor, save, asks)
-      press(editor, "{compare}{down}{left}\r{replace_it}", "{done + 2} of {done + 2} changes")
+      press(editor, "{compare}{down}{left}{enter}{replace_it}", "{done + 2} of {done + 2} changes")
     }
 
     press(editor, "{undo}{save}", asks)
@@ -2088,7 +2069,7 @@ test "undoing the second of two reviews leaves the first one's Ctrl-R standing" 
 test "two paragraphs are paired if they share exactly half of their words, and not with fewer"
     with scenarios {
   (typed, count) = each<(Str, Int)>(("one two five six", 3), ("one five six seven", 2))
-  keys = "{cut_paragraph}{cut_paragraph}{typed}\rBoat.\r"
+  keys = "{cut_paragraph}{cut_paragraph}{typed}{enter}Boat.{enter}"
   after_kill("Rain.\none two three four\n", keys, typed.size + 9, () => {
     _ = open_editor("difference 1 of {count}")
   })
@@ -2096,12 +2077,12 @@ test "two paragraphs are paired if they share exactly half of their words, and n
 
 test "Ctrl-A and Ctrl-E go to a row's ends, and End, Home and Tab move through a review"
     with scenarios {
-  after_kill("a\nb\nc\n", "\x051{down}\x052{down}\x013", 3, () => {
+  after_kill("a\nb\nc\n", "{to_row_end}1{down}{to_row_end}2{down}{to_row_start}3", 3, () => {
     editor = open_editor("difference 1 of 3")
-    press(editor, "\x1b[F", "difference 3 of 3")
-    press(editor, "\x1b[H", "difference 1 of 3")
-    press(editor, "\t", "difference 2 of 3")
-    expect saved_after(editor, "{left}\r!") == "a1\nb!\n3c\n"
+    press(editor, end_key, "difference 3 of 3")
+    press(editor, home, "difference 1 of 3")
+    press(editor, tab, "difference 2 of 3")
+    expect saved_after(editor, "{left}{enter}!") == "a1\nb!\n3c\n"
   })
 }
 

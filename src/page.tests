@@ -1,9 +1,8 @@
 import ./change { Span }
-
-const up = "\x1b[A"
-const down = "\x1b[B"
-const page_down = "\x1b[6~"
-const end = "\x1b[F"
+import ./keyboard {
+  backspace, delete, delete_word, down, end_key, enter, page_down, paste_end, paste_start, right,
+  select_down, select_word, to_next_word, up,
+}
 
 // Opens the text on a page of 12 by 3, and draws it before and after each key.
 fn after_keys(text: Str, keys: Str) -> (Draft, tui.Frame) {
@@ -18,18 +17,18 @@ fn after_keys(text: Str, keys: Str) -> (Draft, tui.Frame) {
 }
 
 test "typing wraps, and the cursor follows it" {
-  (draft, frame) = after_keys("", "one two threx\x7fe\rfour")
+  (draft, frame) = after_keys("", "one two threx{backspace}e{enter}four")
   expect draft.text == "one two three\nfour"
   expect frame.text().lines() == [" one two", " three", " four"] and frame.cursor == (5, 2)
 }
 
 test "Down keeps its column across a short row" {
-  (draft, _) = after_keys("abcde\nf\nghijklm", "{end}{down}{down}!")
+  (draft, _) = after_keys("abcde\nf\nghijklm", "{end_key}{down}{down}!")
   expect draft.text == "abcde\nf\nghijk!lm"
 }
 
 test "End stays on a row that wraps" {
-  (draft, _) = after_keys("one two three", "{end}!")
+  (draft, _) = after_keys("one two three", "{end_key}!")
   expect draft.text == "one two! three"
 }
 
@@ -39,11 +38,9 @@ test "the page scrolls only when the cursor leaves it" {
 }
 
 test "a paste is one change, with plain line breaks" {
-  (draft, _) = after_keys("", "\x1b[200~a\rb\r\nc\x1b[201~")
+  (draft, _) = after_keys("", "{paste_start}a\rb\r\nc{paste_end}")
   expect draft.text == "a\nb\nc" and draft.change_count == 1
 }
-
-const select_word = "\x1b[1;6C"
 
 fn highlights(take frame: tui.Frame) -> List<Text> {
   // `runs` leaves out the spaces that end a row.
@@ -67,7 +64,7 @@ test "with Shift, each key that moves the cursor selects what it passes" {
 }
 
 test "a selection is highlighted, with its line breaks" {
-  (_, frame) = after_keys("ab\n\ncd", "\x1b[C\x1b[1;2B\x1b[1;2B")
+  (_, frame) = after_keys("ab\n\ncd", "{right}{select_down}{select_down}")
   expect highlights(frame) == ["b ", " ", "c"]
 }
 
@@ -79,15 +76,15 @@ test "highlighting moves no text" {
 }
 
 test "typing, pasting or a deleting key replaces the selection, as one change" {
-  (keys, inserted) = each<(Str, Str)>(
+  (keys, inserted) = each<(Text, Str)>(
     ("c", "c"),
-    ("\r", "\n"),
-    ("\x1b[200~top \x1b[201~", "top "),
-    ("\x7f", ""),
-    ("\x17", ""),
-    ("\x1b[3~", ""),
+    (enter, "\n"),
+    ("{paste_start}top {paste_end}", "top "),
+    (backspace, ""),
+    (delete_word, ""),
+    (delete, ""),
   )
-  (draft, _) = after_keys("a red hat", "\x1b[1;5C{select_word}{keys}")
+  (draft, _) = after_keys("a red hat", "{to_next_word}{select_word}{keys}")
   expect draft.text == "a {inserted}hat" and draft.change_count == 1 and not draft.has_selection()
 }
 

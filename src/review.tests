@@ -1,6 +1,4 @@
-const down = "\x1b[B"
-const left = "\x1b[D"
-const page_down = "\x1b[6~"
+import ./keyboard { down, left, page_down, right }
 
 // Draws the review before and after each key, and returns it with the last frame.
 fn after_keys(file: Str, draft: Str, keys: Str) -> (Review, tui.Frame) {
@@ -145,8 +143,8 @@ test "an added space is underlined wherever it falls, even past the end of a ful
 table Fate   | keys: Str {
   same       | ""
   left_alone | ""
-  file_kept  | "\x1b[D"
-  draft_kept | "\x1b[D\x1b[C"
+  file_kept  | left
+  draft_kept | "{left}{right}"
   both_kept  | "="
 }
 

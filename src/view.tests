@@ -1,6 +1,11 @@
 // These tests drive the view with no terminal, and play the keeper themselves.
 import ./journal
 import ./keeper { Progress, Report, Request }
+import ./keyboard {
+  backspace, compare, ctrl_c, ctrl_l, cut, cut_paragraph, discard, down, enter, escape, f5, find,
+  keep, left, page_down, page_up, paste, paste_end, paste_start, quit, redo, replace_all,
+  replace_it, replace_with, save, select_down, select_left, select_word, tab, undo, up,
+}
 import ./manuscript { Manuscript }
 
 type Editor { app: App, session: ui.Session = ui.Session.new((80, 24)) }
@@ -16,7 +21,7 @@ fn holding(text: Str) -> Manuscript { Manuscript.new(copy text.bytes) }
 
 test "the draft can only be kept in the journal once it's all there" {
   var editor = Editor { app: App.new("novel.txt", "") }
-  expect not editor.press("a\x11\x0b").contains("Keep it") and not editor.session.has_quit()
+  expect not editor.press("a{quit}{keep}").contains("Keep it") and not editor.session.has_quit()
   editor.app.receive(:progress(Progress { safe_count: 1 }))
   expect editor.press("").contains("Keep it")
 }
@@ -34,25 +39,25 @@ test "a stray CR is shown, and doesn't move the text" {
 
 test "quitting waits for a save, and is called off if that fails" {
   var editor = Editor { app: App.new("novel.txt", "") }
-  _ = editor.press("a\x13\x11")
+  _ = editor.press("a{save}{quit}")
   editor.app.receive(:save_failed("no room"))
-  expect editor.press("\x13").contains("The file wasn't saved: no room.")
+  expect editor.press(save).contains("The file wasn't saved: no room.")
   editor.app.receive(:saved("a"))
   expect editor.press("").contains("no unsaved changes") and not editor.session.has_quit()
 }
 
 test "what's typed during a save isn't taken for saved" {
   var editor = Editor { app: App.new("novel.txt", "") }
-  _ = editor.press("a\x13\x11b")
+  _ = editor.press("a{save}{quit}b")
   editor.app.receive(:saved("a"))
   expect editor.press("").contains("Your draft isn't saved")
 }
 
 test "a refused save offers no comparison if the texts are the same" {
   var editor = Editor { app: App.new("novel.txt", "") }
-  _ = editor.press("\x13")
+  _ = editor.press(save)
   editor.app.receive(:changed_elsewhere(Manuscript.new(none)))
-  screen = editor.press("\x10")
+  screen = editor.press(compare)
   expect screen.contains("Replace the file") and not screen.contains("Compare")
 }
 
@@ -72,16 +77,16 @@ test "a review and its question warn just when the file's bytes can't all be kep
     found = journal.Recovered { base: [0; 32], text: "Mine", change_count: 0, ignored_size: 0 }
     editor.app = App.recovering("novel.txt", file, found) else panic("they differ")
   } else {
-    _ = editor.press("\x13")
+    _ = editor.press(save)
     editor.app.receive(:changed_elsewhere(file))
-    _ = editor.press("\x10")
+    _ = editor.press(compare)
   }
 
   is_lossy = bytes.utf8() is none
   expect count_warnings(editor.frame_after("<")) == if is_lossy { 1 } else { 0 }
 
   // The review is dimmed behind the question, so this one is the question's own.
-  expect count_warnings(editor.frame_after("\r")) == if is_lossy { 1 } else { 0 }
+  expect count_warnings(editor.frame_after(enter)) == if is_lossy { 1 } else { 0 }
 }
 
 type Columns = Int where 40 <= it <= 90
@@ -151,13 +156,13 @@ test "at any size, a review shows the first change, the kept side, its warnings 
   (was, now) = if is_selected_later { ("One.\n", "One!\n") } else { ("", "") }
   size = each<(Int, Int)>((40, 8), (columns, rows))
   var editor = reviewing("{was}{in_file}\nEnd.", "{now}{in_draft}\nEnd.", trouble, size)
-  opening = editor.press(if is_selected_later { "\x1b[6~\x1b[B\x1b[D" } else { "\x1b[D" })
+  opening = editor.press(if is_selected_later { "{page_down}{down}{left}" } else { left })
   expect changed.first_items(if change is :replaced { 2 } else { 1 })
     .all(word => opening.contains(word))
 
   // She pages up to the start, and then down to the end.
   var unseen = Set.of("{in_file} {in_draft}".words().map(word => "{word}"))
-  for key in ["\x1b[5~", "\x1b[6~"] {
+  for key in [page_up, page_down] {
     var previous: Text = "", screen = editor.press("")
     while screen != previous {
       check_warnings(screen, trouble)
@@ -206,10 +211,10 @@ test "a review lists the same differences, whatever line breaks either version h
     found = journal.Recovered { base: [0; 32], text: draft, change_count: 0, ignored_size: 0 }
     if App.recovering("novel.txt", file, found) is some(app) { editor.app = app }
   } else {
-    _ = editor.press("\x13")
+    _ = editor.press(save)
     editor.app.receive(:changed_elsewhere(file))
     expect editor.press("").contains("Compare") == is_edited
-    _ = editor.press("\x10")
+    _ = editor.press(compare)
   }
 
   screen = editor.press("")
@@ -222,16 +227,16 @@ test "a review lists the same differences, whatever line breaks either version h
 // `answer_save` isn't a key, but the keeper's refusal of the oldest save.
 table Step    | keys: Str {
   letter      | "y"
-  enter       | "\r"
-  backspace   | "\x7f"
-  left        | "\x1b[D"
-  down        | "\x1b[B"
+  enter       | enter
+  backspace   | backspace
+  left        | left
+  down        | down
   keep_both   | "="
-  escape      | "\x1b"
-  undo        | "\x1a"
-  save        | "\x13"
-  compare     | "\x10"
-  replace     | "\x12"
+  escape      | escape
+  undo        | undo
+  save        | save
+  compare     | compare
+  replace     | replace_it
   answer_save | ""
 }
 
@@ -268,13 +273,13 @@ test "whatever she presses, the keeper is sent her draft, and only Ctrl-R lets i
 // The last six aren't keys, but the keeper's reports, which can come at any time.
 table QuitStep    | keys: Str {
   letter          | "y"
-  backspace       | "\x7f"
-  save            | "\x13"
-  quit            | "\x11"
-  ctrl_c          | "\x03"
-  keep            | "\x0b"
-  discard         | "\x04"
-  replace         | "\x12"
+  backspace       | backspace
+  save            | save
+  quit            | quit
+  ctrl_c          | ctrl_c
+  keep            | keep
+  discard         | discard
+  replace         | replace_it
   catch_up        | ""
   save_succeeds   | ""
   save_fails      | ""
@@ -361,20 +366,20 @@ test "all of a match that wraps is brought into view, from above or below" {
   filler = "\n".repeat(20)
   text = "red hat{filler}{"x".repeat(33)} red hat{filler}red hat"
   var editor = Editor { app: App.new("novel.txt", text), session: ui.Session.new((40, 8)) }
-  _ = editor.press("\x06red hat")
-  for key in each<List<Text>>(["\x1b[B"], ["\x1b[A", "\x1b[A"]) { _ = editor.press(key) }
+  _ = editor.press("{find}red hat")
+  for key in each<List<Text>>([down], [up, up]) { _ = editor.press(key) }
   expect editor.press("").contains("x red\n hat\n")
 }
 
 test "a long phrase shows its end, with the cursor after it" {
   var editor = Editor { app: App.new("novel.txt", ""), session: ui.Session.new((40, 8)) }
-  frame = editor.frame_after("\x06{"long ".repeat(20)}tail")
+  frame = editor.frame_after("{find}{"long ".repeat(20)}tail")
   expect frame.text().contains("long tail\n") and frame.cursor is some((39, _))
 }
 
 test "the new text is typed below the phrase" {
   var editor = Editor { app: App.new("novel.txt", "cat") }
-  frame = editor.frame_after("\x06cat\x14dog")
+  frame = editor.frame_after("{find}cat{replace_with}dog")
   expect frame.text().contains(" Find: cat\n Replace with: dog\n match 1 of 1\n")
   expect frame.cursor is some((18, y)) and frame.text().lines()[y].ends_with("dog")
 }
@@ -388,8 +393,8 @@ test "the help names the keys, down to 40 by 8" (columns: Columns, rows: Rows) {
   }
 
   expect screen.contains(if size.0 >= 79 { "Ctrl-K cut paragraph" } else { "^K/X cut" })
-  expect editor.press("\x06c").contains("T replace") and editor.press("").contains("Tab whole")
-  expect editor.press("\x14").contains(" all ") and not editor.press("").contains("…")
+  expect editor.press("{find}c").contains("T replace") and editor.press("").contains("Tab whole")
+  expect editor.press(replace_with).contains(" all ") and not editor.press("").contains("…")
 }
 
 test "at any size, the match, the line, the count and every notice are in view" (
@@ -407,14 +412,20 @@ test "at any size, the match, the line, the count and every notice are in view" 
   if has_no_journal { progress.problem = "no room" }
   editor.app.receive(:progress(progress))
   if has_failed_save {
-    _ = editor.press("\x13")
+    _ = editor.press(save)
     editor.app.receive(:save_failed("no room"))
   }
 
   steps: List<(Text, List<Text>)> = [
-    ("\x06Ann\t\x1b[A", ["Last Ann", "Find: Ann", "match 31 of 31, whole words", "0 of 0 changes"]),
-    ("\x14Beth", ["Last Ann", "Find: Ann", "with: Beth", "match 31 of 31", "0 of 0 changes"]),
-    ("\x01", ["Last Beth", "31 matches replaced", "0 of 1 change safely written"]),
+    (
+      "{find}Ann{tab}{up}",
+      ["Last Ann", "Find: Ann", "match 31 of 31, whole words", "0 of 0 changes"],
+    ),
+    (
+      "{replace_with}Beth",
+      ["Last Ann", "Find: Ann", "with: Beth", "match 31 of 31", "0 of 0 changes"],
+    ),
+    (replace_all, ["Last Beth", "31 matches replaced", "0 of 1 change safely written"]),
   ]
   for (keys, expected) in steps {
     screen = editor.press(keys)
@@ -454,7 +465,7 @@ test "at any size and with any name, a question shows all of its answers and war
   var expected: List<Text> = ["Esc Go back"]
   question = each(Question.all)
   if question is :quit | :quit_lost_file {
-    _ = editor.press("\x11")
+    _ = editor.press(quit)
     expected += [
       "isn't saved",
       "Ctrl-S Save it",
@@ -462,7 +473,7 @@ test "at any size and with any name, a question shows all of its answers and war
       "Ctrl-D Discard it",
     ]
   } else {
-    _ = editor.press("\x13")
+    _ = editor.press(save)
     last: List<u8> = if is_garbled { [0xff] } else { ['.'] }
     editor.app.receive(:changed_elsewhere(Manuscript.new(concat(["Theirs.\n".repeat(999), last]))))
     expected.push("was changed")
@@ -476,7 +487,7 @@ test "at any size and with any name, a question shows all of its answers and war
     }
     :replace => expected += ["Ctrl-P Compare them", "Ctrl-R Replace the file"]
     :accept => {
-      _ = editor.press("\x10\r")
+      _ = editor.press("{compare}{enter}")
       expected += ["leave out 1,000 paragraphs", "Ctrl-R Carry on", "replace"]
       if is_garbled { expected.push("UTF-8") }
     }
@@ -484,7 +495,7 @@ test "at any size and with any name, a question shows all of its answers and war
 
   shown = question_in(editor.frame_after(""))
   for text in expected { expect shown.contains(text) }
-  expect question_in(editor.frame_after("\x1b[6~")) == shown  // There's nothing to scroll.
+  expect question_in(editor.frame_after(page_down)) == shown  // There's nothing to scroll.
 }
 
 test "a review says that a cut is held, unless its warnings need the room" (trouble: Trouble) {
@@ -503,11 +514,11 @@ test "a review says that a cut is held, unless its warnings need the room" (trou
 test "Ctrl-K cuts nothing in the line, a question or a review, or while a quit waits" {
   var editor = Editor { app: App.new("novel.txt", "a\nb\n") }
   match each(0..3) {
-    0 => _ = editor.press(each("\x06a", "\x06a\x14", "x\x11", "\x11"))
+    0 => _ = editor.press(each("{find}a", "{find}a{replace_with}", "x{quit}", quit))
     1 => {
-      _ = editor.press("\x13")
+      _ = editor.press(save)
       editor.app.receive(:changed_elsewhere(holding("theirs")))
-      _ = editor.press(each("", "\x10", "\x10\r"))
+      _ = editor.press(each("", compare, "{compare}{enter}"))
     }
     else => {
       trouble = Trouble {
@@ -523,32 +534,32 @@ test "Ctrl-K cuts nothing in the line, a question or a review, or while a quit w
 
   before = editor.press("")
   _ = editor.app.collect_requests()
-  expect editor.press("\x0b") == before and editor.app.collect_requests().is_empty()
+  expect editor.press(cut_paragraph) == before and editor.app.collect_requests().is_empty()
 }
 
 test "any other key or paste ends a run of Ctrl-K, whatever handles it" {
   var editor = Editor { app: App.new("novel.txt", "a\nb\nc\n") }
-  _ = editor.press("\x0b")
+  _ = editor.press(cut_paragraph)
   _ = editor.press(
     each(
-      "\x13",
-      "\x18",
-      "\x19",
-      "\x0c",
-      "\x1b",
-      "\x1b[15~",
-      "\x06\r",
-      "\x11\x03",
-      "\x1b[200~\x1b[201~",
+      save,
+      cut,
+      redo,
+      ctrl_l,
+      escape,
+      f5,
+      "{find}{enter}",
+      "{quit}{ctrl_c}",
+      "{paste_start}{paste_end}",
     )
   )
-  _ = editor.press("\x0b\x16")
+  _ = editor.press("{cut_paragraph}{paste}")
   expect editor.app.draft.text == "b\nc\n"
 }
 
 test "the key that ends a run still does its own job, once" {
   var editor = Editor { app: App.new("novel.txt", "a\nb\nc\nd\n") }
-  _ = editor.press("\x0b\x13\x0bx\r\x0b\x11")
+  _ = editor.press("{cut_paragraph}{save}{cut_paragraph}x{enter}{cut_paragraph}{quit}")
   editor.app.receive(:saved("b\nc\nd\n"))
   expect editor.press("").contains("Discard it")
   expect editor.app.draft.text == "x\nd\n"
@@ -557,32 +568,32 @@ test "the key that ends a run still does its own job, once" {
 
 test "a run outlasts a report, a resize and a long wait" {
   var editor = Editor { app: App.new("novel.txt", "a\nb\nc\n") }
-  _ = editor.press("\x13\x0b")
+  _ = editor.press("{save}{cut_paragraph}")
   editor.app.receive(:saved("a\nb\nc\n"))
   editor.session.resize((40, 8))
   editor.session.advance(1h)
   editor.session.send_event(:focus_lost)
-  _ = editor.press("\x0b\x16")
+  _ = editor.press("{cut_paragraph}{paste}")
   expect editor.app.draft.text == "a\nb\nc\n"
 }
 
 test "undo or redo ends the selection, even with nothing to do" {
   var editor = Editor { app: App.new("novel.txt", "red hat") }
-  _ = editor.press("\x1b[1;6C{each("\x1a", "\x19")}")
+  _ = editor.press("{select_word}{each(undo, redo)}")
   expect not editor.app.draft.has_selection() and editor.app.draft.cursor == 4
 }
 
 table CutStep   | keys: Str {
   letter        | "é"
-  enter         | "\r"
-  left          | "\x1b[D"
-  down          | "\x1b[B"
-  select_left   | "\x1b[1;2D"
-  select_down   | "\x1b[1;2B"
-  cut           | "\x18"
-  cut_paragraph | "\x0b"
-  paste         | "\x16"
-  undo          | "\x1a"
+  enter         | enter
+  left          | left
+  down          | down
+  select_left   | select_left
+  select_down   | select_down
+  cut           | cut
+  cut_paragraph | cut_paragraph
+  paste         | paste
+  undo          | undo
 }
 
 type Presses = Int where 1 <= it <= 6
@@ -592,15 +603,15 @@ test "whatever came before, Ctrl-V after a run of Ctrl-K gives the draft back in
   presses: Presses,
 ) {
   var editor = Editor { app: App.new("novel.txt", "\nOne.\n\n\nTwo\r\n \nThree.\nFour") }
-  _ = editor.press(steps.map(step => step.keys).join("") + "\x13")
+  _ = editor.press(steps.map(step => step.keys).join("") + save)
   before = copy editor.app.draft.text
-  _ = editor.press("\x0b".repeat(presses))
+  _ = editor.press(cut_paragraph.repeat(presses))
   if editor.app.draft.text == before {
     expect editor.app.draft.cursor == before.size and "\n{before}".ends_with("\n")
     return
   }
 
   count = editor.app.draft.change_count
-  _ = editor.press("\x16")
+  _ = editor.press(paste)
   expect editor.app.draft.text == before and editor.app.draft.change_count == count + 1
 }
