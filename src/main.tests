@@ -15,6 +15,14 @@ import ./keyboard {
 }
 
 const journal_name = "novel.txt.recovery/journal"
+const cut_name = "novel.txt.recovery/cut"
+
+// What the screen says when a save is refused, when a quit finds the file changed, and of a cut.
+const nothing_replaced = "Nothing has been replaced"
+const no_longer = "The file no longer has the draft"
+const one_word_held = "A cut of 1 word is held"
+
+// Reading the screen and the disk.
 
 fn frame_of(editor: HostProcess) -> tui.Frame {
   var pane = tui.Pane.new(80, 24, 0)
@@ -24,22 +32,11 @@ fn frame_of(editor: HostProcess) -> tui.Frame {
 
 fn screen(editor: HostProcess) -> Text { frame_of(editor).text() }
 
-// Types the keys, and waits for the screen to show the text.
-fn press(editor: HostProcess, keys: Str, expected: Str) {
-  editor.type_text(keys)
-  _ = becomes_true(3s, () => screen(editor).contains(expected))
-  expect screen(editor).contains(expected)
-}
-
-fn open_editor(expected: Str) -> HostProcess {
-  editor = start_command("novel.txt", has_terminal: true)
-  press(editor, "", expected)
-  editor
-}
-
-fn finish(editor: HostProcess, keys: Str) {
-  editor.type_text(keys)
-  expect editor.wait_for_exit(3s) == 0
+// Returns the number of changes that the screen calls safe.
+fn safe_count(editor: HostProcess) -> Int {
+  some(status) =
+    screen(editor).lines().first_where(line => line.contains("safely written")) else return 0
+  (status.words().first() else "").to_int() else panic("the line starts with a number")
 }
 
 fn journaled() -> Text? {
@@ -47,12 +44,120 @@ fn journaled() -> Text? {
   journal.recover(bytes)?.text
 }
 
+// Pressing keys.
+
+// Types the keys, and waits for the screen to show the text.
+fn press(editor: HostProcess, keys: Str, expected: Str) {
+  editor.type_text(keys)
+  _ = becomes_true(3s, () => screen(editor).contains(expected))
+  expect screen(editor).contains(expected)
+}
+
+// Types the keys and gives them time, unless the editor has died.
+fn try_keys(editor: HostProcess, keys: Str) {
+  if editor.exit_code() is none { editor.type_text(keys) }
+  scenarios.wait(200ms)
+}
+
+// Types the keys, saves, and returns what the file then has.
+fn saved_after(editor: HostProcess, keys: Str) -> Text? {
+  try_keys(editor, "{keys}{save}")
+  read_file("novel.txt")
+}
+
+// Starting and ending the editor.
+
+fn open_by_name(name: Str, expected: Str) -> HostProcess {
+  editor = start_command(name, has_terminal: true)
+  press(editor, "", expected)
+  editor
+}
+
+fn open_editor(expected: Str) -> HostProcess { open_by_name("novel.txt", expected) }
+
+fn finish(editor: HostProcess, keys: Str) {
+  editor.type_text(keys)
+  expect editor.wait_for_exit(3s) == 0
+}
+
+fn kill(editor: HostProcess) {
+  editor.signal(:kill)
+  _ = editor.wait_for_exit(3s)
+}
+
+// Cuts the power, starts the editor, and keeps all that it recovers.
+fn restart_after_power_cut() -> HostProcess {
+  scenarios.power_loss()
+  editor = open_editor("novel.txt")
+  if screen(editor).contains("difference") { editor.type_text("{enter}{replace_it}") }
+  editor
+}
+
+// Returns what a save writes after such a restart.
+fn draft_after_restart() -> Text {
+  finish(restart_after_power_cut(), "{save}{quit}")
+  read_file("novel.txt") else panic("it was just saved")
+}
+
+// Where scenes begin.
+
+// Runs `scene` on a machine that has the editor, and no files.
+fn on_machine(scene: fn()) { scenarios.run(main, autostart: false, scene) }
+
+// Runs `scene` with an editor that has just opened a file of `contents`.
+fn editing(contents: Str, scene: fn(HostProcess)) {
+  on_machine(() => {
+    write_file("novel.txt", contents)
+    scene(open_editor("no unsaved changes"))
+  })
+}
+
 // Runs `scene` with an editor in which "Dark " has been typed in front of the file's "night".
 fn while_writing(scene: fn(HostProcess)) {
-  scenarios.run(main, autostart: false, () => {
-    write_file("novel.txt", "night")
-    editor = open_editor("1 word, no unsaved changes")
+  editing("night", editor => {
+    expect screen(editor).contains("1 word, no unsaved changes")
     press(editor, "Dark ", "5 of 5 changes safely written")
+    scene(editor)
+  })
+}
+
+// Runs `scene` once she has typed "x" in front of `contents`, and saved that.
+fn after_saving(contents: Str, scene: fn(HostProcess)) {
+  editing(contents, editor => {
+    press(editor, "x", "1 of 1 change")
+    press(editor, save, "no unsaved changes")
+    scene(editor)
+  })
+}
+
+// Runs `scene` after the editor was killed, with `count` safe changes made to a file of `contents`.
+fn after_kill(contents: Str, keys: Str, count: Size, scene: fn()) {
+  editing(contents, editor => {
+    press(editor, keys, "{count} of {count} change")
+    kill(editor)
+    scene()
+  })
+}
+
+const recovered = "No. One.\n\nTwo. Three."
+
+// Runs `scene` after a power cut that came when the draft of "One.\n\nTwo." was `recovered`.
+fn after_crash(scene: fn()) {
+  editing("One.\n\nTwo.", editor => {
+    expect screen(editor).contains("One.")
+    press(editor, "No. ", "4 of 4 changes")
+    press(editor, "{to_end} Three.", "11 of 11 changes")
+    scenarios.power_loss()
+    scene()
+  })
+}
+
+const three_scenes = "One.\n\nTwo.\n\nThree.\n"
+
+// Runs `scene` once the first of the three scenes is cut and held.
+fn after_cutting(scene: fn(HostProcess)) {
+  editing(three_scenes, editor => {
+    press(editor, "{select_down}{select_down}{cut}", one_word_held)
     scene(editor)
   })
 }
@@ -68,26 +173,12 @@ test "saving and quitting leaves only the file" with scenarios {
 
 test "a CR that she joins to a line break is saved as part of it, each time" with scenarios {
   line_break = each("\n", "\r\n")
-  scenarios.run(main, autostart: false, () => {
-    write_file("novel.txt", "a\rb{line_break}c")
-    editor = open_editor("no unsaved changes")
+  editing("a\rb{line_break}c", editor => {
     press(editor, "{to_end}{left}{left}{backspace}", "1 of 1 change")
     press(editor, save, "no unsaved changes")
     expect read_file("novel.txt") == "a{line_break}c"
     finish(editor, "{save}{quit}")
     expect read_file("novel.txt") == "a{line_break}c" and journaled() is none
-  })
-}
-
-// Runs `scene` after the editor was killed, with `count` safe changes made to a file of `contents`.
-fn after_kill(contents: Str, keys: Str, count: Size, scene: fn()) {
-  scenarios.run(main, autostart: false, () => {
-    write_file("novel.txt", contents)
-    editor = open_editor("no unsaved changes")
-    press(editor, keys, "{count} of {count} change")
-    editor.signal(:kill)
-    _ = editor.wait_for_exit(3s)
-    scene()
   })
 }
 
@@ -108,7 +199,7 @@ test "mixed line breaks stay until a save, which writes the commoner kind" with 
     ("a\r\nb\n", "ax\nb\n"),
     ("a\r\r\nb\rc\r\n", "ax\r\nb\rc\r\n"),
   )
-  scenarios.run(main, autostart: false, () => {
+  on_machine(() => {
     write_file("novel.txt", before)
     finish(open_editor("no unsaved changes"), quit)
     expect read_file("novel.txt") == before
@@ -123,7 +214,7 @@ test "mixed line breaks stay until a save, which writes the commoner kind" with 
 }
 
 test "a new file that's left empty leaves nothing behind" with scenarios {
-  scenarios.run(main, autostart: false, () => {
+  on_machine(() => {
     editor = open_editor("0 words")
     press(editor, "a{backspace}", "2 of 2 changes")
     finish(editor, quit)
@@ -163,23 +254,10 @@ test "Ctrl-Z does nothing in that question, or in a review" with scenarios {
 test "she can go back from that question, and can reach it from a comparison" with scenarios {
   while_writing(editor => {
     write_file("novel.txt", "day")
-    press(editor, save, "Nothing has been replaced")
+    press(editor, save, nothing_replaced)
     press(editor, "{compare}{left}{quit}", "Discard it")
     press(editor, "{ctrl_c}!", "6 of 6 changes")
     expect read_file("novel.txt") == "day" and journaled() == "Dark !night"
-  })
-}
-
-const no_longer = "The file no longer has the draft"
-
-// Runs `scene` once she has typed "x" in front of `contents`, and saved that.
-fn after_saving(contents: Str, scene: fn(HostProcess)) {
-  scenarios.run(main, autostart: false, () => {
-    write_file("novel.txt", contents)
-    editor = open_editor("no unsaved changes")
-    press(editor, "x", "1 of 1 change")
-    press(editor, save, "no unsaved changes")
-    scene(editor)
   })
 }
 
@@ -198,9 +276,8 @@ test "quitting asks if the file was deleted after her save, and can keep the dra
 }
 
 test "it asks each time if the file was overwritten, and can discard the draft" with scenarios {
-  scenarios.run(main, autostart: false, () => {
-    write_file("novel.txt", "Mine.\n")
-    editor = open_editor("Mine.")
+  editing("Mine.\n", editor => {
+    expect screen(editor).contains("Mine.")
     press(editor, "x{backspace}", "2 of 2 changes")
     write_file("novel.txt", "Newer.\n")
     press(editor, quit, no_longer)
@@ -234,7 +311,7 @@ test "a change that's made elsewhere during a slow save is noticed" with scenari
     scenarios.wait_for(1m, () => scenarios.count_files_containing("Dark night") > copies)
     write_file("novel.txt", "day")
     set_disk_fault(:ok)
-    press(editor, "", "Nothing has been replaced")
+    press(editor, "", nothing_replaced)
     expect read_file("novel.txt") == "day" and journaled() == "Dark night"
   })
 }
@@ -242,10 +319,10 @@ test "a change that's made elsewhere during a slow save is noticed" with scenari
 test "a save asks before it replaces a file that was changed elsewhere" with scenarios {
   while_writing(editor => {
     write_file("novel.txt", "day")
-    press(editor, "{save}{quit}", "Nothing has been replaced")
+    press(editor, "{save}{quit}", nothing_replaced)
     press(editor, "yes, really{enter}{escape}", "Dark night")
     expect read_file("novel.txt") == "day"
-    press(editor, save, "Nothing has been replaced")
+    press(editor, save, nothing_replaced)
     press(editor, replace_it, "no unsaved changes")
     expect read_file("novel.txt") == "Dark night"
   })
@@ -254,7 +331,7 @@ test "a save asks before it replaces a file that was changed elsewhere" with sce
 test "a file that was changed elsewhere can be merged with the draft" with scenarios {
   while_writing(editor => {
     write_file("novel.txt", "Chapter 1\nnight")
-    press(editor, save, "Nothing has been replaced")
+    press(editor, save, nothing_replaced)
     press(editor, compare, "difference 1 of 2")
     press(editor, "{left}{enter}", "leave out 1 paragraph ")
     finish(editor, "{replace_it}{save}{quit}")
@@ -265,23 +342,22 @@ test "a file that was changed elsewhere can be merged with the draft" with scena
 test "leaving that comparison changes nothing, and the next save asks again" with scenarios {
   while_writing(editor => {
     write_file("novel.txt", "day")
-    press(editor, save, "Nothing has been replaced")
+    press(editor, save, nothing_replaced)
     press(editor, "{compare}{left}", "Your draft")
     press(editor, escape, "5 of 5 changes")
-    press(editor, save, "Nothing has been replaced")
+    press(editor, save, nothing_replaced)
     expect read_file("novel.txt") == "day" and journaled() == "Dark night"
   })
 }
 
 const with_note = "a\nNote.\n"
-const asks = "Nothing has been replaced"
 
 // Runs `scene` once a review has brought a note from elsewhere into her draft, "xa\n".
 fn after_merging(scene: fn(HostProcess)) {
   editing("a\n", editor => {
     press(editor, "x", "1 of 1 change")
     write_file("novel.txt", with_note)
-    press(editor, save, asks)
+    press(editor, save, nothing_replaced)
     press(editor, "{compare}{down}{left}{enter}{replace_it}", "2 of 2 changes")
     expect journaled() == "xa\nNote.\n"
     scene(editor)
@@ -291,7 +367,7 @@ fn after_merging(scene: fn(HostProcess)) {
 test "undoing a review takes back its Ctrl-R, and a redo doesn't give that again" with scenarios {
   (keys, draft) = each<(Text, Str)>((undo, "xa\n"), ("{undo}{redo}", "xa\nNote.\n"))
   after_merging(editor => {
-    press(editor, "{keys}{save}", asks)
+    press(editor, "{keys}{save}", nothing_replaced)
     expect read_file("novel.txt") == with_note
     press(editor, replace_it, "no unsaved changes")
     expect read_file("novel.txt") == draft
@@ -323,7 +399,7 @@ test "a review whose save has failed is still taken back" with scenarios {
     set_disk_fault(:full)
     press(editor, "{save}{undo}", "The file wasn't saved")
     set_disk_fault(:ok)
-    press(editor, save, asks)
+    press(editor, save, nothing_replaced)
   })
 }
 
@@ -332,16 +408,16 @@ test "a review that changes nothing leaves its Ctrl-R standing, whatever she und
   after_merging(editor => {
     expect saved_after(editor, "") == "xa\nNote.\n"
     write_file("novel.txt", "Other.\n")
-    press(editor, save, asks)
+    press(editor, save, nothing_replaced)
     expect saved_after(editor, "{compare}{enter}{replace_it}{undo}") == "xa\n"
   })
 }
 
 test "but undoing a review that isn't saved also takes back a later Ctrl-R" with scenarios {
   after_merging(editor => {
-    press(editor, "{undo}{redo}{save}", asks)
+    press(editor, "{undo}{redo}{save}", nothing_replaced)
     press(editor, "{compare}{enter}{replace_it}{undo}", "5 of 5 changes")
-    press(editor, save, asks)
+    press(editor, save, nothing_replaced)
     expect read_file("novel.txt") == with_note
   })
 }
@@ -405,19 +481,6 @@ test "a second editor is kept out" with scenarios {
     expect second.wait_for_exit(3s) == 1
     press(editor, "", "9 of 9 changes")
     expect journaled() == "Dark red night"
-  })
-}
-
-// Runs `scene` after a power cut that came when "One." had become "No. One.", and "Two." "Two.
-// Three."
-fn after_crash(scene: fn()) {
-  scenarios.run(main, autostart: false, () => {
-    write_file("novel.txt", "One.\n\nTwo.")
-    editor = open_editor("One.")
-    press(editor, "No. ", "4 of 4 changes")
-    press(editor, "{to_end} Three.", "11 of 11 changes")
-    scenarios.power_loss()
-    scene()
   })
 }
 
@@ -495,7 +558,7 @@ test "undo takes back the choices of a review" with scenarios {
     editor = open_editor("Recovered")
     press(editor, "<{enter}", "no unsaved changes")
     press(editor, undo, "2 of 2 changes")
-    expect journaled() == "No. One.\n\nTwo. Three."
+    expect journaled() == recovered
   })
 }
 
@@ -514,7 +577,7 @@ test "a review that's left or cut short starts again" with scenarios {
     press(open_editor("difference 1 of 2"), "{left}{down}", "difference 2 of 2")
     scenarios.power_loss()
     _ = open_editor("difference 1 of 2")
-    expect journaled() == "No. One.\n\nTwo. Three." and read_file("novel.txt") == "One.\n\nTwo."
+    expect journaled() == recovered and read_file("novel.txt") == "One.\n\nTwo."
   })
 }
 
@@ -542,14 +605,14 @@ test "a draft is recovered even if its file is gone or garbled" with scenarios {
     }
 
     finish(open_editor("changed elsewhere"), "{enter}{replace_it}{save}{quit}")
-    expect read_file("novel.txt") == "No. One.\n\nTwo. Three."
+    expect read_file("novel.txt") == recovered
   })
 }
 
 test "she's warned before she takes paragraphs from a file that isn't UTF-8" with scenarios {
   while_writing(editor => {
     write_file("novel.txt", concat(["caf", [0xe9]]))
-    press(editor, save, "Nothing has been replaced")
+    press(editor, save, nothing_replaced)
     press(editor, "{compare}<{enter}", "Carry on, and replace the file")
     expect screen(editor).contains("isn't UTF-8")
   })
@@ -557,14 +620,14 @@ test "she's warned before she takes paragraphs from a file that isn't UTF-8" wit
 
 test "there's no review if the file has all that the journal has" with scenarios {
   after_crash(() => {
-    write_file("novel.txt", "No. One.\n\nTwo. Three.")
+    write_file("novel.txt", recovered)
     finish(open_editor("no unsaved changes"), quit)
     expect journaled() is none
   })
 }
 
 test "nor if the draft's own CR has become part of the file's line break" with scenarios {
-  scenarios.run(main, autostart: false, () => {
+  on_machine(() => {
     write_file("novel.txt", "a\rb\nc")
     press(open_editor("no unsaved changes"), "{to_end}{left}{left}{backspace}", "1 of 1 change")
     scenarios.power_loss()
@@ -577,9 +640,8 @@ test "nor if the draft's own CR has become part of the file's line break" with s
 // Runs `scene` on a journal whose records lead back to the file's "night", and then have a damaged
 // one, with four more after it.
 fn after_damage(scene: fn(HostProcess, [u8])) {
-  scenarios.run(main, autostart: false, () => {
-    write_file("novel.txt", "night")
-    editor = open_editor("night")
+  editing("night", editor => {
+    expect screen(editor).contains("night")
     press(editor, "x", "1 of 1 change")
     press(editor, "{backspace}Dark ", "7 of 7 changes")
     scenarios.power_loss()
@@ -798,12 +860,6 @@ fn make_links() {
     )
 }
 
-fn open_by_name(name: Str, expected: Str) -> HostProcess {
-  editor = start_command(name, has_terminal: true)
-  press(editor, "", expected)
-  editor
-}
-
 test "a draft is recovered when its file is opened through a link" with scenarios {
   after_crash(() => {
     make_links()
@@ -814,7 +870,7 @@ test "a draft is recovered when its file is opened through a link" with scenario
 test "at 40 by 8, each question shows its answers and its warning, with a long name"
     with scenarios {
   name = "n".repeat(100)
-  scenarios.run(main, autostart: false, () => {
+  on_machine(() => {
     write_file(name, "a\n")
     editor = open_by_name(name, "no unsaved changes")
     editor.resize(40, 8)
@@ -850,7 +906,7 @@ const names: List<Text> = ["novel.txt", "./novel.txt", "latest.txt", "desk.txt"]
 
 test "all of a file's names share one lock and one journal, even before it exists" with scenarios {
   (name, other_name, old_text) = (each(names), each(names), each("night", ""))
-  scenarios.run(main, autostart: false, () => {
+  on_machine(() => {
     if old_text != "" { write_file("novel.txt", old_text) }
     make_links()
     press(open_by_name(name, "no unsaved changes"), "Dark ", "5 of 5 changes")
@@ -885,7 +941,7 @@ test "a journal that can't be read is left alone" with scenarios {
 }
 
 test "a file that isn't text is refused" with scenarios {
-  scenarios.run(main, autostart: false, () => {
+  on_machine(() => {
     write_file("novel.txt", [0xff, 0xfe])
     result = run_command("novel.txt", has_terminal: true)
     expect result.exit_code == 1
@@ -919,7 +975,7 @@ fn expect_refusal(name: Str) {
 
 test "whatever isn't an ordinary file is refused by any name, and nothing is left" with scenarios {
   (oddity, name) = (each(Oddity.all), each(names))
-  scenarios.run(main, autostart: false, () => {
+  on_machine(() => {
     oddity.take_name("novel.txt")
     make_links()
     expect_refusal(name)
@@ -974,9 +1030,8 @@ test "whatever became of the file, quitting asks, and only Ctrl-D gives up the d
     with scenarios {
   (loss, key) = (each_loss(), each(keep, discard))
   (keys, draft) = each<(Text, Str)>(("", "night"), ("x{backspace}", "night"), ("x{save}", "xnight"))
-  scenarios.run(main, autostart: false, () => {
-    write_file("novel.txt", "night")
-    editor = open_editor("night")
+  editing("night", editor => {
+    expect screen(editor).contains("night")
     try_keys(editor, keys)
     loss.happen()
     in_file = main_host().edit_disk(disk => copy disk.files.get("novel.txt"))
@@ -991,35 +1046,17 @@ test "whatever became of the file, quitting asks, and only Ctrl-D gives up the d
 }
 
 test "a mistyped folder isn't created" with scenarios {
-  scenarios.run(main, autostart: false, () => {
+  on_machine(() => {
     expect run_command(each("boks/novel.txt", "boks/"), has_terminal: true).exit_code == 1
     expect not main_host().edit_disk(disk => disk.is_folder("boks"))
   })
 }
 
 test "it says so if there's no terminal" with scenarios {
-  scenarios.run(main, autostart: false, () => {
+  on_machine(() => {
     result = run_command("novel.txt")
     expect result.exit_code == 1 and result.stderr.contains("can't use the terminal")
   })
-}
-
-const cut_name = "novel.txt.recovery/cut"
-const one_word_held = "A cut of 1 word is held"
-const three_scenes = "One.\n\nTwo.\n\nThree.\n"
-
-// Runs `scene` with an editor that has just opened a file of `contents`.
-fn editing(contents: Str, scene: fn(HostProcess)) {
-  scenarios.run(main, autostart: false, () => {
-    write_file("novel.txt", contents)
-    scene(open_editor("no unsaved changes"))
-  })
-}
-
-// Types the keys, saves, and returns what the file then has.
-fn saved_after(editor: HostProcess, keys: Str) -> Text? {
-  try_keys(editor, "{keys}{save}")
-  read_file("novel.txt")
 }
 
 test "a passage is moved by a cut and a paste" with scenarios {
@@ -1045,19 +1082,6 @@ test "Ctrl-C copies a selection and keeps it, and only quits if there's none" wi
     expect saved_after(editor, "{to_end}{paste}") == "red hat\r\nblue\r\nred hat\r\nred hat\r\n"
     finish(editor, copy_it)
   })
-}
-
-// Runs `scene` once the first of the three scenes is cut and held.
-fn after_cutting(scene: fn(HostProcess)) {
-  editing(three_scenes, editor => {
-    press(editor, "{select_down}{select_down}{cut}", one_word_held)
-    scene(editor)
-  })
-}
-
-fn kill(editor: HostProcess) {
-  editor.signal(:kill)
-  _ = editor.wait_for_exit(3s)
 }
 
 test "a cut stays held through a save, a kill and Ctrl-D, and causes no review" with scenarios {
@@ -1431,7 +1455,7 @@ fn Model.reopen(edit self) -> HostProcess {
 }
 
 fn check_against_model(actions: [Action]) {
-  scenarios.run(main, autostart: false, () => {
+  on_machine(() => {
     var model = Model {}
     write_file("novel.txt", model.file)
     var editor = model.reopen()
@@ -1594,7 +1618,7 @@ type Turns = List<Turn> where it.size <= 10
 
 // Answers any question that's about the file by keeping all of that.
 fn keep_the_file(editor: HostProcess) {
-  if screen(editor).contains(asks) { try_keys(editor, compare) }
+  if screen(editor).contains(nothing_replaced) { try_keys(editor, compare) }
   if screen(editor).contains("difference") { try_keys(editor, "<{enter}") }
   if screen(editor).contains("leave out 0 paragraphs") { try_keys(editor, replace_it) }
 }
@@ -1623,7 +1647,7 @@ fn check_notes(turns: [Turn]) {
 
       file = read_file("novel.txt") else panic("there's a file")
       expect unsaved_notes.all(note => file.contains(note))
-      if not screen(editor).contains(asks) {
+      if not screen(editor).contains(nothing_replaced) {
         if turn is :save | :merge { unsaved_notes.clear() }
       } else if turn is :merge {
         keep_the_file(editor)
@@ -1700,28 +1724,6 @@ test "nor if it comes just as the keeper's answer changes the screen" with scena
 // The rest of these tests are run again with a kill, a power cut or a disk error at each file
 // operation.
 
-// Types the keys and gives them time, unless the editor has died.
-fn try_keys(editor: HostProcess, keys: Str) {
-  if editor.exit_code() is none { editor.type_text(keys) }
-  scenarios.wait(200ms)
-}
-
-// Returns the number of changes that the screen calls safe.
-fn safe_count(editor: HostProcess) -> Int {
-  some(status) =
-    screen(editor).lines().first_where(line => line.contains("safely written")) else return 0
-  (status.words().first() else "").to_int() else panic("the line starts with a number")
-}
-
-// Cuts the power, starts the editor, keeps all that it recovers, and returns what's then saved.
-fn draft_after_restart() -> Text {
-  scenarios.power_loss()
-  editor = open_editor("novel.txt")
-  if screen(editor).contains("difference") { editor.type_text("{enter}{replace_it}") }
-  finish(editor, "{save}{quit}")
-  read_file("novel.txt") else panic("it was just saved")
-}
-
 // Why the journal is folded after a paste: that's long, or it comes after a long pause.
 table Fold | paste_size: Size | pause: Duration {
   by_size  | 33_000           | 0s
@@ -1741,7 +1743,7 @@ test "both kinds of paste do have the journal folded" with scenarios {
 // Presses six keys, of which those in `first..end` meet the faults. She then has to get back a
 // draft with all that was called safe.
 fn check_writing(fold: Fold, first: Size, end: Size) {
-  scenarios.run(main, autostart: false, () => {
+  on_machine(() => {
     write_file("novel.txt", "!")
     pasted = "z".repeat(fold.paste_size)
     keys = ["a", "b", save, "c", "{paste_start}{pasted}{paste_end}", backspace]
@@ -1835,13 +1837,11 @@ test "whatever fails during a recovery, nothing more is lost" with scenarios {
     })
 
     draft = draft_after_restart()
-    expect draft == "One.\n\nTwo. Three."
-      or (draft == "No. One.\n\nTwo. Three." and not is_choice_safe)
+    expect draft == "One.\n\nTwo. Three." or (draft == recovered and not is_choice_safe)
   })
 }
 
 const theirs = "One!\n\nTwo."
-const recovered = "No. One.\n\nTwo. Three."
 const merged = "One!\n\nTwo. Three."
 
 // Runs `scene` at the question that ends a review of a file that was changed elsewhere.
@@ -1929,7 +1929,7 @@ test "her answer doesn't cover a version that came while the question was open" 
   at_the_question(left, editor => {
     write_file("novel.txt", "Later.")
     press(editor, replace_it, "1 of 1 change")
-    press(editor, save, "Nothing has been replaced")
+    press(editor, save, nothing_replaced)
     scenarios.power_loss()
     _ = open_editor("changed elsewhere since the journal began")
     expect read_file("novel.txt") == "Later." and journaled() == merged
@@ -1967,10 +1967,8 @@ fn check_moving(keys: [Text]) {
   editing("old end", editor => {
     press(editor, "New {to_start}{select_word}", "4 of 4 changes")
     simulate(() => for key in keys { try_keys(editor, key) })
-    scenarios.power_loss()
-    next = open_editor("novel.txt")
-    if screen(next).contains("difference") { next.type_text("{enter}{replace_it}") }
-    draft = saved_after(next, "{to_end}{paste}") else panic("it was just saved")
+    draft =
+      saved_after(restart_after_power_cut(), "{to_end}{paste}") else panic("it was just saved")
     expect ["New ", "old ", "end"].all(word => draft.contains(word))
   })
 }
@@ -2055,14 +2053,14 @@ test "undoing the second of two reviews leaves the first one's Ctrl-R standing" 
     press(editor, "x", "1 of 1 change")
     for done, version in ["a\nOne.\n", "a\nOne.\nTwo.\n"] {
       write_file("novel.txt", version)
-      press(editor, save, asks)
+      press(editor, save, nothing_replaced)
       press(editor, "{compare}{down}{left}{enter}{replace_it}", "{done + 2} of {done + 2} changes")
     }
 
-    press(editor, "{undo}{save}", asks)
+    press(editor, "{undo}{save}", nothing_replaced)
     try_keys(editor, escape)
     write_file("novel.txt", "a\nOne.\n")
-    expect saved_after(editor, "") == "xa\nOne.\n" and not screen(editor).contains(asks)
+    expect saved_after(editor, "") == "xa\nOne.\n" and not screen(editor).contains(nothing_replaced)
   })
 }
 
@@ -2093,8 +2091,9 @@ test "a second editor says that the file is open in another window" with scenari
 }
 
 test "an empty file beside the journal counts as no cut" with scenarios {
-  scenarios.run(main, autostart: false, files: [("novel.txt", "a\n"), (cut_name, "")], () => {
-    expect read_file(cut_name) == ""
+  on_machine(() => {
+    write_file("novel.txt", "a\n")
+    write_file(cut_name, "")
     editor = open_editor("no unsaved changes")
     try_keys(editor, paste)
     expect screen(editor).contains("0 of 0 changes") and not screen(editor).contains("held")
