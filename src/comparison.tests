@@ -119,12 +119,12 @@ test "whatever becomes of its neighbours, a paragraph is beside its other versio
   check_pairs(fates, each(1, 60), each("\n\n", "\n* * *\n"), author)
 }
 
-test "so it is when many neighbours are cut, added or moved at once" {
+test "a paragraph is beside its other version when many neighbours come, go or move at once" {
   author = Author { rng: random.new(1), size: each(4, 80), vocabulary: 5000 }
   check_pairs(List.filled(700, each(Fate.cut, :added, :moved, :moved_and_edited)), 1, "\n", author)
 }
 
-test "and when the lines between scenes would line up better without it" {
+test "a paragraph is beside its other version, even if scene breaks would line up better" {
   fates = each<List<Fate>>(
     [:added, :added, :edited, :moved_and_edited],
     [:added, :added, :added, :edited, :cut, :cut],
@@ -132,7 +132,7 @@ test "and when the lines between scenes would line up better without it" {
   check_pairs(fates, 1, "\n* * *\n", Author { rng: random.new(0), size: 4, vocabulary: 100_000 })
 }
 
-test "and when it changes places with a neighbour that's left alone" {
+test "an edited paragraph is beside its other version when it swaps with an unchanged one" {
   (hens, more_hens, rain) = ("Ann fed the hens.", "Ann fed the old hens.", "It rained all day.")
   expect differences("{rain}\n{hens}", "{more_hens}\n{rain}").has("{hens}/|{more_hens}/")
   expect differences("{hens}\n{rain}", "{rain}\n{more_hens}").has("{hens}/|{more_hens}/")

@@ -170,7 +170,7 @@ test "a cut stays on disk while its paste can't be written, even if she cuts aga
   })
 }
 
-test "and if she discards the draft before that paste is written" {
+test "a cut stays on disk if she discards the draft before its paste is written" {
   with_keeper(() => {
     _ = ask(cut("a"))
     Fs.free_bytes = 0
@@ -211,13 +211,13 @@ test "while a growing cut can't be written, the journal keeps all that the disk 
   })
 }
 
-fn take_back(passage: Str) -> List<Request> { [insert(passage), :hold_less(passage.size)] }
+fn undo_cut_more(passage: Str) -> List<Request> { [insert(passage), :hold_less(passage.size)] }
 
 test "a cut is only shortened once the journal has what comes off it" {
   with_keeper(() => {
     _ = ask([insert("x y z ")] + cut("x ") + cut_more("y ") + cut_more("z "))
     Fs.denied = ["novel.txt.recovery/journal"]
-    expect ask(take_back("z ") + take_back("y ")).0.held_words == 3
+    expect ask(undo_cut_more("z ") + undo_cut_more("y ")).0.held_words == 3
     (more, held, draft) = each<(Str, Str, Str)>(("", "x ", "y z a"), ("y ", "x y ", "z a"))
     if more != "" { _ = ask(cut_more(more)) }
     expect holder.read(novel) == "x y z "
@@ -228,10 +228,10 @@ test "a cut is only shortened once the journal has what comes off it" {
   })
 }
 
-test "it stays whole if she discards the draft before that" {
+test "a cut stays whole if she discards the draft before the undo of a press is written" {
   with_keeper(() => {
     _ = ask([insert("x y ")] + cut("x ") + cut_more("y ") + [:save])
-    _ = ask(take_back("y ") + [:discard])
+    _ = ask(undo_cut_more("y ") + [:discard])
     expect journaled() is none and holder.read(novel) == "x y "
   })
 }
@@ -341,7 +341,7 @@ test "however her keys, the keeper's turns and its troubles fall, no crash loses
   check_steps(start + steps, disk_changes, seed)
 }
 
-test "nor does a power cut at any moment, as she takes back presses that couldn't be written" {
+test "no power cut loses a scene as she undoes presses of Ctrl-K that couldn't be written" {
   steps = each<List<Step>>(
     [:deny_cut, :cut, :cut, :undo, :turn],
     [:cut, :turn, :deny_cut, :cut, :cut, :undo, :undo, :redo, :turn],

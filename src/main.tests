@@ -1,4 +1,6 @@
-// These tests run the real main on a simulated machine, with a terminal of 80 by 24.
+// These tests run the real main on a simulated machine, with a terminal of 80 by 24. One that calls
+// `simulate` is run again with a fault at each file operation in that call: a kill, a power cut or
+// a disk error, unless it names fewer.
 import file_details
 import io
 import extra/tui
@@ -235,7 +237,7 @@ test "quitting with unsaved work asks what to do with it" with scenarios {
   })
 }
 
-test "Ctrl-Z does nothing in that question, or in a review" with scenarios {
+test "Ctrl-Z does nothing in the question about quitting, or in a review" with scenarios {
   editing("a\n", editor => {
     press(editor, "x{quit}", "Keep it in the journal")
     shown = editor.terminal_output()
@@ -251,7 +253,8 @@ test "Ctrl-Z does nothing in that question, or in a review" with scenarios {
   })
 }
 
-test "she can go back from that question, and can reach it from a comparison" with scenarios {
+test "she can reach the question about quitting from a comparison, and go back from it"
+    with scenarios {
   while_writing(editor => {
     write_file("novel.txt", "day")
     press(editor, save, nothing_replaced)
@@ -275,7 +278,8 @@ test "quitting asks if the file was deleted after her save, and can keep the dra
   })
 }
 
-test "it asks each time if the file was overwritten, and can discard the draft" with scenarios {
+test "quitting asks each time if the file was overwritten, and can discard the draft"
+    with scenarios {
   editing("Mine.\n", editor => {
     expect screen(editor).contains("Mine.")
     press(editor, "x{backspace}", "2 of 2 changes")
@@ -293,7 +297,7 @@ test "it asks each time if the file was overwritten, and can discard the draft" 
   })
 }
 
-test "it doesn't ask if the file has the same text with other line breaks" with scenarios {
+test "quitting doesn't ask if the file has the same text with other line breaks" with scenarios {
   after_saving("Mine.\n", editor => {
     write_file("novel.txt", "xMine.\r\n")
     finish(editor, quit)
@@ -339,7 +343,8 @@ test "a file that was changed elsewhere can be merged with the draft" with scena
   })
 }
 
-test "leaving that comparison changes nothing, and the next save asks again" with scenarios {
+test "leaving a refused save's comparison changes nothing, and the next save asks again"
+    with scenarios {
   while_writing(editor => {
     write_file("novel.txt", "day")
     press(editor, save, nothing_replaced)
@@ -374,7 +379,7 @@ test "undoing a review takes back its Ctrl-R, and a redo doesn't give that again
   })
 }
 
-test "nor does a crash" with scenarios {
+test "a crash doesn't give back the Ctrl-R of a review that she undid" with scenarios {
   after_merging(editor => {
     press(editor, undo, "3 of 3 changes")
     kill(editor)
@@ -413,7 +418,7 @@ test "a review that changes nothing leaves its Ctrl-R standing, whatever she und
   })
 }
 
-test "but undoing a review that isn't saved also takes back a later Ctrl-R" with scenarios {
+test "undoing a review that isn't saved also takes back a later Ctrl-R" with scenarios {
   after_merging(editor => {
     press(editor, "{undo}{redo}{save}", nothing_replaced)
     press(editor, "{compare}{enter}{replace_it}{undo}", "5 of 5 changes")
@@ -422,7 +427,8 @@ test "but undoing a review that isn't saved also takes back a later Ctrl-R" with
   })
 }
 
-test "after that undo, a file that's changed back no longer counts as changed" with scenarios {
+test "once a review is undone, a file that's changed back no longer counts as changed"
+    with scenarios {
   after_merging(editor => {
     write_file("novel.txt", "a\n")
     expect saved_after(editor, undo) == "xa\n"
@@ -456,7 +462,7 @@ test "a signal leaves the draft in the journal" with scenarios {
   })
 }
 
-test "after a signal, it waits for a slow disk to take the last changes" with scenarios {
+test "after a signal, the keeper waits for a slow disk to take the last changes" with scenarios {
   while_writing(editor => {
     set_disk_fault(:slow(10s))
     press(editor, "red ", "5 of 9 changes")
@@ -546,7 +552,8 @@ test "a review opens at the word that was added to a long paragraph" with scenar
   })
 }
 
-test "it opens at the first of two such changes, and says that there's more" with scenarios {
+test "a review opens at the first of a long paragraph's changes, and says that there's more"
+    with scenarios {
   in_long_review("A", editor => {
     expect screen(editor).contains("Aw001") and screen(editor).contains(out_of_view)
     press(editor, page_down.repeat(5), "ZEBRA")
@@ -581,7 +588,8 @@ test "a review that's left or cut short starts again" with scenarios {
   })
 }
 
-test "it asks before replacing a file that was changed since the journal began" with scenarios {
+test "a recovery asks before replacing a file that was changed since the journal began"
+    with scenarios {
   after_crash(() => {
     write_file("novel.txt", "One!\n\nTwo.")
     editor = open_editor("changed elsewhere since the journal began")
@@ -626,7 +634,8 @@ test "there's no review if the file has all that the journal has" with scenarios
   })
 }
 
-test "nor if the draft's own CR has become part of the file's line break" with scenarios {
+test "there's no review if the draft's own CR has become part of the file's line break"
+    with scenarios {
   on_machine(() => {
     write_file("novel.txt", "a\rb\nc")
     press(open_editor("no unsaved changes"), "{to_end}{left}{left}{backspace}", "1 of 1 change")
@@ -663,7 +672,7 @@ test "ignored bytes are reported even with no review, and quitting leaves them" 
   })
 }
 
-test "that report stays while she types, and goes with the journal when she saves" with scenarios {
+test "the report of ignored bytes stays while she types, and goes when she saves" with scenarios {
   after_damage((editor, _) => {
     press(editor, "A ", "2 of 2 changes")
     expect screen(editor).contains("ignored (145 bytes)") and journaled() == "A night"
@@ -782,7 +791,7 @@ test "a signal doesn't wait for a journal that can't be written, and it says so"
   })
 }
 
-test "a signal also leaves the draft in the journal, whatever had become of that" with scenarios {
+test "a signal leaves the draft in the journal, whatever had become of that" with scenarios {
   while_writing(editor => {
     each(Mishap.all).happen()
     editor.signal(each(:term, :hup))
@@ -985,7 +994,7 @@ test "whatever isn't an ordinary file is refused by any name, and nothing is lef
   })
 }
 
-test "so it is with a draft to recover, or as the journal, and the other one is kept"
+test "an odd file or journal is refused even with a draft to recover, and the other is kept"
     with scenarios {
   (oddity, is_journal) = (each(Oddity.all), each(true, false))
   after_crash(() => {
@@ -999,7 +1008,7 @@ test "so it is with a draft to recover, or as the journal, and the other one is 
   })
 }
 
-test "if the file turns into one while she writes, a save fails and the journal goes on"
+test "if the file stops being an ordinary one, a save fails and the journal goes on"
     with scenarios {
   while_writing(editor => {
     each(Oddity.all).take_name("novel.txt")
@@ -1052,7 +1061,7 @@ test "a mistyped folder isn't created" with scenarios {
   })
 }
 
-test "it says so if there's no terminal" with scenarios {
+test "the editor says so if there's no terminal" with scenarios {
   on_machine(() => {
     result = run_command("novel.txt")
     expect result.exit_code == 1 and result.stderr.contains("can't use the terminal")
@@ -1136,7 +1145,8 @@ test "a cut isn't called held on a full disk, and she can't quit without it" wit
   })
 }
 
-test "Ctrl-D then leaves the journal, which still has the passage" with scenarios {
+test "while a cut can't be written, Ctrl-D leaves the journal, which still has the passage"
+    with scenarios {
   while_writing(editor => {
     set_disk_fault(:full)
     editor.type_text("{select_home}{cut}x{quit}{discard}")
@@ -1184,7 +1194,7 @@ test "Ctrl-K cuts a paragraph, and after another key it begins a new cut" with s
   })
 }
 
-test "it cuts every paragraph that has a selected character or line break" with scenarios {
+test "Ctrl-K cuts every paragraph that has a selected character or line break" with scenarios {
   (keys, expected) = each<(Text, Str)>(
     ("{select_down}{cut_paragraph}{to_end}{paste}", "blue\r\nend\r\nred hat\r\n"),
     ("{right}{select_down}{cut_paragraph}", "end\r\n"),
@@ -1192,7 +1202,7 @@ test "it cuts every paragraph that has a selected character or line break" with 
   editing("red hat\r\nblue\r\nend\r\n", editor => { expect saved_after(editor, keys) == expected })
 }
 
-test "it cuts all of a paragraph that's taller than the screen, and undo lets it go"
+test "Ctrl-K cuts all of a paragraph that's taller than the screen, and undo lets it go"
     with scenarios {
   contents = "{List.filled(300, "word").join(" ")}\n\nEnd.\n"
   editing(contents, editor => {
@@ -1206,7 +1216,7 @@ test "it cuts all of a paragraph that's taller than the screen, and undo lets it
   })
 }
 
-test "with nothing to cut, it leaves an earlier cut held" with scenarios {
+test "with nothing to cut, Ctrl-K leaves an earlier cut held" with scenarios {
   after_cutting(editor => {
     try_keys(editor, "{to_end}{cut_paragraph}{cut_paragraph}")
     expect screen(editor).contains("1 of 1 change") and read_file(cut_name) == "One.\n\n"
@@ -1214,7 +1224,8 @@ test "with nothing to cut, it leaves an earlier cut held" with scenarios {
   })
 }
 
-test "it's ignored in the line, and still keeps the draft when she's quitting" with scenarios {
+test "Ctrl-K is ignored in the line for finding, and keeps the draft when she's quitting"
+    with scenarios {
   editing("a\nb\n", editor => {
     try_keys(editor, "{find}a{cut_paragraph}{escape}")
     expect screen(editor).contains("0 of 0 changes")
@@ -1237,7 +1248,8 @@ test "a run of Ctrl-K is one cut" with scenarios {
   })
 }
 
-test "an empty line is a paragraph, and presses past the end add nothing" with scenarios {
+test "for Ctrl-K an empty line is a paragraph, and presses past the end add nothing"
+    with scenarios {
   editing("a\n\n\nb", editor => {
     expect saved_after(editor, "{down}{cut_paragraph}") == "a\nb"
     try_keys(editor, cut_paragraph.repeat(3))
@@ -1246,7 +1258,7 @@ test "an empty line is a paragraph, and presses past the end add nothing" with s
   })
 }
 
-test "a run holds the paragraphs of the presses that aren't undone" with scenarios {
+test "a run of Ctrl-K holds the paragraphs of the presses that aren't undone" with scenarios {
   (keys, draft, held) = each<(Text, Str, Str?)>(
     (undo, "Two.\n\nThree.\n", some("One.\n\n")),
     ("{undo}{redo}", "Three.\n", some("One.\n\nTwo.\n\n")),
@@ -1271,7 +1283,8 @@ test "Ctrl-K doesn't add to a cut by Ctrl-X, or to one from before a crash" with
   })
 }
 
-test "a run on a full disk loses nothing, and can't be saved until it's pasted" with scenarios {
+test "a run of Ctrl-K on a full disk loses nothing, and can't be saved until it's pasted"
+    with scenarios {
   editing(three_scenes, editor => {
     set_disk_fault(:full)
     press(editor, "{cut_paragraph}{cut_paragraph}{save}", "your cut can't be written")
@@ -1353,7 +1366,7 @@ test "replacing all is one change, for a crash and for undo" with scenarios {
   })
 }
 
-test "Ctrl-S and Ctrl-Q close the line, and work as usual" with scenarios {
+test "Ctrl-S and Ctrl-Q close the line for finding, and work as usual" with scenarios {
   (key, expected) = each<(Str, Str)>((save, "no unsaved changes"), (quit, "Discard it"))
   while_writing(editor => {
     press(editor, "{find}c.t", "no matches")
@@ -1362,7 +1375,7 @@ test "Ctrl-S and Ctrl-Q close the line, and work as usual" with scenarios {
   })
 }
 
-test "a cut that's pasted into the line stays held" with scenarios {
+test "a cut that's pasted into the line for finding stays held" with scenarios {
   after_cutting(editor => {
     try_keys(editor, "{find}{paste}")
     expect screen(editor).contains("Find: One.\n") and read_file(cut_name) == "One.\n\n"
@@ -1482,7 +1495,7 @@ test "whatever she does, the file and the journal hold what a plain model says" 
   check_against_model(actions)
 }
 
-test "her answer starts a journal, even if the save is then refused again" with scenarios {
+test "Ctrl-R starts a journal, even if the save is then refused again" with scenarios {
   check_against_model([:save, :change_elsewhere, :save, :change_elsewhere, :replace, :cut_power])
 }
 
@@ -1598,7 +1611,7 @@ test "however she cuts, pastes, undoes and redoes, what's held is what a plain m
   check_against_cut_model([Move.cut_two] + moves)
 }
 
-test "the same when a copy has let the cut go in between" with scenarios {
+test "when a copy has let the cut go, undo and redo hold what a plain model says" with scenarios {
   check_against_cut_model(
     each<List<Move>>(
       [:cut_two, :copy_it, :undo],
@@ -1704,7 +1717,8 @@ test "whatever is on the screen, Ctrl-Z never gives the terminal back to the she
   })
 }
 
-test "nor if it comes just as the keeper's answer changes the screen" with scenarios {
+test "Ctrl-Z doesn't suspend the editor just as the keeper's answer changes the screen"
+    with scenarios {
   (key, delay) = (each(save, quit), each(0..4))
   editing("a\n", editor => {
     write_file("novel.txt", "Theirs.")
@@ -1721,16 +1735,13 @@ test "nor if it comes just as the keeper's answer changes the screen" with scena
   })
 }
 
-// The rest of these tests are run again with a kill, a power cut or a disk error at each file
-// operation.
-
 // Why the journal is folded after a paste: that's long, or it comes after a long pause.
 table Fold | paste_size: Size | pause: Duration {
   by_size  | 33_000           | 0s
   by_age   | 3                | 5m
 }
 
-test "both kinds of paste do have the journal folded" with scenarios {
+test "a long paste, or one after a long pause, has the journal folded" with scenarios {
   fold = each(Fold.all)
   while_writing(editor => {
     press(editor, "a", "6 of 6 changes")
@@ -1778,12 +1789,18 @@ test "whatever fails while she writes, she gets back a draft with all that was c
 }
 
 // A long paste makes each run too costly for one test to have every fault, so three share the keys.
-test "the same with a long paste, as a journal is started and added to" with scenarios {
+test "whatever fails as a journal is started, a long paste later loses nothing safe"
+    with scenarios {
   check_writing(:by_size, 0, 2)
 }
 
-test "the same with a long paste, around a save" with scenarios { check_writing(:by_size, 2, 4) }
-test "the same with a long paste, around its fold" with scenarios { check_writing(:by_size, 4, 6) }
+test "whatever fails around a save, a long paste later loses nothing safe" with scenarios {
+  check_writing(:by_size, 2, 4)
+}
+
+test "whatever fails around the fold of a long paste, nothing safe is lost" with scenarios {
+  check_writing(:by_size, 4, 6)
+}
 
 test "however a save fails, undoing and quitting doesn't lose the draft" with scenarios {
   while_writing(editor => {
@@ -1854,7 +1871,7 @@ fn at_the_question(choices: Str, scene: fn(HostProcess)) {
   })
 }
 
-test "whatever fails before she answers, both versions are left and she's asked again"
+test "whatever fails before her Ctrl-R, both versions are left and she's asked again"
     with scenarios {
   after_crash(() => {
     write_file("novel.txt", theirs)
@@ -1869,7 +1886,7 @@ test "whatever fails before she answers, both versions are left and she's asked 
   })
 }
 
-test "whatever fails as she answers, her answer never survives without her choices" with scenarios {
+test "whatever fails at her Ctrl-R, that answer never survives without her choices" with scenarios {
   at_the_question(left, editor => {
     simulate(() => try_keys(editor, replace_it))
     is_choice_safe = safe_count(editor) == 1
@@ -1882,14 +1899,14 @@ test "whatever fails as she answers, her answer never survives without her choic
   })
 }
 
-test "whatever fails, an answer that changes no text loses none" with scenarios {
+test "whatever fails, a Ctrl-R that changes no text loses none" with scenarios {
   at_the_question("", editor => {
     simulate(() => try_keys(editor, replace_it))
     expect read_file("novel.txt") == theirs and draft_after_restart() == recovered
   })
 }
 
-test "whatever fails as she answers, saves and quits at once, all that she chose is left"
+test "whatever fails as she presses Ctrl-R, saves and quits at once, all that she chose is left"
     with scenarios {
   at_the_question(left, editor => {
     simulate(() => try_keys(editor, "{replace_it}{save}{quit}"))
@@ -1907,7 +1924,7 @@ test "whatever fails as she answers, saves and quits at once, all that she chose
   })
 }
 
-test "whatever fails as she undoes her choices, her answer never survives without them"
+test "whatever fails as she undoes her choices, her Ctrl-R never survives without them"
     with scenarios {
   at_the_question(left, editor => {
     press(editor, replace_it, "1 of 1 change")
@@ -1925,7 +1942,7 @@ test "whatever fails as she undoes her choices, her answer never survives withou
   })
 }
 
-test "her answer doesn't cover a version that came while the question was open" with scenarios {
+test "her Ctrl-R doesn't cover a version that came while the question was open" with scenarios {
   at_the_question(left, editor => {
     write_file("novel.txt", "Later.")
     press(editor, replace_it, "1 of 1 change")
@@ -1977,15 +1994,17 @@ test "whatever fails between a cut and its paste or undo, the passage isn't lost
   check_moving([cut, save, each<Text>("{to_end}{paste}", undo)])
 }
 
-test "nor if she undoes its paste, or redoes the cut" with scenarios {
+test "whatever fails as she undoes a paste or redoes a cut, the passage isn't lost" with scenarios {
   check_moving(["{cut}{save}{to_end}{paste}", undo, each<Text>(redo, "{undo}{redo}")])
 }
 
-test "nor if she cuts, pastes and cuts again at once" with scenarios {
+test "whatever fails as she cuts, pastes and cuts again at once, no passage is lost"
+    with scenarios {
   check_moving(["{cut}{to_end}{paste}{to_start}{select_word}{cut}{save}"])
 }
 
-test "nor if she cuts and quits at once, even with Ctrl-D" with scenarios {
+test "whatever fails as she cuts and quits at once, even with Ctrl-D, the passage isn't lost"
+    with scenarios {
   check_moving([each<Text>("{cut}{quit}", "{cut}x{quit}{discard}")])
 }
 
@@ -2007,7 +2026,8 @@ test "whatever fails in a run of Ctrl-K, all that the draft lacks is held" with 
   check_run([cut_paragraph, cut_paragraph, each<Text>("{to_end}{paste}", undo)])
 }
 
-test "the same if she presses it twice and saves at once" with scenarios {
+test "whatever fails as she presses Ctrl-K twice and saves at once, all that's cut is held"
+    with scenarios {
   check_run(["{cut_paragraph}{cut_paragraph}{save}"])
 }
 

@@ -124,7 +124,7 @@ test "whatever character one version adds, something is underlined there" (extra
   check_underlined(extra)
 }
 
-test "so it is for each kind of line break, and for characters that take no room" {
+test "an added line break of any kind, or character that takes no room, is underlined" {
   check_underlined(
     each("\r\x0b\x0c\u{85}\u{2028}\u{2029}\u{feff}\u{200b}\u{200e}\u{ad} \t".char_list())
   )

@@ -557,7 +557,7 @@ test "any other key or paste ends a run of Ctrl-K, whatever handles it" {
   expect editor.app.draft.text == "b\nc\n"
 }
 
-test "the key that ends a run still does its own job, once" {
+test "the key that ends a run of Ctrl-K still does its own job, once" {
   var editor = Editor { app: App.new("novel.txt", "a\nb\nc\nd\n") }
   _ = editor.press("{cut_paragraph}{save}{cut_paragraph}x{enter}{cut_paragraph}{quit}")
   editor.app.receive(:saved("b\nc\nd\n"))
@@ -566,7 +566,7 @@ test "the key that ends a run still does its own job, once" {
   expect editor.app.collect_requests().count(request => request is :save) == 1
 }
 
-test "a run outlasts a report, a resize and a long wait" {
+test "a run of Ctrl-K outlasts a report, a resize and a long wait" {
   var editor = Editor { app: App.new("novel.txt", "a\nb\nc\n") }
   _ = editor.press("{save}{cut_paragraph}")
   editor.app.receive(:saved("a\nb\nc\n"))
