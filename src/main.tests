@@ -15,33 +15,34 @@ import ./keyboard {
   replace_all, replace_it, replace_with, right, save, select_down, select_home, select_word, tab,
   to_end, to_row_end, to_row_start, to_start, undo, up,
 }
+import ./scenes/mishaps { Mishap, Oddity }
 
-const journal_name = "novel.txt.recovery/journal"
-const cut_name = "novel.txt.recovery/cut"
+pub const journal_name = "novel.txt.recovery/journal"
+pub const cut_name = "novel.txt.recovery/cut"
 
 // What the screen says when a save is refused, when a quit finds the file changed, and of a cut.
-const nothing_replaced = "Nothing has been replaced"
-const no_longer = "The file no longer has the draft"
-const one_word_held = "A cut of 1 word is held"
+pub const nothing_replaced = "Nothing has been replaced"
+pub const no_longer = "The file no longer has the draft"
+pub const one_word_held = "A cut of 1 word is held"
 
 // Reading the screen and the disk.
 
-fn frame_of(editor: HostProcess) -> tui.Frame {
+pub fn frame_of(editor: HostProcess) -> tui.Frame {
   var pane = tui.Pane.new(80, 24, 0)
   _ = pane.push(editor.terminal_output().bytes)
   pane.frame(0)
 }
 
-fn screen(editor: HostProcess) -> Text { frame_of(editor).text() }
+pub fn screen(editor: HostProcess) -> Text { frame_of(editor).text() }
 
 // Returns the number of changes that the screen calls safe.
-fn safe_count(editor: HostProcess) -> Int {
+pub fn safe_count(editor: HostProcess) -> Int {
   some(status) =
     screen(editor).lines().first_where(line => line.contains("safely written")) else return 0
   (status.words().first() else "").to_int() else panic("the line starts with a number")
 }
 
-fn journaled() -> Text? {
+pub fn journaled() -> Text? {
   bytes = try scenarios.read_file_bytes(journal_name)
   journal.recover(bytes)?.text
 }
@@ -49,46 +50,46 @@ fn journaled() -> Text? {
 // Pressing keys.
 
 // Types the keys, and waits for the screen to show the text.
-fn press(editor: HostProcess, keys: Str, expected: Str) {
+pub fn press(editor: HostProcess, keys: Str, expected: Str) {
   editor.type_text(keys)
   _ = becomes_true(3s, () => screen(editor).contains(expected))
   expect screen(editor).contains(expected)
 }
 
 // Types the keys and gives them time, unless the editor has died.
-fn try_keys(editor: HostProcess, keys: Str) {
+pub fn try_keys(editor: HostProcess, keys: Str) {
   if editor.exit_code() is none { editor.type_text(keys) }
   scenarios.wait(200ms)
 }
 
 // Types the keys, saves, and returns what the file then has.
-fn saved_after(editor: HostProcess, keys: Str) -> Text? {
+pub fn saved_after(editor: HostProcess, keys: Str) -> Text? {
   try_keys(editor, "{keys}{save}")
   read_file("novel.txt")
 }
 
 // Starting and ending the editor.
 
-fn open_by_name(name: Str, expected: Str) -> HostProcess {
+pub fn open_by_name(name: Str, expected: Str) -> HostProcess {
   editor = start_command(name, has_terminal: true)
   press(editor, "", expected)
   editor
 }
 
-fn open_editor(expected: Str) -> HostProcess { open_by_name("novel.txt", expected) }
+pub fn open_editor(expected: Str) -> HostProcess { open_by_name("novel.txt", expected) }
 
-fn finish(editor: HostProcess, keys: Str) {
+pub fn finish(editor: HostProcess, keys: Str) {
   editor.type_text(keys)
   expect editor.wait_for_exit(3s) == 0
 }
 
-fn kill(editor: HostProcess) {
+pub fn kill(editor: HostProcess) {
   editor.signal(:kill)
   _ = editor.wait_for_exit(3s)
 }
 
 // Cuts the power, starts the editor, and keeps all that it recovers.
-fn restart_after_power_cut() -> HostProcess {
+pub fn restart_after_power_cut() -> HostProcess {
   scenarios.power_loss()
   editor = open_editor("novel.txt")
   if screen(editor).contains("difference") { editor.type_text("{enter}{replace_it}") }
@@ -96,7 +97,7 @@ fn restart_after_power_cut() -> HostProcess {
 }
 
 // Returns what a save writes after such a restart.
-fn draft_after_restart() -> Text {
+pub fn draft_after_restart() -> Text {
   finish(restart_after_power_cut(), "{save}{quit}")
   read_file("novel.txt") else panic("it was just saved")
 }
@@ -104,10 +105,10 @@ fn draft_after_restart() -> Text {
 // Where scenes begin.
 
 // Runs `scene` on a machine that has the editor, and no files.
-fn on_machine(scene: fn()) { scenarios.run(main, autostart: false, scene) }
+pub fn on_machine(scene: fn()) { scenarios.run(main, autostart: false, scene) }
 
 // Runs `scene` with an editor that has just opened a file of `contents`.
-fn editing(contents: Str, scene: fn(HostProcess)) {
+pub fn editing(contents: Str, scene: fn(HostProcess)) {
   on_machine(() => {
     write_file("novel.txt", contents)
     scene(open_editor("no unsaved changes"))
@@ -115,7 +116,7 @@ fn editing(contents: Str, scene: fn(HostProcess)) {
 }
 
 // Runs `scene` with an editor in which "Dark " has been typed in front of the file's "night".
-fn while_writing(scene: fn(HostProcess)) {
+pub fn while_writing(scene: fn(HostProcess)) {
   editing("night", editor => {
     expect screen(editor).contains("1 word, no unsaved changes")
     press(editor, "Dark ", "5 of 5 changes safely written")
@@ -124,7 +125,7 @@ fn while_writing(scene: fn(HostProcess)) {
 }
 
 // Runs `scene` once she has typed "x" in front of `contents`, and saved that.
-fn after_saving(contents: Str, scene: fn(HostProcess)) {
+pub fn after_saving(contents: Str, scene: fn(HostProcess)) {
   editing(contents, editor => {
     press(editor, "x", "1 of 1 change")
     press(editor, save, "no unsaved changes")
@@ -133,7 +134,7 @@ fn after_saving(contents: Str, scene: fn(HostProcess)) {
 }
 
 // Runs `scene` after the editor was killed, with `count` safe changes made to a file of `contents`.
-fn after_kill(contents: Str, keys: Str, count: Size, scene: fn()) {
+pub fn after_kill(contents: Str, keys: Str, count: Size, scene: fn()) {
   editing(contents, editor => {
     press(editor, keys, "{count} of {count} change")
     kill(editor)
@@ -141,10 +142,10 @@ fn after_kill(contents: Str, keys: Str, count: Size, scene: fn()) {
   })
 }
 
-const recovered = "No. One.\n\nTwo. Three."
+pub const recovered = "No. One.\n\nTwo. Three."
 
 // Runs `scene` after a power cut that came when the draft of "One.\n\nTwo." was `recovered`.
-fn after_crash(scene: fn()) {
+pub fn after_crash(scene: fn()) {
   editing("One.\n\nTwo.", editor => {
     expect screen(editor).contains("One.")
     press(editor, "No. ", "4 of 4 changes")
@@ -154,86 +155,13 @@ fn after_crash(scene: fn()) {
   })
 }
 
-const three_scenes = "One.\n\nTwo.\n\nThree.\n"
+pub const three_scenes = "One.\n\nTwo.\n\nThree.\n"
 
 // Runs `scene` once the first of the three scenes is cut and held.
-fn after_cutting(scene: fn(HostProcess)) {
+pub fn after_cutting(scene: fn(HostProcess)) {
   editing(three_scenes, editor => {
     press(editor, "{select_down}{select_down}{cut}", one_word_held)
     scene(editor)
-  })
-}
-
-test "saving and quitting leaves only the file" with scenarios {
-  while_writing(editor => {
-    expect journaled() == "Dark night" and read_file("novel.txt") == "night"
-    finish(editor, "{save}{quit}")
-    expect read_file("novel.txt") == "Dark night"
-    expect not main_host().edit_disk(disk => disk.is_folder("novel.txt.recovery"))
-  })
-}
-
-test "a CR that she joins to a line break is saved as part of it, each time" with scenarios {
-  line_break = each("\n", "\r\n")
-  editing("a\rb{line_break}c", editor => {
-    press(editor, "{to_end}{left}{left}{backspace}", "1 of 1 change")
-    press(editor, save, "no unsaved changes")
-    expect read_file("novel.txt") == "a{line_break}c"
-    finish(editor, "{save}{quit}")
-    expect read_file("novel.txt") == "a{line_break}c" and journaled() is none
-  })
-}
-
-test "an LF line that's added to a CR LF file is one difference" with scenarios {
-  contents = "One.\r\n\r\nTwo.\r\n\r\nThree.\r\n"
-  after_kill(contents, "x", 1, () => {
-    write_file("novel.txt", "{contents}Note.\n")
-    editor = open_editor("difference 1 of 2")
-    expect not screen(editor).contains("?")
-    finish(editor, "{down}{left}{enter}{replace_it}{save}{quit}")
-    expect read_file("novel.txt") == "xOne.\r\n\r\nTwo.\r\n\r\nThree.\r\nNote.\r\n"
-  })
-}
-
-test "mixed line breaks stay until a save, which writes the commoner kind" with scenarios {
-  (before, after) = each<(Str, Str)>(
-    ("One.\r\nTwo.\r\nNote.\n", "One.x\r\nTwo.\r\nNote.\r\n"),
-    ("a\r\nb\n", "ax\nb\n"),
-    ("a\r\r\nb\rc\r\n", "ax\r\nb\rc\r\n"),
-  )
-  on_machine(() => {
-    write_file("novel.txt", before)
-    finish(open_editor("no unsaved changes"), quit)
-    expect read_file("novel.txt") == before
-
-    editor = open_editor("no unsaved changes")
-    press(editor, "{end_key}x", "1 of 1 change")
-    press(editor, save, "no unsaved changes")
-    expect read_file("novel.txt") == after
-    finish(editor, "{save}{quit}")
-    expect read_file("novel.txt") == after
-  })
-}
-
-test "a new file that's left empty leaves nothing behind" with scenarios {
-  on_machine(() => {
-    editor = open_editor("0 words")
-    press(editor, "a{backspace}", "2 of 2 changes")
-    finish(editor, quit)
-    expect read_file("novel.txt") is none and journaled() is none
-  })
-}
-
-test "quitting with unsaved work asks what to do with it" with scenarios {
-  (key, in_file, in_journal) = each<(Str, Str, Str?)>(
-    (save, "Dark night", none),
-    (keep, "night", some("Dark night")),
-    (discard, "night", none),
-  )
-  while_writing(editor => {
-    press(editor, quit, "Your draft isn't saved")
-    finish(editor, key)
-    expect read_file("novel.txt") == in_file and journaled() == in_journal
   })
 }
 
@@ -250,58 +178,6 @@ test "Ctrl-Z does nothing in the question about quitting, or in a review" with s
     reviewed = next.terminal_output()
     try_keys(next, undo)
     expect next.terminal_output() == reviewed and saved_after(next, enter) == "a\n"
-  })
-}
-
-test "she can reach the question about quitting from a comparison, and go back from it"
-    with scenarios {
-  while_writing(editor => {
-    write_file("novel.txt", "day")
-    press(editor, save, nothing_replaced)
-    press(editor, "{compare}{left}{quit}", "Discard it")
-    press(editor, "{ctrl_c}!", "6 of 6 changes")
-    expect read_file("novel.txt") == "day" and journaled() == "Dark !night"
-  })
-}
-
-test "quitting asks if the file was deleted after her save, and can keep the draft" with scenarios {
-  after_saving("Only copy.\n", editor => {
-    scenarios.remove_file("novel.txt")
-    press(editor, quit, no_longer)
-    finish(editor, keep)
-    expect read_file("novel.txt") is none
-
-    next = open_editor("changed elsewhere")
-    expect screen(next).contains("│ xOnly copy.")
-    finish(next, "{enter}{replace_it}{save}{quit}")
-    expect read_file("novel.txt") == "xOnly copy.\n"
-  })
-}
-
-test "quitting asks each time if the file was overwritten, and can discard the draft"
-    with scenarios {
-  editing("Mine.\n", editor => {
-    expect screen(editor).contains("Mine.")
-    press(editor, "x{backspace}", "2 of 2 changes")
-    write_file("novel.txt", "Newer.\n")
-    press(editor, quit, no_longer)
-    editor.type_text(escape)
-    scenarios.wait(1s)
-    expect screen(editor).contains("Mine.") and not screen(editor).contains("Discard it")
-    expect not screen(editor).contains("no unsaved changes")
-
-    press(editor, quit, no_longer)
-    finish(editor, discard)
-    expect read_file("novel.txt") == "Newer.\n" and journaled() is none
-    _ = open_editor("no unsaved changes")
-  })
-}
-
-test "quitting doesn't ask if the file has the same text with other line breaks" with scenarios {
-  after_saving("Mine.\n", editor => {
-    write_file("novel.txt", "xMine.\r\n")
-    finish(editor, quit)
-    expect read_file("novel.txt") == "xMine.\r\n" and journaled() is none
   })
 }
 
@@ -469,14 +345,6 @@ test "after a signal, the keeper waits for a slow disk to take the last changes"
     editor.signal(each(:term, :hup))
     expect editor.wait_for_exit(10m) is not none and journaled() == "Dark red night"
     set_disk_fault(:ok)
-  })
-}
-
-test "Ctrl-K keeps the draft even if the journal was deleted since her last key" with scenarios {
-  while_writing(editor => {
-    scenarios.remove_file(journal_name)
-    finish(editor, "{quit}{keep}")
-    expect journaled() == "Dark night"
   })
 }
 
@@ -736,50 +604,6 @@ test "however a journal is damaged and its review is left, the next start finds 
   })
 }
 
-// What something else may do to the journal while the editor is open.
-type Mishap = deleted | folder_deleted | cut_short
-
-fn Mishap.happen(self) {
-  match self {
-    :deleted => scenarios.remove_file(journal_name)
-    :folder_deleted => main_host().run_function(() => {
-      io.remove_tree("novel.txt.recovery") catch e { panic("{e}") }
-    })
-    :cut_short => write_file(journal_name, "drafts")
-  }
-}
-
-test "whatever becomes of the journal, she only leaves once the draft is in it" with scenarios {
-  (mishap, is_in_review, is_full) = (each(Mishap.all), each(true, false), each(true, false))
-  after_crash(() => {
-    editor = open_editor("Recovered")
-    if not is_in_review { press(editor, "{left}{enter}", "1 of 1 change") }
-    (draft, keys) = (journaled(), if is_in_review { "{quit}" } else { "{quit}{keep}" })
-
-    mishap.happen()
-    if is_full {
-      set_disk_fault(:full)
-      press(editor, keys, "Can't write the journal")
-      expect editor.wait_for_exit(3s) is none
-      set_disk_fault(:ok)
-      scenarios.wait(2s)
-    }
-
-    finish(editor, keys)
-    expect journaled() == draft
-  })
-}
-
-test "she can still leave a review on a full disk, if its journal is there" with scenarios {
-  after_crash(() => {
-    set_disk_fault(:full)
-    editor = open_editor("Recovered")
-    editor.type_text(quit)
-    expect editor.wait_for_exit(3s) == 1 and journaled() == recovered
-    set_disk_fault(:ok)
-  })
-}
-
 test "a signal doesn't wait for a journal that can't be written, and it says so" with scenarios {
   while_writing(editor => {
     Mishap.deleted.happen()
@@ -957,25 +781,6 @@ test "a file that isn't text is refused" with scenarios {
   })
 }
 
-// What a name can be, other than an ordinary file.
-type Oddity = pipe | folder | device
-
-// Puts it in the place of whatever has the name.
-fn Oddity.take_name(self, name: Path) {
-  main_host().run_function(() => {
-    {
-      io.remove(name)
-      match self {
-        :pipe => file_details.make_pipe(name, 0o600)
-        :folder => io.make_folders(name)
-        :device => file_details.make_symlink("/dev/null", name)
-      }
-    } catch e {
-      panic("{e}")
-    }
-  })
-}
-
 fn expect_refusal(name: Str) {
   editor = start_command(name, has_terminal: true)
   expect editor.wait_for_exit(3s) == 1
@@ -1015,42 +820,6 @@ test "if the file stops being an ordinary one, a save fails and the journal goes
     press(editor, save, "The file wasn't saved")
     press(editor, "red ", "9 of 9 changes")
     finish(editor, "{quit}{discard}")
-  })
-}
-
-// What something else may do to the file while the editor is open.
-type Loss = deleted | overwritten | garbled | denied | odd(Oddity)
-
-fn each_loss() -> Loss {
-  each([Loss.deleted, :overwritten, :garbled, :denied] + Oddity.all.map(oddity => Loss.odd(oddity)))
-}
-
-fn Loss.happen(self) {
-  match self {
-    :deleted => scenarios.remove_file("novel.txt")
-    :overwritten => write_file("novel.txt", "day")
-    :garbled => write_file("novel.txt", [0xff])
-    :denied => main_host().edit_disk(disk => { disk.denied = ["novel.txt"] })
-    :odd(oddity) => oddity.take_name("novel.txt")
-  }
-}
-
-test "whatever became of the file, quitting asks, and only Ctrl-D gives up the draft"
-    with scenarios {
-  (loss, key) = (each_loss(), each(keep, discard))
-  (keys, draft) = each<(Text, Str)>(("", "night"), ("x{backspace}", "night"), ("x{save}", "xnight"))
-  editing("night", editor => {
-    expect screen(editor).contains("night")
-    try_keys(editor, keys)
-    loss.happen()
-    in_file = main_host().edit_disk(disk => copy disk.files.get("novel.txt"))
-
-    // An impatient second key mustn't get around the question.
-    press(editor, each<Text>(quit, "{ctrl_c}{ctrl_c}"), no_longer)
-    finish(editor, key)
-    scenarios.power_loss()
-    expect journaled() == if key == keep { some(draft) } else { none }
-    expect main_host().edit_disk(disk => copy disk.files.get("novel.txt")) == in_file
   })
 }
 
@@ -1800,46 +1569,6 @@ test "whatever fails around a save, a long paste later loses nothing safe" with 
 
 test "whatever fails around the fold of a long paste, nothing safe is lost" with scenarios {
   check_writing(:by_size, 4, 6)
-}
-
-test "however a save fails, undoing and quitting doesn't lose the draft" with scenarios {
-  while_writing(editor => {
-    // A save that fails after its rename has changed the file, and the editor can't know.
-    simulate(only: [:error], () => try_keys(editor, save))
-    scenarios.wait(1m)  // The simulation may have paused the whole editor for some seconds.
-    press(editor, undo, "6 of 6 changes")
-    if read_file("novel.txt") == "night" {
-      finish(editor, quit)
-    } else {
-      press(editor, quit, "Your draft isn't saved")
-      finish(editor, keep)
-    }
-
-    expect draft_after_restart() == "night"
-  })
-}
-
-test "whatever fails as she quits, only Ctrl-D can lose the draft" with scenarios {
-  key = each(save, keep, discard)
-  while_writing(editor => {
-    press(editor, quit, "Your draft isn't saved")
-    simulate(() => try_keys(editor, key))
-    expect read_file("novel.txt") == "night"
-      or (read_file("novel.txt") == "Dark night" and key == save)
-    draft = draft_after_restart()
-    expect draft == "Dark night" or (draft == "night" and key == discard)
-  })
-}
-
-test "whatever fails as she quits from a lost file, it only ends well with the draft kept"
-    with scenarios {
-  after_saving("night", editor => {
-    scenarios.remove_file("novel.txt")
-    simulate(() => for key in [quit, keep] { try_keys(editor, key) })
-    scenarios.wait(1m)
-    expect editor.exit_code() != 1 or journaled() == "xnight"
-    if editor.exit_code() == 0 { expect draft_after_restart() == "xnight" }
-  })
 }
 
 test "whatever fails during a recovery, nothing more is lost" with scenarios {
