@@ -10,12 +10,12 @@ import server/scenarios {
 }
 import ./journal
 import ./keyboard {
-  backspace, compare, copy_it, ctrl_c, cut, cut_paragraph, delete, discard, down, end_key, enter,
-  escape, find, home, keep, left, page_down, page_up, paste, paste_end, paste_start, quit, redo,
-  replace_all, replace_it, replace_with, right, save, select_down, select_home, select_word, tab,
-  to_end, to_row_end, to_row_start, to_start, undo, up,
+  backspace, compare, copy_it, ctrl_c, cut, cut_paragraph, delete, discard, down, enter, escape,
+  find, keep, left, paste, paste_end, paste_start, quit, redo, replace_all, replace_it,
+  replace_with, right, save, select_down, select_home, select_word, tab, to_end, to_row_start,
+  to_start, undo, up,
 }
-import ./scenes/mishaps { Mishap, Oddity }
+import ./scenes/mishaps { Exit, Mishap, Oddity }
 
 pub const journal_name = "novel.txt.recovery/journal"
 pub const cut_name = "novel.txt.recovery/cut"
@@ -311,43 +311,6 @@ test "once a review is undone, a file that's changed back no longer counts as ch
   })
 }
 
-test "typing goes on while the disk is full, and isn't called safe" with scenarios {
-  while_writing(editor => {
-    set_disk_fault(:full)
-    press(editor, "red ", "5 of 9 changes safely written. Can't write the journal")
-    press(editor, "{save}{quit}", "The file wasn't saved")
-    set_disk_fault(:ok)
-    press(editor, "", "9 of 9 changes safely written")
-    expect journaled() == "Dark red night"
-  })
-}
-
-test "typing doesn't wait for a slow disk" with scenarios {
-  while_writing(editor => {
-    set_disk_fault(:slow(10s))
-    press(editor, "a", "5 of 6 changes")
-    press(editor, "b", "5 of 7 changes")
-    set_disk_fault(:ok)
-  })
-}
-
-test "a signal leaves the draft in the journal" with scenarios {
-  while_writing(editor => {
-    editor.signal(each(:term, :hup))
-    expect editor.wait_for_exit(3s) is not none and journaled() == "Dark night"
-  })
-}
-
-test "after a signal, the keeper waits for a slow disk to take the last changes" with scenarios {
-  while_writing(editor => {
-    set_disk_fault(:slow(10s))
-    press(editor, "red ", "5 of 9 changes")
-    editor.signal(each(:term, :hup))
-    expect editor.wait_for_exit(10m) is not none and journaled() == "Dark red night"
-    set_disk_fault(:ok)
-  })
-}
-
 test "a second editor is kept out" with scenarios {
   while_writing(editor => {
     second = start_command("novel.txt", has_terminal: true)
@@ -355,104 +318,6 @@ test "a second editor is kept out" with scenarios {
     expect second.wait_for_exit(3s) == 1
     press(editor, "", "9 of 9 changes")
     expect journaled() == "Dark red night"
-  })
-}
-
-test "after a power cut, she keeps either version of each paragraph and carries on" with scenarios {
-  after_crash(() => {
-    editor = open_editor("difference 1 of 2")
-    expect screen(editor).contains("Two. Three.") and not screen(editor).contains("elsewhere")
-    press(editor, "{left}{down}{enter}", "3 words, not saved")
-    expect read_file("novel.txt") == "One.\n\nTwo."
-    finish(editor, " Four.{save}{quit}")
-    expect read_file("novel.txt") == "One.\n\nTwo. Three. Four." and journaled() is none
-  })
-}
-
-test "a paragraph is beside its other version, between a cut one and a new one" with scenarios {
-  hens = "Ann fed the hens and counted the eggs."
-  (keys, start) =
-    each<(Text, Text)>(("{down}{left}", hens), (left, "It was raining.\n\n{hens} Twice."))
-  typed = "{cut_paragraph}{end_key} Twice.{enter}{enter}A boat came in."
-  after_kill("It was raining.\n\n{hens}\n\nThe end.\n", typed, 25, () => {
-    editor = open_editor("difference 1 of 3")
-    expect saved_after(editor, "{keys}{enter}") == "{start}\n\nA boat came in.\n\nThe end.\n"
-  })
-}
-
-test "the terminal shows the recovered words underlined" with scenarios {
-  after_crash(() => {
-    runs = frame_of(open_editor("Three.")).runs().flat_map(row => row)
-    underlined = runs.filter(run => run.style.underline and not run.text.is_blank())
-    expect underlined.map(run => run.text.trim()).join(" ") == "On disk Recovered No. Three."
-  })
-}
-
-const out_of_view = "More changed words"
-
-// Runs `scene` in the review of " ZEBRA" at the end of 300 words, with `prefix` typed before them.
-fn in_long_review(prefix: Str, scene: fn(HostProcess)) {
-  words = List.filled_by(300, n => "w{(n + 1).zero_pad(3)}").join(" ")
-  after_kill("{words}\n", "{prefix}{to_end}{left} ZEBRA", prefix.size + 6, () => {
-    scene(open_editor("difference 1 of 1"))
-  })
-}
-
-fn shows_marks(editor: HostProcess, in_file: Str, in_draft: Str) -> Bool {
-  screen(editor).lines().any(row => row.starts_with("▌ {in_file}") and row.contains("│ {in_draft}"))
-}
-
-test "a review opens at the word that was added to a long paragraph" with scenarios {
-  is_small = each(false, true)
-  in_long_review("", editor => {
-    if is_small {
-      editor.resize(40, 8)
-      scenarios.wait(1s)
-      expect screen(editor).lines().count(row => not row.is_blank()) <= 8
-    }
-
-    expect screen(editor).contains("ZEBRA") and shows_marks(editor, "[ ]", "[x] keep")
-    expect not screen(editor).contains(out_of_view)
-    press(editor, left, "▌ [x] keep")
-    expect screen(editor).contains("ZEBRA") and shows_marks(editor, "[x] keep", "[ ]")
-    press(editor, page_up.repeat(100), "w001")
-    expect shows_marks(editor, "[x] keep", "[ ]") and screen(editor).contains(out_of_view)
-  })
-}
-
-test "a review opens at the first of a long paragraph's changes, and says that there's more"
-    with scenarios {
-  in_long_review("A", editor => {
-    expect screen(editor).contains("Aw001") and screen(editor).contains(out_of_view)
-    press(editor, page_down.repeat(5), "ZEBRA")
-  })
-}
-
-test "undo takes back the choices of a review" with scenarios {
-  after_crash(() => {
-    editor = open_editor("Recovered")
-    press(editor, "<{enter}", "no unsaved changes")
-    press(editor, undo, "2 of 2 changes")
-    expect journaled() == recovered
-  })
-}
-
-test "a half-written last record is ignored" with scenarios {
-  after_crash(() => {
-    bytes = scenarios.read_file_bytes(journal_name) else panic("there's a journal")
-    write_file(journal_name, bytes[..bytes.size - 1])
-    finish(open_editor("ignored (28 bytes)"), "{enter}{save}{quit}")
-    expect read_file("novel.txt") == "No. One.\n\nTwo. Three"
-  })
-}
-
-test "a review that's left or cut short starts again" with scenarios {
-  after_crash(() => {
-    finish(open_editor("difference 1 of 2"), "<{quit}")
-    press(open_editor("difference 1 of 2"), "{left}{down}", "difference 2 of 2")
-    scenarios.power_loss()
-    _ = open_editor("difference 1 of 2")
-    expect journaled() == recovered and read_file("novel.txt") == "One.\n\nTwo."
   })
 }
 
@@ -472,154 +337,12 @@ test "a recovery asks before replacing a file that was changed since the journal
   })
 }
 
-test "a draft is recovered even if its file is gone or garbled" with scenarios {
-  after_crash(() => {
-    if each(true, false) {
-      scenarios.remove_file("novel.txt")
-    } else {
-      write_file("novel.txt", [0xff, 0])
-    }
-
-    finish(open_editor("changed elsewhere"), "{enter}{replace_it}{save}{quit}")
-    expect read_file("novel.txt") == recovered
-  })
-}
-
 test "she's warned before she takes paragraphs from a file that isn't UTF-8" with scenarios {
   while_writing(editor => {
     write_file("novel.txt", concat(["caf", [0xe9]]))
     press(editor, save, nothing_replaced)
     press(editor, "{compare}<{enter}", "Carry on, and replace the file")
     expect screen(editor).contains("isn't UTF-8")
-  })
-}
-
-test "there's no review if the file has all that the journal has" with scenarios {
-  after_crash(() => {
-    write_file("novel.txt", recovered)
-    finish(open_editor("no unsaved changes"), quit)
-    expect journaled() is none
-  })
-}
-
-test "there's no review if the draft's own CR has become part of the file's line break"
-    with scenarios {
-  on_machine(() => {
-    write_file("novel.txt", "a\rb\nc")
-    press(open_editor("no unsaved changes"), "{to_end}{left}{left}{backspace}", "1 of 1 change")
-    scenarios.power_loss()
-    write_file("novel.txt", each("a\r\nc", "a\nc"))
-    finish(open_editor("no unsaved changes"), quit)
-    expect journaled() is none
-  })
-}
-
-// Runs `scene` on a journal whose records lead back to the file's "night", and then have a damaged
-// one, with four more after it.
-fn after_damage(scene: fn(HostProcess, [u8])) {
-  editing("night", editor => {
-    expect screen(editor).contains("night")
-    press(editor, "x", "1 of 1 change")
-    press(editor, "{backspace}Dark ", "7 of 7 changes")
-    scenarios.power_loss()
-
-    var damaged = scenarios.read_file_bytes(journal_name) else panic("there's a journal")
-    damaged[damaged.size - 145] ^= 1
-    write_file(journal_name, damaged)
-    expect journaled() == "night"
-    scene(open_editor("ignored (145 bytes)"), damaged)
-  })
-}
-
-test "ignored bytes are reported even with no review, and quitting leaves them" with scenarios {
-  after_damage((editor, damaged) => {
-    expect screen(editor).contains("no unsaved changes")
-    finish(editor, quit)
-    expect scenarios.read_file_bytes(journal_name) == damaged
-    _ = open_editor("ignored (145 bytes)")
-  })
-}
-
-test "the report of ignored bytes stays while she types, and goes when she saves" with scenarios {
-  after_damage((editor, _) => {
-    press(editor, "A ", "2 of 2 changes")
-    expect screen(editor).contains("ignored (145 bytes)") and journaled() == "A night"
-    press(editor, save, "no unsaved changes")
-    expect not screen(editor).contains("ignored") and journaled() is none
-  })
-}
-
-test "leaving a review for later keeps what follows damage in the journal" with scenarios {
-  after_crash(() => {
-    var damaged = scenarios.read_file_bytes(journal_name) else panic("there's a journal")
-    damaged[damaged.size - 145] ^= 1
-    write_file(journal_name, damaged)
-    finish(open_editor("ignored (145 bytes)"), quit)
-    expect scenarios.read_file_bytes(journal_name) == damaged
-    _ = open_editor("ignored (145 bytes)")
-  })
-}
-
-// The journal of `after_crash` is a snapshot of 90 bytes, and then a record for each of seven keys.
-const records_size = 7 * 29
-
-// How far from the journal's end the damage is.
-type Distance = Int where 1 <= it <= 290
-type Damage = cut_off | wrong_byte | junk_after
-type Exit = quit | hang_up | kill | cut_power
-
-test "however a journal is damaged and its review is left, the next start finds just the same" (
-  damage: Damage,
-  distance: Distance,
-  exit: Exit,
-) with scenarios {
-  after_crash(() => {
-    var damaged = scenarios.read_file_bytes(journal_name) else panic("there's a journal")
-    match damage {
-      :cut_off => damaged.truncate(damaged.size - distance)
-      :wrong_byte => damaged[damaged.size - distance] ^= 1
-      :junk_after => damaged.grow_by(distance, 0)
-    }
-
-    write_file(journal_name, damaged)
-    if damage is not :junk_after and distance > records_size {
-      expect open_editor("is damaged").wait_for_exit(3s) == 1
-      expect scenarios.read_file_bytes(journal_name) == damaged
-      return
-    }
-
-    editor = open_editor("Recovered")
-    first_screen = screen(editor)
-    press(editor, left, "▌ [x] keep")
-    match exit {
-      :quit => editor.type_text(quit)
-      :hang_up => editor.signal(:hup)
-      :kill => editor.signal(:kill)
-      :cut_power => scenarios.power_loss()
-    }
-
-    expect editor.wait_for_exit(3s) is not none
-    expect scenarios.read_file_bytes(journal_name) == damaged
-    expect screen(open_editor("Recovered")) == first_screen
-  })
-}
-
-test "a signal doesn't wait for a journal that can't be written, and it says so" with scenarios {
-  while_writing(editor => {
-    Mishap.deleted.happen()
-    set_disk_fault(:full)
-    editor.signal(:term)
-    expect editor.wait_for_exit(3s) is not none
-    expect editor.terminal_output().contains("the journal couldn't be written")
-    set_disk_fault(:ok)
-  })
-}
-
-test "a signal leaves the draft in the journal, whatever had become of that" with scenarios {
-  while_writing(editor => {
-    each(Mishap.all).happen()
-    editor.signal(each(:term, :hup))
-    expect editor.wait_for_exit(3s) is not none and journaled() == "Dark night"
   })
 }
 
@@ -762,14 +485,6 @@ test "a journal that's beside a link is still recovered" with scenarios {
 
     finish(open_by_name("latest.txt", "Recovered"), "{enter}{save}{quit}")
     expect read_file("novel.txt") == recovered
-  })
-}
-
-test "a journal that can't be read is left alone" with scenarios {
-  after_crash(() => {
-    write_file(journal_name, "drafts journal 2, from a later version")
-    expect run_command("novel.txt", has_terminal: true).exit_code == 1
-    expect read_file(journal_name) == "drafts journal 2, from a later version"
   })
 }
 
@@ -1504,89 +1219,6 @@ test "Ctrl-Z doesn't suspend the editor just as the keeper's answer changes the 
   })
 }
 
-// Why the journal is folded after a paste: that's long, or it comes after a long pause.
-table Fold | paste_size: Size | pause: Duration {
-  by_size  | 33_000           | 0s
-  by_age   | 3                | 5m
-}
-
-test "a long paste, or one after a long pause, has the journal folded" with scenarios {
-  fold = each(Fold.all)
-  while_writing(editor => {
-    press(editor, "a", "6 of 6 changes")
-    expect not screen(editor).contains("snapshot + 0")
-    scenarios.wait(fold.pause)
-    press(editor, "{paste_start}{"z".repeat(fold.paste_size)}{paste_end}", "snapshot + 0")
-  })
-}
-
-// Presses six keys, of which those in `first..end` meet the faults. She then has to get back a
-// draft with all that was called safe.
-fn check_writing(fold: Fold, first: Size, end: Size) {
-  on_machine(() => {
-    write_file("novel.txt", "!")
-    pasted = "z".repeat(fold.paste_size)
-    keys = ["a", "b", save, "c", "{paste_start}{pasted}{paste_end}", backspace]
-    drafts = ["!", "a!", "ab!", "abc!", "abc{pasted}!", "abc{pasted[1..]}!"]
-
-    var typist = Typist { editor: open_editor("!"), pause: fold.pause }
-    typist.press_each(keys[..first])
-    simulate(() => typist.press_each(keys[first..end]))
-
-    // The power is cut either now, or once she has written on top of what the fault left.
-    if end < keys.size and each(true, false) { typist.press_each(keys[end..]) }
-
-    expect read_file("novel.txt") is "!" | "ab!"
-    expect drafts[typist.safe..].has(draft_after_restart())
-  })
-}
-
-// She waits for `pause` before a paste. `safe` is the most changes that she has seen called safe.
-type Typist { editor: HostProcess, pause: Duration, safe: Int = 0 }
-
-fn Typist.press_each(edit self, keys: [Str]) {
-  for key in keys {
-    if key.starts_with(paste_start) { scenarios.wait(@pause) }
-    try_keys(@editor, key)
-    @safe = max(@safe, safe_count(@editor))
-  }
-}
-
-test "whatever fails while she writes, she gets back a draft with all that was called safe"
-    with scenarios {
-  check_writing(:by_age, 0, 6)
-}
-
-// A long paste makes each run too costly for one test to have every fault, so three share the keys.
-test "whatever fails as a journal is started, a long paste later loses nothing safe"
-    with scenarios {
-  check_writing(:by_size, 0, 2)
-}
-
-test "whatever fails around a save, a long paste later loses nothing safe" with scenarios {
-  check_writing(:by_size, 2, 4)
-}
-
-test "whatever fails around the fold of a long paste, nothing safe is lost" with scenarios {
-  check_writing(:by_size, 4, 6)
-}
-
-test "whatever fails during a recovery, nothing more is lost" with scenarios {
-  after_crash(() => {
-    var is_choice_safe = false
-    simulate(() => {
-      editor = start_command("novel.txt", has_terminal: true)
-      for key in ["", left, enter, save, quit] {
-        try_keys(editor, key)
-        if safe_count(editor) == 1 { is_choice_safe = true }
-      }
-    })
-
-    draft = draft_after_restart()
-    expect draft == "One.\n\nTwo. Three." or (draft == recovered and not is_choice_safe)
-  })
-}
-
 const theirs = "One!\n\nTwo."
 const merged = "One!\n\nTwo. Three."
 
@@ -1693,20 +1325,6 @@ test "whatever fails, a file that was changed elsewhere isn't replaced without h
   })
 }
 
-test "a draft that a review has shown survives a power cut, even if it was never synced"
-    with scenarios {
-  while_writing(editor => {
-    set_disk_fault(:slow(10s))
-    press(editor, "red ", "5 of 9 changes")
-    scenarios.wait(15s * each(0..3))
-    editor.signal(:kill)
-    set_disk_fault(:ok)
-    _ = open_editor("Recovered")
-    shown = journaled()
-    expect draft_after_restart() == shown
-  })
-}
-
 // Types "New " in front of "old end", and then the keys, with faults. Each of the three words has
 // to be in the draft that she gets back, once she has pressed Ctrl-V.
 fn check_moving(keys: [Text]) {
@@ -1810,26 +1428,6 @@ test "undoing the second of two reviews leaves the first one's Ctrl-R standing" 
     try_keys(editor, escape)
     write_file("novel.txt", "a\nOne.\n")
     expect saved_after(editor, "") == "xa\nOne.\n" and not screen(editor).contains(nothing_replaced)
-  })
-}
-
-test "two paragraphs are paired if they share exactly half of their words, and not with fewer"
-    with scenarios {
-  (typed, count) = each<(Str, Int)>(("one two five six", 3), ("one five six seven", 2))
-  keys = "{cut_paragraph}{cut_paragraph}{typed}{enter}Boat.{enter}"
-  after_kill("Rain.\none two three four\n", keys, typed.size + 9, () => {
-    _ = open_editor("difference 1 of {count}")
-  })
-}
-
-test "Ctrl-A and Ctrl-E go to a row's ends, and End, Home and Tab move through a review"
-    with scenarios {
-  after_kill("a\nb\nc\n", "{to_row_end}1{down}{to_row_end}2{down}{to_row_start}3", 3, () => {
-    editor = open_editor("difference 1 of 3")
-    press(editor, end_key, "difference 3 of 3")
-    press(editor, home, "difference 1 of 3")
-    press(editor, tab, "difference 2 of 3")
-    expect saved_after(editor, "{left}{enter}!") == "a1\nb!\n3c\n"
   })
 }
 

@@ -1,8 +1,11 @@
-// What other programs may do to her file and its journal, for the scenes in this folder.
+// What may happen to the editor, her file and its journal, for the scenes in this folder.
 import file_details
 import io
 import server/scenarios { main_host, write_file }
 import ../main { journal_name }
+
+// How a run of the editor can end.
+pub type Exit = quit | hang_up | kill | cut_power
 
 // What something else may do to the journal while the editor is open.
 pub type Mishap = deleted | folder_deleted | cut_short
