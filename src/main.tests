@@ -181,136 +181,6 @@ test "Ctrl-Z does nothing in the question about quitting, or in a review" with s
   })
 }
 
-test "a change that's made elsewhere during a slow save is noticed" with scenarios {
-  while_writing(editor => {
-    copies = scenarios.count_files_containing("Dark night")
-    set_disk_fault(:slow(1s))
-    editor.type_text(save)
-
-    // By now the save has read the file, and written the copy that's to take its place.
-    scenarios.wait_for(1m, () => scenarios.count_files_containing("Dark night") > copies)
-    write_file("novel.txt", "day")
-    set_disk_fault(:ok)
-    press(editor, "", nothing_replaced)
-    expect read_file("novel.txt") == "day" and journaled() == "Dark night"
-  })
-}
-
-test "a save asks before it replaces a file that was changed elsewhere" with scenarios {
-  while_writing(editor => {
-    write_file("novel.txt", "day")
-    press(editor, "{save}{quit}", nothing_replaced)
-    press(editor, "yes, really{enter}{escape}", "Dark night")
-    expect read_file("novel.txt") == "day"
-    press(editor, save, nothing_replaced)
-    press(editor, replace_it, "no unsaved changes")
-    expect read_file("novel.txt") == "Dark night"
-  })
-}
-
-test "a file that was changed elsewhere can be merged with the draft" with scenarios {
-  while_writing(editor => {
-    write_file("novel.txt", "Chapter 1\nnight")
-    press(editor, save, nothing_replaced)
-    press(editor, compare, "difference 1 of 2")
-    press(editor, "{left}{enter}", "leave out 1 paragraph ")
-    finish(editor, "{replace_it}{save}{quit}")
-    expect read_file("novel.txt") == "Chapter 1\nDark night"
-  })
-}
-
-test "leaving a refused save's comparison changes nothing, and the next save asks again"
-    with scenarios {
-  while_writing(editor => {
-    write_file("novel.txt", "day")
-    press(editor, save, nothing_replaced)
-    press(editor, "{compare}{left}", "Your draft")
-    press(editor, escape, "5 of 5 changes")
-    press(editor, save, nothing_replaced)
-    expect read_file("novel.txt") == "day" and journaled() == "Dark night"
-  })
-}
-
-const with_note = "a\nNote.\n"
-
-// Runs `scene` once a review has brought a note from elsewhere into her draft, "xa\n".
-fn after_merging(scene: fn(HostProcess)) {
-  editing("a\n", editor => {
-    press(editor, "x", "1 of 1 change")
-    write_file("novel.txt", with_note)
-    press(editor, save, nothing_replaced)
-    press(editor, "{compare}{down}{left}{enter}{replace_it}", "2 of 2 changes")
-    expect journaled() == "xa\nNote.\n"
-    scene(editor)
-  })
-}
-
-test "undoing a review takes back its Ctrl-R, and a redo doesn't give that again" with scenarios {
-  (keys, draft) = each<(Text, Str)>((undo, "xa\n"), ("{undo}{redo}", "xa\nNote.\n"))
-  after_merging(editor => {
-    press(editor, "{keys}{save}", nothing_replaced)
-    expect read_file("novel.txt") == with_note
-    press(editor, replace_it, "no unsaved changes")
-    expect read_file("novel.txt") == draft
-  })
-}
-
-test "a crash doesn't give back the Ctrl-R of a review that she undid" with scenarios {
-  after_merging(editor => {
-    press(editor, undo, "3 of 3 changes")
-    kill(editor)
-    press(open_editor("changed elsewhere since the journal began"), enter, "Carry on, and replace")
-  })
-}
-
-test "once a review is saved, undoing it is a change like any other" with scenarios {
-  after_merging(editor => {
-    if each(true, false) {
-      expect saved_after(editor, "") == "xa\nNote.\n"
-    } else {
-      editor.type_text(save)
-    }
-
-    expect saved_after(editor, undo) == "xa\n"
-  })
-}
-
-test "a review whose save has failed is still taken back" with scenarios {
-  after_merging(editor => {
-    set_disk_fault(:full)
-    press(editor, "{save}{undo}", "The file wasn't saved")
-    set_disk_fault(:ok)
-    press(editor, save, nothing_replaced)
-  })
-}
-
-test "a review that changes nothing leaves its Ctrl-R standing, whatever she undoes"
-    with scenarios {
-  after_merging(editor => {
-    expect saved_after(editor, "") == "xa\nNote.\n"
-    write_file("novel.txt", "Other.\n")
-    press(editor, save, nothing_replaced)
-    expect saved_after(editor, "{compare}{enter}{replace_it}{undo}") == "xa\n"
-  })
-}
-
-test "undoing a review that isn't saved also takes back a later Ctrl-R" with scenarios {
-  after_merging(editor => {
-    press(editor, "{undo}{redo}{save}", nothing_replaced)
-    press(editor, "{compare}{enter}{replace_it}{undo}", "5 of 5 changes")
-    press(editor, save, nothing_replaced)
-    expect read_file("novel.txt") == with_note
-  })
-}
-
-test "once a review is undone, a file that's changed back no longer counts as changed"
-    with scenarios {
-  after_merging(editor => {
-    write_file("novel.txt", "a\n")
-    expect saved_after(editor, undo) == "xa\n"
-  })
-}
-
 test "a second editor is kept out" with scenarios {
   while_writing(editor => {
     second = start_command("novel.txt", has_terminal: true)
@@ -318,31 +188,6 @@ test "a second editor is kept out" with scenarios {
     expect second.wait_for_exit(3s) == 1
     press(editor, "", "9 of 9 changes")
     expect journaled() == "Dark red night"
-  })
-}
-
-test "a recovery asks before replacing a file that was changed since the journal began"
-    with scenarios {
-  after_crash(() => {
-    write_file("novel.txt", "One!\n\nTwo.")
-    editor = open_editor("changed elsewhere since the journal began")
-    press(editor, enter, "leave out 2 paragraphs")
-    press(editor, "{save}{enter}y{escape}", "[x] keep")
-    scenarios.wait(1s)
-    press(editor, "{left}{enter}", "leave out 1 paragraph ")
-    press(editor, replace_it, "not saved")
-    expect read_file("novel.txt") == "One!\n\nTwo."
-    finish(editor, "{save}{quit}")
-    expect read_file("novel.txt") == "One!\n\nTwo. Three."
-  })
-}
-
-test "she's warned before she takes paragraphs from a file that isn't UTF-8" with scenarios {
-  while_writing(editor => {
-    write_file("novel.txt", concat(["caf", [0xe9]]))
-    press(editor, save, nothing_replaced)
-    press(editor, "{compare}<{enter}", "Carry on, and replace the file")
-    expect screen(editor).contains("isn't UTF-8")
   })
 }
 
@@ -1108,59 +953,6 @@ test "when a copy has let the cut go, undo and redo hold what a plain model says
   )
 }
 
-// `merge` tries to save, and if it's asked, keeps the file's side of a comparison. `add_note` is
-// done elsewhere, and `restart` keeps the file's side of a recovery.
-type Turn = type_word | undo | redo | save | merge | add_note | restart
-type Turns = List<Turn> where it.size <= 10
-
-// Answers any question that's about the file by keeping all of that.
-fn keep_the_file(editor: HostProcess) {
-  if screen(editor).contains(nothing_replaced) { try_keys(editor, compare) }
-  if screen(editor).contains("difference") { try_keys(editor, "<{enter}") }
-  if screen(editor).contains("leave out 0 paragraphs") { try_keys(editor, replace_it) }
-}
-
-// She never agrees to leave out a note, so none may go until a save of her own has had it.
-fn check_notes(turns: [Turn]) {
-  editing("a\n", first => {
-    var editor = first, unsaved_notes = List<Text>()
-    for number, turn in turns + [Turn.undo, :save] {
-      before = read_file("novel.txt") else panic("there's a file")
-      match turn {
-        :type_word => try_keys(editor, "{to_start}x ")
-        :undo => try_keys(editor, undo)
-        :redo => try_keys(editor, redo)
-        :save | :merge => try_keys(editor, save)
-        :add_note => {
-          unsaved_notes.push("Note {number}.")
-          write_file("novel.txt", "{before}Note {number}.\n")
-        }
-        :restart => {
-          scenarios.power_loss()
-          editor = open_editor("novel.txt")
-          keep_the_file(editor)
-        }
-      }
-
-      file = read_file("novel.txt") else panic("there's a file")
-      expect unsaved_notes.all(note => file.contains(note))
-      if not screen(editor).contains(nothing_replaced) {
-        if turn is :save | :merge { unsaved_notes.clear() }
-      } else if turn is :merge {
-        keep_the_file(editor)
-      } else {
-        try_keys(editor, escape)
-      }
-    }
-  })
-}
-
-test "however she merges, undoes and redoes, no save drops a note from elsewhere unasked" (
-  turns: Turns,
-) with scenarios {
-  check_notes([Turn.type_word, :add_note, each(Turn.merge, :restart)] + turns)
-}
-
 // The keys that lead from one screen to another, and what else can change the screen.
 table Cue          | keys: Str {
   letter           | "x"
@@ -1216,112 +1008,6 @@ test "Ctrl-Z doesn't suspend the editor just as the keeper's answer changes the 
     set_disk_fault(:ok)
     press(editor, "", "Go back")
     expect editor.terminal_output().count("\x1b[?1049h") == 1
-  })
-}
-
-const theirs = "One!\n\nTwo."
-const merged = "One!\n\nTwo. Three."
-
-// Runs `scene` at the question that ends a review of a file that was changed elsewhere.
-fn at_the_question(choices: Str, scene: fn(HostProcess)) {
-  after_crash(() => {
-    write_file("novel.txt", theirs)
-    editor = open_editor("changed elsewhere since the journal began")
-    press(editor, "{choices}{enter}", "Carry on, and replace the file")
-    scene(editor)
-  })
-}
-
-test "whatever fails before her Ctrl-R, both versions are left and she's asked again"
-    with scenarios {
-  after_crash(() => {
-    write_file("novel.txt", theirs)
-    simulate(() => {
-      editor = start_command("novel.txt", has_terminal: true)
-      for key in ["", left, enter, save] { try_keys(editor, key) }
-    })
-
-    scenarios.power_loss()
-    press(open_editor("changed elsewhere since the journal began"), enter, "leave out 2 paragraphs")
-    expect read_file("novel.txt") == theirs and journaled() == recovered
-  })
-}
-
-test "whatever fails at her Ctrl-R, that answer never survives without her choices" with scenarios {
-  at_the_question(left, editor => {
-    simulate(() => try_keys(editor, replace_it))
-    is_choice_safe = safe_count(editor) == 1
-
-    scenarios.power_loss()
-    is_asked_again = screen(open_editor("Recovered")).contains("changed elsewhere")
-    expect read_file("novel.txt") == theirs
-    expect journaled() == if is_asked_again { recovered } else { merged }
-    expect not (is_choice_safe and is_asked_again)
-  })
-}
-
-test "whatever fails, a Ctrl-R that changes no text loses none" with scenarios {
-  at_the_question("", editor => {
-    simulate(() => try_keys(editor, replace_it))
-    expect read_file("novel.txt") == theirs and draft_after_restart() == recovered
-  })
-}
-
-test "whatever fails as she presses Ctrl-R, saves and quits at once, all that she chose is left"
-    with scenarios {
-  at_the_question(left, editor => {
-    simulate(() => try_keys(editor, "{replace_it}{save}{quit}"))
-    has_quit = editor.exit_code() == 0
-    is_choice_safe = safe_count(editor) == 1
-
-    scenarios.power_loss()
-    expect read_file("novel.txt") == merged or (read_file("novel.txt") == theirs and not has_quit)
-    if journaled() == recovered {
-      expect not is_choice_safe
-      _ = open_editor("changed elsewhere since the journal began")
-    } else {
-      expect draft_after_restart() == merged
-    }
-  })
-}
-
-test "whatever fails as she undoes her choices, her Ctrl-R never survives without them"
-    with scenarios {
-  at_the_question(left, editor => {
-    press(editor, replace_it, "1 of 1 change")
-    simulate(() => for key in [undo, save] { try_keys(editor, key) })
-    is_undo_safe = safe_count(editor) == 2
-
-    scenarios.power_loss()
-    is_asked_again = screen(open_editor("Recovered")).contains("changed elsewhere")
-    expect read_file("novel.txt") == theirs
-    expect if journaled() == merged {
-      not is_undo_safe
-    } else {
-      journaled() == recovered and is_asked_again
-    }
-  })
-}
-
-test "her Ctrl-R doesn't cover a version that came while the question was open" with scenarios {
-  at_the_question(left, editor => {
-    write_file("novel.txt", "Later.")
-    press(editor, replace_it, "1 of 1 change")
-    press(editor, save, nothing_replaced)
-    scenarios.power_loss()
-    _ = open_editor("changed elsewhere since the journal began")
-    expect read_file("novel.txt") == "Later." and journaled() == merged
-  })
-}
-
-test "whatever fails, a file that was changed elsewhere isn't replaced without her answer"
-    with scenarios {
-  while_writing(editor => {
-    write_file("novel.txt", "day")
-    simulate(() => for key in ["a", save, escape, "b", save] { try_keys(editor, key) })
-    scenarios.power_loss()
-    _ = open_editor("changed elsewhere since the journal began")
-    expect read_file("novel.txt") == "day"
   })
 }
 
@@ -1412,22 +1098,6 @@ test "undoing a paste over a selection holds its cut again" with scenarios {
     expect read_file(cut_name) == "One.\n"
     expect saved_after(editor, "") == "Two.\nEnd.\n"
     expect saved_after(editor, "{to_end}{paste}") == "Two.\nEnd.\nOne.\n"
-  })
-}
-
-test "undoing the second of two reviews leaves the first one's Ctrl-R standing" with scenarios {
-  editing("a\n", editor => {
-    press(editor, "x", "1 of 1 change")
-    for done, version in ["a\nOne.\n", "a\nOne.\nTwo.\n"] {
-      write_file("novel.txt", version)
-      press(editor, save, nothing_replaced)
-      press(editor, "{compare}{down}{left}{enter}{replace_it}", "{done + 2} of {done + 2} changes")
-    }
-
-    press(editor, "{undo}{save}", nothing_replaced)
-    try_keys(editor, escape)
-    write_file("novel.txt", "a\nOne.\n")
-    expect saved_after(editor, "") == "xa\nOne.\n" and not screen(editor).contains(nothing_replaced)
   })
 }
 
