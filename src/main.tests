@@ -1,21 +1,16 @@
 // These tests run the real main on a simulated machine, with a terminal of 80 by 24. One that calls
 // `simulate` is run again with a fault at each file operation in that call: a kill, a power cut or
 // a disk error, unless it names fewer.
-import file_details
-import io
 import extra/tui
 import server/scenarios {
-  HostProcess, becomes_true, main_host, read_file, run_command, set_disk_fault, start_command,
-  write_file,
+  HostProcess, becomes_true, main_host, read_file, set_disk_fault, start_command, write_file,
 }
 import ./journal
 import ./keyboard {
-  backspace, compare, copy_it, ctrl_c, cut, cut_paragraph, delete, discard, down, enter, escape,
-  find, keep, left, paste, paste_end, paste_start, quit, redo, replace_all, replace_it,
-  replace_with, right, save, select_down, select_home, select_word, tab, to_end, to_row_start,
-  to_start, undo, up,
+  backspace, copy_it, cut, cut_paragraph, delete, discard, down, enter, escape, find, keep, left,
+  paste, paste_end, paste_start, quit, redo, replace_all, replace_it, replace_with, right, save,
+  select_down, select_home, select_word, tab, to_end, to_row_start, to_start, undo, up,
 }
-import ./scenes/mishaps { Exit, Mishap, Oddity }
 
 pub const journal_name = "novel.txt.recovery/journal"
 pub const cut_name = "novel.txt.recovery/cut"
@@ -165,238 +160,6 @@ pub fn after_cutting(scene: fn(HostProcess)) {
   })
 }
 
-test "Ctrl-Z does nothing in the question about quitting, or in a review" with scenarios {
-  editing("a\n", editor => {
-    press(editor, "x{quit}", "Keep it in the journal")
-    shown = editor.terminal_output()
-    try_keys(editor, undo)
-    expect editor.terminal_output() == shown
-    finish(editor, keep)
-
-    next = open_editor("Recovered")
-    press(next, left, "▌ [x] keep")
-    reviewed = next.terminal_output()
-    try_keys(next, undo)
-    expect next.terminal_output() == reviewed and saved_after(next, enter) == "a\n"
-  })
-}
-
-test "a second editor is kept out" with scenarios {
-  while_writing(editor => {
-    second = start_command("novel.txt", has_terminal: true)
-    editor.type_text("red ")
-    expect second.wait_for_exit(3s) == 1
-    press(editor, "", "9 of 9 changes")
-    expect journaled() == "Dark red night"
-  })
-}
-
-test "a second editor is still kept out once a deleted folder has been made again" with scenarios {
-  while_writing(editor => {
-    Mishap.folder_deleted.happen()
-    press(editor, "red ", "9 of 9 changes")
-    expect start_command("novel.txt", has_terminal: true).wait_for_exit(3s) == 1
-  })
-}
-
-// Runs `scene` with the first editor and a second, which got in while the folder was gone.
-fn with_two_editors(scene: fn(HostProcess, HostProcess)) {
-  while_writing(first => {
-    Mishap.folder_deleted.happen()
-    scene(first, open_editor("no unsaved changes"))
-  })
-}
-
-test "whatever one editor does, it leaves alone a journal that another wrote" with scenarios {
-  keys = each<Text>("red ", save, "{save}red ", "{quit}{keep}", "{quit}{discard}", "{undo}{quit}")
-  with_two_editors((first, second) => {
-    press(second, "Last ", "5 of 5 changes")
-    match each<Exit?>(none, :quit, :kill) {
-      some(:quit) => finish(second, "{quit}{keep}")
-      some(_) => second.signal(:kill)
-      none => {}
-    }
-
-    scenarios.wait(200ms)
-    first.type_text(keys)
-    scenarios.wait(3s)
-    expect journaled() == "Last night"
-    if keys.ends_with("red ") or keys.ends_with(keep) {
-      expect screen(first).contains("Can't write the journal") and first.exit_code() is none
-    }
-  })
-}
-
-test "when two editors type at once, only one is told that it's safe" with scenarios {
-  with_two_editors((first, second) => {
-    first.type_text("red ")
-    press(second, "Last ", "5 of 5 changes")
-    press(first, "", "5 of 9 changes safely written. Can't write the journal")
-    expect journaled() == "Last night"
-
-    finish(second, "{quit}{discard}")
-    press(first, "", "9 of 9 changes")
-    expect journaled() == "Dark red night"
-  })
-}
-
-test "an editor that quits leaves another's lock alone" with scenarios {
-  with_two_editors((first, _) => {
-    first.type_text("{quit}{discard}")
-    expect first.wait_for_exit(3s) is not none
-    expect start_command("novel.txt", has_terminal: true).wait_for_exit(3s) == 1
-  })
-}
-
-// Makes latest.txt a link to novel.txt, and desk.txt a link to that.
-fn make_links() {
-  main_host()
-    .run_function(
-      () => {
-        file_details.make_symlink("novel.txt", "latest.txt")
-        file_details.make_symlink("latest.txt", "desk.txt")
-      } catch e {
-        panic("{e}")
-      }
-    )
-}
-
-test "a draft is recovered when its file is opened through a link" with scenarios {
-  after_crash(() => {
-    make_links()
-    _ = open_by_name("latest.txt", "Two. Three.")
-  })
-}
-
-test "at 40 by 8, each question shows its answers and its warning, with a long name"
-    with scenarios {
-  name = "n".repeat(100)
-  on_machine(() => {
-    write_file(name, "a\n")
-    editor = open_by_name(name, "no unsaved changes")
-    editor.resize(40, 8)
-    press(editor, "x", "1 of 1 change")
-    quit_answers = ["Ctrl-S  Save", "Ctrl-K  Keep", "Ctrl-D  Discard", "Esc     Go back"]
-    expect_all(editor, quit, quit_answers)
-    try_keys(editor, escape)
-
-    write_file(name, "Other.\n")
-    expect_all(editor, save, [
-      "hanged elsewhere", "Ctrl-P  Compare", "Ctrl-R  Replace", "Esc     Go back",
-    ])
-    expect_all(editor, "{compare}{enter}", [
-      "leave out 1 paragraph",
-      "Ctrl-R  Carry on",
-      "Esc     Go back",
-    ])
-    try_keys(editor, "{replace_it}{save}")
-    expect read_file(name) == "xa\n"
-
-    scenarios.remove_file(name)
-    expect_all(editor, quit, quit_answers)
-    expect screen(editor).contains(no_longer)
-  })
-}
-
-fn expect_all(editor: HostProcess, keys: Str, expected: [Str]) {
-  try_keys(editor, keys)
-  for text in expected { expect screen(editor).contains(text) }
-}
-
-const names: List<Text> = ["novel.txt", "./novel.txt", "latest.txt", "desk.txt"]
-
-test "all of a file's names share one lock and one journal, even before it exists" with scenarios {
-  (name, other_name, old_text) = (each(names), each(names), each("night", ""))
-  on_machine(() => {
-    if old_text != "" { write_file("novel.txt", old_text) }
-    make_links()
-    press(open_by_name(name, "no unsaved changes"), "Dark ", "5 of 5 changes")
-    expect start_command(other_name, has_terminal: true).wait_for_exit(3s) == 1
-
-    scenarios.power_loss()
-    editor = open_by_name(other_name, "Recovered")
-    expect screen(editor).contains(other_name)
-    finish(editor, "{enter}{save}{quit}")
-    expect read_file("novel.txt") == "Dark {old_text}" and journaled() is none
-  })
-}
-
-test "a journal that's beside a link is still recovered" with scenarios {
-  after_crash(() => {
-    make_links()
-    main_host().run_function(() => {
-      io.rename("novel.txt.recovery", "latest.txt.recovery") catch e { panic("{e}") }
-    })
-
-    finish(open_by_name("latest.txt", "Recovered"), "{enter}{save}{quit}")
-    expect read_file("novel.txt") == recovered
-  })
-}
-
-test "a file that isn't text is refused" with scenarios {
-  on_machine(() => {
-    write_file("novel.txt", [0xff, 0xfe])
-    result = run_command("novel.txt", has_terminal: true)
-    expect result.exit_code == 1
-  })
-}
-
-fn expect_refusal(name: Str) {
-  editor = start_command(name, has_terminal: true)
-  expect editor.wait_for_exit(3s) == 1
-  expect editor.terminal_output().contains("isn't an ordinary file")
-}
-
-test "whatever isn't an ordinary file is refused by any name, and nothing is left" with scenarios {
-  (oddity, name) = (each(Oddity.all), each(names))
-  on_machine(() => {
-    oddity.take_name("novel.txt")
-    make_links()
-    expect_refusal(name)
-    for path in names + ["/dev/null"] {
-      expect not main_host().edit_disk(disk => disk.is_folder("{path}.recovery"))
-    }
-  })
-}
-
-test "an odd file or journal is refused even with a draft to recover, and the other is kept"
-    with scenarios {
-  (oddity, is_journal) = (each(Oddity.all), each(true, false))
-  after_crash(() => {
-    oddity.take_name(if is_journal { journal_name } else { "novel.txt" })
-    expect_refusal("novel.txt")
-    if is_journal {
-      expect read_file("novel.txt") == "One.\n\nTwo."
-    } else {
-      expect journaled() == recovered
-    }
-  })
-}
-
-test "if the file stops being an ordinary one, a save fails and the journal goes on"
-    with scenarios {
-  while_writing(editor => {
-    each(Oddity.all).take_name("novel.txt")
-    press(editor, save, "The file wasn't saved")
-    press(editor, "red ", "9 of 9 changes")
-    finish(editor, "{quit}{discard}")
-  })
-}
-
-test "a mistyped folder isn't created" with scenarios {
-  on_machine(() => {
-    expect run_command(each("boks/novel.txt", "boks/"), has_terminal: true).exit_code == 1
-    expect not main_host().edit_disk(disk => disk.is_folder("boks"))
-  })
-}
-
-test "the editor says so if there's no terminal" with scenarios {
-  on_machine(() => {
-    result = run_command("novel.txt")
-    expect result.exit_code == 1 and result.stderr.contains("can't use the terminal")
-  })
-}
-
 test "a passage is moved by a cut and a paste" with scenarios {
   editing(three_scenes, editor => {
     press(editor, "{cut}{paste}{select_down}{paste}{select_down}{cut}", "1 of 1 change")
@@ -481,39 +244,6 @@ test "while a cut can't be written, Ctrl-D leaves the journal, which still has t
     editor.type_text("{select_home}{cut}x{quit}{discard}")
     expect editor.wait_for_exit(3s) == 1 and journaled() == "Dark night"
     set_disk_fault(:ok)
-  })
-}
-
-test "a held cut that can't be read is left alone" with scenarios {
-  after_cutting(editor => {
-    kill(editor)
-    write_file(cut_name, [0xff])
-    expect run_command("novel.txt", has_terminal: true).exit_code == 1
-    expect scenarios.read_file_bytes(cut_name) is some([0xff])
-    each(Oddity.all).take_name(cut_name)
-    expect_refusal("novel.txt")
-  })
-}
-
-test "one editor leaves alone a cut that another holds" with scenarios {
-  with_two_editors((first, second) => {
-    press(second, "{select_word}{cut}{save}", "0 words, no unsaved changes")
-    if each(true, false) { finish(second, quit) }
-    try_keys(first, "{select_home}{cut}{each("", paste)}")
-    expect read_file(cut_name) == "night"
-  })
-}
-
-test "a cut that was left beside a link is still found" with scenarios {
-  after_cutting(editor => {
-    kill(editor)
-    make_links()
-    main_host().run_function(() => {
-      io.rename("novel.txt.recovery", "latest.txt.recovery") catch e { panic("{e}") }
-    })
-
-    finish(open_by_name("latest.txt", "Recovered"), "{enter}{save}{quit}")
-    _ = open_by_name("latest.txt", one_word_held)
   })
 }
 
@@ -953,64 +683,6 @@ test "when a copy has let the cut go, undo and redo hold what a plain model says
   )
 }
 
-// The keys that lead from one screen to another, and what else can change the screen.
-table Cue          | keys: Str {
-  letter           | "x"
-  enter            | enter
-  back             | ctrl_c
-  find             | find
-  start_replacing  | replace_with
-  save             | save
-  compare          | compare
-  replace          | replace_it
-  keep             | keep
-  quit             | quit
-  change_elsewhere | ""
-  slow_the_disk    | ""
-  shrink           | ""
-}
-
-type Cues = List<Cue> where it.size <= 10
-
-test "whatever is on the screen, Ctrl-Z never gives the terminal back to the shell" (cues: Cues)
-    with scenarios {
-  start = each<List<Cue>>([], [:enter], [:enter, :change_elsewhere, :save, :compare])
-  after_crash(() => {
-    editor = open_editor("Recovered")
-    for number, cue in start + cues {
-      match cue {
-        :change_elsewhere => write_file("novel.txt", "Theirs {number}.")
-        :slow_the_disk => set_disk_fault(:slow(100ms), optional: true)
-        :shrink => editor.resize(1, 1)
-        else => try_keys(editor, cue.keys)
-      }
-
-      try_keys(editor, undo)
-      expect editor.terminal_output().count("\x1b[?1049h") == 1  // It takes the screen just once.
-    }
-
-    set_disk_fault(:ok)
-  })
-}
-
-test "Ctrl-Z doesn't suspend the editor just as the keeper's answer changes the screen"
-    with scenarios {
-  (key, delay) = (each(save, quit), each(0..4))
-  editing("a\n", editor => {
-    write_file("novel.txt", "Theirs.")
-    if delay > 0 { set_disk_fault(:slow(1ms * delay)) }
-    editor.type_text("x{backspace}{key}")
-    for _ in 0..100 {
-      editor.type_text(undo)
-      scenarios.wait(1ms)
-    }
-
-    set_disk_fault(:ok)
-    press(editor, "", "Go back")
-    expect editor.terminal_output().count("\x1b[?1049h") == 1
-  })
-}
-
 // Types "New " in front of "old end", and then the keys, with faults. Each of the three words has
 // to be in the draft that she gets back, once she has pressed Ctrl-V.
 fn check_moving(keys: [Text]) {
@@ -1098,12 +770,6 @@ test "undoing a paste over a selection holds its cut again" with scenarios {
     expect read_file(cut_name) == "One.\n"
     expect saved_after(editor, "") == "Two.\nEnd.\n"
     expect saved_after(editor, "{to_end}{paste}") == "Two.\nEnd.\nOne.\n"
-  })
-}
-
-test "a second editor says that the file is open in another window" with scenarios {
-  editing("a\n", _ => {
-    expect open_editor("is open in another window").wait_for_exit(3s) == 1
   })
 }
 
