@@ -6,6 +6,7 @@ import ./app { App, Comparing, Occasion }
 import ./finder { Finder }
 import ./keeper { Progress }
 import ./review
+import ./wording { Length, Wording, rows_for }
 
 const plain_style = tui.Style {}
 const bar_style = tui.Style { reverse: true }
@@ -13,13 +14,6 @@ const safe_style = tui.Style { color: :green }
 const waiting_style = tui.Style { color: :yellow }
 const alarm_style = tui.Style { color: :red, bold: true }
 const quiet_style = tui.Style { dim: true }
-
-const not_utf8_warning = Warning {
-  text: "The file isn't UTF-8. What shows as \u{fffd} is lost on saving.",
-  brief: "Not UTF-8: \u{fffd} lost.",
-}
-
-fn journal_warning(problem: Str) -> Text { "Can't write the journal: {problem}. Still trying." }
 
 pub fn show(edit app: App) {
   claim app.draft.history.start == old app.draft.history.start
@@ -74,14 +68,13 @@ fn show_bar(left: Str, right: Str) {
   })
 }
 
+// The room that `show_line` and `show_help` have, on a screen of this width.
+fn line_width(columns: Size) -> Int { columns - 2 }
+
 fn show_line(text: Str, style: tui.Style) { ui.row(padding: (1, 0), () => ui.text(text, style)) }
 
 // Help doesn't wrap, so that it leaves room for the text on a small screen.
 fn show_help(text: Str) { ui.row(padding: (1, 0), () => ui.label(text, quiet_style)) }
-
-fn ignored_warning(ignored_size: Size) -> Text {
-  "An incomplete end of the journal was ignored ({ignored_size.with_noun("byte", "bytes")})."
-}
 
 fn show_editor(edit app: App) {
   state = if app.is_saved() { "no unsaved changes" } else { "not saved" }
@@ -118,58 +111,40 @@ fn show_footer(app: App, columns: Size, rows: Int) {
     spare_rows -= 1
   }
 
-  notices = draft_notices(app) + journal_warnings(app.ignored_size, none)
-  alarm = app.progress.problem.map(problem => "{safe_count_of(app)}. {journal_warning(problem)}")
-  spare_rows -= notices.sum(notice => rows_for(notice.text, columns))
-  spare_rows -= if alarm is some(text) { rows_for(text, columns) } else { 1 }
-  if spare_rows < 0 {
-    show_briefly(draft_notices(app))
-    show_briefly(journal_warnings(app.ignored_size, app.progress.problem))
-    show_safety(app)
-    return
-  }
+  // In full, the journal's alarm starts with the count, and takes the place of the count's own row.
+  count = safe_count_of(app)
+  has_alarm = app.progress.problem is not none
+  subjects = [
+    save_notices(app.saves.problem) + cut_notices(app.progress),
+    journal_notices(app.ignored_size, app.progress.problem, before_alarm: "{count}. "),
+  ]
 
-  for notice in notices { show_line(notice.text, notice.style) }
-  if alarm is some(text) { show_line(text, alarm_style) } else { show_safety(app) }
-  help = help_for(app)
-  fits = help.full.lines().all(line => line.size <= columns - 2)
-  lines = (if fits { help.full } else { help.brief }).lines()
-  for line in lines.first_items(spare_rows) { show_help(line) }
+  spare_rows -= rows_in_full(subjects, columns) + if has_alarm { 0 } else { 1 }
+  length = Length.full_if(spare_rows >= 0)
+  show_notices(subjects, length)
+  if length is :brief or not has_alarm { show_safety(app, count) }
+  if spare_rows > 0 { show_keys(help_for(app), columns, spare_rows) }
 }
 
-fn draft_notices(app: App) -> List<Warning> {
-  var notices = List<Warning>()
-  if app.saves.problem is some(problem) {
-    notices.push(Warning { text: "The file wasn't saved: {problem}.", brief: "Can't save." })
-  }
-
-  notices + cut_notices(app.progress)
+fn show_keys(help: Wording, columns: Size, rows: Size) {
+  length = Length.full_if(help.full.lines().all(line => line.size <= line_width(columns)))
+  for line in help.at(length).lines().first_items(rows) { show_help(line) }
 }
 
-fn cut_notices(progress: Progress) -> List<Warning> {
-  count = progress.held_words else return []
-  words = count.with_noun("word")
-  [Warning { text: "A cut of {words} is held.", brief: "Cut of {words} held.", style: plain_style }]
-}
-
-// Each line of `brief` fits a row of 40.
-data Help { full: Text, brief: Text }
-
-fn help_for(app: App) -> Help {
-  if app.is_leaving {
-    return Help { full: "Waiting for the disk", brief: "Waiting for the disk" }
-  }
+// Each brief line fits a row of 40.
+fn help_for(app: App) -> Wording {
+  if app.is_leaving { return Wording.always("Waiting for the disk") }
 
   match app.mode {
-    :finding(finder) if finder.new_text is none => Help {
+    :finding(finder) if finder.new_text is none => Wording {
       full: "Up/Down next   Tab whole words   Ctrl-T replace   Enter select   Esc go back",
       brief: "↑↓ Tab whole words ^T replace Esc back",
     }
-    :finding(_) => Help {
+    :finding(_) => Wording {
       full: "Enter replace   Up/Down skip   Ctrl-A replace all   Esc close",
       brief: "Enter replace ↑↓ skip ^A all Esc close",
     }
-    else => Help {
+    else => Wording {
       full: "Ctrl-S save   Ctrl-Z undo   Ctrl-Y redo   Ctrl-F find   Ctrl-Q quit\n"
         + "Shift select   Ctrl-K cut paragraph   Ctrl-X cut   Ctrl-C copy   Ctrl-V paste",
       brief: "^S save ^Z/Y undo/redo ^F find ^Q quit\nShift select ^K/X cut ^C copy ^V paste",
@@ -209,9 +184,9 @@ fn safe_count_of(app: App) -> Text {
   "{app.progress.safe_count.with_commas()} of {changes} safely written"
 }
 
-fn show_safety(app: App) {
+fn show_safety(app: App, count: Str) {
   ui.row(gap: 2, padding: (1, 0), () => {
-    ui.label(safe_count_of(app), if app.is_safe() { safe_style } else { waiting_style })
+    ui.label(count, if app.is_safe() { safe_style } else { waiting_style })
     if not app.is_saved() {
       journal = "journal: snapshot + {app.progress.changes_since_snapshot.with_commas()}"
       ui.label(journal, quiet_style, align: :right, width: :fill)
@@ -219,53 +194,84 @@ fn show_safety(app: App) {
   })
 }
 
-// On a small screen, the `brief` forms of all the warnings about one subject share a row of 40.
-data Warning { text: Text, brief: Text, style: tui.Style = alarm_style }
+// The notices about one subject. Their brief forms share a row of 40.
+type Subject = List<Wording>
 
-fn journal_warnings(ignored_size: Size, problem: Text?) -> List<Warning> {
-  var warnings = List<Warning>()
+fn show_notices(subjects: [Subject], length: Length) {
+  for notices in subjects {
+    match length {
+      :full => for notice in notices { show_line(notice.full, notice.style) }
+      :brief => if not notices.is_empty() {
+        ui.row(gap: 1, padding: (1, 0), () => {
+          for notice in notices { ui.label(notice.brief, notice.style) }
+        })
+      }
+    }
+  }
+}
+
+fn rows_in_full(subjects: [Subject], columns: Size) -> Int {
+  subjects.sum(notices => notices.sum(notice => rows_for(notice.full, line_width(columns))))
+}
+
+fn save_notices(problem: Text?) -> Subject {
+  cause = problem else return []
+  [Wording { full: "The file wasn't saved: {cause}.", brief: "Can't save.", style: alarm_style }]
+}
+
+fn cut_notices(progress: Progress) -> Subject {
+  count = progress.held_words else return []
+  words = count.with_noun("word")
+  [Wording { full: "A cut of {words} is held.", brief: "Cut of {words} held." }]
+}
+
+fn journal_notices(ignored_size: Size, problem: Text?, before_alarm: Str = "") -> Subject {
+  var notices = List<Wording>()
   if ignored_size > 0 {
-    brief = "{ignored_size.with_noun("byte", "bytes")} ignored."
-    warnings.push(Warning { text: ignored_warning(ignored_size), brief, style: waiting_style })
+    bytes = ignored_size.with_noun("byte", "bytes")
+    notices.push(Wording {
+      full: "An incomplete end of the journal was ignored ({bytes}).",
+      brief: "{bytes} ignored.",
+      style: waiting_style,
+    })
   }
 
   if problem is some(cause) {
-    warnings.push(Warning { text: journal_warning(cause), brief: "Can't journal." })
+    notices.push(Wording {
+      full: "{before_alarm}Can't write the journal: {cause}. Still trying.",
+      brief: "Can't journal.",
+      style: alarm_style,
+    })
   }
 
-  warnings
+  notices
 }
 
-fn file_warnings(comparing: Comparing) -> List<Warning> {
-  var warnings = List<Warning>()
+const not_utf8_notice = Wording {
+  full: "The file isn't UTF-8. What shows as \u{fffd} is lost on saving.",
+  brief: "Not UTF-8: \u{fffd} lost.",
+  style: alarm_style,
+}
+
+fn file_notices(comparing: Comparing) -> Subject {
+  var notices = List<Wording>()
   if comparing.is_changed_elsewhere {
-    text = "The file was changed elsewhere since the journal began."
-    warnings.push(Warning { text, brief: "Changed elsewhere." })
+    notices.push(Wording {
+      full: "The file was changed elsewhere since the journal began.",
+      brief: "Changed elsewhere.",
+      style: alarm_style,
+    })
   }
 
-  if not comparing.file.is_utf8() { warnings.push(not_utf8_warning) }
-  warnings
-}
-
-fn show_briefly(warnings: [Warning]) {
-  if warnings.is_empty() { return }
-  ui.row(
-    gap: 1,
-    padding: (1, 0),
-    () => for warning in warnings { ui.label(warning.brief, warning.style) },
-  )
-}
-
-// How many rows `show_line` takes on a screen of this width.
-fn rows_for(text: Str, columns: Size) -> Size {
-  tui.wrap([tui.Run { text }], max(columns - 2, 1)).size
+  if not comparing.file.is_utf8() { notices.push(not_utf8_notice) }
+  notices
 }
 
 // Two rows of help, and two separators.
 const help_rows = 4
 
 // If there's too little room for the text, the help and the explanation go first, and then the
-// warnings are shortened. If even those don't fit, a held cut isn't mentioned until the review
+// notices are shortened. If even those don't fit, a held cut isn't mentioned until the review
 // ends.
 fn show_review(name: Str, progress: Progress, edit comparing: Comparing) {
   (reason, draft_title, way_out) = match comparing.occasion {
@@ -276,26 +282,21 @@ fn show_review(name: Str, progress: Progress, edit comparing: Comparing) {
   explanation = "{reason} Choose which version of each paragraph to keep."
   ignored_size = if comparing.occasion is :recovery(size) { size } else { 0 }
   subjects = [
-    journal_warnings(ignored_size, progress.problem),
-    file_warnings(comparing),
+    journal_notices(ignored_size, progress.problem),
+    file_notices(comparing),
     cut_notices(progress),
   ].filter(subject => not subject.is_empty())
-  warnings = subjects.flat_map(subject => subject)
 
   show_bar(
     name,
     "difference {comparing.review.selected + 1} of {comparing.review.differences.size}",
   )
   ui.with_size((columns, rows) => {
-    spare_rows = rows - review.min_rows - warnings.sum(warning => rows_for(warning.text, columns))
-    has_help = spare_rows >= rows_for(explanation, columns) + help_rows
+    room = rows - review.min_rows
+    spare_rows = room - rows_in_full(subjects, columns)
+    has_help = spare_rows >= rows_for(explanation, line_width(columns)) + help_rows
     if has_help { show_line(explanation, plain_style) }
-    if spare_rows >= 0 {
-      for warning in warnings { show_line(warning.text, warning.style) }
-    } else {
-      for subject in subjects.first_items(max(rows - review.min_rows, 2)) { show_briefly(subject) }
-    }
-
+    show_notices(subjects.first_items(max(room, 2)), Length.full_if(spare_rows >= 0))
     if has_help { ui.separator() }
     ui.canvas((edit frame) => comparing.review.draw(draft_title, edit frame))
     if has_help {
@@ -330,20 +331,19 @@ const question_margins = (8, 4)
 const answer_rows = 5
 
 // A question may appear while she's still typing, so no answer is a plain letter or Enter. If it
-// might not fit, it has no spacing, and `answers` is told to be brief too. That has to fit 6 rows
-// of 36.
-fn ask(window: Window, title: Str, parts: [Warning], answers: fn(Bool)) {
-  width = max(min(window.columns, question_width) - question_margins.0, 1)
-  text_rows = parts.sum(part => tui.wrap([tui.Run { text: part.text }], width).size + 1)
-  is_brief = text_rows + answer_rows + question_margins.1 > window.rows
-  padding = if is_brief { (0, 0) } else { (2, 1) }
+// might not fit, it and its answers are brief, with no spacing. That has to fit 6 rows of 36.
+fn ask(window: Window, title: Str, parts: [Wording], answers: fn(Length)) {
+  width = min(window.columns, question_width) - question_margins.0
+  text_rows = parts.sum(part => rows_for(part.full, width) + 1)
+  length = Length.full_if(text_rows + answer_rows + question_margins.1 <= window.rows)
+  padding = if length is :full { (2, 1) } else { (0, 0) }
   ui.dialog(title, title, width: :fixed(question_width), () => ui.column(padding: padding, () => {
     for part in parts {
-      ui.text(if is_brief { part.brief } else { part.text }, part.style)
-      if not is_brief { ui.label("") }
+      ui.text(part.at(length), part.style)
+      if length is :full { ui.label("") }
     }
 
-    answers(is_brief)
+    answers(length)
     ignore_ctrl_z()
   }))
 }
@@ -364,54 +364,50 @@ fn ask_to_quit(edit app: App, window: Window) {
   claim before App.keep_and_quit(kept) { kept.progress.safe_count == kept.draft.change_count }
 
   reason = if app.saves.file_lacks_draft { "\nThe file no longer has the draft." } else { "" }
-  question = Warning {
-    text: "Your draft isn't saved in {app.name}.{reason}",
+  question = Wording {
+    full: "Your draft isn't saved in {app.name}.{reason}",
     brief: "Your draft isn't saved.{reason}",
-    style: plain_style,
   }
 
-  ask(window, "Quit", [question], is_brief => {
-    keep = if is_brief { "Keep it in the journal" } else { "Keep it in the journal for next time" }
+  keep = Wording { full: "Keep it in the journal for next time", brief: "Keep it in the journal" }
+  ask(window, "Quit", [question], length => {
     if answer('s', "Save it") { app.save_and_quit() }
-    if app.is_safe() and answer('k', keep) { app.keep_and_quit() }
+    if app.is_safe() and answer('k', keep.at(length)) { app.keep_and_quit() }
     if answer('d', "Discard it") { app.discard_and_quit() }
     if goes_back() { app.go_back() }
   })
 }
 
-fn changed_elsewhere(name: Str, more: Str, more_briefly: Str) -> Warning {
-  Warning {
-    text: "{name} was changed by something other than this editor. {more}",
-    brief: "The file was changed elsewhere.\n{more_briefly}",
-    style: plain_style,
+fn changed_elsewhere(name: Str, outcome: Wording) -> Wording {
+  Wording {
+    full: "{name} was changed by something other than this editor. {outcome.full}",
+    brief: "The file was changed elsewhere.\n{outcome.brief}",
   }
 }
 
 fn ask_to_replace(edit app: App, window: Window) {
-  outcome = "Nothing has been replaced."
-  ask(window, "Changed elsewhere", [changed_elsewhere(app.name, outcome, outcome)], is_brief => {
-    compare = if is_brief { "Compare them" } else { "Compare them, paragraph by paragraph" }
-    replace_it = if is_brief { "Replace the file" } else { "Replace the file with my draft" }
-    if app.can_compare() and answer('p', compare) { app.compare_with_file() }
-    if answer('r', replace_it) { app.replace_file() }
+  question = changed_elsewhere(app.name, Wording.always("Nothing has been replaced."))
+  compare = Wording { full: "Compare them, paragraph by paragraph", brief: "Compare them" }
+  replace_it = Wording { full: "Replace the file with my draft", brief: "Replace the file" }
+  ask(window, "Changed elsewhere", [question], length => {
+    if app.can_compare() and answer('p', compare.at(length)) { app.compare_with_file() }
+    if answer('r', replace_it.at(length)) { app.replace_file() }
     if goes_back() { app.go_back() }
   })
 }
 
 fn ask_to_accept(edit app: App, window: Window, replaced_count: Size, is_utf8: Bool) {
   left_out = "Your choices leave out {replaced_count.with_noun("paragraph", "paragraphs")}"
-  var parts: List<Warning> = [
-    changed_elsewhere(app.name, "{left_out} that it has now.", "{left_out}."),
-  ]
-  if not is_utf8 { parts.push(not_utf8_warning) }
-  ask(window, "Changed elsewhere", parts, is_brief => {
-    accept = if is_brief {
-      "Carry on, and replace it"
-    } else {
-      "Carry on, and replace the file when I save"
-    }
+  outcome = Wording { full: "{left_out} that it has now.", brief: "{left_out}." }
+  var parts: List<Wording> = [changed_elsewhere(app.name, outcome)]
+  if not is_utf8 { parts.push(not_utf8_notice) }
+  accept = Wording {
+    full: "Carry on, and replace the file when I save",
+    brief: "Carry on, and replace it",
+  }
 
-    if answer('r', accept) { app.accept_review() }
+  ask(window, "Changed elsewhere", parts, length => {
+    if answer('r', accept.at(length)) { app.accept_review() }
     if goes_back() { app.go_back() }
   })
 }
