@@ -8,7 +8,7 @@ import ./clipboard { Clipboard }
 import ./draft { Draft, is_paragraph_edge, starts_paragraph }
 import ./finder { Finder }
 import ./journal { Recovered }
-import ./keeper { Progress, Report, Request, changes_in }
+import ./mailbox { Progress, Report, Request, changes_in }
 import ./manuscript { Manuscript }
 import ./page { Page }
 import ./review { Review }

@@ -1,6 +1,6 @@
 // What Ctrl-V pastes, and how undo and redo take a cut along. A method that changes which cut is
 // held returns the request that tells the keeper so.
-import ./keeper { Request }
+import ./mailbox { Request }
 
 // The first `size` bytes of one of `Clipboard.passages`. The presses of a run share theirs, since a
 // copy for each would take gigabytes in a long one.

@@ -9,7 +9,8 @@ import terminal
 import extra/term_ui as ui
 import ./app { App }
 import ./holder { Holder }
-import ./keeper { Keeper, Mail }
+import ./keeper { Keeper }
+import ./mailbox { Mail }
 import ./manuscript
 import ./recorder { Recorder }
 import ./view
@@ -67,7 +68,7 @@ fn update(edit app: App) {
   // After each pass, the keeper has been sent exactly the changes that she has made.
   claim Mail.send.calls.size == 1 and app.sent == app.draft.history.changes
   claim last Mail.send(requests) returned _
-    and old app.sent + keeper.changes_in(requests) == app.sent
+    and old app.sent + mailbox.changes_in(requests) == app.sent
   claim app.draft.history.start == old app.draft.history.start
 
   claim before App.receive(_, report) {
@@ -92,7 +93,7 @@ fn update(edit app: App) {
 
 fn run_on_screen(edit app: App) {
   // The mouse is left to the terminal, so that text can be selected and copied as usual.
-  options = ui.Options { uses_mouse: false, redraw_on: keeper.has_reported }
+  options = ui.Options { uses_mouse: false, redraw_on: mailbox.has_reported }
   (_, received) = terminal.full_screen(time_to_stop, screen => with ScreenIo = screen.io() {
     ui.run_without_undo(options, (edit provider) => with ui.View = edit provider {
       update(edit app)

@@ -7,7 +7,7 @@ import extra/term_ui as ui
 import extra/tui
 import ./app { App, Comparing, Occasion }
 import ./finder { Finder }
-import ./keeper { Progress }
+import ./mailbox { Progress }
 import ./review
 import ./wording { Length, Wording, rows_for }
 

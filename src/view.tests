@@ -1,6 +1,6 @@
 // These tests drive the view with no terminal, and play the keeper themselves.
 import ./journal
-import ./keeper { Progress, Report, Request }
+import ./mailbox { Progress, Report, Request }
 import ./keyboard {
   backspace, compare, ctrl_c, ctrl_l, cut, cut_paragraph, discard, down, enter, escape, f5, find,
   keep, left, page_down, page_up, paste, paste_end, paste_start, quit, redo, replace_all,
