@@ -2,6 +2,7 @@
 // own, so that typing never waits for a slow disk.
 import io
 import tasks
+import ./answers { Answer, Answers }
 import ./change { Change, History }
 import ./holder { Holder }
 import ./journal { text_in }
@@ -11,19 +12,14 @@ import ./recorder { Recorder }
 
 const retry_interval = 1s
 
-// When she allowed another version of the file to be replaced, and which one it was until then.
-data Answer { change_count: Size, earlier_base: Fingerprint }
-
 // `waiting` is the change that made an unwritten cut, and those after it. They're kept from the
-// recorder, so that the journal can't lose the passage before the disk holds it. `saved_count` is
-// the number of changes at the last save, and `answers` are those since then, in order.
+// recorder, so that the journal can't lose the passage before the disk holds it.
 pub type Keeper {
   pub readonly recorder: Recorder,
   pub readonly progress: Progress = Progress {},
   holder: Holder,
   waiting: List<Change> = [],
-  saved_count: Size = 0,
-  answers: List<Answer> = [],
+  answers: Answers = Answers.new(),
 }
   claim @progress.safe_count <= @recorder.safe_count
   claim @waiting.is_empty() or @holder.is_unwritten()
@@ -141,10 +137,10 @@ fn Keeper.handle(edit self, request: Request) {
     or (request is :allow_replacing(allowed) and @recorder.base == allowed)
     or (last manuscript.save returned :saved(file) and @recorder.base == file.fingerprint())
     or (request is :take_back(_)
-      and (old @answers).any(answer => answer.earlier_base == @recorder.base))
+      and (old @answers.since_save).any(answer => answer.earlier_base == @recorder.base))
 
-  claim every answer in @answers {
-    (old @answers).has(answer) or answer.earlier_base == old @recorder.base
+  claim every answer in @answers.since_save {
+    (old @answers.since_save).has(answer) or answer.earlier_base == old @recorder.base
   }
 
   claim @history() == (old @history()).followed_by(changes_in([request]))
@@ -171,11 +167,7 @@ fn Keeper.handle(edit self, request: Request) {
       outcome = @save()
       @report(outcome)
     }
-    // Her answer mustn't reach the journal before her choices do. Without it, she's asked again.
-    :allow_replacing(fingerprint) => if @waiting.is_empty() {
-      @answers.push(Answer { change_count: @recorder.change_count, earlier_base: @recorder.base })
-      @recorder.restart(fingerprint)
-    }
+    :allow_replacing(version) => @allow_replacing(version)
     :take_back(number) => @take_back(number)
     :close => {
       outcome = @close()
@@ -187,14 +179,6 @@ fn Keeper.handle(edit self, request: Request) {
     }
     :discard => @discard() catch e { log_kept_journal(e) }
   }
-}
-
-// The undo that follows goes into a new journal, so no crash leaves it with her answer.
-fn Keeper.take_back(edit self, number: Size) {
-  if number <= @saved_count { return }
-  first = @answers.find_where(answer => answer.change_count >= number) else return
-  @recorder.restart(@answers[first].earlier_base)
-  @answers.truncate(first)
 }
 
 fn Keeper.flush(edit self) {
@@ -283,10 +267,22 @@ fn Keeper.save(edit self) -> Report {
     :saved(file) => {
       // A journal that can't be removed may be out of date, so it's written again instead.
       @recorder.clear(file.fingerprint()) catch _ { @recorder.restart(file.fingerprint()) }
-      (@saved_count, @answers) = (@recorder.change_count, [])
+      @answers = Answers.after_save(@recorder.change_count)
       :saved(@recorder.text)
     }
   }
+}
+
+// Her answer mustn't reach the journal before her choices do. Without it, she's asked again.
+fn Keeper.allow_replacing(edit self, version: Fingerprint) {
+  if not @waiting.is_empty() { return }
+  @answers.add(Answer { change_count: @recorder.change_count, earlier_base: @recorder.base })
+  @recorder.restart(version)
+}
+
+// The undo that follows goes into a new journal, so no crash leaves it with her answer.
+fn Keeper.take_back(edit self, number: Size) {
+  if @answers.take_back(number) is some(version) { @recorder.restart(version) }
 }
 
 // The editor only knows what the file held at the start or at the last good save. Since then, a
