@@ -234,14 +234,6 @@ fn Keeper.stop_waiting(edit self) {
   record_waiting(edit @waiting, edit @recorder)
 }
 
-// Returns false if there's a cut that the disk doesn't hold. One that has gone is written again.
-fn Keeper.confirm_cut(edit self) -> Bool {
-  if @holder.is_unwritten() { return false }
-  @holder.check(@recorder)
-  if @holder.is_unwritten() { @flush() }
-  not @holder.is_unwritten()
-}
-
 fn Keeper.fold_if_due(edit self) {
   if @recorder.is_behind { return }
   @recorder.fold_if_due()
@@ -249,12 +241,41 @@ fn Keeper.fold_if_due(edit self) {
   @report(:progress(@progress))
 }
 
+// What a save or a quit needs of the journal. Writing the journal also looks at the cut.
+type JournalNeed =
+  // If there is one, it has to have every change.
+  | up_to_date
+  // There has to be one as well, even if nothing has changed.
+  | present
+  // It's about to be removed, so it's only written if the cut has to be. Otherwise a paste or an
+  // undo in a draft that she discards would take the passage off the disk.
+  | left_alone
+
+// Returns false if there's a cut that the disk doesn't hold. One that has gone is written again.
+fn Keeper.confirm_cut(edit self, journal: JournalNeed) -> Bool {
+  // `handle_mail` has only just tried to write it.
+  if @holder.is_unwritten() { return false }
+
+  match journal {
+    :up_to_date => @flush()
+    :present => {
+      @recorder.need_journal()
+      @flush()
+    }
+    :left_alone => {
+      @holder.check(@recorder)
+      if @holder.is_unwritten() { @flush() }
+    }
+  }
+
+  not @holder.is_unwritten()
+}
+
 fn Keeper.save(edit self) -> Report {
   claim before Recorder.clear(_, _) { manuscript.save returned :saved(_) }
 
   // If a crash comes between the save and the journal's removal, the two then hold the same text.
-  if not @holder.is_unwritten() { @flush() }
-  if @holder.is_unwritten() {
+  if not @confirm_cut(:up_to_date) {
     return :save_failed("your cut can't be written, so paste it first")
   }
 
@@ -288,7 +309,7 @@ fn Keeper.take_back(edit self, number: Size) {
 // The editor only knows what the file held at the start or at the last good save. Since then, a
 // save may have failed after its rename, or something else may have changed it.
 fn Keeper.close(edit self) -> Report {
-  if not @confirm_cut() { return :journal_lacks_draft }
+  if not @confirm_cut(:left_alone) { return :journal_lacks_draft }
   if not manuscript.holds(@recorder.file, @recorder.text) {
     @recorder.need_journal()
     return :file_lacks_draft
@@ -306,16 +327,14 @@ fn Keeper.close(edit self) -> Report {
 
 // The journal may have gone since its last write. One that can't be written may still be there.
 fn Keeper.keep(edit self) -> Report {
-  if @holder.is_unwritten() { return :journal_lacks_draft }
-  @recorder.need_journal()
-  @flush()
+  if not @confirm_cut(:present) { return :journal_lacks_draft }
   is_kept = not @recorder.is_behind or recorder.holds(@recorder.file, @recorder.text)
-  if is_kept and not @holder.is_unwritten() { :may_quit } else { :journal_lacks_draft }
+  if is_kept { :may_quit } else { :journal_lacks_draft }
 }
 
 // She has given up the draft even if the file can't be read, and so can't be synced.
 fn Keeper.discard(edit self) {
-  if not @confirm_cut() {
+  if not @confirm_cut(:left_alone) {
     Log.line("drafts: the journal was kept, because your cut couldn't be written")
     return
   }
