@@ -1,5 +1,7 @@
 // Does the editor's writing to disk, in the order that it was asked for. It runs in a task of its
 // own, so that typing never waits for a slow disk.
+part keeper_rules
+
 import io
 import tasks
 import ./answers { Answer, Answers }
@@ -80,70 +82,26 @@ fn Keeper.handle_mail(edit self) -> Bool {
 }
 
 fn Keeper.handle(edit self, request: Request) {
-  // The journal is only removed at her word, or once its file is known to have the same draft.
-  claim before Recorder.clear(cleared, _) {
-    request is :discard
-      or last manuscript.save(path: cleared.file, text: cleared.text) returned :saved(_)
-      or (last manuscript.holds(cleared.file, cleared.text) returned true
-        and manuscript.sync(cleared.file) returned _)
-  }
+  claim @history() == (old @history()).followed_by(changes_in([request]))
 
-  // She's only let go once the draft has been found in the file, or is in the journal.
-  claim before Keeper.report(reporter, report) {
-    if report is :may_quit {
-      last manuscript.holds(old @recorder.file, old @recorder.text) returned true
-        or last recorder.holds(old @recorder.file, old @recorder.text) returned true
-        or (reporter.recorder.durable is some(bytes)
-          and text_in(bytes) == (old @recorder.text).bytes)
-    }
-  }
-
-  // While a cut isn't on disk, the journal and the file keep the passage, and she isn't let go.
-  claim if old @holder.is_unwritten() and request is not :hold(_) | :release {
-    @recorder.history == old @recorder.history
-      and manuscript.save never called
-      and Recorder.clear never called
-  }
-
-  claim before Keeper.report(reporter, report) {
-    if report is :may_quit { not reporter.holder.is_unwritten() }
-  }
-
-  claim if request is :hold(passage) {
-    @holder.stored == :unwritten(passage) or @holder.stored == :written(passage)
-  }
-
-  claim if request is :hold_more(more) {
-    @holder.is_unwritten()
-      and (old @holder.cut()) is some(held)
-      and @holder.cut() == held + more.bytes
-  }
-
-  claim if request is :hold_less(_) { @holder.stored == old @holder.stored }
-
+  // The cut. keeper_rules.stet spells out these rules, and those below.
+  claim holds_as_asked(request, old @holder, @holder)
+  claim waits_for_cut(request, old self, self)
   claim before Holder.release(_) { request is :release }
 
+  // Saving.
   claim before manuscript.save(path, expected, text) {
-    request is :save
-      and path == old @recorder.file
-      and expected == old @recorder.base
-      and text == old @recorder.text
-      and old @waiting.is_empty()
+    request is :save and is_draft_over_base(old self, path, expected, text)
   }
 
-  // The version that a save may replace is one that she has allowed, or that a save has written, or
-  // the one from before an answer that she takes back.
-  claim @recorder.base == old @recorder.base
-    or (request is :allow_replacing(allowed) and @recorder.base == allowed)
-    or (last manuscript.save returned :saved(file) and @recorder.base == file.fingerprint())
-    or (request is :take_back(_)
-      and (old @answers.since_save).any(answer => answer.earlier_base == @recorder.base))
+  claim may_expect(request, old self, @recorder.base)
+  claim remembers_true_bases(old self, self)
 
-  claim every answer in @answers.since_save {
-    (old @answers.since_save).has(answer) or answer.earlier_base == old @recorder.base
+  // Quitting, and removing the journal.
+  claim before Recorder.clear(cleared, _) { request is :discard or is_safe_in_file(cleared) }
+  claim before Keeper.report(reporter, report) {
+    if report is :may_quit { may_let_go(old @recorder, reporter) }
   }
-
-  claim @history() == (old @history()).followed_by(changes_in([request]))
 
   match request {
     :record(change) => if @holder.is_unwritten() {
@@ -182,6 +140,8 @@ fn Keeper.handle(edit self, request: Request) {
 }
 
 fn Keeper.flush(edit self) {
+  claim @recorder.base == old @recorder.base
+
   var problem: Text? = none
   @write_in_order() catch e {
     problem = if e.reason is :busy { "another window has taken it" } else { "{e.reason}" }
@@ -253,6 +213,8 @@ type JournalNeed =
 
 // Returns false if there's a cut that the disk doesn't hold. One that has gone is written again.
 fn Keeper.confirm_cut(edit self, journal: JournalNeed) -> Bool {
+  claim @recorder.base == old @recorder.base
+
   // `handle_mail` has only just tried to write it.
   if @holder.is_unwritten() { return false }
 
