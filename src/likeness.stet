@@ -11,24 +11,24 @@ const run_sizes: List<Size> = [8, 4, 2, 1]
 // Likeness is the thousandths of two paragraphs' words that they share.
 const least_likeness = 500
 
-// The index of a paragraph in each text. `likeness` is 0 unless `edited_pairs` has found them.
-pub data Pair { left: Size, right: Size, likeness: Size = 0 }
+// The two versions of an edited paragraph, by its index in each text.
+pub data Edit { left: Size, right: Size, likeness: Size }
 
 // `words` has a hash of each word, in order.
 data Paragraph { index: Size, words: List<u64>, sorted_words: List<u64> }
 
-// Returns the pairs in no order. No paragraph is in two, and none that both texts have is in any.
-pub fn edited_pairs(left: [Str], right: [Str]) -> List<Pair> {
+// Returns the edits in no order. No paragraph is in two, and none that both texts have is in any.
+pub fn edits(left: [Str], right: [Str]) -> List<Edit> {
   var unpaired = Unpaired { left: changed(left, right), right: changed(right, left) }
-  var pairs = List<Pair>()
+  var found = List<Edit>()
   for size in run_sizes {
     if not unpaired.are_few() {
-      pairs.append(unpaired.take_best(unpaired.pairs_by_runs(size)))
+      found.append(unpaired.take_best(unpaired.candidates_by_runs(size)))
     }
   }
 
-  if unpaired.are_few() { pairs.append(unpaired.take_best(unpaired.all_pairs())) }
-  pairs
+  if unpaired.are_few() { found.append(unpaired.take_best(unpaired.all_candidates())) }
+  found
 }
 
 // Returns the paragraphs that the other text doesn't have.
@@ -62,7 +62,7 @@ fn words_in(text: Str) -> List<u64> {
 fn likeness_of(shared: Size, a: [u64], b: [u64]) -> Size { 1000 * 2 * shared / (a.size + b.size) }
 
 // Returns none unless they're alike enough to be versions of one paragraph.
-fn pair_if_alike(left: Paragraph, right: Paragraph) -> Pair? {
+fn edit_if_alike(left: Paragraph, right: Paragraph) -> Edit? {
   (a, b) = (left.sorted_words[..], right.sorted_words[..])
 
   // This keeps a huge paragraph from being read once for each small one.
@@ -78,7 +78,7 @@ fn pair_if_alike(left: Paragraph, right: Paragraph) -> Pair? {
 
   likeness = likeness_of(shared, a, b)
   if likeness < least_likeness { return none }
-  Pair { left: left.index, right: right.index, likeness }
+  Edit { left: left.index, right: right.index, likeness }
 }
 
 // A hash of each run of `size` words.
@@ -94,13 +94,13 @@ type Unpaired { left: List<Paragraph>, right: List<Paragraph> }
 
 fn Unpaired.are_few(self) -> Bool { min(@left.size, @right.size) <= few }
 
-fn Unpaired.all_pairs(self) -> List<Pair> {
-  @left.flat_map(left => @right.filter_map(right => pair_if_alike(left, right)))
+fn Unpaired.all_candidates(self) -> List<Edit> {
+  @left.flat_map(left => @right.filter_map(right => edit_if_alike(left, right)))
 }
 
 // Tries each paragraph on the left with just one on the right, so that a whole book takes no longer
 // than reading it. That's the one with which it shares the most runs that no other there has.
-fn Unpaired.pairs_by_runs(self, size: Size) -> List<Pair> {
+fn Unpaired.candidates_by_runs(self, size: Size) -> List<Edit> {
   var owners = Map<u64, Size?>()
   for at, right in @right {
     for run in right.runs(size) {
@@ -112,19 +112,19 @@ fn Unpaired.pairs_by_runs(self, size: Size) -> List<Pair> {
   @left.filter_map(left => {
     votes = left.runs(size).filter_map(run => try owners.get(run)).sorted()
     most = try votes.chunks_by(at => at).max_by(same => same.size)
-    pair_if_alike(left, @right[most[0]])
+    edit_if_alike(left, @right[most[0]])
   })
 }
 
 // Takes out the candidates that are most alike, and returns them.
-fn Unpaired.take_best(edit self, take candidates: List<Pair>) -> List<Pair> {
-  candidates.sort_by(pair => -pair.likeness)
-  var best = List<Pair>(), lefts = Set<Size>(), rights = Set<Size>()
-  for pair in candidates {
-    if lefts.has(pair.left) or rights.has(pair.right) { continue }
-    lefts.add(pair.left)
-    rights.add(pair.right)
-    best.push(pair)
+fn Unpaired.take_best(edit self, take candidates: List<Edit>) -> List<Edit> {
+  candidates.sort_by(candidate => -candidate.likeness)
+  var best = List<Edit>(), lefts = Set<Size>(), rights = Set<Size>()
+  for candidate in candidates {
+    if lefts.has(candidate.left) or rights.has(candidate.right) { continue }
+    lefts.add(candidate.left)
+    rights.add(candidate.right)
+    best.push(candidate)
   }
 
   @left.retain(paragraph => not lefts.has(paragraph.index))
