@@ -1,5 +1,9 @@
 // Lines up the paragraphs of two texts. It only proposes where to divide them, so a mistake here
 // can make a review harder to read, but can't hide or lose any text.
+//
+// There are four steps. likeness.stet finds the edited paragraphs, wherever they are. pairing.stet
+// decides which paragraphs go side by side, and chain.stet keeps those in order for it. This file
+// then fits the others and the blank lines in between.
 import ./pairing
 
 // A place at which both texts are divided, as the number of lines of each that come before it.
@@ -9,9 +13,9 @@ pub data Boundary { left: Size, right: Size }
 // at most one paragraph, with any blank lines that came or went along with it.
 pub fn boundaries(left: [Str], right: [Str]) -> List<Boundary> {
   var divider = Divider { left, right }
-  for pair in pair_paragraphs(left, right) {
+  for paragraph in paragraphs_in_order(left, right) {
     divider.pass_shared_blanks()
-    match pair {
+    match paragraph {
       :same(i, j) => {
         divider.pass_other_blanks(i, j)
         divider.divide(i + 1, j + 1, is_change: false)
@@ -33,24 +37,25 @@ pub fn boundaries(left: [Str], right: [Str]) -> List<Boundary> {
   divider.boundaries
 }
 
-// Each case has line numbers.
-type Pair = same(Size, Size) | edited(Size, Size) | only_left(Size) | only_right(Size)
+// Which of the texts have a paragraph, and at which line.
+type Placement = same(Size, Size) | edited(Size, Size) | only_left(Size) | only_right(Size)
 
-// Blank lines are left out, since they all look alike and would line up unrelated paragraphs.
-fn pair_paragraphs(left: [Str], right: [Str]) -> List<Pair> {
+// Lists every paragraph of both texts, paired or not, in the order that a review shows them. Blank
+// lines are left out, since they all look alike and would line up unrelated paragraphs.
+fn paragraphs_in_order(left: [Str], right: [Str]) -> List<Placement> {
   (left_numbers, right_numbers) = (paragraph_numbers(left), paragraph_numbers(right))
-  var pairs = List<Pair>(), next_i = 0, next_j = 0
+  var placed = List<Placement>(), next_i = 0, next_j = 0
   for pair in pairing.pairs(left_numbers.map(i => left[i]), right_numbers.map(j => right[j])) {
-    for number in left_numbers[next_i..pair.left] { pairs.push(:only_left(number)) }
-    for number in right_numbers[next_j..pair.right] { pairs.push(:only_right(number)) }
+    for number in left_numbers[next_i..pair.left] { placed.push(:only_left(number)) }
+    for number in right_numbers[next_j..pair.right] { placed.push(:only_right(number)) }
     (i, j) = (left_numbers[pair.left], right_numbers[pair.right])
-    pairs.push(if left[i] == right[j] { :same(i, j) } else { :edited(i, j) })
+    placed.push(if left[i] == right[j] { :same(i, j) } else { :edited(i, j) })
     (next_i, next_j) = (pair.left + 1, pair.right + 1)
   }
 
-  for number in left_numbers[next_i..] { pairs.push(:only_left(number)) }
-  for number in right_numbers[next_j..] { pairs.push(:only_right(number)) }
-  pairs
+  for number in left_numbers[next_i..] { placed.push(:only_left(number)) }
+  for number in right_numbers[next_j..] { placed.push(:only_right(number)) }
+  placed
 }
 
 fn paragraph_numbers(lines: [Str]) -> List<Size> {
