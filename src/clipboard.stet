@@ -6,6 +6,10 @@ import ./mailbox { Request }
 // copy for each would take gigabytes in a long one.
 data Cut { passage: Size, size: Size }
 
+spec fn Cut.is_in(self, passages: [Text]) -> Bool {
+  passages.get(@passage) is some(text) and @size <= text.size and text.is_boundary(@size)
+}
+
 type Contents =
   | copied(Text)
   // All of the last passage is held, and the next Ctrl-K adds to it.
@@ -25,6 +29,20 @@ pub type Clipboard {
   passages: List<Text> = [],           // All that she has cut, which undo may have to hold again.
   effects: Map<Size, Effect> = Map(),  // These go by the number of the change.
 }
+  // There's always a text to paste, now and after any undo or redo.
+  claim match @contents {
+    :copied(_) => true
+    :growing => not @passages.is_empty()
+    :held(cut) | :released(cut) => cut.is_in(@passages)
+  }
+
+  claim every _, effect in @effects {
+    match effect {
+      :made(cut, earlier) => cut.is_in(@passages)
+        and if earlier is some(was) { was.is_in(@passages) } else { true }
+      :pasted(cut) => cut.is_in(@passages)
+    }
+  }
 
 // `found` is the cut that an earlier run has left on disk, which is empty if there's none.
 pub fn Clipboard.new(found: Str) -> Clipboard {
@@ -33,6 +51,8 @@ pub fn Clipboard.new(found: Str) -> Clipboard {
 }
 
 pub fn Clipboard.text(self) -> Str {
+  claim never panics
+
   match @contents {
     :copied(text) => text
     :growing => @passages[@passages.size - 1]
@@ -118,6 +138,8 @@ pub fn Clipboard.redo_paste(edit self, number: Size) -> Request? {
 
 // Within one passage, the keeper is only told the difference.
 fn Clipboard.hold(edit self, cut: Cut) -> Request {
+  proved require cut.is_in(@passages)
+
   earlier = @held_cut()
   @contents = :held(cut)
   match earlier {
