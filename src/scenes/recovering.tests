@@ -2,11 +2,29 @@
 import server/scenarios { HostProcess, read_file, set_disk_fault, start_command, write_file }
 import ../keyboard {
   backspace, cut_paragraph, down, end_key, enter, home, left, page_down, page_up, quit, replace_it,
-  save, tab, to_end, to_row_end, to_row_start, undo,
+  save, tab, to_end, to_next_word, to_row_end, to_row_start, undo,
 }
 import ../main {
-  after_crash, after_kill, draft_after_restart, finish, frame_of, journaled, on_machine,
+  after_crash, after_kill, draft_after_restart, editing, finish, frame_of, journaled, on_machine,
   open_editor, press, recovered, safe_count, saved_after, screen, try_keys, while_writing,
+}
+
+test "README.md's example runs as it's shown" with scenarios {
+  editing("She ran home.\n", editor => {
+    press(editor, "{to_next_word}{to_next_word}all the way ", "12 of 12 changes safely written")
+    editor.signal(:hup)
+    expect editor.wait_for_exit(3s) is not none
+
+    next = open_editor("difference 1 of 1")
+    shown = [
+      "  On disk                                 Recovered",
+      "▌ [ ]                                   │ [x] keep",
+      "▌ She ran home.                         │ She ran all the way home.",
+    ]
+    expect screen(next).contains(shown.join("\n"))
+    finish(next, "{enter}{save}{quit}")
+    expect read_file("novel.txt") == "She ran all the way home.\n"
+  })
 }
 
 test "after a power cut, she keeps either version of each paragraph and carries on" with scenarios {
