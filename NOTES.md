@@ -42,7 +42,7 @@ These are the rules that neither SPEC.md nor README.md gives.
 
 ### The screen
 - Every answer to a question is Esc or a Ctrl key, so that typing on can't answer one. Other keys are ignored while it's open.
-- Everything works down to 40 by 8. Help and explanations give way first, and then warnings are shortened, but never dropped. A question shows all of its answers and warnings without scrolling, and if it might not fit, it's worded briefly, without the file's name.
+- The rules for a review hold in a window down to 40 by 8. Help and explanations give way first, and then warnings are shortened, but never dropped. Down to that size, a question shows all of its answers and warnings without scrolling, and if it might not fit, it's worded briefly, without the file's name.
 - A review also says that a cut is held, except at 8 rows with warnings about both the file and the journal.
 - A paragraph of over 16 KB has a short row on the screen about every 16 KB.
 - A selected line break shows as a highlighted space.
